@@ -1,0 +1,108 @@
+// A random vibration profile: breakpoints in strictly increasing frequency. Only this file can
+// change the list, so nothing on the page can put it out of order.
+import json { Json }
+import ./segment { Hertz, Hundredths, Level, Point, Segment }
+
+pub type Profile { pub readonly points: List<Point> }
+  claim @points.size >= 2
+  claim every i in 1..@points.size { @points[i - 1].hertz < @points[i].hertz }
+
+pub Profile is Json
+
+pub fn Profile.of(points: [Point]) -> Profile? {
+  spec is_increasing = every i in 1..points.size { points[i - 1].hertz < points[i].hertz }
+  claim (result is not none) == (points.size >= 2 and is_increasing)
+  claim if result is some(profile) { profile.points == points }
+
+  if points.size < 2 { return none }
+  for i in 1..points.size {
+    if points[i - 1].hertz >= points[i].hertz { return none }
+  }
+
+  Profile { points }
+}
+
+pub fn Profile.start(self) -> Hertz { @points[0].hertz }
+pub fn Profile.end(self) -> Hertz { @points[@points.size - 1].hertz }
+
+// The segment that leaves the breakpoint at `index`.
+pub fn Profile.segment(self, index: Size) -> Segment {
+  require index < @points.size - 1
+
+  Segment { from: @points[index], to: @points[index + 1] }
+}
+
+pub fn Profile.segments(self) -> List<Segment> {
+  List.filled_by(@points.size - 1, index => @segment(index))
+}
+
+// The shaker plays nothing outside the profile, so the level there is zero.
+pub fn Profile.level_at(self, frequency: F64) -> F64 {
+  if frequency < F64(@start()) or frequency > F64(@end()) { return 0.0 }
+  reached = @points.partition_point(point => F64(point.hertz) <= frequency)
+  @segment(min(reached, @points.size - 1) - 1).level_at(frequency)
+}
+
+// Adds a breakpoint on the segment that crosses `hertz`, and returns its index. Returns none if
+// there's one there already, or if that's outside the profile.
+pub fn Profile.split(edit self, hertz: Hertz) -> Size? {
+  spec before = old @points
+  spec is_crossed = any i in 1..before.size { before[i - 1].hertz < hertz < before[i].hertz }
+  claim (result is not none) == is_crossed
+  claim if result is none { identical(self, old self) }
+  claim if result is some(at) {
+    0 < at < before.size
+      and @points[at].hertz == hertz
+      and @points == before[..at] + [@points[at]] + before[at..]
+  }
+
+  for at in 1..@points.size {
+    crossed = @segment(at - 1)
+    if crossed.from.hertz < hertz < crossed.to.hertz {
+      @points.insert(at, Point {
+        hertz,
+        level: segment.nearest_level(crossed.level_at(F64(hertz))),
+      })
+
+      return at
+    }
+  }
+
+  none
+}
+
+// The lowest and highest frequencies that a breakpoint can have without meeting a neighbor.
+pub fn Profile.room(self, index: Size) -> (Hertz, Hertz) {
+  require index < @points.size
+
+  low: Hertz = if index == 0 { 0.1 } else { @points[index - 1].hertz + 0.01 }
+  high: Hertz = if index == @points.size - 1 { 20_000 } else { @points[index + 1].hertz - 0.01 }
+  (low, high)
+}
+
+// Moves a breakpoint as near to `target` as its neighbors allow.
+pub fn Profile.move(edit self, index: Size, target: Point) {
+  require index < @points.size
+
+  spec is_after_previous = index == 0 or old @points[index - 1].hertz < target.hertz
+  spec is_before_next = index == old @points.size - 1 or target.hertz < old @points[index + 1].hertz
+  claim @points.size == old @points.size
+  claim if is_after_previous and is_before_next { @points[index] == target }
+  claim every i, point in old @points { i == index or @points[i] == point }
+
+  (low, high) = @room(index)
+  @points[index] = Point { hertz: max(low, min(target.hertz, high)), level: target.level }
+}
+
+// Returns false if only two breakpoints are left.
+pub fn Profile.remove(edit self, index: Size) -> Bool {
+  require index < @points.size
+
+  claim result == (old @points.size > 2)
+  claim if result { @points == old @points[..index] + old @points[index + 1..] }
+  claim if not result { identical(self, old self) }
+
+  if @points.size == 2 { return false }
+  _ = @points.remove(index)
+  true
+}
