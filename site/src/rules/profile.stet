@@ -1,6 +1,7 @@
 // A random vibration profile: breakpoints in strictly increasing frequency. Only this file can
 // change the list, so nothing on the page can put it out of order.
 import json { Json }
+import ./motion
 import ./segment { Hertz, Hundredths, Level, Point, Segment }
 
 pub type Profile { pub readonly points: List<Point> }
@@ -55,6 +56,9 @@ pub fn Profile.split(edit self, hertz: Hertz) -> Size? {
       and @points[at].hertz == hertz
       and @points == before[..at] + [@points[at]] + before[at..]
   }
+
+  // The prover can't follow logarithms, so this is checked at every call that a test makes.
+  tested claim motion.of(self).is_same_as(motion.of(old self))
 
   for at in 1..@points.size {
     crossed = @segment(at - 1)
