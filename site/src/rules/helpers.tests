@@ -1,3 +1,5 @@
+import ./part { Part, Quality }
+import ./shaker { Positive }
 import ./profile { Profile }
 import ./segment { Hertz, Level, Point }
 
@@ -22,4 +24,8 @@ pub fn profile_from(points: [Point]) -> Profile {
 
 pub fn is_close(actual: F64, expected: F64, within: F64 = 1e-9) -> Bool {
   (actual - expected).abs() <= expected.abs() * within
+}
+
+pub fn part_at(hertz: Hertz, quality: Quality, tolerates: Positive? = none, id: Int = 1) -> Part {
+  Part { id, name: "Part {id}", hertz, quality, tolerates }
 }

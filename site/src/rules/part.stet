@@ -1,0 +1,79 @@
+// A part with one resonance, which is taken to be a mass on a damped spring that stands on the
+// shaker's table.
+import json { Json }
+import math { pi, tau }
+import ./motion
+import ./profile { Profile }
+import ./segment { Hertz, Segment }
+import ./shaker { Positive }
+
+// How many times the table's motion is amplified at the resonance.
+pub type Quality = F64 where 1.0 <= it <= 1000.0
+
+// `tolerates` is the most that the part should feel, in g rms.
+pub data Part { key id: Int, name: Text, hertz: Hertz, quality: Quality, tolerates: Positive? }
+pub Part is Json
+
+// The four places and weights of Gauss–Legendre quadrature, between 0 and 1.
+const samples: List<(F64, F64)> = [
+  (0.0694318442029737, 0.1739274225687269), (0.3300094782075719, 0.3260725774312731),
+  (0.6699905217924281, 0.3260725774312731), (0.9305681557970263, 0.1739274225687269),
+]
+
+// The square of the transmissibility, which turns the table's level into the part's.
+pub fn Part.power_gain(self, frequency: F64) -> F64 {
+  ratio = frequency / F64(@hertz)
+  damping = (ratio / @quality).powi(2)
+  (1.0 + damping) / ((1.0 - ratio * ratio).powi(2) + damping)
+}
+
+// How far the part's acceleration is behind the table's, in radians.
+pub fn Part.lag(self, frequency: F64) -> F64 {
+  ratio = frequency / F64(@hertz)
+  (ratio / @quality).atan2(1.0 - ratio * ratio) - (ratio / @quality).atan()
+}
+
+// What the part feels, in g rms.
+pub fn Part.response(self, profile: Profile) -> F64 {
+  profile.segments().sum(segment => @mean_square(segment)).sqrt()
+}
+
+pub fn Part.can_take(self, response: F64) -> Bool {
+  if @tolerates is some(most) { response <= most } else { true }
+}
+
+// Miles's shortcut for the response, which treats the profile as flat at the resonance's level.
+pub fn Part.miles(self, profile: Profile) -> F64 {
+  (pi / 2.0 * F64(@hertz) * @quality * profile.level_at(F64(@hertz))).sqrt()
+}
+
+// How far the spring stretches under an acceleration in g, in millimeters.
+pub fn Part.deflection(self, acceleration: F64) -> F64 {
+  acceleration * motion.gravity / (tau * F64(@hertz)).powi(2) * 1000.0
+}
+
+// A step in ln(frequency) that's short enough to follow the resonance's curve. It shrinks toward
+// the peak, so that however sharp that is, it can't fall between two samples.
+pub fn Part.fine_step(self, frequency: F64) -> F64 {
+  distance = (frequency / F64(@hertz)).ln().abs()
+  0.25 * distance.clamp(0.5 / @quality, 1.0)
+}
+
+// Integrates the part's level over one segment, in steps of ln(frequency).
+fn Part.mean_square(self, segment: Segment) -> F64 {
+  (start, width) = (F64(segment.from.hertz), segment.log_width())
+  longest_step = width / max(1.0, segment.log_rise().abs())
+  var total = 0.0, done = 0.0
+  while done < width {
+    next = min(done + min(@fine_step(start * done.exp()), longest_step), width)
+    for (place, weight) in samples {
+      frequency = start * (done + place * (next - done)).exp()
+      level = segment.level_at(frequency) * @power_gain(frequency)
+      total += weight * (next - done) * frequency * level
+    }
+
+    done = next
+  }
+
+  total
+}
