@@ -1,0 +1,96 @@
+// Proposes the dips that protect fragile parts, and lists each as a departure from the original.
+import ./dip { Depth, Dip, Tenths, Width }
+import ./motion
+import ./part { Part }
+import ./profile { Profile }
+import ./segment { Hertz }
+
+// `removed` is the share of the original's mean square that this dip takes away.
+pub data Departure { part: Part, width: Width, dip: Dip, removed: F64 }
+
+spec fn is_listed(departures: [Departure], hertz: Hertz) -> Bool {
+  any departure in departures { departure.dip.spans(hertz) }
+}
+
+// Outside the listed departures, the two profiles have just the same breakpoints.
+pub type Proposal {
+  pub readonly original: Profile,
+  pub readonly dipped: Profile,
+  pub readonly departures: List<Departure>,
+}
+  claim every point in @dipped.points {
+    @original.points.has(point) or is_listed(@departures, point.hertz)
+  }
+  claim every point in @original.points {
+    @dipped.points.has(point) or is_listed(@departures, point.hertz)
+  }
+  claim if @departures.is_empty() { @dipped == @original }
+
+// The part that's furthest over its tolerance goes first, since its dip may save the others too.
+pub fn propose(original: Profile, parts: [Part], deepest: Depth) -> Proposal {
+  claim result.original == original
+  claim every departure in result.departures {
+    parts.has(departure.part) and departure.dip.depth <= deepest
+  }
+
+  var proposal = Proposal { original, dipped: original, departures: [] }
+  for part in parts.sorted_by(it => (-overload(it, original)).ordered_bits()) {
+    if part.can_take(part.response(proposal.dipped)) { continue }
+    width = Width.all.first_where(it => proposal.suits(part, it, deepest)) else continue
+    proposal.add(part, width, proposal.shallowest(part, width, deepest))
+  }
+
+  proposal
+}
+
+fn overload(part: Part, profile: Profile) -> F64 {
+  part.response(profile) / (part.tolerates else F64.infinity())
+}
+
+// A floor that's narrower than the resonance's peak would miss it as soon as the part drifted, so
+// it's only tried if there's no wider one.
+fn Proposal.suits(self, part: Part, width: Width, depth: Depth) -> Bool {
+  dip = Dip.around(part.hertz, width, depth)
+  covers_peak = F64(dip.floor_to - dip.floor_from) >= F64(part.hertz) / part.quality
+  meets_profile = dip.floor_to >= @original.start() and dip.floor_from <= @original.end()
+  (covers_peak or width == :whole) and meets_profile and @protects(part, dip)
+}
+
+fn Proposal.protects(self, part: Part, dip: Dip) -> Bool {
+  part.can_take(part.response(dip.cut(@dipped, @original)))
+}
+
+// Finds the least depth that protects the part, given that `deepest` does.
+fn Proposal.shallowest(self, part: Part, width: Width, deepest: Depth) -> Depth {
+  claim result <= deepest
+
+  var too_little: Tenths = 0, enough = deepest
+  while enough - too_little > 0.1 {
+    middle = Tenths.units((too_little.units + enough.units) / 2)
+    if @protects(part, Dip.around(part.hertz, width, middle)) {
+      enough = middle
+    } else {
+      too_little = middle
+    }
+  }
+
+  enough
+}
+
+// This is the only place where a dip is cut, and it lists the dip as it does so.
+fn Proposal.add(edit self, part: Part, width: Width, depth: Depth) {
+  dip = Dip.around(part.hertz, width, depth)
+  dipped = dip.cut(@dipped, @original)
+  lost = motion.integral(@dipped, 0) - motion.integral(dipped, 0)
+  @departures.push(Departure { part, width, dip, removed: lost / motion.integral(@original, 0) })
+  @dipped = dipped
+}
+
+pub fn Proposal.departure_for(self, part_id: Int) -> Departure? {
+  @departures.first_where(departure => departure.part.id == part_id)
+}
+
+// The frequencies that a departure changes, which stop at the profile's ends.
+pub fn Proposal.band(self, departure: Departure) -> (Hertz, Hertz) {
+  (max(departure.dip.from, @original.start()), min(departure.dip.to, @original.end()))
+}

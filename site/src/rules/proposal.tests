@@ -1,0 +1,73 @@
+import ./helpers { is_close, navmat, part_at, profile_from }
+import ./part { Quality }
+import ./segment { Point, decibels, nearest_hertz }
+
+test "a part that's safe, or has no tolerance, gets no dip" {
+  proposal = propose(navmat(), [part_at(200, 20.0, tolerates: 16.0), part_at(300, 50.0, id: 2)], 12)
+  expect proposal.departures.is_empty() and proposal.dipped == navmat()
+}
+
+test "a dip is the narrowest that works, and then the shallowest" {
+  part = part_at(200, 20.0, tolerates: 10.0)
+  proposal = propose(navmat(), [part], 12)
+  [departure] = proposal.departures else panic("there's one dip")
+  shallower = Dip { ..departure.dip, depth: departure.dip.depth - 0.1 }
+  narrower = Dip.around(200, Width.all[Int(departure.width) - 1], 12)
+  expect part.response(proposal.dipped) <= 10.0
+  expect part.response(shallower.cut(navmat(), navmat())) > 10.0
+  expect part.response(narrower.cut(navmat(), navmat())) > 10.0
+}
+
+test "a dip that wouldn't be enough isn't proposed" {
+  expect propose(navmat(), [part_at(200, 20.0, tolerates: 1.0)], 40).departures.is_empty()
+  expect propose(navmat(), [part_at(200, 20.0, tolerates: 10.0)], 3).departures.is_empty()
+  expect propose(navmat(), [part_at(9000, 20.0, tolerates: 5.0)], 40).departures.is_empty()
+}
+
+test "one dip serves two parts at the same frequency" {
+  parts = [part_at(200, 20.0, tolerates: 14.0), part_at(200, 20.0, tolerates: 10.0, id: 2)]
+  expect propose(navmat(), parts, 12).departures.map(it => it.part.id) == [2]
+}
+
+test "a departure's band stops where the profile does" {
+  part = part_at(2000, 20.0, tolerates: 14.0)
+  proposal = propose(navmat(), [part], 12)
+  expect proposal.band(proposal.departures[0]).1 == 2000 and proposal.dipped.end() == 2000
+}
+
+// A frequency between a profile's ends, on a logarithmic scale.
+fn along(profile: Profile, place: u8) -> Hertz {
+  ratio = F64(profile.end()) / F64(profile.start())
+  nearest_hertz(F64(profile.start()) * ratio.pow(F64(place) / 255.0))
+}
+
+// A part inside the profile that tolerates a little less than it feels, so that it needs a dip.
+fn fragile_part(profile: Profile, id: Int, place: u8, quality: Quality) -> Part {
+  part = part_at(along(profile, place), quality, id: id)
+  share = 0.5 + 0.15 * F64(id)
+  Part { ..part, tolerates: (part.response(profile) * share).clamp(0.001, 1e9) }
+}
+
+test "dips protect their parts, raise nothing, and go no deeper or wider than is listed" (
+  points: [Point; 4],
+  places: [(u8, Quality); 3],
+  deepest: Depth,
+) {
+  original = profile_from(points)
+  parts = List.filled_by(3, i => fragile_part(original, i, places[i].0, places[i].1))
+  proposal = propose(original, parts, deepest)
+  for departure in proposal.departures {
+    expect departure.part.can_take(departure.part.response(proposal.dipped))
+  }
+
+  frequencies =
+    proposal.dipped.points.map(it => it.hertz) + List.filled_by(256, i => along(original, u8(i)))
+  for hertz in frequencies {
+    listed = proposal.departures.filter(it => it.dip.spans(hertz)).map(it => it.dip.depth).max()
+    actual = decibels(original.level_at(F64(hertz)) / proposal.dipped.level_at(F64(hertz)))
+    expect -1e-6 <= actual <= F64(listed else 0) + 1e-6
+  }
+
+  kept = motion.integral(proposal.dipped, 0) / motion.integral(original, 0)
+  expect is_close(kept + proposal.departures.sum(it => it.removed), 1.0)
+}
