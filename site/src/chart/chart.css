@@ -1,0 +1,10 @@
+.chart {
+  padding: 0.75rem 0.5rem;
+  border-radius: 14px;
+  background: var(--scope);
+  color: var(--foreground);
+}
+
+svg { display: block; width: 100%; font-size: 12px; user-select: none; }
+.area { fill: var(--trace); fill-opacity: 0.13; }
+.profile { fill: none; stroke: var(--trace); stroke-width: 2.5; stroke-linejoin: round; }

@@ -1,0 +1,33 @@
+// The chart's grid lines and their labels.
+import ../rules/digits
+import ./scale { Frame, Tick }
+
+pub view Grid(frame: Frame) {
+  live has_minor_rows = frame.y.pixels_per_decade() > 50.0
+  live labels_minor_columns = frame.x.pixels_per_decade() > 150.0
+
+  <g class="grid" aria-hidden="true">
+    for tick in frame.x.ticks() key tick.value().bits() {
+      x = frame.x.place(tick.value())
+      <line class.major={tick.digit == 1} x1={x} x2={x} y1={frame.y.end} y2={frame.y.start}/>
+      if tick.digit == 1 or (@labels_minor_columns and tick.digit is 2 | 5) {
+        <text class="x-label" x={x} y={frame.y.start + 17.0}>{digits.plain(tick.value())}</text>
+      }
+    }
+    for tick in frame.y.ticks() key tick.value().bits() {
+      y = frame.y.place(tick.value())
+      if tick.digit == 1 or @has_minor_rows {
+        <line class.major={tick.digit == 1} x1={frame.x.start} x2={frame.x.end} y1={y} y2={y}/>
+      }
+      if tick.digit == 1 {
+        <text class="y-label" x={frame.x.start - 8.0} y={y + 4.0}>{level_label(tick)}</text>
+      }
+    }
+    <text class="unit" x={frame.x.start - 8.0} y={frame.y.end - 16.0}>"g²/Hz"</text>
+    <text class="unit" x={frame.x.start - 20.0} y={frame.y.start + 19.0}>"Hz"</text>
+  </g>
+}
+
+fn level_label(tick: Tick) -> Text {
+  if tick.exponent.abs() > 4 { "1e{tick.exponent}" } else { digits.plain(tick.value()) }
+}
