@@ -11,9 +11,12 @@
 :root, .dark {
   --scope: light-dark(#fff, #0c1a22);
   --trace: light-dark(#0b7285, #4fd8eb);
+  --good: light-dark(#15753c, #56d68a);
+  --close: light-dark(#c27a00, #f5b942);
+  --bad: light-dark(#c0262d, #ff7b7b);
 }
 
-body { background: light-dark(#f2f5f6, #060c10); }
+html, body { background: light-dark(#f2f5f6, #060c10); }
 
 .page { max-width: 1440px; margin-inline: auto; padding: 1rem 1.5rem 3rem; }
 
@@ -28,4 +31,22 @@ body { background: light-dark(#f2f5f6, #060c10); }
   h1 { display: flex; align-items: center; gap: 0.5rem; font-size: 1.35rem; }
   h1 svg { color: var(--trace); }
   p { margin: 0; color: var(--muted-foreground); }
+}
+
+.panel {
+  padding: 0.9rem 1rem;
+  border: 1px solid var(--border);
+  border-radius: 14px;
+  background: var(--card);
+
+  h2 { margin: 0; font-size: 1.05rem; }
+}
+
+.bench {
+  display: grid;
+  grid-template-columns: minmax(0, 1fr) 28rem;
+  gap: 1rem;
+  align-items: start;
+
+  > aside { display: grid; gap: 1rem; }
 }

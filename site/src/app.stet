@@ -1,6 +1,9 @@
 // A bench for planning a random vibration test.
 import icons { Icon }
+import widgets/toasts
 import ./chart/chart { Chart }
+import ./shaker_panel { ShakerPanel }
+import ./verdict { Verdict }
 
 view Page() {
   <div class="page">
@@ -12,6 +15,11 @@ view Page() {
     </header>
     <main class="bench">
       <Chart/>
+      <aside>
+        <Verdict/>
+        <ShakerPanel/>
+      </aside>
     </main>
+    <toasts.ToastList/>
   </div>
 }

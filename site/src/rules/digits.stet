@@ -1,4 +1,4 @@
-// Rounding and writing numbers by their significant digits.
+// Reading, rounding and writing numbers by their significant digits.
 
 // The power of ten of the value's first digit.
 fn magnitude(value: F64) -> Int { value.abs().log10().floor().to_int_clamped(-40, 40) }
@@ -31,6 +31,24 @@ pub fn signed(value: F64, places: Int = 1) -> Text {
   if size == (0.0).to_fixed(places) { return size }
   if value < 0.0 { "-{size}" } else { "+{size}" }
 }
+
+// Reads a number whose decimal mark is a point or a comma. One such as 2,200 is refused, since
+// readers in different countries would take it for sizes a thousand times apart.
+pub fn read(typed: Str) -> F64? {
+  text = typed.trim()
+  if text.cut(',') is (whole, some(rest)) and rest.size == 3 and (whole.to_int() else 0) != 0 {
+    return none
+  }
+
+  number = try text.replace(",", ".").to_float()
+  if number.is_finite() { number } else { none }
+}
+
+expect [read(" 0.04 "), read("0,040"), read("4e-2"), read(".04")].all(it => it == 0.04)
+
+expect [read("2,200"), read("1,000,000"), read("200 N"), read("NaN"), read("")].all(
+  it => it is none
+)
 
 expect round(0.019952623, 3) == 0.02 and round(1234.5, 2) == 1200.0
 expect round(0.1 + 0.2, 10) == 0.3

@@ -5,8 +5,12 @@ import ./motion
 import ./profile { Profile }
 import ./segment { decibels }
 
-pub type Positive = F64 where 0.001 <= it <= 1e9
-pub type Kilograms = F64 where 0.0 <= it <= 1e6
+pub const least_limit = 0.001
+pub const most_limit = 1e9
+pub const most_kilograms = 1e6
+
+pub type Positive = F64 where least_limit <= it <= most_limit
+pub type Kilograms = F64 where 0.0 <= it <= most_kilograms
 
 // How many times its root mean square a random signal's peaks are taken to be.
 pub type Sigma = F64 where 1.0 <= it <= 10.0

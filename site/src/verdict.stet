@@ -1,0 +1,59 @@
+// Says whether the shaker can run the test, and by what margin.
+import icons { Icon }
+import unicode
+import ./bench
+import ./rules/shaker { Check, Headroom }
+
+pub view Verdict() {
+  <div class="verdict" data-verdict={bench.verdict} role="status">
+    match bench.verdict {
+      :passed => <Icon name={icons.circle_check}/>
+      :failed => <Icon name={icons.circle_x}/>
+      :unchecked => <Icon name={icons.circle_dashed}/>
+    }
+    <div>
+      <h2>{headline(bench.verdict)}</h2>
+      <p>{explanation(bench.verdict, bench.checks)}</p>
+    </div>
+  </div>
+}
+
+table headline(verdict: shaker.Verdict) -> Str {
+  :passed    => "The shaker can run it"
+  :failed    => "The shaker can't run it"
+  :unchecked => "Not checked yet"
+}
+
+fn explanation(verdict: shaker.Verdict, checks: [Check]) -> Text {
+  entered = checks.count(check => check.allowed is not none)
+  broken = checks.filter(check => not check.is_met()).map(check => check.limit)
+  room = shaker.headroom(checks)
+  match verdict {
+    :unchecked => "Enter at least one of the shaker's limits."
+    :passed => {
+      met = if entered == checks.size {
+        "All {entered} limits are met."
+      } else {
+        "Every limit that's entered is met ({entered} of {checks.size})."
+      }
+
+      if room is some(spare) { "{met} {spare_room(spare)}" } else { met }
+    }
+    :failed => {
+      names = "Past the limit: {broken.map(limit => unicode.lower(limit.label)).join(", ")}."
+      is_only_too_strong = broken.all(limit => limit.follows_level())
+      if is_only_too_strong and room is some(lack) { "{names} {missing_room(lack)}" } else { names }
+    }
+  }
+}
+
+// Both of these round toward the safe side, so that following the advice passes.
+fn spare_room(room: Headroom) -> Text {
+  gain = (room.gain_db.abs() * 10.0).floor() / 10.0
+  "{room.limit.label} has {gain.to_fixed(1)} dB to spare."
+}
+
+fn missing_room(room: Headroom) -> Text {
+  cut = (room.gain_db.abs() * 10.0).ceil() / 10.0
+  "It would fit {cut.to_fixed(1)} dB lower."
+}
