@@ -1,12 +1,13 @@
 // A bench for planning a random vibration test.
 import icons { Icon }
 import widgets/toasts
+import ./bench
 import ./chart/chart { Chart }
 import ./shaker_panel { ShakerPanel }
 import ./verdict { Verdict }
 
 view Page() {
-  <div class="page">
+  <div class="page" on.keydown.escape={bench.drop_draft()}>
     <header class="masthead">
       <hgroup>
         <h1><Icon name={icons.activity}/>"Shaker Test Profile"</h1>

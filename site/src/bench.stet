@@ -4,9 +4,13 @@ import ./rules/presets
 import ./rules/setup { Setup }
 import ./rules/shaker { Limit }
 
-live store = storage.slot("setup", presets.first_visit())
+live store = storage.slot("setup", presets.first_visit(), on.outside_change: drop_draft())
 
-pub live setup = @store.value
+// A change that's shown but not yet kept, such as a drag.
+var draft: Setup? = none
+
+pub live has_draft = @draft is not none
+pub live setup = @draft else @store.value
 
 // The profile that's judged and exported.
 pub live tested = @setup.profile
@@ -18,5 +22,17 @@ pub live verdict = @setup.shaker.judge(@demand)
 pub fn change(make_change: fn(edit Setup)) {
   var next = copy @store.value
   make_change(edit next)
+  keep(next)
+}
+
+pub fn show_draft(next: Setup) { @draft = next }
+pub fn drop_draft() { @draft = none }
+
+pub fn keep_draft() {
+  if @draft is some(next) { keep(copy next) }
+}
+
+fn keep(next: Setup) {
+  @draft = none
   @store.set(next)
 }

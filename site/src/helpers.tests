@@ -9,3 +9,40 @@ pub fn verdict(tab: BrowserTab) -> List<Text> { tab.texts(css(".verdict h2, .ver
 
 // What the test needs of each limit, from force down to the highest frequency.
 pub fn demands(tab: BrowserTab) -> List<Text> { tab.texts(css(".needed strong")) }
+
+pub const plot = css("#plot")
+
+// Each corner on the chart, as in "20 Hz, 0.01 g²/Hz".
+pub fn corners(tab: BrowserTab) -> List<Text> {
+  List.filled_by(tab.count(css(".corner [id]")), index => {
+    label = tab.name_of(css("#corner-{index}"))
+    Text(label.cut_text(": ").1 else label)
+  })
+}
+
+// Finds a frequency and a level on the chart as a person would, by the labels on its axes.
+pub fn locate(tab: BrowserTab, hertz: F64, level: F64) -> (F64, F64) {
+  x = (label_place(tab, "x", "100"), label_place(tab, "x", "1000"))
+  y = (label_place(tab, "y", "0.01"), label_place(tab, "y", "0.1"))
+  (x.0 + (x.1 - x.0) * (hertz / 100.0).log10(), y.0 + (y.1 - y.0) * (level / 0.01).log10())
+}
+
+fn label_place(tab: BrowserTab, axis: Str, label: Str) -> F64 {
+  number_in(tab, css(".{axis}-label", text: label), axis)
+}
+
+pub fn number_in(tab: BrowserTab, target: Str, attribute: Str) -> F64 {
+  tab.attribute(target, attribute)?.to_float() else panic("{target} has no number in {attribute}")
+}
+
+pub fn aim_at(tab: BrowserTab, hertz: F64, level: F64) {
+  (x, y) = locate(tab, hertz, level)
+  tab.point_at(plot, x, y)
+}
+
+pub fn drag(tab: BrowserTab, from: (F64, F64), to: (F64, F64)) {
+  aim_at(tab, from.0, from.1)
+  tab.pointer_down()
+  aim_at(tab, to.0, to.1)
+  tab.pointer_up()
+}

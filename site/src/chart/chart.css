@@ -5,6 +5,11 @@
   color: var(--foreground);
 }
 
-svg { display: block; width: 100%; font-size: 12px; user-select: none; }
+svg { display: block; width: 100%; font-size: 12px; user-select: none; touch-action: none; }
+.can-add { cursor: copy; }
+.can-grab { cursor: grab; }
+.grabbing { cursor: grabbing; }
+
 .area { fill: var(--trace); fill-opacity: 0.13; }
 .profile { fill: none; stroke: var(--trace); stroke-width: 2.5; stroke-linejoin: round; }
+.hint { margin: 0.4rem 1rem 0; font-size: 0.85rem; color: var(--muted-foreground); }

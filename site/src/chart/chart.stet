@@ -1,13 +1,47 @@
 // The spectrum, on logarithmic axes.
 import page
 import ../bench
+import ../rules/segment { Point, nearest_level }
+import ./aim { Spot, Target }
+import ./corners { Corners, NewCorner }
+import ./drag
 import ./grid { Grid }
 import ./scale { Frame }
 
 // The drawing is as many units wide as it is pixels, so that its text is one size on any screen.
 var width = 800.0
 
-live frame = Frame.fitting(bench.setup.profile, [], [], @width)
+// Where the mouse is, while it's over the chart.
+var mouse: Spot? = none
+
+live frame = drag.current?.frame else Frame.fitting(bench.setup.profile, [], [], @width)
+
+live aimed_at: Target? = if drag.current is some(held) {
+  :corner(held.index)
+} else if @mouse is some(spot) {
+  target_at(spot, is_finger: false)
+} else {
+  none
+}
+
+fn target_at(spot: Spot, is_finger: Bool = false) -> Target? {
+  aim.target_at(spot, bench.setup.profile, @frame, if is_finger { 24.0 } else { 14.0 })
+}
+
+fn spot_of(event: PointerEvent) -> Spot {
+  Spot { x: event.x * @width / event.width, y: event.y * @width / event.width }
+}
+
+fn press(event: PointerEvent) {
+  if event.button != 0 { return }
+  target = target_at(spot_of(event), is_finger: event.touch) else return
+  drag.begin(target, event.id, spot_of(event), @frame)
+}
+
+fn move(event: PointerEvent) {
+  @mouse = if event.touch { none } else { spot_of(event) }
+  drag.follow(event.id, spot_of(event))
+}
 
 pub view Chart() {
   task follow_width {
@@ -20,10 +54,29 @@ pub view Chart() {
       viewBox="0 0 {@width} {@frame.y.start + 30.0}"
       role="group"
       aria-label="Spectrum chart"
+      class.can-add={@aimed_at is some(:line(_))}
+      class.can-grab={@aimed_at is some(:corner(_))}
+      class.grabbing={bench.has_draft}
+      on.pointerdown={press(event)}
+      on.pointermove={move(event)}
+      on.pointerup={drag.finish(event.id)}
+      on.pointercancel={drag.cancel(event.id)}
+      on.pointerleave={@mouse = none}
     >
       <Grid frame={@frame}/>
       <polygon class="area" points={@frame.area(bench.setup.profile)}/>
       <polyline class="profile" points={@frame.line(bench.setup.profile)}/>
+      <Corners
+        frame={@frame}
+        active={if @aimed_at is some(:corner(index)) { index } else { none }}
+      />
+      if @aimed_at is some(:line(hertz)) {
+        level = nearest_level(bench.setup.profile.level_at(F64(hertz)))
+        <NewCorner point={Point { hertz, level }} frame={@frame}/>
+      }
     </svg>
+    <p class="hint">
+      "Drag a corner, or press on the line to add one. The arrow keys nudge a corner, and Delete removes it."
+    </p>
   </section>
 }

@@ -20,7 +20,7 @@ pub view Grid(frame: Frame) {
         <line class.major={tick.digit == 1} x1={frame.x.start} x2={frame.x.end} y1={y} y2={y}/>
       }
       if tick.digit == 1 {
-        <text class="y-label" x={frame.x.start - 8.0} y={y + 4.0}>{level_label(tick)}</text>
+        <text class="y-label" x={frame.x.start - 8.0} y={y} dy="4">{level_label(tick)}</text>
       }
     }
     <text class="unit" x={frame.x.start - 8.0} y={frame.y.end - 16.0}>"g²/Hz"</text>

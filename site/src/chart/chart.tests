@@ -1,0 +1,89 @@
+import test_tabs { css, open_tab }
+import ../helpers { aim_at, corners, demands, drag, locate, number_in, plot, verdict }
+
+with test_tabs
+
+const example: List<Text> = [
+  "20 Hz, 0.01 g²/Hz",
+  "80 Hz, 0.04 g²/Hz",
+  "350 Hz, 0.04 g²/Hz",
+  "2000 Hz, 0.007 g²/Hz",
+]
+
+test "a corner is drawn where the axes say it is, and slopes are labeled" {
+  tab = open_tab("/")
+  (x, y) = locate(tab, 350.0, 0.04)
+  expect corners(tab) == example
+  expect number_in(tab, css("#corner-2"), "cx").is_near(x, 0.01)
+  expect number_in(tab, css("#corner-2"), "cy").is_near(y, 0.01)
+  expect tab.texts(css(".slope")) == ["+3.0 dB/oct", "-3.0 dB/oct"]
+}
+
+test "the totals and the verdict follow a corner while it's dragged" {
+  tab = open_tab("/")
+  aim_at(tab, 2000.0, 0.007)
+  tab.pointer_down()
+  aim_at(tab, 2000.0, 0.06)
+  expect corners(tab)[3] == "2000 Hz, 0.06 g²/Hz" and demands(tab)[1] == "9.91 g rms"
+  expect verdict(tab)[0] == "The shaker can't run it"
+  tab.pointer_up()
+  tab.reload()
+  expect corners(tab)[3] == "2000 Hz, 0.06 g²/Hz"
+}
+
+test "a corner can't be dragged past its neighbor" {
+  tab = open_tab("/")
+  drag(tab, (80.0, 0.04), (1000.0, 0.02))
+  expect corners(tab)[1..3] == ["349.99 Hz, 0.02 g²/Hz", "350 Hz, 0.04 g²/Hz"]
+}
+
+test "a press on the line adds a breakpoint, and the totals stay" {
+  tab = open_tab("/")
+  before = demands(tab)
+  drag(tab, (40.0, 0.021), (40.0, 0.021))
+  expect corners(tab)[1] == "40 Hz, 0.02 g²/Hz" and corners(tab).size == 5
+  expect demands(tab) == before
+}
+
+test "a press on a corner, or away from the line, changes nothing" {
+  tab = open_tab("/")
+  drag(tab, (83.0, 0.042), (83.5, 0.042))
+  drag(tab, (200.0, 0.002), (300.0, 0.004))
+  expect corners(tab) == example
+}
+
+test "Escape calls off a drag, along with the breakpoint that it added" {
+  tab = open_tab("/")
+  aim_at(tab, 40.0, 0.02)
+  tab.pointer_down()
+  aim_at(tab, 50.0, 0.005)
+  expect corners(tab)[1] == "50 Hz, 0.005 g²/Hz"
+  tab.press("escape")
+  aim_at(tab, 60.0, 0.005)
+  tab.pointer_up()
+  expect corners(tab) == example
+}
+
+test "a second finger doesn't take over a drag, and an interrupted one is called off" {
+  tab = open_tab("/")
+  (first, moved, second) =
+    (locate(tab, 80.0, 0.04), locate(tab, 60.0, 0.02), locate(tab, 350.0, 0.04))
+  tab.finger_down(plot, first.0, first.1)
+  tab.finger_move(plot, moved.0, moved.1)
+  tab.finger_down(plot, second.0, second.1, finger: 2)
+  tab.finger_move(plot, second.0 + 40.0, second.1 + 40.0, finger: 2)
+  tab.finger_up(finger: 2)
+  expect corners(tab)[1..3] == ["60 Hz, 0.02 g²/Hz", "350 Hz, 0.04 g²/Hz"]
+  tab.cancel_touch()
+  expect corners(tab) == example
+}
+
+test "the keys nudge the corner that was pressed, and remove all but two" {
+  tab = open_tab("/")
+  drag(tab, (2000.0, 0.007), (2000.0, 0.007))
+  tab.press("up")
+  tab.press("left")
+  expect corners(tab)[3] == "1890 Hz, 0.00785 g²/Hz"
+  for _ in 0..3 { tab.press("delete") }
+  expect corners(tab) == example[..2]
+}
