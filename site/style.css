@@ -40,6 +40,34 @@ html, body { background: light-dark(#f2f5f6, #060c10); }
   background: var(--card);
 
   h2 { margin: 0; font-size: 1.05rem; }
+  > p { margin: 0; }
+
+  > header {
+    display: flex;
+    flex-wrap: wrap;
+    align-items: center;
+    justify-content: space-between;
+    gap: 0.5rem 1rem;
+    margin-bottom: 0.7rem;
+  }
+}
+
+.color-1 { --part: light-dark(#7048e8, #b197fc); }
+.color-2 { --part: light-dark(#c75c00, #ffb054); }
+.color-3 { --part: light-dark(#c2258a, #f78ac8); }
+.color-4 { --part: light-dark(#5c850d, #b4e05a); }
+.color-5 { --part: light-dark(#1c64d6, #74a9fc); }
+.color-0 { --part: light-dark(#85663d, #d9c09a); }
+
+.swatch {
+  display: inline-block;
+  flex: none;
+  width: 0.6rem;
+  height: 0.6rem;
+  border-radius: 2px;
+  background: var(--part);
+  rotate: 45deg;
+  print-color-adjust: exact;
 }
 
 .bench {
@@ -48,5 +76,6 @@ html, body { background: light-dark(#f2f5f6, #060c10); }
   gap: 1rem;
   align-items: start;
 
-  > aside { display: grid; gap: 1rem; }
+  > * { grid-column: 1; }
+  > aside { position: sticky; top: 1rem; grid-area: 1 / 2 / span 4; display: grid; gap: 0.75rem; }
 }

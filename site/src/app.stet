@@ -3,6 +3,7 @@ import icons { Icon }
 import widgets/toasts
 import ./bench
 import ./chart/chart { Chart }
+import ./parts/parts_panel { PartsPanel }
 import ./shaker_panel { ShakerPanel }
 import ./verdict { Verdict }
 
@@ -20,6 +21,7 @@ view Page() {
         <Verdict/>
         <ShakerPanel/>
       </aside>
+      <PartsPanel/>
     </main>
     <toasts.ToastList/>
   </div>

@@ -46,3 +46,6 @@ pub fn drag(tab: BrowserTab, from: (F64, F64), to: (F64, F64)) {
   aim_at(tab, to.0, to.1)
   tab.pointer_up()
 }
+
+// What each part feels.
+pub fn responses(tab: BrowserTab) -> List<Text> { tab.texts(css(".feels strong")) }

@@ -7,8 +7,11 @@ import ./profile { Profile }
 import ./segment { Hertz, Segment }
 import ./shaker { Positive }
 
-// How many times the table's motion is amplified at the resonance.
-pub type Quality = F64 where 1.0 <= it <= 1000.0
+pub const least_quality = 1.0
+pub const most_quality = 1000.0
+
+// The part's Q, which is about how many times it amplifies the table's motion at its resonance.
+pub type Quality = F64 where least_quality <= it <= most_quality
 
 // `tolerates` is the most that the part should feel, in g rms.
 pub data Part { key id: Int, name: Text, hertz: Hertz, quality: Quality, tolerates: Positive? }
@@ -19,6 +22,9 @@ const samples: List<(F64, F64)> = [
   (0.0694318442029737, 0.1739274225687269), (0.3300094782075719, 0.3260725774312731),
   (0.6699905217924281, 0.3260725774312731), (0.9305681557970263, 0.1739274225687269),
 ]
+
+// Which of the style sheet's six colors the part is drawn in.
+pub fn Part.color(self) -> Int { @id.floor_mod(6) }
 
 // The square of the transmissibility, which turns the table's level into the part's.
 pub fn Part.power_gain(self, frequency: F64) -> F64 {

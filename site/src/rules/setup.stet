@@ -1,8 +1,10 @@
 // Everything that the person enters. The rest of the page is worked out from this.
 import json { Json }
+import ./digits
 import ./dip { Depth }
 import ./part { Part }
 import ./profile { Profile }
+import ./segment { nearest_hertz }
 import ./shaker { Load, Shaker, Sigma }
 
 // `profile` is always the original. Dips are proposed afresh from it, and are never saved in it.
@@ -17,3 +19,19 @@ pub data Setup {
 }
 
 pub Setup is Json
+
+pub fn Setup.free_part_id(self) -> Int {
+  claim every part in @parts { part.id != result }
+
+  var id = 1
+  while @parts.any(part => part.id == id) { id += 1 }
+  id
+}
+
+// A new part starts in the middle of the profile, with the Q that's usually assumed.
+pub fn Setup.add_part(edit self) {
+  id = @free_part_id()
+  middle = (F64(@profile.start()) * F64(@profile.end())).sqrt()
+  hertz = nearest_hertz(digits.round(middle, 2))
+  @parts.push(Part { id, name: "Part {id}", hertz, quality: 10.0, tolerates: none })
+}

@@ -1,0 +1,46 @@
+// The figures that are expected here were worked out separately, by summing thin slices.
+import test_tabs { css, open_tab }
+import ../helpers { enter, responses }
+
+with test_tabs
+
+test "each part shows what it will feel" {
+  tab = open_tab("/")
+  expect responses(tab) == ["9.32 g rms", "23.7 g rms"]
+  expect tab.texts(css(".part .percent")) == ["78%", "182%"]
+  expect tab.texts(css(".part dd"))
+    == ["28.0 g", "±0.35 mm", "9.38 g rms", "71.1 g", "±0.046 mm", "23.4 g rms"]
+}
+
+test "a new part can be named and tuned, and the others are left alone" {
+  tab = open_tab("/")
+  tab.click("Add a part")
+  expect tab.is_focused("Name of Part 3") and responses(tab)[2] == "11.2 g rms"
+  enter(tab, "Name of Part 3", " Relay ")
+  enter(tab, "Resonance of Relay", "300")
+  enter(tab, "Q of Relay", "40")
+  expect responses(tab) == ["9.32 g rms", "23.7 g rms", "27.4 g rms"]
+}
+
+test "a part above the profile feels about what the table does" {
+  tab = open_tab("/")
+  enter(tab, "Resonance of Circuit board", "5000")
+  expect responses(tab)[0] == "6.26 g rms" and tab.texts(css(".part dd"))[2] == "out of band"
+}
+
+test "a blank name or a Q of zero is refused, but a tolerance may be cleared" {
+  tab = open_tab("/")
+  enter(tab, "Name of Crystal", "  ")
+  enter(tab, "Q of Crystal", "0")
+  expect tab.value("Name of Crystal") == "Crystal" and tab.value("Q of Crystal") == "25"
+  enter(tab, "Tolerance of Crystal", "")
+  expect tab.texts(css(".part .percent")) == ["78%"]
+}
+
+test "parts can all be removed" {
+  tab = open_tab("/")
+  tab.click("Remove Circuit board")
+  expect responses(tab) == ["23.7 g rms"]
+  tab.click("Remove Crystal")
+  expect tab.has_text(css(".parts"), "Add a part with its resonant frequency")
+}
