@@ -1,7 +1,8 @@
 // What a pointer on the chart is aiming at, and where a drag or an arrow key takes a corner.
 import ../rules/digits
-import ../rules/profile { Profile }
+import ../rules/part { Part }
 import ../rules/segment { Hertz, Point, nearest_hertz, nearest_level, power_ratio }
+import ../rules/setup { Setup }
 import ./scale { Frame, Scale }
 
 // How near a drag has to come to a round number to stick to it, in pixels.
@@ -9,7 +10,7 @@ const stickiness = 3.0
 
 pub data Spot { x: F64, y: F64 }
 
-pub type Target = corner(Size) | line(Hertz)
+pub type Target = corner(Size) | line(Hertz) | resonance(Size)
 
 pub fn Spot.distance(self, other: Spot) -> F64 { (@x - other.x).hypot(@y - other.y) }
 
@@ -17,11 +18,23 @@ pub fn spot_of(point: Point, frame: Frame) -> Spot {
   Spot { x: frame.x.place(F64(point.hertz)), y: frame.y.place(point.level) }
 }
 
+// A part's handle is just above the plot.
+pub fn handle_of(part: Part, frame: Frame) -> Spot {
+  Spot { x: frame.x.place(F64(part.hertz)), y: frame.y.end - 14.0 }
+}
+
 // A corner that's within `reach` wins over the line that runs through it.
-pub fn target_at(spot: Spot, profile: Profile, frame: Frame, reach: F64) -> Target? {
-  corners = profile.points.map(point => spot_of(point, frame))
-  nearest = try index_of_nearest(corners, spot)
-  if corners[nearest].distance(spot) <= reach { return :corner(nearest) }
+pub fn target_at(spot: Spot, setup: Setup, frame: Frame, reach: F64) -> Target? {
+  corners = setup.profile.points.map(point => spot_of(point, frame))
+  handles = corners + setup.parts.map(part => handle_of(part, frame))
+  nearest = try index_of_nearest(handles, spot)
+  if handles[nearest].distance(spot) <= reach {
+    return if nearest < corners.size {
+      :corner(nearest)
+    } else {
+      :resonance(nearest - corners.size)
+    }
+  }
 
   feet = List.filled_by(corners.size - 1, i => foot(spot, corners[i], corners[i + 1]))
   on_line = feet[try index_of_nearest(feet, spot)]
@@ -42,7 +55,7 @@ fn foot(spot: Spot, a: Spot, b: Spot) -> Spot {
 }
 
 // The value at a pixel, to three digits, unless one of `favorites` or a grid line is very near.
-pub fn snapped(scale: Scale, pixel: F64, favorites: [F64]) -> F64 {
+fn snapped(scale: Scale, pixel: F64, favorites: [F64]) -> F64 {
   magnets = favorites + scale.ticks().map(tick => tick.value())
   magnets.first_where(value => (scale.place(value) - pixel).abs() <= stickiness)
     else digits.round(scale.value_at(pixel), 3)
@@ -53,28 +66,32 @@ pub fn snapped(scale: Scale, pixel: F64, favorites: [F64]) -> F64 {
 pub fn dragged(start: Point, spot: Spot, neighbors: [Point], frame: Frame) -> Point {
   levels = [F64(start.level)] + neighbors.map(point => F64(point.level))
   Point {
-    hertz: nearest_hertz(snapped(frame.x, spot.x, [F64(start.hertz)])),
+    hertz: dragged_hertz(start.hertz, spot, frame),
     level: nearest_level(snapped(frame.y, spot.y, levels)),
   }
 }
 
-// An arrow key moves a corner by a twelfth of an octave, or by half a decibel.
-pub fn nudged(point: Point, key: Str) -> Point? {
-  match key {
-    "ArrowLeft" => Point { ..point, hertz: stepped(point.hertz, -1.0) }
-    "ArrowRight" => Point { ..point, hertz: stepped(point.hertz, 1.0) }
-    "ArrowUp" => Point {
-      ..point,
-      level: nearest_level(digits.round(point.level * power_ratio(0.5), 3)),
-    }
-    "ArrowDown" => Point {
-      ..point,
-      level: nearest_level(digits.round(point.level * power_ratio(-0.5), 3)),
-    }
-    else => none
-  }
+pub fn dragged_hertz(start: Hertz, spot: Spot, frame: Frame) -> Hertz {
+  nearest_hertz(snapped(frame.x, spot.x, [F64(start)]))
 }
 
-fn stepped(hertz: Hertz, twelfths: F64) -> Hertz {
+// An arrow key moves a corner by a twelfth of an octave, or by half a decibel.
+pub fn nudged(point: Point, key: Str) -> Point? {
+  gain_db = match key {
+    "ArrowUp" => 0.5
+    "ArrowDown" => -0.5
+    else => return Point { ..point, hertz: try stepped(point.hertz, key) }
+  }
+
+  Point { ..point, level: nearest_level(digits.round(point.level * power_ratio(gain_db), 3)) }
+}
+
+pub fn stepped(hertz: Hertz, key: Str) -> Hertz? {
+  twelfths = match key {
+    "ArrowLeft" => -1.0
+    "ArrowRight" => 1.0
+    else => return none
+  }
+
   nearest_hertz(digits.round(F64(hertz) * (twelfths / 12.0).exp2(), 3))
 }

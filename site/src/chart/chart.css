@@ -5,7 +5,10 @@
   color: var(--foreground);
 }
 
-svg { display: block; width: 100%; font-size: 12px; user-select: none; touch-action: none; }
+header { display: flex; flex-wrap: wrap; justify-content: space-between; gap: 0.4rem 1rem; margin-inline: 1rem; }
+header label { font-size: 0.9rem; }
+
+svg { display: block; overflow: visible; width: 100%; font-size: 12px; user-select: none; touch-action: none; }
 .can-add { cursor: copy; }
 .can-grab { cursor: grab; }
 .grabbing { cursor: grabbing; }

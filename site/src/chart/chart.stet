@@ -6,6 +6,8 @@ import ./aim { Spot, Target }
 import ./corners { Corners, NewCorner }
 import ./drag
 import ./grid { Grid }
+import ./legend { Legend }
+import ./resonances { Resonances, ResponseCurves }
 import ./scale { Frame }
 
 // The drawing is as many units wide as it is pixels, so that its text is one size on any screen.
@@ -14,10 +16,25 @@ var width = 800.0
 // Where the mouse is, while it's over the chart.
 var mouse: Spot? = none
 
-live frame = drag.current?.frame else Frame.fitting(bench.setup.profile, [], [], @width)
+var shows_responses = true
+
+// The axes make room for each part's peak.
+live peaks = if @shows_responses {
+  bench.setup.parts.map(part => part.peak_level(bench.setup.profile))
+} else {
+  []
+}
+
+live resonances = bench.setup.parts.map(part => F64(part.hertz))
+
+live frame =
+  drag.current?.frame else Frame.fitting(bench.setup.profile, @resonances, @peaks, @width)
 
 live aimed_at: Target? = if drag.current is some(held) {
-  :corner(held.index)
+  match held.grip {
+    :corner(index, _) => :corner(index)
+    :resonance(index, _) => :resonance(index)
+  }
 } else if @mouse is some(spot) {
   target_at(spot, is_finger: false)
 } else {
@@ -25,7 +42,7 @@ live aimed_at: Target? = if drag.current is some(held) {
 }
 
 fn target_at(spot: Spot, is_finger: Bool = false) -> Target? {
-  aim.target_at(spot, bench.setup.profile, @frame, if is_finger { 24.0 } else { 14.0 })
+  aim.target_at(spot, bench.setup, @frame, if is_finger { 24.0 } else { 14.0 })
 }
 
 fn spot_of(event: PointerEvent) -> Spot {
@@ -49,13 +66,19 @@ pub view Chart() {
   }
 
   <section class="chart dark" aria-label="Spectrum">
+    <header>
+      <Legend/>
+      <label>
+        <input type="checkbox" role="switch" checked={edit @shows_responses}/>"Parts' curves"
+      </label>
+    </header>
     <svg
       id="plot"
       viewBox="0 0 {@width} {@frame.y.start + 30.0}"
       role="group"
       aria-label="Spectrum chart"
       class.can-add={@aimed_at is some(:line(_))}
-      class.can-grab={@aimed_at is some(:corner(_))}
+      class.can-grab={@aimed_at is some(:corner(_) | :resonance(_))}
       class.grabbing={bench.has_draft}
       on.pointerdown={press(event)}
       on.pointermove={move(event)}
@@ -65,6 +88,16 @@ pub view Chart() {
     >
       <Grid frame={@frame}/>
       <polygon class="area" points={@frame.area(bench.setup.profile)}/>
+      <clipPath id="plot-area">
+        <rect x="0" y={@frame.y.end} width={@width} height={@frame.y.start - @frame.y.end}/>
+      </clipPath>
+      if @shows_responses {
+        <g clip-path="url(#plot-area)"><ResponseCurves frame={@frame}/></g>
+      }
+      <Resonances
+        frame={@frame}
+        active={if @aimed_at is some(:resonance(index)) { index } else { none }}
+      />
       <polyline class="profile" points={@frame.line(bench.setup.profile)}/>
       <Corners
         frame={@frame}

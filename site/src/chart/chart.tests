@@ -1,5 +1,7 @@
 import test_tabs { css, open_tab }
-import ../helpers { aim_at, corners, demands, drag, locate, number_in, plot, verdict }
+import ../helpers {
+  aim_at, corners, demands, drag, drawn_level, locate, number_in, plot, responses, verdict,
+}
 
 with test_tabs
 
@@ -86,4 +88,24 @@ test "the keys nudge the corner that was pressed, and remove all but two" {
   expect corners(tab)[3] == "1890 Hz, 0.00785 g²/Hz"
   for _ in 0..3 { tab.press("delete") }
   expect corners(tab) == example[..2]
+}
+
+test "a part's curve is the profile times its gain, and can be hidden" {
+  tab = open_tab("/")
+  board = css(".response.color-1")
+  expect drawn_level(tab, board, 140.0).is_near(0.04 * 101.0, 0.1)
+  expect drawn_level(tab, board, 198.0).is_near(0.04, 0.001)
+  tab.click("Parts' curves")
+  expect tab.count(board) == 0 and tab.texts(css(".y-label")) == ["0.01", "0.1"]
+}
+
+test "a resonance can be dragged or nudged along the top of the chart" {
+  tab = open_tab("/")
+  tab.hover(css("#resonance-0"))
+  tab.pointer_down()
+  aim_at(tab, 200.0, 1.0)
+  tab.pointer_up()
+  expect tab.value("Resonance of Circuit board") == "200" and responses(tab)[0] == "11.2 g rms"
+  tab.press("right")
+  expect tab.value("Resonance of Circuit board") == "212" and corners(tab) == example
 }

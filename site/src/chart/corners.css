@@ -3,9 +3,4 @@ circle { fill: var(--scope); stroke: var(--trace); stroke-width: 2.5; outline: n
 circle:focus { stroke: var(--foreground); }
 .new circle { fill: var(--scope); stroke-dasharray: 3 2.5; stroke-width: 2; }
 
-.tag { display: none; pointer-events: none; }
-.active .tag, circle:focus + .tag { display: block; }
-.tag rect { fill: var(--foreground); }
-.tag text { fill: var(--scope); font-weight: 600; text-anchor: middle; }
-
 .slope { fill: var(--trace); font-size: 11px; text-anchor: middle; }

@@ -2,8 +2,9 @@
 import ../bench
 import ../rules/digits
 import ../rules/segment { Point, Segment }
-import ./aim { Spot }
+import ./aim
 import ./scale { Frame }
+import ./tag { Tag }
 
 pub view Corners(frame: Frame, active: Size?) {
   for index, line in bench.setup.profile.segments() key index { <Slope line={line} frame={frame}/> }
@@ -49,17 +50,6 @@ pub view NewCorner(point: Point, frame: Frame) {
   <g class="corner new active" aria-hidden="true">
     <circle cx={spot.x} cy={spot.y} r="6"/>
     <Tag spot={spot} frame={frame} text="Add at {digits.plain(F64(point.hertz))} Hz"/>
-  </g>
-}
-
-// A label above a spot, which stays inside the chart.
-view Tag(spot: Spot, frame: Frame, text: Str) {
-  half = F64(text.char_count()) * 3.4 + 8.0
-  x = max(half, min(spot.x, frame.x.end + 16.0 - half))
-
-  <g class="tag" aria-hidden="true">
-    <rect x={x - half} y={spot.y - 35.0} width={half * 2.0} height="22" rx="6"/>
-    <text x={x} y={spot.y - 20.0}>{text}</text>
   </g>
 }
 

@@ -1,18 +1,23 @@
 // The drag that's under way on the chart. It changes a draft, so that it's one step to undo and can
 // be called off.
 import ../bench
-import ../rules/segment { Point }
+import ../rules/segment { Hertz, Point }
+import ../rules/setup { Setup }
 import ./aim { Spot, Target }
 import ./scale { Frame }
 
 // A press that moves less than this many pixels is a click, and moves nothing.
 const slack = 3.0
 
+// What's held, by its index and where it was at first.
+pub type Grip = corner(Size, Point) | resonance(Size, Hertz)
+
 // `frame` is the one from when the drag began, since axes that rescaled would run from the pointer.
+// `handle` is where the thing that's held was drawn then.
 pub data Drag {
   pointer: Int,
-  index: Size,
-  start: Point,
+  grip: Grip,
+  handle: Spot,
   pressed_at: Spot,
   frame: Frame,
   has_moved: Bool = false,
@@ -27,13 +32,25 @@ pub live current = if bench.has_draft { @latest } else { none }
 pub fn begin(target: Target, pointer: Int, spot: Spot, frame: Frame) {
   if @current is not none { return }
   var setup = copy bench.setup
-  index = match target {
-    :corner(corner) => corner
-    :line(hertz) => setup.profile.split(hertz) else return
+  (grip, handle) = match target {
+    :corner(index) => hold_corner(setup, index, frame)
+    :line(hertz) => {
+      index = setup.profile.split(hertz) else return
+      hold_corner(setup, index, frame)
+    }
+    :resonance(index) => {
+      part = setup.parts[index]
+      (Grip.resonance(index, part.hertz), aim.handle_of(part, frame))
+    }
   }
 
-  @latest = Drag { pointer, index, start: setup.profile.points[index], pressed_at: spot, frame }
+  @latest = Drag { pointer, grip, handle, pressed_at: spot, frame }
   bench.show_draft(setup)
+}
+
+fn hold_corner(setup: Setup, index: Size, frame: Frame) -> (Grip, Spot) {
+  point = setup.profile.points[index]
+  (:corner(index, point), aim.spot_of(point, frame))
 }
 
 pub fn follow(pointer: Int, spot: Spot) {
@@ -41,14 +58,20 @@ pub fn follow(pointer: Int, spot: Spot) {
   if drag.pointer != pointer { return }
   if not drag.has_moved and spot.distance(drag.pressed_at) < slack { return }
 
-  // The corner moves as far as the pointer has, and doesn't jump to be under it.
-  from = aim.spot_of(drag.start, drag.frame)
-  to = Spot { x: from.x + spot.x - drag.pressed_at.x, y: from.y + spot.y - drag.pressed_at.y }
+  // The handle moves as far as the pointer has, and doesn't jump to be under it.
+  to = Spot {
+    x: drag.handle.x + spot.x - drag.pressed_at.x,
+    y: drag.handle.y + spot.y - drag.pressed_at.y,
+  }
+
   var setup = copy bench.setup
-  points = setup.profile.points
-  neighbors = points[max(drag.index - 1, 0)..drag.index]
-    + points[drag.index + 1..min(drag.index + 2, points.size)]
-  setup.profile.move(drag.index, aim.dragged(drag.start, to, neighbors, drag.frame))
+  match drag.grip {
+    :corner(index, start) => {
+      setup.profile.move(index, aim.dragged(start, to, setup.profile.neighbors(index), drag.frame))
+    }
+    :resonance(index, start) => setup.parts[index].hertz = aim.dragged_hertz(start, to, drag.frame)
+  }
+
   bench.show_draft(setup)
   @latest = Drag { ..drag, has_moved: true }
 }
@@ -57,7 +80,10 @@ pub fn finish(pointer: Int) {
   drag = @current else return
   if drag.pointer != pointer { return }
   bench.keep_draft()
-  Window.focus("corner-{drag.index}")
+  match drag.grip {
+    :corner(index, _) => Window.focus("corner-{index}")
+    :resonance(index, _) => Window.focus("resonance-{index}")
+  }
 }
 
 pub fn cancel(pointer: Int) {

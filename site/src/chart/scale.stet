@@ -48,8 +48,9 @@ pub fn Frame.fitting(profile: Profile, frequencies: [F64], levels: [F64], width:
     min(fastest * 1.2, segment.highest_hertz),
     [1, 2, 3, 5],
   )
-  (weakest, strongest) = extent(profile.points.map(point => F64(point.level)) + levels)
-  (y_low, y_high) = round_outward(weakest / 2.0, strongest * 2.0, [1])
+  (weakest, strongest) = extent(profile.points.map(point => F64(point.level)))
+  (bottom_level, top_level) = extent([weakest / 2.0, strongest * 2.0] + levels)
+  (y_low, y_high) = round_outward(bottom_level, top_level, [1, 3])
   Frame {
     x: Scale { low: x_low, high: x_high, start: left, end: width - right },
     y: Scale {

@@ -39,6 +39,13 @@ pub fn Part.lag(self, frequency: F64) -> F64 {
   (ratio / @quality).atan2(1.0 - ratio * ratio) - (ratio / @quality).atan()
 }
 
+// About the highest level that the part feels, which is at its resonance or as near to that as the
+// profile goes.
+pub fn Part.peak_level(self, profile: Profile) -> F64 {
+  frequency = F64(max(profile.start(), min(@hertz, profile.end())))
+  profile.level_at(frequency) * @power_gain(frequency)
+}
+
 // What the part feels, in g rms.
 pub fn Part.response(self, profile: Profile) -> F64 {
   profile.segments().sum(segment => @mean_square(segment)).sqrt()

@@ -75,8 +75,12 @@ pub fn Profile.split(edit self, hertz: Hertz) -> Size? {
   none
 }
 
+pub fn Profile.neighbors(self, index: Size) -> List<Point> {
+  [index - 1, index + 1].filter(at => 0 <= at < @points.size).map(at => @points[at])
+}
+
 // The lowest and highest frequencies that a breakpoint can have without meeting a neighbor.
-pub fn Profile.room(self, index: Size) -> (Hertz, Hertz) {
+fn Profile.room(self, index: Size) -> (Hertz, Hertz) {
   require index < @points.size
 
   low: Hertz = if index == 0 { 0.1 } else { @points[index - 1].hertz + 0.01 }

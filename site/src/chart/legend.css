@@ -1,0 +1,4 @@
+.legend { display: flex; flex-wrap: wrap; gap: 0.1rem 1rem; margin: 0; padding: 0; list-style: none; }
+li { display: flex; align-items: center; gap: 0.45rem; margin: 0; font-size: 0.9rem; }
+.name { max-width: 10rem; overflow: hidden; text-overflow: ellipsis; white-space: nowrap; }
+.stroke { width: 1.1rem; border-top: 2.5px solid var(--trace); }

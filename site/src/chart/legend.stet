@@ -1,0 +1,13 @@
+// Says which line is which.
+import ../bench
+
+pub view Legend() {
+  <ul class="legend">
+    <li><span class="stroke"></span>"Shaker table"</li>
+    for part in bench.setup.parts {
+      <li class="color-{part.color()}">
+        <span class="swatch"></span><span class="name">{part.name}</span>
+      </li>
+    }
+  </ul>
+}
