@@ -52,6 +52,23 @@ html, body { background: light-dark(#f2f5f6, #060c10); }
   }
 }
 
+.banner {
+  --tone: var(--muted-foreground);
+  display: flex;
+  gap: 0.7rem;
+  padding: 0.8rem 1rem;
+  border: 1px solid color-mix(in srgb, var(--tone) 35%, transparent);
+  border-radius: 14px;
+  background: color-mix(in srgb, var(--tone) 9%, var(--card));
+  overflow-wrap: anywhere;
+
+  &.good { --tone: var(--good); }
+  &.bad { --tone: var(--bad); }
+  > svg { flex: none; width: 1.7rem; height: 1.7rem; color: var(--tone); }
+  h2 { margin: 0; font-size: 1.25rem; color: var(--tone); }
+  p { margin: 0.1rem 0 0; line-height: 1.35; }
+}
+
 .color-1 { --part: light-dark(#7048e8, #b197fc); }
 .color-2 { --part: light-dark(#c75c00, #ffb054); }
 .color-3 { --part: light-dark(#c2258a, #f78ac8); }

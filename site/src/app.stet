@@ -3,6 +3,8 @@ import icons { Icon }
 import widgets/toasts
 import ./bench
 import ./chart/chart { Chart }
+import ./dips/departures_panel { DeparturesPanel }
+import ./dips/protection { Protection }
 import ./parts/parts_panel { PartsPanel }
 import ./shaker_panel { ShakerPanel }
 import ./verdict { Verdict }
@@ -20,8 +22,10 @@ view Page() {
       <aside>
         <Verdict/>
         <ShakerPanel/>
+        <Protection/>
       </aside>
       <PartsPanel/>
+      <DeparturesPanel/>
     </main>
     <toasts.ToastList/>
   </div>

@@ -1,6 +1,7 @@
 // The page's state: the setup that's saved in the browser, and all that follows from it.
 import storage
 import ./rules/presets
+import ./rules/proposal { propose }
 import ./rules/setup { Setup }
 import ./rules/shaker { Limit }
 
@@ -12,8 +13,11 @@ var draft: Setup? = none
 pub live has_draft = @draft is not none
 pub live setup = @draft else @store.value
 
+pub live proposal = propose(@setup.profile, @setup.parts, @setup.deepest_dip)
+pub live is_dipped = @setup.uses_dips and not @proposal.departures.is_empty()
+
 // The profile that's judged and exported.
-pub live tested = @setup.profile
+pub live tested = if @is_dipped { @proposal.dipped } else { @proposal.original }
 
 live demand = @setup.shaker.demand(@tested, @setup.load, @setup.sigma)
 pub live checks = Limit.all.map(limit => @setup.shaker.check(@demand, limit))

@@ -5,23 +5,30 @@ import ./bench
 import ./rules/shaker { Check, Headroom }
 
 pub view Verdict() {
-  <div class="verdict" data-verdict={bench.verdict} role="status">
+  <div
+    class="verdict banner"
+    class.good={bench.verdict == :passed}
+    class.bad={bench.verdict == :failed}
+    role="status"
+  >
     match bench.verdict {
       :passed => <Icon name={icons.circle_check}/>
       :failed => <Icon name={icons.circle_x}/>
       :unchecked => <Icon name={icons.circle_dashed}/>
     }
     <div>
-      <h2>{headline(bench.verdict)}</h2>
+      <h2>{headline(bench.verdict, bench.is_dipped)}</h2>
       <p>{explanation(bench.verdict, bench.checks)}</p>
     </div>
   </div>
 }
 
-table headline(verdict: shaker.Verdict) -> Str {
-  :passed    => "The shaker can run it"
-  :failed    => "The shaker can't run it"
-  :unchecked => "Not checked yet"
+table headline(verdict: shaker.Verdict, is_dipped: Bool) -> Str {
+  :passed    | false => "The shaker can run it"
+  :passed    | true  => "The shaker can run it, with dips"
+  :failed    | false => "The shaker can't run it"
+  :failed    | true  => "The shaker can't run it, even with dips"
+  :unchecked | _     => "Not checked yet"
 }
 
 fn explanation(verdict: shaker.Verdict, checks: [Check]) -> Text {

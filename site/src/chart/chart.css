@@ -14,5 +14,4 @@ svg { display: block; overflow: visible; width: 100%; font-size: 12px; user-sele
 .grabbing { cursor: grabbing; }
 
 .area { fill: var(--trace); fill-opacity: 0.13; }
-.profile { fill: none; stroke: var(--trace); stroke-width: 2.5; stroke-linejoin: round; }
 .hint { margin: 0.4rem 1rem 0; font-size: 0.85rem; color: var(--muted-foreground); }

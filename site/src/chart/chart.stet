@@ -4,6 +4,7 @@ import ../bench
 import ../rules/segment { Point, nearest_level }
 import ./aim { Spot, Target }
 import ./corners { Corners, NewCorner }
+import ./dips { ProfileLines }
 import ./drag
 import ./grid { Grid }
 import ./legend { Legend }
@@ -18,17 +19,18 @@ var mouse: Spot? = none
 
 var shows_responses = true
 
-// The axes make room for each part's peak.
+// The axes make room for each part's peak, and for the floor of each dip.
 live peaks = if @shows_responses {
   bench.setup.parts.map(part => part.peak_level(bench.setup.profile))
 } else {
   []
 }
 
+live floors = bench.proposal.dipped.points.map(point => F64(point.level))
 live resonances = bench.setup.parts.map(part => F64(part.hertz))
 
 live frame =
-  drag.current?.frame else Frame.fitting(bench.setup.profile, @resonances, @peaks, @width)
+  drag.current?.frame else Frame.fitting(bench.setup.profile, @resonances, @peaks + @floors, @width)
 
 live aimed_at: Target? = if drag.current is some(held) {
   match held.grip {
@@ -87,7 +89,7 @@ pub view Chart() {
       on.pointerleave={@mouse = none}
     >
       <Grid frame={@frame}/>
-      <polygon class="area" points={@frame.area(bench.setup.profile)}/>
+      <polygon class="area" points={@frame.area(bench.tested)}/>
       <clipPath id="plot-area">
         <rect x="0" y={@frame.y.end} width={@width} height={@frame.y.start - @frame.y.end}/>
       </clipPath>
@@ -98,7 +100,7 @@ pub view Chart() {
         frame={@frame}
         active={if @aimed_at is some(:resonance(index)) { index } else { none }}
       />
-      <polyline class="profile" points={@frame.line(bench.setup.profile)}/>
+      <ProfileLines frame={@frame}/>
       <Corners
         frame={@frame}
         active={if @aimed_at is some(:corner(index)) { index } else { none }}

@@ -96,7 +96,7 @@ test "a part's curve is the profile times its gain, and can be hidden" {
   expect drawn_level(tab, board, 140.0).is_near(0.04 * 101.0, 0.1)
   expect drawn_level(tab, board, 198.0).is_near(0.04, 0.001)
   tab.click("Parts' curves")
-  expect tab.count(board) == 0 and tab.texts(css(".y-label")) == ["0.01", "0.1"]
+  expect tab.count(board) == 0 and tab.texts(css(".y-label")) == ["0.001", "0.01", "0.1"]
 }
 
 test "a resonance can be dragged or nudged along the top of the chart" {

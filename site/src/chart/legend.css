@@ -2,3 +2,4 @@
 li { display: flex; align-items: center; gap: 0.45rem; margin: 0; font-size: 0.9rem; }
 .name { max-width: 10rem; overflow: hidden; text-overflow: ellipsis; white-space: nowrap; }
 .stroke { width: 1.1rem; border-top: 2.5px solid var(--trace); }
+.dashed { border-top: 1.5px dashed var(--foreground); }

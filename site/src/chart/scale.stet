@@ -50,13 +50,14 @@ pub fn Frame.fitting(profile: Profile, frequencies: [F64], levels: [F64], width:
   )
   (weakest, strongest) = extent(profile.points.map(point => F64(point.level)))
   (bottom_level, top_level) = extent([weakest / 2.0, strongest * 2.0] + levels)
-  (y_low, y_high) = round_outward(bottom_level, top_level, [1, 3])
+  (y_low, _) = round_outward(bottom_level, top_level, [1])
+  (_, y_high) = round_outward(bottom_level, top_level, [1, 3])
   Frame {
     x: Scale { low: x_low, high: x_high, start: left, end: width - right },
     y: Scale {
       low: y_low,
       high: y_high,
-      start: top + (width * 0.45).clamp(260.0, 400.0).round(),
+      start: top + (width * 0.5).clamp(280.0, 440.0).round(),
       end: top,
     },
   }
@@ -73,9 +74,11 @@ pub fn Frame.spot(self, frequency: F64, level: F64) -> Text {
   "{@x.place(frequency).to_fixed(1)},{@y.place(level).to_fixed(1)}"
 }
 
-pub fn Frame.line(self, profile: Profile) -> Text {
-  profile.points.map(point => @spot(F64(point.hertz), point.level)).join(" ")
+pub fn Frame.spots(self, profile: Profile) -> List<Text> {
+  profile.points.map(point => @spot(F64(point.hertz), point.level))
 }
+
+pub fn Frame.line(self, profile: Profile) -> Text { @spots(profile).join(" ") }
 
 // The line, closed along the bottom of the plot.
 pub fn Frame.area(self, profile: Profile) -> Text {

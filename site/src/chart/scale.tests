@@ -10,7 +10,7 @@ test "each decade takes the same room, and a pixel past an end gives that end" {
 
 test "a frame ends at round numbers outside what it shows" {
   frame = Frame.fitting(navmat(), [], [], 800.0)
-  expect (frame.x.low, frame.x.high, frame.y.low, frame.y.high) == (10.0, 3000.0, 0.003, 0.1)
+  expect (frame.x.low, frame.x.high, frame.y.low, frame.y.high) == (10.0, 3000.0, 0.001, 0.1)
   wider = Frame.fitting(navmat(), [5000.0], [7.0], 800.0)
   expect (wider.x.high, wider.y.high) == (10_000.0, 10.0)
 }

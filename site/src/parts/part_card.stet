@@ -47,10 +47,17 @@ pub view PartCard(part: Part) {
   </li>
 }
 
-// The shortcut takes the profile to be flat round the resonance, which a dip never is.
+// The shortcut takes the profile to be flat round the resonance, so in a dip it's far too low.
 fn miles_text(part: Part) -> Text {
-  estimate = part.miles(bench.setup.profile)
-  if estimate == 0.0 { "out of band" } else { "{figure(estimate)} g rms" }
+  is_in_dip = bench.is_dipped and bench.proposal.departures.any(it => it.dip.spans(part.hertz))
+  estimate = part.miles(bench.tested)
+  if is_in_dip {
+    "not for a dip"
+  } else if estimate == 0.0 {
+    "out of band"
+  } else {
+    "{figure(estimate)} g rms"
+  }
 }
 
 view Fields(part: Part) {

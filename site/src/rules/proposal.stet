@@ -86,10 +86,6 @@ fn Proposal.add(edit self, part: Part, width: Width, depth: Depth) {
   @dipped = dipped
 }
 
-pub fn Proposal.departure_for(self, part_id: Int) -> Departure? {
-  @departures.first_where(departure => departure.part.id == part_id)
-}
-
 // The frequencies that a departure changes, which stop at the profile's ends.
 pub fn Proposal.band(self, departure: Departure) -> (Hertz, Hertz) {
   (max(departure.dip.from, @original.start()), min(departure.dip.to, @original.end()))

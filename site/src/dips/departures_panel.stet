@@ -1,0 +1,115 @@
+// Lists every proposed dip as a departure from the original, whether or not it's in use.
+import fields
+import extra/data_table
+import ../bench
+import ../number_field { NumberField }
+import ../rules/digits { figure }
+import ../rules/dip { Depth, Tenths }
+import ../rules/motion
+import ../rules/proposal { Departure, Proposal }
+import ../rules/segment { Hertz, decibels }
+
+data Row {
+  id: Int,
+  part: Text,
+  color: Int,
+  from: Hertz,
+  to: Hertz,
+  width: Text,
+  depth: Depth,
+  removed: F64,
+  before: F64,
+  after: F64,
+}
+
+pub Row is fields.Fields
+
+const columns = [
+  data_table.column("part", "Protects", sortable: false, cell_class: "wrap"),
+  data_table.column("from", "Band", sortable: false),
+  data_table.column("width", "Width", sortable: false),
+  data_table.column("depth", "Below original", sortable: false),
+  data_table.column("removed", "Power lost", sortable: false),
+  data_table.column("after", "Part feels", sortable: false),
+]
+
+fn row_for(departure: Departure, proposal: Proposal) -> Row {
+  part = departure.part
+  (from, to) = proposal.band(departure)
+  Row {
+    id: part.id,
+    part: part.name,
+    color: part.color(),
+    from,
+    to,
+    width: departure.width.label,
+    depth: departure.dip.depth,
+    removed: departure.removed,
+    before: part.response(proposal.original),
+    after: part.response(proposal.dipped),
+  }
+}
+
+pub view DeparturesPanel() {
+  live rows = bench.proposal.departures
+    .map(departure => row_for(departure, bench.proposal))
+    .sorted_by(row => row.from)
+  live table = data_table.table(@rows, row => "{row.id}", columns, is_paged: false)
+
+  <section class="panel departures" aria-label="Departures">
+    <header>
+      <h2>
+        "Departures from the original "
+        if not @rows.is_empty() {
+          <span class="badge" class.warning={bench.is_dipped}>
+            if bench.is_dipped { "In use" } else { "Proposed" }
+          </span>
+        }
+      </h2>
+      <label class="deepest">
+        "Deepest dip allowed"
+        <NumberField
+          name="Deepest dip allowed"
+          number={F64(bench.setup.deepest_dip)}
+          least={0.1}
+          most={40.0}
+          unit="dB"
+          on.enter={set_deepest(value)}
+        />
+      </label>
+    </header>
+    if @rows.is_empty() {
+      <p class="muted">
+        "There are none. A dip is proposed when it would bring a part within what it tolerates."
+      </p>
+    } else {
+      <data_table.Table table={@table} label="Departures" cell={Cell}/>
+      <p class="cost">{cost(bench.proposal)}</p>
+    }
+  </section>
+}
+
+view Cell(row: Row, field: Text) {
+  match field {
+    "part" => <span class="color-{row.color}"><span class="swatch"></span>" {row.part}"</span>
+    "from" => "{digits.plain(F64(row.from))} to {digits.plain(F64(row.to))} Hz"
+    "width" => "{row.width}"
+    "depth" => "{row.depth} dB"
+    "removed" => "{figure(row.removed * 100.0, 2)}%"
+    else => "{figure(row.before)} → {figure(row.after)} g rms"
+  }
+}
+
+fn set_deepest(depth_db: F64) {
+  bench.change(
+    setup => setup.deepest_dip = Tenths.units((depth_db * 10.0).round().to_int_clamped(1, 400))
+  )
+}
+
+fn cost(proposal: Proposal) -> Text {
+  (before, after) =
+    (motion.of(proposal.original).acceleration, motion.of(proposal.dipped).acceleration)
+  change = digits.signed(decibels((after / before).powi(2)), places: 2)
+  "The whole test goes from {figure(before)} to {figure(after)} g rms ({change} dB). "
+    + "Whoever owns the requirement has to agree to each departure."
+}

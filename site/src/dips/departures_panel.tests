@@ -1,0 +1,62 @@
+// The dips and figures that are expected here were found separately, by summing thin slices.
+import test_tabs { BrowserTab, css, open_tab }
+import ../helpers { corners, demands, drawn_level, enter, responses, verdict }
+
+with test_tabs
+
+const crystal_dip = "Crystal 552.36 to 695.93 Hz 1/3 octave 7.6 dB 6.0% 23.7 → 13.0 g rms"
+
+fn departures(tab: BrowserTab) -> List<Text> { tab.texts(css(".departures tbody tr")) }
+fn protection(tab: BrowserTab) -> List<Text> { tab.texts(css(".protection h2, .protection p")) }
+
+test "a proposed dip is listed and drawn, but changes nothing until it's used" {
+  tab = open_tab("/")
+  expect departures(tab) == [crystal_dip] and tab.texts(css(".badge")) == ["Proposed"]
+  expect tab.has_text(css(".cost"), "from 6.06 to 5.87 g rms (-0.27 dB)")
+  expect protection(tab) == ["Shaken too hard: Crystal"] and demands(tab)[1] == "6.06 g rms"
+  expect tab.texts(css(".depth")) == ["-7.6 dB"]
+  expect drawn_level(tab, css(".profile"), 620.0).is_near(0.0226, 0.0002)
+  expect drawn_level(tab, css(".other"), 620.0).is_near(0.00392, 0.00004)
+}
+
+test "a dip that's used changes the totals and the curves, and is still listed" {
+  tab = open_tab("/")
+  original = corners(tab)
+  tab.click("Use the proposed dip")
+  expect departures(tab) == [crystal_dip] and tab.texts(css(".badge")) == ["In use"]
+  expect demands(tab)[..2] == ["288 N rms", "5.87 g rms"] and responses(tab)[1] == "13.0 g rms"
+  expect protection(tab) == ["No part is over its tolerance"] and corners(tab) == original
+  expect tab.texts(css(".part dd"))[5] == "not for a dip"
+  expect drawn_level(tab, css(".profile"), 620.0).is_near(0.00392, 0.00004)
+  expect drawn_level(tab, css(".other"), 620.0).is_near(0.0226, 0.0002)
+  expect drawn_level(tab, css(".response.color-2"), 620.0).is_near(0.00392 * 626.0, 0.1)
+}
+
+test "a pass that has dips in it says so" {
+  tab = open_tab("/")
+  enter(tab, "Force limit", "290")
+  expect verdict(tab)[0] == "The shaker can't run it"
+  tab.click("Use the proposed dip")
+  expect verdict(tab)[0] == "The shaker can run it, with dips"
+  enter(tab, "Tolerance of Crystal", "30")
+  expect verdict(tab)[0] == "The shaker can't run it" and departures(tab).is_empty()
+}
+
+test "each fragile part gets a departure, in order of frequency" {
+  tab = open_tab("/")
+  enter(tab, "Tolerance of Circuit board", "7")
+  board_dip = "Circuit board 124.73 to 157.14 Hz 1/3 octave 4.4 dB 1.8% 9.32 → 6.98 g rms"
+  expect departures(tab).size == 2 and departures(tab)[0] == board_dip
+  tab.click("Use the 2 proposed dips")
+  expect protection(tab) == ["No part is over its tolerance"]
+}
+
+test "allowing less depth widens a dip, until no dip is enough" {
+  tab = open_tab("/")
+  enter(tab, "Deepest dip allowed", "7")
+  expect departures(tab) == ["Crystal 521.36 to 737.31 Hz 1/2 octave 6.7 dB 8.4% 23.7 → 13.0 g rms"]
+  enter(tab, "Deepest dip allowed", "3")
+  expect departures(tab).is_empty()
+  expect protection(tab)
+    == ["Shaken too hard: Crystal", "No dip of up to an octave and 3.0 dB is enough for Crystal."]
+}
