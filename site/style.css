@@ -52,6 +52,15 @@ html, body { background: light-dark(#f2f5f6, #060c10); }
   }
 }
 
+.inline-field {
+  display: flex;
+  align-items: center;
+  gap: 0.6rem;
+  font-weight: 400;
+
+  .number-field { width: 7.5rem; }
+}
+
 .banner {
   --tone: var(--muted-foreground);
   display: flex;

@@ -1,12 +1,14 @@
 // A bench for planning a random vibration test.
 import icons { Icon }
 import widgets/toasts
+import widgets/tooltips
 import ./bench
 import ./chart/chart { Chart }
 import ./dips/departures_panel { DeparturesPanel }
 import ./dips/protection { Protection }
 import ./parts/parts_panel { PartsPanel }
 import ./shaker_panel { ShakerPanel }
+import ./table/breakpoints_panel { BreakpointsPanel }
 import ./verdict { Verdict }
 
 view Page() {
@@ -26,7 +28,9 @@ view Page() {
       </aside>
       <PartsPanel/>
       <DeparturesPanel/>
+      <BreakpointsPanel/>
     </main>
     <toasts.ToastList/>
+    <tooltips.Tooltips/>
   </div>
 }

@@ -66,7 +66,7 @@ pub view DeparturesPanel() {
           </span>
         }
       </h2>
-      <label class="deepest">
+      <label class="inline-field">
         "Deepest dip allowed"
         <NumberField
           name="Deepest dip allowed"

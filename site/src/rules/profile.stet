@@ -80,7 +80,7 @@ pub fn Profile.neighbors(self, index: Size) -> List<Point> {
 }
 
 // The lowest and highest frequencies that a breakpoint can have without meeting a neighbor.
-fn Profile.room(self, index: Size) -> (Hertz, Hertz) {
+pub fn Profile.room(self, index: Size) -> (Hertz, Hertz) {
   require index < @points.size
 
   low: Hertz = if index == 0 { 0.1 } else { @points[index - 1].hertz + 0.01 }
@@ -113,4 +113,15 @@ pub fn Profile.remove(edit self, index: Size) -> Bool {
   if @points.size == 2 { return false }
   _ = @points.remove(index)
   true
+}
+
+// Multiplies every level. Returns none if one would be out of range, since to stop just that one
+// would change the profile's shape.
+pub fn Profile.scaled(self, ratio: F64) -> Profile? {
+  var points = List<Point>()
+  for point in @points {
+    points.push(Point { ..point, level: try Level.of(point.level * ratio) })
+  }
+
+  Profile.of(points)
 }

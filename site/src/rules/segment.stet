@@ -1,6 +1,7 @@
 // A breakpoint, and the line that joins two of them. That line is straight on logarithmic axes, so
 // along it the level is a power of the frequency.
 import json { Json }
+import ./digits
 
 pub const lowest_hertz = 0.1
 pub const highest_hertz = 20_000.0
@@ -38,6 +39,13 @@ fn log_span(low: F64, high: F64) -> F64 { ((high - low) / low).log1p() }
 pub fn Segment.log_width(self) -> F64 { log_span(F64(@from.hertz), F64(@to.hertz)) }
 pub fn Segment.log_rise(self) -> F64 { (@to.level / @from.level).ln() }
 pub fn Segment.octaves(self) -> F64 { @log_width() / (2.0).ln() }
+
+// A frequency near the middle, and a round one if that fits. It's none if the two ends touch.
+pub fn Segment.middle(self) -> Hertz? {
+  exact = (F64(@from.hertz) * F64(@to.hertz)).sqrt()
+  choices = [nearest_hertz(digits.round(exact, 3)), nearest_hertz(exact)]
+  choices.first_where(hertz => @from.hertz < hertz < @to.hertz)
+}
 
 // In decibels per octave.
 pub fn Segment.slope(self) -> F64 { decibels(@to.level / @from.level) / @octaves() }

@@ -1,0 +1,66 @@
+import test_tabs { BrowserTab, css, open_tab }
+import ../helpers { corners, demands, drag, enter, responses }
+
+with test_tabs
+
+fn column(tab: BrowserTab, name: Str, from: Int = 1) -> List<Text> {
+  count = tab.count(css(".breakpoints input[aria-label^='{name}']"))
+  List.filled_by(count, i => tab.value("{name} {i + from}"))
+}
+
+test "the table has the breakpoints, and follows the chart" {
+  tab = open_tab("/")
+  expect column(tab, "Slope", from: 2) == ["3.01", "0", "-3.01"]
+  drag(tab, (80.0, 0.04), (40.0, 0.1))
+  expect column(tab, "Frequency") == ["20", "40", "350", "2000"]
+  expect column(tab, "Level") == ["0.01", "0.1", "0.04", "0.007"]
+}
+
+test "a frequency, a level and a slope can be typed" {
+  tab = open_tab("/")
+  enter(tab, "Frequency 4", "1400")
+  enter(tab, "Level 1", "5e-3")
+  enter(tab, "Slope 4", "-5")
+  expect corners(tab)[0] == "20 Hz, 0.005 g²/Hz" and corners(tab)[3] == "1400 Hz, 0.004 g²/Hz"
+}
+
+test "a frequency that would meet or pass a neighbor is refused" {
+  tab = open_tab("/")
+  for mistake in ["350", "20", "900", "349.999"] { enter(tab, "Frequency 2", mistake) }
+  expect column(tab, "Frequency") == ["20", "80", "350", "2000"]
+  expect tab.is_visible(
+    "Frequency 2 has to be a number from 20.01 to 349.99, so it wasn't changed."
+  )
+}
+
+test "adding breakpoints changes no total, no response and no dip" {
+  tab = open_tab("/")
+  before = (demands(tab), responses(tab), tab.texts(css(".departures tbody tr")))
+  for after in [3, 3, 1] { tab.click("Add a breakpoint after {after}") }
+  expect column(tab, "Frequency") == ["20", "40", "80", "350", "541", "837", "2000"]
+  expect (demands(tab), responses(tab), tab.texts(css(".departures tbody tr"))) == before
+}
+
+test "there's no room for a breakpoint between two that touch" {
+  tab = open_tab("/")
+  expect tab.is_visible("Add a breakpoint after 1")
+  enter(tab, "Frequency 2", "20.01")
+  expect not tab.is_visible("Add a breakpoint after 1")
+}
+
+test "all but two breakpoints can be removed" {
+  tab = open_tab("/")
+  tab.click("Remove breakpoint 4")
+  tab.click("Remove breakpoint 1")
+  expect column(tab, "Frequency") == ["80", "350"] and demands(tab)[1] == "3.29 g rms"
+  expect tab.is_disabled("Remove breakpoint 1")
+}
+
+test "the whole profile can be scaled to a total, unless a level would be out of range" {
+  tab = open_tab("/")
+  expect tab.value("Total of the original") == "6.058"
+  enter(tab, "Total of the original", "12")
+  expect demands(tab)[1] == "12.0 g rms" and column(tab, "Slope", from: 2) == ["3.01", "0", "-3.01"]
+  enter(tab, "Total of the original", "1000")
+  expect demands(tab)[1] == "12.0 g rms"
+}
