@@ -2,22 +2,23 @@
 import icons { Icon }
 import widgets/toasts
 import widgets/tooltips
-import ./bench
 import ./chart/chart { Chart }
 import ./dips/departures_panel { DeparturesPanel }
 import ./dips/protection { Protection }
 import ./parts/parts_panel { PartsPanel }
 import ./shaker_panel { ShakerPanel }
 import ./table/breakpoints_panel { BreakpointsPanel }
+import ./toolbar { Toolbar }
 import ./verdict { Verdict }
 
 view Page() {
-  <div class="page" on.keydown.escape={bench.drop_draft()}>
+  <div class="page" on.keydown={toolbar.press(event)}>
     <header class="masthead">
       <hgroup>
         <h1><Icon name={icons.activity}/>"Shaker Test Profile"</h1>
         <p>"Can the shaker run it, and what will your parts feel?"</p>
       </hgroup>
+      <Toolbar/>
     </header>
     <main class="bench">
       <Chart/>

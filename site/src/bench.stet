@@ -1,11 +1,17 @@
 // The page's state: the setup that's saved in the browser, and all that follows from it.
 import storage
+import extra/undo
 import ./rules/presets
 import ./rules/proposal { propose }
 import ./rules/setup { Setup }
 import ./rules/shaker { Limit }
 
-live store = storage.slot("setup", presets.first_visit(), on.outside_change: drop_draft())
+live store = storage.slot("setup", presets.first_visit(), on.outside_change: start_afresh())
+
+var history = undo.History<Setup>.new()
+
+pub live can_undo = @history.can_undo()
+pub live can_redo = @history.can_redo()
 
 // A change that's shown but not yet kept, such as a drag.
 var draft: Setup? = none
@@ -38,5 +44,26 @@ pub fn keep_draft() {
 
 fn keep(next: Setup) {
   @draft = none
+  if next == @store.value { return }
+  @history.record(@store.value)
   @store.set(next)
+}
+
+// In the middle of a drag, the drag is the step that's taken back.
+pub fn step_back() {
+  if @has_draft { return drop_draft() }
+  var earlier = copy @store.value
+  if @history.undo(edit earlier) { @store.set(earlier) }
+}
+
+pub fn step_forward() {
+  if @has_draft { return }
+  var later = copy @store.value
+  if @history.redo(edit later) { @store.set(later) }
+}
+
+// After another tab has saved, neither a drag nor Undo here may erase its work.
+fn start_afresh() {
+  @draft = none
+  @history.clear()
 }

@@ -1,0 +1,3 @@
+.toolbar { display: flex; flex-wrap: wrap; align-items: center; gap: 0.25rem; }
+
+@media print { .toolbar { display: none; } }

@@ -1,0 +1,60 @@
+// The buttons at the top of the page, and the keys that do the same.
+import icons { Icon }
+import widgets/menus
+import widgets/shortcuts { Command }
+import ./bench
+import ./rules/presets { Standard }
+
+type Action = undo | redo
+
+const commands: List<Command<Action>> = [
+  Command { id: :undo, label: "Undo", keys: "mod+z" },
+  Command { id: :redo, label: "Redo", keys: "mod+shift+z" },
+  Command { id: :redo, label: "Redo", keys: "mod+y" },
+]
+
+var listener = shortcuts.Listener()
+
+pub fn press(event: KeyEvent) {
+  if event.key == "Escape" { bench.drop_draft() }
+  match @listener.press(event, commands) {
+    some(:undo) => bench.step_back()
+    some(:redo) => bench.step_forward()
+    none => {}
+  }
+}
+
+pub view Toolbar() {
+  <div class="toolbar">
+    <button
+      class="ghost icon"
+      aria-label="Undo"
+      data-tip="Undo"
+      disabled={not bench.can_undo}
+      on.click={bench.step_back()}
+    >
+      <Icon name={icons.undo_2}/>
+    </button>
+    <button
+      class="ghost icon"
+      aria-label="Redo"
+      data-tip="Redo"
+      disabled={not bench.can_redo}
+      on.click={bench.step_forward()}
+    >
+      <Icon name={icons.redo_2}/>
+    </button>
+    <menus.Menu class="ghost">
+      view label() { "Start from" <Icon name={icons.chevron_down}/> }
+      for standard in Standard.all {
+        <menus.MenuItem on.click={bench.change(setup => setup.profile = standard.profile())}>
+          {standard.label}
+        </menus.MenuItem>
+      }
+      <hr/>
+      <menus.MenuItem on.click={bench.change(setup => setup = presets.first_visit())}>
+        "The example, with its shaker and parts"
+      </menus.MenuItem>
+    </menus.Menu>
+  </div>
+}
