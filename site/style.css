@@ -105,3 +105,5 @@ html, body { background: light-dark(#f2f5f6, #060c10); }
   > * { grid-column: 1; }
   > aside { position: sticky; top: 1rem; grid-area: 1 / 2 / span 4; display: grid; gap: 0.75rem; }
 }
+
+.dialog-buttons { display: flex; flex-wrap: wrap; justify-content: end; gap: 0.5rem; }

@@ -4,6 +4,7 @@ import widgets/menus
 import widgets/shortcuts { Command }
 import ./bench
 import ./rules/presets { Standard }
+import ./table/export_dialog { ExportDialog }
 
 type Action = undo | redo
 
@@ -25,6 +26,8 @@ pub fn press(event: KeyEvent) {
 }
 
 pub view Toolbar() {
+  var is_exporting = false
+
   <div class="toolbar">
     <button
       class="ghost icon"
@@ -56,5 +59,9 @@ pub view Toolbar() {
         "The example, with its shaker and parts"
       </menus.MenuItem>
     </menus.Menu>
+    <button class="primary" on.click={@is_exporting = true}>
+      <Icon name={icons.download}/>"Export"
+    </button>
   </div>
+  if @is_exporting { <ExportDialog on.close={@is_exporting = false}/> }
 }

@@ -1,0 +1,55 @@
+// The breakpoint table that's exported, as text in cells.
+import csv
+import ./digits
+import ./profile { Profile }
+import ./proposal { Proposal }
+import ./segment { Point, decibels }
+
+// This is far finer than a controller can hold a level.
+const level_digits = 6
+
+pub data Sheet { headings: List<Text>, rows: List<List<Text>> }
+
+// The headings are ASCII, since not every controller reads anything else.
+pub fn of_profile(profile: Profile) -> Sheet {
+  rows: List<List<Text>> = List.filled_by(profile.points.size, index => {
+    point = profile.points[index]
+    slope = if index == 0 { "" } else { decibel_text(profile.segment(index - 1).slope()) }
+    [digits.plain(F64(point.hertz)), digits.plain(point.level, level_digits), slope]
+  })
+
+  Sheet { headings: ["Frequency (Hz)", "Level (g^2/Hz)", "Slope (dB/oct)"], rows }
+}
+
+// The departures go in the table itself, so that it can't be passed on without them.
+pub fn with_dips(proposal: Proposal) -> Sheet {
+  var sheet = of_profile(proposal.dipped)
+  sheet.headings.extend(["Original (g^2/Hz)", "Departure (dB)", "Reason"])
+  for index, point in proposal.dipped.points {
+    sheet.rows[index].append(departure_cells(point, proposal))
+  }
+
+  sheet
+}
+
+fn departure_cells(point: Point, proposal: Proposal) -> List<Text> {
+  original = proposal.original.level_at(F64(point.hertz))
+  reasons =
+    proposal.departures.filter(it => it.dip.spans(point.hertz)).map(it => "Protects {it.part.name}")
+  [
+    digits.plain(original, level_digits),
+    decibel_text(decibels(point.level / original)),
+    reasons.join(". "),
+  ]
+}
+
+fn decibel_text(value: F64) -> Text { digits.signed(value, places: 2).replace("+", "") }
+
+// A writer for people would quote the negative numbers, which a controller may not read. No cell
+// can run as a formula anyway, since a part's name never comes first in one.
+pub fn Sheet.text(self, separator: csv.Separator) -> Text {
+  var writer = csv.Writer.for_programs(separator)
+  writer.write_row(@headings)
+  for row in @rows { writer.write_row(row) }
+  writer.take_text()
+}

@@ -1,0 +1,82 @@
+// Shows the table that will be run, to download or to copy.
+import fields
+import icons { Icon }
+import extra/data_table
+import widgets/dialog
+import widgets/toasts
+import ../bench
+import ../rules/sheet { Sheet }
+import ../verdict { Verdict }
+
+data Row { index: Size }
+pub Row is fields.Fields
+
+pub view ExportDialog(on.close) {
+  live exported = if bench.is_dipped {
+    sheet.with_dips(bench.proposal)
+  } else {
+    sheet.of_profile(bench.tested)
+  }
+
+  live file_name = if bench.is_dipped { "profile-with-dips.csv" } else { "profile.csv" }
+
+  action copy_table() {
+    skip if running
+
+    // Spreadsheets take cells that have tabs between them.
+    if await Clipboard.write(@exported.text('\t')) {
+      toasts.show("The table was copied.", kind: :success)
+    } else {
+      toasts.show("This browser wouldn't copy it, so download it instead.", kind: :error)
+    }
+  }
+
+  <dialog.Dialog class="export" aria-label="Export the breakpoint table" on.close={on.close()}>
+    <div class="stack">
+      <h2>"Export the breakpoint table"</h2>
+      <Verdict/>
+      <p class="contents">{contents(bench.proposal.departures.size, bench.is_dipped)}</p>
+      <Preview exported={@exported}/>
+      <footer class="dialog-buttons">
+        <button class="ghost" on.click={on.close()}>"Close"</button>
+        <button on.click={copy_table()}><Icon name={icons.clipboard_copy}/>"Copy"</button>
+        <button
+          class="primary"
+          autofocus
+          on.click={Files.download(Files.from_bytes(@file_name, "text/csv", @exported.text(',')))}
+        >
+          <Icon name={icons.download}/>"Download CSV"
+        </button>
+      </footer>
+    </div>
+  </dialog.Dialog>
+}
+
+fn contents(dips: Size, is_dipped: Bool) -> Text {
+  counted = dips.with_noun("proposed dip", "proposed dips")
+  if is_dipped {
+    return "This departs from the original by {counted}, as its last columns show."
+  }
+
+  if dips == 0 {
+    "This is the original profile."
+  } else {
+    "This is the original profile, without the {counted}."
+  }
+}
+
+// A column's field is its heading.
+view Preview(exported: Sheet) {
+  live rows = List.filled_by(exported.rows.size, index => Row { index })
+  live columns = exported.headings.map(
+    it => data_table.column(it, it, numeric: it.ends_with(")"), has_data: false)
+  )
+  live table = data_table.table(@rows, row => "{row.index}", @columns, is_paged: false)
+
+  <data_table.Table table={@table} label="Exported table" cards={false} style.max-height="45vh">
+    view cell(row, heading) {
+      column = exported.headings.find(heading) else return
+      "{exported.rows.get(row.index)?.get(column) else ""}"
+    }
+  </data_table.Table>
+}

@@ -1,0 +1,34 @@
+import test_tabs { css, open_tab }
+
+with test_tabs
+
+test "while the dip isn't in use, the original is exported, and the dialog says so" {
+  tab = open_tab("/")
+  tab.click("Export")
+  expect tab.texts(css(".contents"))
+    == ["This is the original profile, without the 1 proposed dip."]
+  expect tab.texts(css(".export tbody tr"))
+    == ["20 0.01", "80 0.04 3.01", "350 0.04 0.00", "2000 0.007 -3.01"]
+  tab.click("Copy")
+  expect (tab.copied() else "").lines()[1..3] == ["20\t0.01\t", "80\t0.04\t3.01"]
+}
+
+test "a table with a dip lists the departure beside each breakpoint" {
+  tab = open_tab("/")
+  tab.click("Use the proposed dip")
+  tab.click("Export")
+  tab.click("Download CSV")
+  [file] = tab.downloads() else panic("there's one file")
+  expect file.name == "profile-with-dips.csv"
+  expect file.text().lines() == [
+    "Frequency (Hz),Level (g^2/Hz),Slope (dB/oct),Original (g^2/Hz),Departure (dB),Reason",
+    "20,0.01,,0.01,0.00,",
+    "80,0.04,3.01,0.04,0.00,",
+    "350,0.04,0.00,0.04,0.00,",
+    "552.36,0.0253458,-3.01,0.0253458,0.00,Protects Crystal",
+    "585.2,0.00415742,-94.22,0.0239234,-7.60,Protects Crystal",
+    "656.87,0.00370381,-3.01,0.0213132,-7.60,Protects Crystal",
+    "695.93,0.020117,88.19,0.020117,0.00,Protects Crystal",
+    "2000,0.007,-3.01,0.007,0.00,",
+  ]
+}
