@@ -5,6 +5,7 @@ import widgets/shortcuts { Command }
 import ./bench
 import ./rules/presets { Standard }
 import ./table/export_dialog { ExportDialog }
+import ./table/import_dialog { ImportDialog }
 
 type Action = undo | redo
 
@@ -26,6 +27,7 @@ pub fn press(event: KeyEvent) {
 }
 
 pub view Toolbar() {
+  var is_importing = false
   var is_exporting = false
 
   <div class="toolbar">
@@ -59,9 +61,11 @@ pub view Toolbar() {
         "The example, with its shaker and parts"
       </menus.MenuItem>
     </menus.Menu>
+    <button class="ghost" on.click={@is_importing = true}>"Import"</button>
     <button class="primary" on.click={@is_exporting = true}>
       <Icon name={icons.download}/>"Export"
     </button>
   </div>
+  if @is_importing { <ImportDialog on.close={@is_importing = false}/> }
   if @is_exporting { <ExportDialog on.close={@is_exporting = false}/> }
 }

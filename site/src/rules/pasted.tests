@@ -1,0 +1,41 @@
+import ./helpers { is_close, profile_from, profile_of }
+import ./sheet
+
+test "commas, tabs, semicolons and spaces all separate columns" {
+  text = each(
+    "20,0.01\n80.5,0.04",
+    "\u{feff}Hz,Level,Note\r\n20,0.01,\r\n\r\n80.5,4e-2,\"a, b\"\r\n,,\r\n",
+    "Test 4\nHz\tg²/Hz\n20\t0.01\n80.5\t0.04\n",
+    "20;0,01\n80,5;0,04",
+    "20\t0,01\n80,5\t0,04",
+    "  20   0.01\n80.5 0.04",
+    "20, 0.01\n80.5, 0.04",
+  )
+  expect read(text) == profile_of([(20, 0.01), (80.5, 0.04)])
+}
+
+test "a mistake is refused, with its line" {
+  expect read("Hz,Level\n20,0.01\n\n80") fails Problem.unreadable(4)
+  expect read("2O,0.01\n80,0.04\n90,0.04") fails Problem.unreadable(1)
+  expect read("20,0.01\nabout 80,0.04") fails Problem.unreadable(2)
+  expect read("20\t0.01\n2,000\t0.04") fails Problem.unreadable(2)
+  expect read("0,0.01\n80,0.04") fails Problem.bad_frequency(1)
+  expect read("20,0.01\n80,0") fails Problem.bad_level(2)
+  expect read("80,0.01\n20,0.04") fails Problem.out_of_order(2)
+  expect read("20.001,0.01\n20.002,0.04") fails Problem.out_of_order(2)
+  expect read("20,0.01") fails Problem.too_short
+  expect read("") fails Problem.too_short
+}
+
+test "any text is read or refused" (text: Text) {
+  _ = read(text) catch problem { expect not problem.sentence().is_empty() }
+}
+
+test "an exported table reads back" (points: List<Point>) {
+  profile = profile_from(points)
+  again = read(sheet.of_profile(profile).text(each(',', '\t')))
+  expect again.points.map(point => point.hertz) == profile.points.map(point => point.hertz)
+  for i, point in again.points {
+    expect is_close(point.level, profile.points[i].level, within: 1e-5)
+  }
+}
