@@ -7,8 +7,9 @@ import ../rules/digits { figure }
 import ../rules/part { Part, least_quality, most_quality }
 import ../rules/segment { highest_hertz, lowest_hertz, nearest_hertz }
 import ../rules/shaker { least_limit, most_limit }
+import ./trace { Trace }
 
-pub view PartCard(part: Part) {
+pub view PartCard(part: Part, elapsed: Int) {
   live response = part.response(bench.tested)
   live peak = @response * bench.setup.sigma
 
@@ -38,6 +39,7 @@ pub view PartCard(part: Part) {
         <Meter usage={@response / most} is_met={part.can_take(@response)}/>
       }
     </div>
+    <Trace part={part} elapsed={elapsed}/>
     <dl>
       <div><dt>"Peaks at"</dt><dd>"{figure(@peak)} g"</dd></div>
       <div><dt>"Flexes about"</dt><dd>"±{figure(part.deflection(@peak), 2)} mm"</dd></div>

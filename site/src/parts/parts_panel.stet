@@ -4,10 +4,30 @@ import ../bench
 import ./part_card { PartCard }
 
 pub view PartsPanel() {
+  var is_playing = false
+  var elapsed = 0
+
+  task play {
+    run while @is_playing
+
+    loop {
+      await sleep(33ms)
+      @elapsed += 1
+    }
+  }
+
   <section class="panel parts" aria-label="Resonant parts" tabindex="-1">
     <header>
       <h2>"What the parts will feel"</h2>
-      <button on.click={add_part()}><Icon name={icons.plus}/>"Add a part"</button>
+      <div class="row">
+        if not bench.setup.parts.is_empty() {
+          <button class="ghost" on.click={@is_playing = not @is_playing}>
+            <Icon name={if @is_playing { icons.pause } else { icons.play }}/>
+            if @is_playing { "Pause" } else { "Play in slow motion" }
+          </button>
+        }
+        <button on.click={add_part()}><Icon name={icons.plus}/>"Add a part"</button>
+      </div>
     </header>
     if bench.setup.parts.is_empty() {
       <p class="muted">
@@ -15,7 +35,7 @@ pub view PartsPanel() {
       </p>
     } else {
       <ul>
-        for part in bench.setup.parts { <PartCard part={part}/> }
+        for part in bench.setup.parts { <PartCard part={part} elapsed={@elapsed}/> }
       </ul>
     }
   </section>

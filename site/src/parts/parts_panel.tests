@@ -1,5 +1,5 @@
 // The figures that are expected here were worked out separately, by summing thin slices.
-import test_tabs { css, open_tab }
+import test_tabs { BrowserTab, css, open_tab, wait }
 import ../helpers { enter, responses }
 
 with test_tabs
@@ -43,4 +43,32 @@ test "parts can all be removed" {
   expect responses(tab) == ["23.7 g rms"]
   tab.click("Remove Crystal")
   expect tab.has_text(css(".parts"), "Add a part with its resonant frequency")
+}
+
+// How far each sample of one of the crystal's traces is from the middle.
+fn trace(tab: BrowserTab, name: Str) -> List<F64> {
+  points = tab.attribute(css("[data-part='2'] .{name}-trace"), "points") else ""
+  points.split(' ').list().filter_map(pair => pair.cut(',').1?.to_float())
+}
+
+fn strength(heights: [F64]) -> F64 { heights.sum(y => y * y).sqrt() }
+
+test "a part's trace is stronger than the table's, and a dip calms it" {
+  tab = open_tab("/")
+  before = strength(trace(tab, "part"))
+  expect before > 2.0 * strength(trace(tab, "table"))
+  expect tab.texts(css("figcaption"))[1] == "A made-up 43 ms of the part and the table"
+  tab.click("Use the proposed dip")
+  expect strength(trace(tab, "part")) < 0.75 * before
+}
+
+test "the traces move only while they're playing" {
+  tab = open_tab("/")
+  still = trace(tab, "part")
+  tab.click("Play in slow motion")
+  wait(200ms)
+  tab.click("Pause")
+  paused = trace(tab, "part")
+  wait(200ms)
+  expect paused != still and trace(tab, "part") == paused
 }
