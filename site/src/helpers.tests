@@ -35,15 +35,18 @@ pub fn number_in(tab: BrowserTab, target: Str, attribute: Str) -> F64 {
   tab.attribute(target, attribute)?.to_float() else panic("{target} has no number in {attribute}")
 }
 
+pub fn drawn_points(tab: BrowserTab, shape: Str) -> List<(F64, F64)> {
+  (tab.attribute(shape, "points") else "").split(' ').list().map(pair => {
+    numbers = pair.split(',').list().filter_map(text => text.to_float())
+    (numbers[0], numbers[1])
+  })
+}
+
 // Reads the level of a drawn line at a frequency, against the axes.
 pub fn drawn_level(tab: BrowserTab, line: Str, hertz: F64) -> F64 {
   (x, hundredth) = locate(tab, hertz, 0.01)
   decade = locate(tab, hertz, 0.1).1 - hundredth
-  points = (tab.attribute(line, "points") else "").split(' ').list().map(pair => {
-    numbers = pair.split(',').list().filter_map(text => text.to_float())
-    (numbers[0], numbers[1])
-  })
-
+  points = drawn_points(tab, line)
   after = points.find_where(point => point.0 > x) else panic("the line ends before there")
   (a, b) = (points[after - 1], points[after])
   y = a.1 + (b.1 - a.1) * (x - a.0) / (b.0 - a.0)

@@ -10,6 +10,10 @@ import ./grid { Grid }
 import ./legend { Legend }
 import ./resonances { Resonances, ResponseCurves }
 import ./scale { Frame }
+import ./sources { Sources }
+
+// The room for the frequencies under the plot.
+const label_height = 26.0
 
 // The drawing is as many units wide as it is pixels, so that its text is one size on any screen.
 var width = 800.0
@@ -76,7 +80,7 @@ pub view Chart() {
     </header>
     <svg
       id="plot"
-      viewBox="0 0 {@width} {@frame.y.start + 30.0}"
+      viewBox="0 0 {@width} {@frame.y.start + label_height + sources.height}"
       role="group"
       aria-label="Spectrum chart"
       class.can-add={@aimed_at is some(:line(_))}
@@ -89,6 +93,7 @@ pub view Chart() {
       on.pointerleave={@mouse = none}
     >
       <Grid frame={@frame}/>
+      <Sources frame={@frame} top={@frame.y.start + label_height}/>
       <polygon class="area" points={@frame.area(bench.tested)}/>
       <clipPath id="plot-area">
         <rect x="0" y={@frame.y.end} width={@width} height={@frame.y.start - @frame.y.end}/>

@@ -1,6 +1,7 @@
 import test_tabs { css, open_tab }
 import ../helpers {
-  aim_at, corners, demands, drag, drawn_level, locate, number_in, plot, responses, verdict,
+  aim_at, corners, demands, drag, drawn_level, drawn_points, enter, locate, number_in, plot,
+  responses, verdict,
 }
 
 with test_tabs
@@ -108,4 +109,20 @@ test "a resonance can be dragged or nudged along the top of the chart" {
   expect tab.value("Resonance of Circuit board") == "200" and responses(tab)[0] == "11.2 g rms"
   tab.press("right")
   expect tab.value("Resonance of Circuit board") == "212" and corners(tab) == example
+}
+
+test "the strips show where each demand comes from, and which is past its limit" {
+  tab = open_tab("/")
+  enter(tab, "Level 1", "0.002")
+  enter(tab, "Level 4", "0.004")
+  for (source, peak) in [("force", 350.0), ("velocity", 80.0), ("travel", 20.0)] {
+    ridge = drawn_points(tab, css("[data-source={source}] polygon"))
+    top = ridge.map(point => point.1.ordered_bits()).min()
+    x = locate(tab, peak, 0.01).0
+    expect ridge.any(point => point.0.is_near(x, 0.1) and point.1.ordered_bits() == top)
+  }
+
+  expect tab.count(css(".source.broken")) == 0
+  enter(tab, "Travel limit", "0.1")
+  expect tab.texts(css(".source.broken")) == ["Travel"]
 }

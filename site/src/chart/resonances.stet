@@ -14,16 +14,7 @@ pub view ResponseCurves(frame: Frame) {
 }
 
 fn curve(part: Part, profile: Profile, frame: Frame) -> Text {
-  frequencies = profile.segments().flat_map(segment => {
-    var steps = List<F64>(), frequency = F64(segment.from.hertz)
-    while frequency < F64(segment.to.hertz) {
-      steps.push(frequency)
-      frequency *= (part.fine_step(frequency) / 3.0).exp()
-    }
-
-    steps
-  }) + [F64(profile.end())]
-
+  frequencies = profile.sample(frequency => part.fine_step(frequency) / 3.0)
   frequencies.map(it => frame.spot(it, profile.level_at(it) * part.power_gain(it))).join(" ")
 }
 

@@ -57,13 +57,14 @@ pub fn Frame.fitting(profile: Profile, frequencies: [F64], levels: [F64], width:
     y: Scale {
       low: y_low,
       high: y_high,
-      start: top + (width * 0.5).clamp(280.0, 440.0).round(),
+      start: top + (width * 0.46).clamp(260.0, 420.0).round(),
       end: top,
     },
   }
 }
 
-fn extent(values: [F64]) -> (F64, F64) {
+// The least and the greatest of some positive numbers.
+pub fn extent(values: [F64]) -> (F64, F64) {
   var least = F64.infinity(), most = 0.0
   for value in values { (least, most) = (min(least, value), max(most, value)) }
   (least, most)

@@ -1,6 +1,6 @@
 // The figures that are expected here were worked out separately, by summing thin slices.
 import test_tabs { BrowserTab, css, open_tab, wait }
-import ../helpers { enter, responses }
+import ../helpers { drawn_points, enter, responses }
 
 with test_tabs
 
@@ -47,8 +47,7 @@ test "parts can all be removed" {
 
 // How far each sample of one of the crystal's traces is from the middle.
 fn trace(tab: BrowserTab, name: Str) -> List<F64> {
-  points = tab.attribute(css("[data-part='2'] .{name}-trace"), "points") else ""
-  points.split(' ').list().filter_map(pair => pair.cut(',').1?.to_float())
+  drawn_points(tab, css("[data-part='2'] .{name}-trace")).map(point => point.1)
 }
 
 fn strength(heights: [F64]) -> F64 { heights.sum(y => y * y).sqrt() }

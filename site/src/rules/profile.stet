@@ -44,6 +44,21 @@ pub fn Profile.level_at(self, frequency: F64) -> F64 {
   @segment(min(reached, @points.size - 1) - 1).level_at(frequency)
 }
 
+// Frequencies to draw a curve through. They include every breakpoint, and `step` gives the distance
+// in ln(frequency) from each to the next.
+pub fn Profile.sample(self, step: fn(F64) -> F64) -> List<F64> {
+  var frequencies = List<F64>()
+  for line in @segments() {
+    var frequency = F64(line.from.hertz)
+    while frequency < F64(line.to.hertz) {
+      frequencies.push(frequency)
+      frequency *= step(frequency).exp()
+    }
+  }
+
+  frequencies + [F64(@end())]
+}
+
 // Adds a breakpoint on the segment that crosses `hertz`, and returns its index. Returns none if
 // there's one there already, or if that's outside the profile.
 pub fn Profile.split(edit self, hertz: Hertz) -> Size? {
