@@ -41,6 +41,8 @@ html, body { background: light-dark(#f2f5f6, #060c10); }
 
   h2 { margin: 0; font-size: 1.05rem; }
   > p { margin: 0; }
+  tr { --row-background: var(--card); }
+  th { background-color: var(--card); }
 
   > header {
     display: flex;
@@ -86,6 +88,7 @@ html, body { background: light-dark(#f2f5f6, #060c10); }
 .color-0 { --part: light-dark(#85663d, #d9c09a); }
 
 .swatch {
+  margin-inline: 2px;
   display: inline-block;
   flex: none;
   width: 0.6rem;
@@ -98,12 +101,31 @@ html, body { background: light-dark(#f2f5f6, #060c10); }
 
 .bench {
   display: grid;
-  grid-template-columns: minmax(0, 1fr) 28rem;
+  grid-template-columns: minmax(0, 1fr);
   gap: 1rem;
   align-items: start;
 
-  > * { grid-column: 1; }
-  > aside { position: sticky; top: 1rem; grid-area: 1 / 2 / span 4; display: grid; gap: 0.75rem; }
+  > aside { display: grid; grid-template-columns: minmax(0, 1fr); gap: 0.75rem; }
+}
+
+@media screen and (min-width: 800px) and (max-width: 1099px) {
+  .bench > aside { grid-template: auto 1fr / 1fr 28rem; align-items: start; }
+  .bench .shaker { grid-area: 1 / 2 / span 2; }
+}
+
+@media screen and (min-width: 1100px) {
+  .bench { grid-template-columns: minmax(0, 1fr) 28rem; }
+  .bench > * { grid-column: 1; }
+  .bench > aside { grid-area: 1 / 2 / span 5; }
+}
+
+/* The verdict stays in sight while the tables are edited, if all of its column fits. */
+@media screen and (min-width: 1100px) and (min-height: 680px) {
+  .bench > aside { position: sticky; top: 1rem; }
+}
+
+@media (max-width: 600px) {
+  .page { padding-inline: 0.6rem; }
 }
 
 .dialog-buttons { display: flex; flex-wrap: wrap; justify-content: end; gap: 0.5rem; }

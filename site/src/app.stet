@@ -5,6 +5,7 @@ import widgets/tooltips
 import ./chart/chart { Chart }
 import ./dips/departures_panel { DeparturesPanel }
 import ./dips/protection { Protection }
+import ./method { Method }
 import ./parts/parts_panel { PartsPanel }
 import ./shaker_panel { ShakerPanel }
 import ./table/breakpoints_panel { BreakpointsPanel }
@@ -30,6 +31,7 @@ view Page() {
       <PartsPanel/>
       <DeparturesPanel/>
       <BreakpointsPanel/>
+      <Method/>
     </main>
     <toasts.ToastList/>
     <tooltips.Tooltips/>

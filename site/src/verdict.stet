@@ -44,12 +44,16 @@ fn explanation(verdict: shaker.Verdict, checks: [Check]) -> Text {
         "Every limit that's entered is met ({entered} of {checks.size})."
       }
 
-      if room is some(spare) { "{met} {spare_room(spare)}" } else { met }
+      if room is some(spare) { "{met}\n{spare_room(spare)}" } else { met }
     }
     :failed => {
       names = "Past the limit: {broken.map(limit => unicode.lower(limit.label)).join(", ")}."
       is_only_too_strong = broken.all(limit => limit.follows_level())
-      if is_only_too_strong and room is some(lack) { "{names} {missing_room(lack)}" } else { names }
+      if is_only_too_strong and room is some(lack) {
+        "{names}\n{missing_room(lack)}"
+      } else {
+        names
+      }
     }
   }
 }

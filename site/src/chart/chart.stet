@@ -116,7 +116,8 @@ pub view Chart() {
       }
     </svg>
     <p class="hint">
-      "Drag a corner, or press on the line to add one. The arrow keys nudge a corner, and Delete removes it."
+      "Drag a corner or a part's diamond, or press on the line to add a corner."
+      <span class="wide-only">" Arrows nudge, Delete removes."</span>
     </p>
   </section>
 }

@@ -7,10 +7,13 @@ import ./scale { Frame }
 import ./tag { Tag }
 
 pub view Corners(frame: Frame, active: Size?) {
+  // A measured spectrum has so many corners that full handles would hide its line.
+  live is_dense = bench.setup.profile.points.size > 40
+
   for index, line in bench.setup.profile.segments() key index { <Slope line={line} frame={frame}/> }
   for index, point in bench.setup.profile.points key index {
     spot = aim.spot_of(point, frame)
-    <g class="corner" class.active={active == index}>
+    <g class="corner" class.active={active == index} class.dense={@is_dense}>
       <circle
         id="corner-{index}"
         cx={spot.x}

@@ -4,15 +4,14 @@ import ../bench
 pub view Legend() {
   <ul class="legend">
     <li><span class="stroke"></span>"Shaker table"</li>
-    if not bench.proposal.departures.is_empty() {
-      <li>
-        <span class="stroke dashed"></span>if bench.is_dipped { "Original" } else { "Proposed dip" }
-      </li>
-    }
     for part in bench.setup.parts {
       <li class="color-{part.color()}">
         <span class="swatch"></span><span class="name">{part.name}</span>
       </li>
     }
+    <li class="version" class.absent={bench.proposal.departures.is_empty()}>
+      <span class="stroke dashed"></span>
+      if bench.is_dipped { "Original" } else { "Proposed dip" }
+    </li>
   </ul>
 }

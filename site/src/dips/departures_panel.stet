@@ -26,11 +26,11 @@ pub Row is fields.Fields
 
 const columns = [
   data_table.column("part", "Protects", sortable: false, cell_class: "wrap"),
-  data_table.column("from", "Band", sortable: false),
-  data_table.column("width", "Width", sortable: false),
+  data_table.column("from", "Band", sortable: false, cell_class: "wrap"),
+  data_table.column("width", "Width", sortable: false, numeric: true),
   data_table.column("depth", "Below original", sortable: false),
   data_table.column("removed", "Power lost", sortable: false),
-  data_table.column("after", "Part feels", sortable: false),
+  data_table.column("after", "Part feels", sortable: false, cell_class: "wrap"),
 ]
 
 fn row_for(departure: Departure, proposal: Proposal) -> Row {
@@ -54,7 +54,7 @@ pub view DeparturesPanel() {
   live rows = bench.proposal.departures
     .map(departure => row_for(departure, bench.proposal))
     .sorted_by(row => row.from)
-  live table = data_table.table(@rows, row => "{row.id}", columns, is_paged: false)
+  live table = data_table.table(@rows, row => "{row.id}", columns)
 
   <section class="panel departures" aria-label="Departures">
     <header>
@@ -84,6 +84,7 @@ pub view DeparturesPanel() {
       </p>
     } else {
       <data_table.Table table={@table} label="Departures" cell={Cell}/>
+      if @table.page_count > 1 { <data_table.Footer table={@table}/> }
       <p class="cost">{cost(bench.proposal)}</p>
     }
   </section>
@@ -111,5 +112,5 @@ fn cost(proposal: Proposal) -> Text {
     (motion.of(proposal.original).acceleration, motion.of(proposal.dipped).acceleration)
   change = digits.signed(decibels((after / before).powi(2)), places: 2)
   "The whole test goes from {figure(before)} to {figure(after)} g rms ({change} dB). "
-    + "Whoever owns the requirement has to agree to each departure."
+    + "Each departure needs the customer's approval."
 }

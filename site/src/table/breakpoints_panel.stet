@@ -15,10 +15,10 @@ data Row { index: Size, point: Point }
 pub Row is fields.Fields
 
 const columns = [
-  data_table.column("index", "Point", sortable: false, numeric: false),
-  data_table.column("point.hertz", "Frequency", sortable: false),
-  data_table.column("point.level", "Level", sortable: false),
-  data_table.column("slope", "Slope up to here", numeric: true, has_data: false),
+  data_table.column("index", "Point", sortable: false, width: 56),
+  data_table.column("point.hertz", "Frequency (Hz)", sortable: false),
+  data_table.column("point.level", "Level (g²/Hz)", sortable: false),
+  data_table.column("slope", "Slope to it (dB/oct)", numeric: true, has_data: false),
   data_table.actions_column("Actions", width: 88),
 ]
 
@@ -68,7 +68,6 @@ view FrequencyField(index: Size, point: Point) {
     number={F64(point.hertz)}
     least={F64(low)}
     most={F64(high)}
-    unit="Hz"
     on.enter={move(index, Point { ..point, hertz: nearest_hertz(value) })}
   />
 }
@@ -79,7 +78,6 @@ view LevelField(index: Size, point: Point) {
     number={digits.round(point.level, 6)}
     least={lowest_level}
     most={highest_level}
-    unit="g²/Hz"
     on.enter={move(index, Point { ..point, level: value })}
   />
 }
@@ -98,7 +96,6 @@ view SlopeField(index: Size) {
     number={@line.slope().round_to(2)}
     least={(decibels(lowest_level / @line.from.level) / @line.octaves()).ceil()}
     most={(decibels(highest_level / @line.from.level) / @line.octaves()).floor()}
-    unit="dB/oct"
     on.enter={set_slope(value)}
   />
 }

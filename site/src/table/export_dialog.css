@@ -1,3 +1,5 @@
-.export { width: 52rem; max-width: calc(100vw - 2rem); }
+.export { width: 58rem; max-width: calc(100vw - 2rem); }
 .export :global(.verdict) { min-height: 0; }
 h2, p { margin: 0; }
+.columns { --gap: 0.75rem; --column-width: 18rem; align-items: stretch; }
+.export :global(td) { height: auto; padding-block: 0.3rem; }

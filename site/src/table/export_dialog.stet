@@ -5,6 +5,7 @@ import extra/data_table
 import widgets/dialog
 import widgets/toasts
 import ../bench
+import ../dips/protection { Protection }
 import ../rules/sheet { Sheet }
 import ../verdict { Verdict }
 
@@ -34,7 +35,7 @@ pub view ExportDialog(on.close) {
   <dialog.Dialog class="export" aria-label="Export the breakpoint table" on.close={on.close()}>
     <div class="stack">
       <h2>"Export the breakpoint table"</h2>
-      <Verdict/>
+      <div class="columns"><Verdict/><Protection/></div>
       <p class="contents">{contents(bench.proposal.departures.size, bench.is_dipped)}</p>
       <Preview exported={@exported}/>
       <footer class="dialog-buttons">
@@ -42,7 +43,6 @@ pub view ExportDialog(on.close) {
         <button on.click={copy_table()}><Icon name={icons.clipboard_copy}/>"Copy"</button>
         <button
           class="primary"
-          autofocus
           on.click={Files.download(Files.from_bytes(@file_name, "text/csv", @exported.text(',')))}
         >
           <Icon name={icons.download}/>"Download CSV"
@@ -71,12 +71,13 @@ view Preview(exported: Sheet) {
   live columns = exported.headings.map(
     it => data_table.column(it, it, numeric: it.ends_with(")"), has_data: false)
   )
-  live table = data_table.table(@rows, row => "{row.index}", @columns, is_paged: false)
+  live table = data_table.table(@rows, row => "{row.index}", @columns)
 
-  <data_table.Table table={@table} label="Exported table" cards={false} style.max-height="45vh">
+  <data_table.Table table={@table} label="Exported table" cards={false}>
     view cell(row, heading) {
       column = exported.headings.find(heading) else return
       "{exported.rows.get(row.index)?.get(column) else ""}"
     }
   </data_table.Table>
+  if @table.page_count > 1 { <data_table.Footer table={@table}/> }
 }
