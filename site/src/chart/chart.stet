@@ -1,6 +1,8 @@
 // The spectrum, on logarithmic axes.
 import page
 import ../bench
+import ../rules/part { Part }
+import ../rules/proposal { Proposal }
 import ../rules/segment { Point, nearest_level }
 import ./aim { Spot, Target }
 import ./corners { Corners, NewCorner }
@@ -23,18 +25,8 @@ var mouse: Spot? = none
 
 var shows_responses = true
 
-// The axes make room for each part's peak, and for the floor of each dip.
-live peaks = if @shows_responses {
-  bench.setup.parts.map(part => part.peak_level(bench.setup.profile))
-} else {
-  []
-}
-
-live floors = bench.proposal.dipped.points.map(point => F64(point.level))
-live resonances = bench.setup.parts.map(part => F64(part.hertz))
-
 live frame =
-  drag.current?.frame else Frame.fitting(bench.setup.profile, @resonances, @peaks + @floors, @width)
+  drag.current?.frame else fitted_frame(bench.proposal, bench.setup.parts, @shows_responses, @width)
 
 live aimed_at: Target? = if drag.current is some(held) {
   match held.grip {
@@ -45,6 +37,17 @@ live aimed_at: Target? = if drag.current is some(held) {
   target_at(spot, is_finger: false)
 } else {
   none
+}
+
+// The axes make room for the floor of each dip, and for each peak that stands above the profile.
+fn fitted_frame(proposal: Proposal, parts: [Part], has_peaks: Bool, chart_width: F64) -> Frame {
+  profile = proposal.original
+  var levels = proposal.dipped.points.map(point => F64(point.level))
+  if has_peaks {
+    levels.extend(parts.map(part => max(part.peak_level(profile), levels[0])))
+  }
+
+  Frame.fitting(profile, parts.map(part => F64(part.hertz)), levels, chart_width)
 }
 
 fn target_at(spot: Spot, is_finger: Bool = false) -> Target? {

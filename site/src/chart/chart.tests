@@ -126,3 +126,9 @@ test "the strips show where each demand comes from, and which is past its limit"
   enter(tab, "Travel limit", "0.1")
   expect tab.texts(css(".source.broken")) == ["Travel"]
 }
+
+test "a part that's far below the profile doesn't stretch the levels downward" {
+  tab = open_tab("/")
+  enter(tab, "Resonance of Circuit board", "0.5")
+  expect tab.texts(css(".y-label")) == ["0.001", "0.01", "0.1", "1", "10"]
+}
