@@ -61,8 +61,9 @@ fn snapped(scale: Scale, pixel: F64, favorites: [F64]) -> F64 {
     else digits.round(scale.value_at(pixel), 3)
 }
 
-// Where a corner that began at `start` goes. It sticks to its old frequency and level, so that it's
-// easy to change just one, and to its neighbors' levels, so that it's easy to make a segment flat.
+// Where a corner that began at `start` goes. It sticks to its old frequency and level, so that a
+// click moves nothing and it's easy to change just one, and to its neighbors' levels, so that it's
+// easy to make a segment flat.
 pub fn dragged(start: Point, spot: Spot, neighbors: [Point], frame: Frame) -> Point {
   levels = [F64(start.level)] + neighbors.map(point => F64(point.level))
   Point {

@@ -132,3 +132,18 @@ test "a part that's far below the profile doesn't stretch the levels downward" {
   enter(tab, "Resonance of Circuit board", "0.5")
   expect tab.texts(css(".y-label")) == ["0.001", "0.01", "0.1", "1", "10"]
 }
+
+test "a corner that's held off center doesn't jump, and sticks to its neighbor's level" {
+  tab = open_tab("/")
+  enter(tab, "Level 2", "0.025")
+  drag(tab, (370.0, 0.04), (370.0, 0.0255))
+  expect corners(tab)[2] == "350 Hz, 0.025 g²/Hz"
+}
+
+test "a right click on the line adds nothing" {
+  tab = open_tab("/")
+  aim_at(tab, 40.0, 0.02)
+  expect tab.texts(css(".new .tag")) == ["Add at 40 Hz"]
+  tab.right_click(plot)
+  expect corners(tab) == example
+}

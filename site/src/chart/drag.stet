@@ -6,22 +6,12 @@ import ../rules/setup { Setup }
 import ./aim { Spot, Target }
 import ./scale { Frame }
 
-// A press that moves less than this many pixels is a click, and moves nothing.
-const slack = 3.0
-
 // What's held, by its index and where it was at first.
 pub type Grip = corner(Size, Point) | resonance(Size, Hertz)
 
 // `frame` is the one from when the drag began, since axes that rescaled would run from the pointer.
 // `handle` is where the thing that's held was drawn then.
-pub data Drag {
-  pointer: Int,
-  grip: Grip,
-  handle: Spot,
-  pressed_at: Spot,
-  frame: Frame,
-  has_moved: Bool = false,
-}
+pub data Drag { pointer: Int, grip: Grip, handle: Spot, pressed_at: Spot, frame: Frame }
 
 var latest: Drag? = none
 
@@ -56,7 +46,6 @@ fn hold_corner(setup: Setup, index: Size, frame: Frame) -> (Grip, Spot) {
 pub fn follow(pointer: Int, spot: Spot) {
   drag = @current else return
   if drag.pointer != pointer { return }
-  if not drag.has_moved and spot.distance(drag.pressed_at) < slack { return }
 
   // The handle moves as far as the pointer has, and doesn't jump to be under it.
   to = Spot {
@@ -73,7 +62,6 @@ pub fn follow(pointer: Int, spot: Spot) {
   }
 
   bench.show_draft(setup)
-  @latest = Drag { ..drag, has_moved: true }
 }
 
 pub fn finish(pointer: Int) {

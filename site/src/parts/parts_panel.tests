@@ -12,6 +12,12 @@ test "each part shows what it will feel" {
     == ["28.0 g", "±0.35 mm", "9.38 g rms", "71.1 g", "±0.046 mm", "23.4 g rms"]
 }
 
+test "a part's peaks go by the peak factor" {
+  tab = open_tab("/")
+  enter(tab, "Peak factor", "4")
+  expect tab.texts(css(".part dd"))[..2] == ["37.3 g", "±0.47 mm"]
+}
+
 test "a new part can be named and tuned, and the others are left alone" {
   tab = open_tab("/")
   tab.click("Add a part")

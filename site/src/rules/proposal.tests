@@ -35,6 +35,14 @@ test "a departure's band stops where the profile does" {
   expect proposal.band(proposal.departures[0]).1 == 2000 and proposal.dipped.end() == 2000
 }
 
+test "a dip for a part beyond the profile reaches the depth that's listed" {
+  part = part_at(2300, 10.0)
+  fragile = Part { ..part, tolerates: part.response(navmat()) * 0.99 }
+  proposal = propose(navmat(), [fragile], 12)
+  [departure] = proposal.departures else panic("there's one dip")
+  expect is_close(decibels(0.007 / proposal.dipped.level_at(2000.0)), F64(departure.dip.depth))
+}
+
 // A frequency between a profile's ends, on a logarithmic scale.
 fn along(profile: Profile, place: u8) -> Hertz {
   ratio = F64(profile.end()) / F64(profile.start())
