@@ -39,7 +39,11 @@ pub fn target_at(spot: Spot, setup: Setup, frame: Frame, reach: F64) -> Target? 
   feet = List.filled_by(corners.size - 1, i => foot(spot, corners[i], corners[i + 1]))
   on_line = feet[try index_of_nearest(feet, spot)]
   if on_line.distance(spot) > reach * 0.7 { return none }
-  :line(nearest_hertz(snapped(frame.x, on_line.x, [])))
+
+  // On a steep segment, the frequency can round to that of a corner, or to one past the end.
+  hertz = nearest_hertz(snapped(frame.x, on_line.x, []))
+  has_room = setup.profile.segments().any(line => line.from.hertz < hertz < line.to.hertz)
+  if has_room { :line(hertz) } else { none }
 }
 
 fn index_of_nearest(spots: [Spot], spot: Spot) -> Size? {

@@ -147,3 +147,10 @@ test "a right click on the line adds nothing" {
   tab.right_click(plot)
   expect corners(tab) == example
 }
+
+test "a segment with no room on it doesn't offer a new corner" {
+  tab = open_tab("/")
+  enter(tab, "Frequency 2", "20.01")
+  aim_at(tab, 20.0, 0.02)
+  expect tab.count(css(".new")) == 0
+}
