@@ -1,5 +1,12 @@
+import json
 import test_tabs { BrowserTab, open_tab }
 import ./helpers { demands, enter, verdict }
+import ./rules/digits
+import ./rules/helpers as rule_helpers { Fragile, fragile_parts }
+import ./rules/presets { Standard }
+import ./rules/segment { power_ratio }
+import ./rules/setup { Setup }
+import ./rules/shaker { Limit, Shaker }
 
 with test_tabs
 
@@ -45,4 +52,55 @@ test "the limit with room to spare is the original's, and those that are past ar
   enter(tab, "Force limit", "290")
   enter(tab, "Travel limit", "1.16")
   expect verdict(tab)[1] == "Past the limit: travel. It would fit 0.3 dB lower."
+}
+
+// Each limit that follows the level is blank, or within 8 dB of what the profile needs.
+fn setup_near_limits(profile: Standard, parts: [Fragile], margins: [i8?; 4]) -> Setup {
+  var near = Setup { ..presets.first_visit(), profile: profile.profile() }
+  near.parts = fragile_parts(near.profile, parts)
+  demand = near.shaker.demand(near.profile, near.load, near.sigma)
+  for index, limit in Limit.all.filter(it => it.follows_level()) {
+    needed = near.shaker.check(demand, limit).needed
+    allowed = margins[index].map(it => digits.round(needed * power_ratio(F64(it) / 16.0).sqrt(), 4))
+    near.shaker.set(limit, allowed)
+  }
+
+  near
+}
+
+fn verdict_on(tab: BrowserTab, shown: Setup) -> List<Text> {
+  tab.store(:local, "setup", json.encode(shown))
+  verdict(tab)
+}
+
+// The figure in the verdict, in dB, which is negative if the profile has to come down.
+fn advised_gain(explanation: Str) -> F64? {
+  (before, after) = explanation.cut_text(" dB ")
+  gain = try (try before.cut_last(' ').1).to_float()
+  if try after == "lower." { -gain } else { gain }
+}
+
+test "whatever the parts and the limits, following the verdict passes with dips on or off" (
+  standard: Standard,
+  parts: [Fragile; 3],
+  margins: [i8?; 4],
+  uses_dips: Bool,
+  share_used: u8,
+) {
+  tab = open_tab("/")
+  start = Setup { ..setup_near_limits(standard, parts, margins), uses_dips }
+  advised = advised_gain(verdict_on(tab, start)[1]) else return
+  gains: [F64] = if advised < 0.0 {
+    [advised]
+  } else {
+    [advised, advised * F64(share_used) / 256.0]
+  }
+
+  for gain in gains {
+    profile = start.profile.scaled(power_ratio(gain)) else panic("its levels are in range")
+    for has_dips in [true, false] {
+      followed = Setup { ..start, profile, uses_dips: has_dips }
+      expect verdict_on(tab, followed)[0].starts_with("The shaker can run it")
+    }
+  }
 }

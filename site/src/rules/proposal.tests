@@ -1,6 +1,6 @@
-import ./helpers { is_close, navmat, part_at, profile_from }
+import ./helpers { along, is_close, navmat, part_at, profile_from }
 import ./part { Quality }
-import ./segment { Point, decibels, nearest_hertz }
+import ./segment { Point, decibels }
 
 test "a part that's safe, or has no tolerance, gets no dip" {
   proposal = propose(navmat(), [part_at(200, 20.0, tolerates: 16.0), part_at(300, 50.0, id: 2)], 12)
@@ -41,12 +41,6 @@ test "a dip for a part beyond the profile reaches the depth that's listed" {
   proposal = propose(navmat(), [fragile], 12)
   [departure] = proposal.departures else panic("there's one dip")
   expect is_close(decibels(0.007 / proposal.dipped.level_at(2000.0)), F64(departure.dip.depth))
-}
-
-// A frequency between a profile's ends, on a logarithmic scale.
-fn along(profile: Profile, place: u8) -> Hertz {
-  ratio = F64(profile.end()) / F64(profile.start())
-  nearest_hertz(F64(profile.start()) * ratio.pow(F64(place) / 255.0))
 }
 
 // A part inside the profile that tolerates a little less than it feels, so that it needs a dip.
