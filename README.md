@@ -19,6 +19,7 @@ A page for planning a random vibration test. Drag the corners of the spectrum, a
 | Breakpoints stay in strictly increasing frequency. | Every profile has two or more, in that order, however it was made or changed. | That a saved profile which is out of order is refused, and that the export keeps the frequencies. |
 | Adding a breakpoint on a segment leaves the totals unchanged. | It adds one breakpoint at that frequency, and changes no other. | The totals themselves, to one part in 10¹², since the prover can't follow logarithms. |
 | A profile passes only when every entered limit is met. | Given the demands, the verdict is a pass exactly when some limit is entered and all that are entered are met. | Working out the demands, which is compared with sums of thin slices and with published totals. |
+| If you lower the profile by as much as the verdict says, or raise it by no more than is spare, the shaker can run it, with dips on or off. | Nothing. | All of it, by following the page's advice for generated parts and limits. |
 | Each proposed dip is listed as a departure. | Outside the listed bands, the dipped profile has just the original's breakpoints. With nothing listed, it is the original. No listed depth is more than you allow. | That the level is never raised or cut by more than is listed, and that a dip protects its part. |
 
 Nothing that's drawn is proved. Page tests read back the figures, the lines and the exported file.
@@ -26,6 +27,7 @@ Nothing that's drawn is proved. Page tests read back the figures, the lines and 
 ## What was decided
 The brief left these open. The page's "How it's worked out" has the physics.
 - With no limits entered there's no verdict. The verdict is about the shaker alone, and the parts have their own.
+- The verdict's figure in dB, and the limit that it says has that much to spare, are those of the original profile without any dips, since dips are proposed afresh at each level. The figure is rounded toward the safe side. If the test passes with its dips and the original wouldn't, there's no figure, and it says "It fits only with the dips." The headline, the demands, the meters and the names after "Past the limit" are those of the profile with its dips, when they're in use.
 - A demand that equals its limit passes. Demands are rounded to ten digits first, so that float noise can't decide a tie.
 - Force and acceleration limits are rms, velocity is peak, and travel is peak to peak. Peaks are 3σ unless you change that.
 - A dip is 1/24 to 1 octave wide. If none is enough, the page says so and proposes none. Dips are found one at a time, worst part first, so an earlier one may end up a little deeper than it needs to be. Where two overlap, their depths don't add up.

@@ -29,6 +29,9 @@ live demand = @setup.shaker.demand(@tested, @setup.load, @setup.sigma)
 pub live checks = Limit.all.map(limit => @setup.shaker.check(@demand, limit))
 pub live verdict = @setup.shaker.judge(@demand)
 
+live original_demand = @setup.shaker.demand(@setup.profile, @setup.load, @setup.sigma)
+pub live original_checks = Limit.all.map(limit => @setup.shaker.check(@original_demand, limit))
+
 pub fn change(make_change: fn(edit Setup)) {
   var next = copy @store.value
   make_change(edit next)

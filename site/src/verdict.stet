@@ -18,7 +18,7 @@ pub view Verdict() {
     }
     <div>
       <h2>{headline(bench.verdict, bench.is_dipped)}</h2>
-      <p>{explanation(bench.verdict, bench.checks)}</p>
+      <p>{explanation(bench.verdict, bench.checks, bench.original_checks)}</p>
     </div>
   </div>
 }
@@ -31,10 +31,13 @@ table headline(verdict: shaker.Verdict, is_dipped: Bool) -> Str {
   :unchecked | _     => "Not checked yet"
 }
 
-fn explanation(verdict: shaker.Verdict, checks: [Check]) -> Text {
+// A figure in dB is always the original's. Dips are proposed afresh at each level, and may shrink
+// or go, but they never add to a demand. So where the original fits, the test does, with dips or
+// without.
+fn explanation(verdict: shaker.Verdict, checks: [Check], original_checks: [Check]) -> Text {
   entered = checks.count(check => check.allowed is not none)
   broken = checks.filter(check => not check.is_met()).map(check => check.limit)
-  room = shaker.headroom(checks)
+  room = shaker.headroom(original_checks)
   match verdict {
     :unchecked => "Enter at least one of the shaker's limits."
     :passed => {
@@ -42,6 +45,10 @@ fn explanation(verdict: shaker.Verdict, checks: [Check]) -> Text {
         "All {entered} limits are met."
       } else {
         "Every limit that's entered is met ({entered} of {checks.size})."
+      }
+
+      if original_checks.any(check => not check.is_met()) {
+        return "{met}\nIt fits only with the dips."
       }
 
       if room is some(spare) { "{met}\n{spare_room(spare)}" } else { met }
