@@ -63,3 +63,60 @@ test "allowing less depth widens a dip, until no dip is enough" {
   expect protection(tab)
     == ["Shaken too hard: Crystal", "No dip of up to an octave and 3.0 dB is enough for Crystal."]
 }
+
+fn set_part(tab: BrowserTab, name: Str, hertz: Str, quality: Str, tolerates: Str) {
+  enter(tab, "Resonance of {name}", hertz)
+  enter(tab, "Q of {name}", quality)
+  enter(tab, "Tolerance of {name}", tolerates)
+}
+
+// Each departure as far as its depth.
+fn dips(tab: BrowserTab) -> List<Text> { departures(tab).map(row => Text(row.cut_text(" dB").0)) }
+
+// The crystal is the worse off, but no dip is enough for it without the board's.
+fn example_with_neighbors(crystal_tolerates: Str) -> BrowserTab {
+  tab = open_tab("/")
+  tab.click("Use the proposed dip")
+  set_part(tab, "Circuit board", "117", "10", "4.5")
+  set_part(tab, "Crystal", "212", "10", crystal_tolerates)
+  tab
+}
+
+test "a part that another's dip brings within reach gets its own, which is listed and exported" {
+  tab = example_with_neighbors("4.4")
+  expect dips(tab) == [
+    "Circuit board 98.38 to 139.14 Hz 1/2 octave 9.7",
+    "Crystal 149.91 to 299.81 Hz 1 octave 11.1",
+  ]
+  expect responses(tab) == ["4.33 g rms", "4.39 g rms"] and demands(tab)[1] == "5.55 g rms"
+  expect protection(tab) == ["No part is over its tolerance"]
+  expect tab.texts(css(".depth")) == ["-9.7 dB", "-11.1 dB"]
+  tab.click("Export")
+  tab.click("Download CSV")
+  lines = tab.downloads()[0].text().lines().map(it => Text(it))
+  expect lines.count(line => line.ends_with(",-11.10,Protects Crystal")) == 2
+}
+
+test "a part that's out of reach even beside the other dips gets none" {
+  tab = example_with_neighbors("4")
+  expect dips(tab) == ["Circuit board 98.38 to 139.14 Hz 1/2 octave 9.7"]
+  expect responses(tab) == ["4.49 g rms", "11.4 g rms"]
+  expect protection(tab)
+    == ["Shaken too hard: Crystal", "No dip of up to an octave and 12.0 dB is enough for Crystal."]
+}
+
+test "each dip can bring the next part within reach" {
+  tab = open_tab("/")
+  tab.click("Use the proposed dip")
+  tab.click("Add a part")
+  set_part(tab, "Circuit board", "540", "5", "5.3")
+  set_part(tab, "Crystal", "380", "5", "5.2")
+  set_part(tab, "Part 3", "200", "5", "4.3")
+  expect dips(tab) == [
+    "Part 3 141.42 to 282.84 Hz 1 octave 9.0",
+    "Crystal 268.7 to 537.4 Hz 1 octave 8.2",
+    "Circuit board 428.6 to 680.36 Hz 2/3 octave 8.7",
+  ]
+  expect responses(tab) == ["5.30 g rms", "4.94 g rms", "4.09 g rms"]
+  expect demands(tab)[1] == "4.79 g rms"
+}
