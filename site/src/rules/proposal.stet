@@ -33,6 +33,13 @@ pub fn propose(original: Profile, parts: [Part], deepest: Depth) -> Proposal {
     parts.has(departure.part) and departure.dip.depth <= deepest
   }
 
+  // A part is left over its tolerance only if, with every listed dip in place, no width that's
+  // allowed would protect it, even at the greatest depth.
+  claim every part in parts {
+    part.can_take(part.response(result.dipped))
+      or (every width: Width { not result.suits(part, width, deepest) })
+  }
+
   var proposal = Proposal { original, dipped: original, departures: [] }
   for part in parts.sorted_by(it => (-overload(it, original)).ordered_bits()) {
     if part.can_take(part.response(proposal.dipped)) { continue }

@@ -1,5 +1,6 @@
-import ./helpers { along, is_close, navmat, part_at, profile_from }
+import ./helpers { Fragile, along, fragile_parts, is_close, navmat, part_at, profile_from }
 import ./part { Quality }
+import ./presets { Standard }
 import ./segment { Point, decibels }
 
 test "a part that's safe, or has no tolerance, gets no dip" {
@@ -72,4 +73,31 @@ test "dips protect their parts, raise nothing, and go no deeper or wider than is
 
   kept = motion.integral(proposal.dipped, 0) / motion.integral(original, 0)
   expect is_close(kept + proposal.departures.sum(it => it.removed), 1.0)
+}
+
+// This follows README.md, and shares nothing with the search.
+fn is_allowed(dip: Dip, width: Width, part: Part, profile: Profile) -> Bool {
+  half_power_band = F64(part.hertz) / part.quality
+  if width != :whole and F64(dip.floor_to) - F64(dip.floor_from) < half_power_band { return false }
+  max(dip.floor_from, profile.start()) <= min(dip.floor_to, profile.end())
+}
+
+test "no dip that's allowed would save a part that's left over its tolerance" (
+  standard: Standard,
+  drawn: [Fragile; 4],
+  deepest: Depth,
+  lesser: Depth,
+) {
+  original = standard.profile()
+  parts = fragile_parts(original, drawn)
+  proposal = propose(original, parts, deepest)
+  for part in parts.filter(it => not it.can_take(it.response(proposal.dipped))) {
+    for width in Width.all {
+      for depth in [deepest, min(lesser, deepest)] {
+        dip = Dip.around(part.hertz, width, depth)
+        if not is_allowed(dip, width, part, original) { continue }
+        expect not part.can_take(part.response(dip.cut(proposal.dipped, original)))
+      }
+    }
+  }
 }
