@@ -21,6 +21,7 @@ A page for planning a random vibration test. Drag the corners of the spectrum, a
 | A profile passes only when every entered limit is met. | Given the demands, the verdict is a pass exactly when some limit is entered and all that are entered are met. | Working out the demands, which is compared with sums of thin slices and with published totals. |
 | If you lower the profile by as much as the verdict says, or raise it by no more than is spare, the shaker can run it, with dips on or off. | Nothing. | All of it, by following the page's advice for generated parts and limits. |
 | Each proposed dip is listed as a departure. | Outside the listed bands, the dipped profile has just the original's breakpoints. With nothing listed, it is the original. No listed depth is more than you allow. | That the level is never raised or cut by more than is listed, and that a dip protects its part. |
+| The page says that no dip is enough for a part only when no dip that's allowed for it would protect it, with all the listed dips in place. | If the proposal leaves a part over its tolerance, then no allowed width, at the deepest that you allow, would protect it. | That a shallower dip wouldn't either, which widths are allowed, working out what a part feels, and that the page names just those parts. |
 
 Nothing that's drawn is proved. Page tests read back the figures, the lines and the exported file.
 
@@ -30,7 +31,9 @@ The brief left these open. The page's "How it's worked out" has the physics.
 - The verdict's figure in dB, and the limit that it says has that much to spare, are those of the original profile without any dips, since dips are proposed afresh at each level. The figure is rounded toward the safe side. If the test passes with its dips and the original wouldn't, there's no figure, and it says "It fits only with the dips." The headline, the demands, the meters and the names after "Past the limit" are those of the profile with its dips, when they're in use.
 - A demand that equals its limit passes. Demands are rounded to ten digits first, so that float noise can't decide a tie.
 - Force and acceleration limits are rms, velocity is peak, and travel is peak to peak. Peaks are 3σ unless you change that.
-- A dip is 1/24 to 1 octave wide. If none is enough, the page says so and proposes none. Dips are found one at a time, worst part first, so an earlier one may end up a little deeper than it needs to be. Where two overlap, their depths don't add up.
+- A dip is centered on its part, 1/24 to 1 octave wide, and no deeper than you allow. Its floor has to reach the profile and, unless the dip is a whole octave, cover the part's half-power band. Where two overlap, their depths don't add up.
+- Dips are found one at a time, worst part first, which is the one that the original takes furthest over its tolerance. Each gets the narrowest dip that works, and then the shallowest. It keeps that width and depth, so an earlier dip may end up deeper than it needs to be.
+- A part that the other dips bring within reach of a dip of its own gets one, which is listed and exported like any other. Such parts are taken after the rest, each time the worst that can be helped, until no more can be. If a part is still over its tolerance then, the page says that no dip is enough for it.
 - Frequencies are from 0.1 to 20,000 Hz in hundredths, and levels are from 1e-10 to 1000 g²/Hz. Exported levels have six digits.
 - An entry that's out of range or out of order is refused, and so is one such as 2,200, which could be either of two numbers.
 - The standard profiles, and the published totals that test them, were written from memory, so compare one with your own copy before you rely on it. The example's shaker is made up.

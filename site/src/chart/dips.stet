@@ -15,7 +15,7 @@ pub view ProfileLines(frame: Frame) {
     <polyline class="other" points={frame.line(if bench.is_dipped { @original } else { @dipped })}/>
   }
   <polyline class="profile" points={frame.line(bench.tested)}/>
-  for departure in bench.proposal.departures key departure.part.id {
+  for index, departure in bench.proposal.departures key index {
     (from, to) = bench.proposal.band(departure)
     middle = (F64(from) * F64(to)).sqrt()
     y = min(frame.y.place(@dipped.level_at(middle)) + 17.0, frame.y.start - 4.0)

@@ -6,11 +6,11 @@ import ../number_field { NumberField }
 import ../rules/digits { figure }
 import ../rules/dip { Depth, Tenths }
 import ../rules/motion
-import ../rules/proposal { Departure, Proposal }
+import ../rules/proposal { Proposal }
 import ../rules/segment { Hertz, decibels }
 
 data Row {
-  id: Int,
+  index: Size,
   part: Text,
   color: Int,
   from: Hertz,
@@ -33,11 +33,12 @@ const columns = [
   data_table.column("after", "Part feels", sortable: false, cell_class: "wrap"),
 ]
 
-fn row_for(departure: Departure, proposal: Proposal) -> Row {
+fn row_for(index: Size, proposal: Proposal) -> Row {
+  departure = proposal.departures[index]
   part = departure.part
   (from, to) = proposal.band(departure)
   Row {
-    id: part.id,
+    index,
     part: part.name,
     color: part.color(),
     from,
@@ -51,10 +52,10 @@ fn row_for(departure: Departure, proposal: Proposal) -> Row {
 }
 
 pub view DeparturesPanel() {
-  live rows = bench.proposal.departures
-    .map(departure => row_for(departure, bench.proposal))
+  live rows = List
+    .filled_by(bench.proposal.departures.size, index => row_for(index, bench.proposal))
     .sorted_by(row => row.from)
-  live table = data_table.table(@rows, row => "{row.id}", columns)
+  live table = data_table.table(@rows, row => "{row.index}", columns)
 
   <section class="panel departures" aria-label="Departures">
     <header>

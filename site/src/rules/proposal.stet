@@ -26,6 +26,12 @@ pub type Proposal {
   }
   claim if @departures.is_empty() { @dipped == @original }
 
+// With every listed dip in place, the part is within its tolerance, or else no width that's allowed
+// would protect it, even at the greatest depth.
+spec fn Proposal.is_safe_or_past_help(self, part: Part, deepest: Depth) -> Bool {
+  part.can_take(part.response(@dipped)) or (every width: Width { not @suits(part, width, deepest) })
+}
+
 // The part that's furthest over its tolerance goes first, since its dip may save the others too.
 pub fn propose(original: Profile, parts: [Part], deepest: Depth) -> Proposal {
   claim result.original == original
@@ -33,21 +39,48 @@ pub fn propose(original: Profile, parts: [Part], deepest: Depth) -> Proposal {
     parts.has(departure.part) and departure.dip.depth <= deepest
   }
 
-  // A part is left over its tolerance only if, with every listed dip in place, no width that's
-  // allowed would protect it, even at the greatest depth.
-  claim every part in parts {
-    part.can_take(part.response(result.dipped))
-      or (every width: Width { not result.suits(part, width, deepest) })
-  }
+  claim every part in parts { result.is_safe_or_past_help(part, deepest) }
 
   var proposal = Proposal { original, dipped: original, departures: [] }
-  for part in parts.sorted_by(it => (-overload(it, original)).ordered_bits()) {
-    if part.can_take(part.response(proposal.dipped)) { continue }
-    width = Width.all.first_where(it => proposal.suits(part, it, deepest)) else continue
+  worst_first = parts.sorted_by(it => (-overload(it, original)).ordered_bits())
+  for part in worst_first {
+    width = proposal.width_for(part, deepest) else continue
+    proposal.add(part, width, proposal.shallowest(part, width, deepest))
+  }
+
+  // Any dip can bring a part that was passed over within reach of its own. This ends, since each
+  // turn cuts one of a finite number of dips, and to cut the same one again would help nobody.
+  while proposal.first_to_help(worst_first, deepest) is some((part, width)) {
+    invariant every departure in proposal.departures {
+      parts.has(departure.part) and departure.dip.depth <= deepest
+    }
+
     proposal.add(part, width, proposal.shallowest(part, width, deepest))
   }
 
   proposal
+}
+
+fn Proposal.first_to_help(self, parts: [Part], deepest: Depth) -> (Part, Width)? {
+  claim if result is some((part, _)) { parts.has(part) }
+  claim if result is none {
+    every part in parts { @is_safe_or_past_help(part, deepest) }
+  }
+
+  for part in parts {
+    if @width_for(part, deepest) is some(width) { return (part, width) }
+  }
+
+  none
+}
+
+// The narrowest dip that would protect the part. It's none if the part needs no dip, or if none is
+// enough.
+fn Proposal.width_for(self, part: Part, deepest: Depth) -> Width? {
+  claim (result is none) == @is_safe_or_past_help(part, deepest)
+
+  if part.can_take(part.response(@dipped)) { return none }
+  Width.all.first_where(width => @suits(part, width, deepest))
 }
 
 fn overload(part: Part, profile: Profile) -> F64 {

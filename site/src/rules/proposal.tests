@@ -1,4 +1,6 @@
-import ./helpers { Fragile, along, fragile_parts, is_close, navmat, part_at, profile_from }
+import ./helpers {
+  Fragile, along, fragile_parts, is_close, navmat, part_at, profile_from, profile_of,
+}
 import ./part { Quality }
 import ./presets { Standard }
 import ./segment { Point, decibels }
@@ -100,4 +102,42 @@ test "no dip that's allowed would save a part that's left over its tolerance" (
       }
     }
   }
+}
+
+// In the order in which they were found.
+fn dips_for(parts: [Part]) -> List<Text> {
+  propose(navmat(), parts, 12).departures
+    .map(it => "{it.part.id}: {it.width.label}, {it.dip.depth}")
+}
+
+// Part 2 is worse off than part 3, and is within reach as soon as part 1 has its dip.
+test "a part that was passed over waits until all the rest have been tried" {
+  parts = [
+    part_at(240, 10.0, tolerates: 5.4),
+    part_at(560, 10.0, tolerates: 6.4, id: 2),
+    part_at(520, 10.0, tolerates: 6.9, id: 3),
+  ]
+  expect dips_for(parts) == ["1: 1 octave, 9.7", "3: 2/3 octave, 11.1", "2: 2/3 octave, 11.7"]
+}
+
+// Part 1 is worse off than part 3, but is within reach only once part 4 has its dip.
+test "of the parts that come within reach, the worst off under the original always goes next" {
+  parts = [
+    part_at(240, 10.0, tolerates: 4.4), part_at(220, 5.0, tolerates: 4.6, id: 2),
+    part_at(500, 5.0, tolerates: 5.1, id: 3), part_at(360, 5.0, tolerates: 4.1, id: 4),
+  ]
+  expect dips_for(parts)
+    == ["2: 1 octave, 8.6", "4: 1 octave, 12.0", "1: 1/2 octave, 11.9", "3: 2/3 octave, 7.8"]
+}
+
+// The far dip changes what the first part feels by no more than float noise, which can be upward.
+test "a part that's exactly at its tolerance is still protected after another's dip" {
+  ramp = profile_of([(0.1, 1e-9), (20_000, 1.0)])
+  var exact = part_at(9000, each(3.0, 10.0, 30.0))
+  exact.tolerates = exact.response(ramp) * 0.7
+  exact.tolerates = exact.response(propose(ramp, [exact], 12).dipped)
+  var far = part_at(each(1, 2, 5), 1000.0, id: 2)
+  far.tolerates = far.response(ramp) * 0.9
+  dipped = propose(ramp, [exact, far], 12).dipped
+  expect [exact, far].all(part => part.can_take(part.response(dipped)))
 }
