@@ -21,7 +21,7 @@ A page for planning a random vibration test. Drag the corners of the spectrum, a
 | A profile passes only when every entered limit is met. | Given the demands, the verdict is a pass exactly when some limit is entered and all that are entered are met. | Working out the demands, which is compared with sums of thin slices and with published totals. |
 | If you lower the profile by as much as the verdict says, or raise it by no more than is spare, the shaker can run it, with dips on or off. | Nothing. | All of it, by following the page's advice for generated parts and limits. |
 | Each proposed dip is listed as a departure. | Outside the listed bands, the dipped profile has just the original's breakpoints. With nothing listed, it is the original. No listed depth is more than you allow. | That the level is never raised or cut by more than is listed, and that a dip protects its part. |
-| The page says that no dip is enough for a part only when no dip that's allowed for it would protect it, with all the listed dips in place. | If the proposal leaves a part over its tolerance, then no allowed width, at the deepest that you allow, would protect it. | That a shallower dip wouldn't either, which widths are allowed, working out what a part feels, and that the page names just those parts. |
+| The page says that no dip is enough for a part only when no dip that's allowed for it would protect it, with all the listed dips in place. | If the proposal leaves a part over its tolerance, then no allowed width, at the deepest that you allow, would protect it. | That a shallower dip wouldn't either, which widths are allowed, cutting a dip and working out what a part then feels, the order of the parts, and that the page names just those parts. |
 
 Nothing that's drawn is proved. Page tests read back the figures, the lines and the exported file.
 

@@ -52,9 +52,9 @@ fn row_for(index: Size, proposal: Proposal) -> Row {
 }
 
 pub view DeparturesPanel() {
-  live rows = List
-    .filled_by(bench.proposal.departures.size, index => row_for(index, bench.proposal))
-    .sorted_by(row => row.from)
+  live count = bench.proposal.departures.size
+  live rows =
+    List.filled_by(@count, index => row_for(index, bench.proposal)).sorted_by(row => row.from)
   live table = data_table.table(@rows, row => "{row.index}", columns)
 
   <section class="panel departures" aria-label="Departures">
