@@ -1,10 +1,9 @@
 // The page's state: the setup that's saved in the browser, and all that follows from it.
 import storage
 import extra/undo
+import ./rules/plan { Plan }
 import ./rules/presets
-import ./rules/proposal { propose }
 import ./rules/setup { Setup }
-import ./rules/shaker { Limit }
 
 live store = storage.slot("setup", presets.first_visit(), on.outside_change: start_afresh())
 
@@ -19,18 +18,16 @@ var draft: Setup? = none
 pub live has_draft = @draft is not none
 pub live setup = @draft else @store.value
 
-pub live proposal = propose(@setup.profile, @setup.parts, @setup.deepest_dip)
-pub live is_dipped = @setup.uses_dips and not @proposal.departures.is_empty()
+pub live plan = Plan(@setup)
 
-// The profile that's judged and exported.
-pub live tested = if @is_dipped { @proposal.dipped } else { @proposal.original }
-
-live demand = @setup.shaker.demand(@tested, @setup.load, @setup.sigma)
-pub live checks = Limit.all.map(limit => @setup.shaker.check(@demand, limit))
-pub live verdict = @setup.shaker.judge(@demand)
+// A view that reads just one of these is drawn again only when that one changes.
+pub live proposal = @plan.proposal
+pub live is_dipped = @plan.is_dipped
+pub live tested = @plan.tested
+pub live checks = @plan.checks
 
 live original_demand = @setup.shaker.demand(@setup.profile, @setup.load, @setup.sigma)
-pub live original_checks = Limit.all.map(limit => @setup.shaker.check(@original_demand, limit))
+pub live original_checks = @setup.shaker.checks(@original_demand)
 
 pub fn change(make_change: fn(edit Setup)) {
   var next = copy @store.value

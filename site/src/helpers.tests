@@ -1,4 +1,9 @@
+import json
 import test_tabs { BrowserTab, css }
+import ./rules/setup { Setup }
+
+// The page takes it for another tab's change.
+pub fn show(tab: BrowserTab, shown: Setup) { tab.store(:local, "setup", json.encode(shown)) }
 
 pub fn enter(tab: BrowserTab, field: Str, text: Str) {
   tab.type(field, text)

@@ -2,23 +2,24 @@
 import icons { Icon }
 import unicode
 import ./bench
+import ./rules/plan { Plan }
 import ./rules/shaker { Check, Headroom }
 
 pub view Verdict() {
   <div
     class="verdict banner"
-    class.good={bench.verdict == :passed}
-    class.bad={bench.verdict == :failed}
+    class.good={bench.plan.verdict == :passed}
+    class.bad={bench.plan.verdict == :failed}
     role="status"
   >
-    match bench.verdict {
+    match bench.plan.verdict {
       :passed => <Icon name={icons.circle_check}/>
       :failed => <Icon name={icons.circle_x}/>
       :unchecked => <Icon name={icons.circle_dashed}/>
     }
     <div>
-      <h2>{headline(bench.verdict, bench.is_dipped)}</h2>
-      <p>{explanation(bench.verdict, bench.checks, bench.original_checks)}</p>
+      <h2>{headline(bench.plan.verdict, bench.is_dipped)}</h2>
+      <p>{explanation(bench.plan, bench.original_checks)}</p>
     </div>
   </div>
 }
@@ -34,11 +35,12 @@ table headline(verdict: shaker.Verdict, is_dipped: Bool) -> Str {
 // A figure in dB is always the original's. Dips are proposed afresh at each level, and may shrink
 // or go, but they never add to a demand. So where the original fits, the test does, with dips or
 // without.
-fn explanation(verdict: shaker.Verdict, checks: [Check], original_checks: [Check]) -> Text {
+fn explanation(plan: Plan, original_checks: [Check]) -> Text {
+  checks = plan.checks
   entered = checks.count(check => check.allowed is not none)
-  broken = checks.filter(check => not check.is_met()).map(check => check.limit)
+  broken = plan.broken()
   room = shaker.headroom(original_checks)
-  match verdict {
+  match plan.verdict {
     :unchecked => "Enter at least one of the shaker's limits."
     :passed => {
       met = if entered == checks.size {

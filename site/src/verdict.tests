@@ -1,6 +1,5 @@
-import json
 import test_tabs { BrowserTab, open_tab }
-import ./helpers { demands, enter, verdict }
+import ./helpers { demands, enter, show, verdict }
 import ./rules/digits
 import ./rules/helpers as rule_helpers { Fragile, fragile_parts }
 import ./rules/presets { Standard }
@@ -69,7 +68,7 @@ fn setup_near_limits(profile: Standard, parts: [Fragile], margins: [i8?; 4]) -> 
 }
 
 fn verdict_on(tab: BrowserTab, shown: Setup) -> List<Text> {
-  tab.store(:local, "setup", json.encode(shown))
+  show(tab, shown)
   verdict(tab)
 }
 

@@ -1,7 +1,9 @@
+import ./digits
 import ./part { Part, Quality }
-import ./shaker { Positive }
 import ./profile { Profile }
-import ./segment { Hertz, Level, Point, nearest_hertz }
+import ./segment { Hertz, Level, Point, nearest_hertz, power_ratio }
+import ./setup { Setup }
+import ./shaker { Limit, Load, Positive, Shaker }
 
 pub fn profile_of(rows: [(Hertz, Level)]) -> Profile {
   Profile.of(rows.map(((hertz, level)) => Point { hertz, level })) else panic("out of order")
@@ -46,4 +48,57 @@ pub fn fragile_parts(profile: Profile, drawn: [Fragile]) -> List<Part> {
     part = part_at(along(profile, 96 + place % 96), F64(4 + sharpness % 24), id: index + 1)
     Part { ..part, tolerates: part.response(profile) * F64(35 + strength % 41) / 100.0 }
   })
+}
+
+// What someone might draw and enter: six corners from 5 Hz up, each within 40 dB of the rest, three
+// fragile parts, and limits that are near what the profile needs.
+pub data Sketch {
+  corners: [(u8, u8); 6],
+  parts: [Fragile; 3],
+  masses: [u8; 3],
+  sigma: u8,
+  margins: [i8?; 4],
+  fixed_limits: [Fit; 3],
+  uses_dips: Bool,
+}
+
+// A limit that doesn't follow the level is mostly met, so that the others get to decide.
+pub type Fit = blank | roomy | close | exact | broken
+
+pub fn Sketch.setup(self) -> Setup {
+  var points = List<Point>(), frequency = 4.0
+  for (step, height) in @corners {
+    frequency *= 1.25 + F64(step % 16) / 8.0
+    level = 1e-4 * power_ratio(F64(height % 41))
+    points.push(Point { hertz: nearest_hertz(frequency), level })
+  }
+
+  profile = profile_from(points)
+  load = Load { device: 0.5 + F64(@masses[0]), fixture: F64(@masses[1]) / 4.0 }
+  sigma = 1.0 + F64(@sigma % 19) / 2.0
+  var shaker = Shaker { armature: F64(@masses[2]) / 8.0 }
+  for index, check in shaker.checks(shaker.demand(profile, load, sigma)) {
+    if check.limit.follows_level() {
+      // This is within 8 dB of what's needed.
+      allowed = @margins[index].map(it => check.needed * power_ratio(F64(it) / 16.0).sqrt())
+      shaker.set(check.limit, allowed.map(it => max(digits.round(it, 4), 0.001)))
+    } else {
+      shaker.set(check.limit, fitted(check.limit, check.needed, @fixed_limits[index - 4]))
+    }
+  }
+
+  parts = fragile_parts(profile, @parts)
+  Setup { profile, shaker, load, parts, sigma, uses_dips: @uses_dips }
+}
+
+fn fitted(limit: Limit, needed: F64, fit: Fit) -> Positive? {
+  room = match fit {
+    :blank => return none
+    :roomy => 3.0
+    :close => 1.001
+    :exact => 1.0
+    :broken => 0.999
+  }
+
+  if limit == :lowest { needed / room } else { needed * room }
 }

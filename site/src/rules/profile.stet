@@ -26,6 +26,25 @@ pub fn Profile.of(points: [Point]) -> Profile? {
 pub fn Profile.start(self) -> Hertz { @points[0].hertz }
 pub fn Profile.end(self) -> Hertz { @points[@points.size - 1].hertz }
 
+pub proof fn is_in_order(profile: Profile, first: Int, last: Int) {
+  require 0 <= first <= last < profile.points.size
+  decreases last - first
+
+  // Each breakpoint is at least a hundredth of a hertz above the one before.
+  claim profile.points[last].hertz.units - profile.points[first].hertz.units >= last - first
+
+  if first < last { is_in_order(profile, first, last - 1) }
+}
+
+pub proof fn lies_between_its_ends(profile: Profile) {
+  claim every point in profile.points { profile.start() <= point.hertz <= profile.end() }
+
+  prove every i, point in profile.points { profile.start() <= point.hertz <= profile.end() } by {
+    is_in_order(profile, 0, i)
+    is_in_order(profile, i, profile.points.size - 1)
+  }
+}
+
 // The segment that leaves the breakpoint at `index`.
 pub fn Profile.segment(self, index: Size) -> Segment {
   require index < @points.size - 1

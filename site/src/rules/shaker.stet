@@ -125,6 +125,35 @@ pub fn Shaker.check(self, demand: Demand, limit: Limit) -> Check {
   Check { limit, needed: demand.needed(limit), allowed: @allowed(limit) }
 }
 
+// One check for each limit, in order, with that limit's demand and rating.
+pub spec fn Shaker.are_checks_of(self, checks: [Check], demand: Demand) -> Bool {
+  checks.size == Limit.all.size
+    and (every i, check in checks {
+      check.limit == Limit.all[i]
+        and identical(check.needed, demand.needed(check.limit))
+        and identical(check.allowed, @allowed(check.limit))
+    })
+}
+
+pub fn Shaker.checks(self, demand: Demand) -> List<Check> {
+  claim @are_checks_of(result, demand)
+
+  Limit.all.map(limit => @check(demand, limit))
+}
+
+// This shares nothing with the code that fills in and judges a check.
+pub spec fn Shaker.is_broken(self, limit: Limit, demand: Demand) -> Bool {
+  match limit {
+    :force => not is_under(demand.force, @force)
+    :acceleration => not is_under(demand.acceleration, @acceleration)
+    :velocity => not is_under(demand.velocity, @velocity)
+    :travel => not is_under(demand.travel, @travel)
+    :payload => not is_under(demand.payload, @payload)
+    :lowest => @lowest is some(least) and not (demand.lowest >= least)
+    :highest => not is_under(demand.highest, @highest)
+  }
+}
+
 spec fn is_under(needed: F64, allowed: Positive?) -> Bool {
   if allowed is some(most) { needed <= most } else { true }
 }
@@ -152,6 +181,13 @@ pub fn Shaker.judge(self, demand: Demand) -> Verdict {
 
 // The share of the limit that's used, which is over 1 if it's broken.
 pub fn Check.usage(self) -> F64? {
+  claim (result is none) == (@allowed is none)
+
+  // A meter is never past its notch for a limit that's met, or short of it for one that's broken.
+  claim if result is some(share) and (@limit != :lowest or 0.1 <= @needed <= 20_000.0) {
+    if @is_met() { not (share > 1.0) } else { not (share < 1.0) }
+  }
+
   allowed = try @allowed
   if @limit == :lowest { allowed / @needed } else { @needed / allowed }
 }

@@ -10,8 +10,20 @@ const level_digits = 6
 
 pub data Sheet { headings: List<Text>, rows: List<List<Text>> }
 
+// There's a row for each breakpoint, in order, which starts with its frequency and its level.
+pub spec fn Sheet.tabulates(self, profile: Profile) -> Bool {
+  @rows.size == profile.points.size
+    and (every i, point in profile.points {
+      @rows[i].size >= 2
+        and @rows[i][0] == digits.plain(F64(point.hertz))
+        and @rows[i][1] == digits.plain(point.level, 6)
+    })
+}
+
 // The headings are ASCII, since not every controller reads anything else.
 pub fn of_profile(profile: Profile) -> Sheet {
+  claim result.tabulates(profile)
+
   rows: List<List<Text>> = List.filled_by(profile.points.size, index => {
     point = profile.points[index]
     slope = if index == 0 { "" } else { decibel_text(profile.segment(index - 1).slope()) }
@@ -23,6 +35,9 @@ pub fn of_profile(profile: Profile) -> Sheet {
 
 // The departures go in the table itself, so that it can't be passed on without them.
 pub fn with_dips(proposal: Proposal) -> Sheet {
+  claim result.tabulates(proposal.dipped)
+  claim result.headings.has("Departure (dB)")
+
   var sheet = of_profile(proposal.dipped)
   sheet.headings.extend(["Original (g^2/Hz)", "Departure (dB)", "Reason"])
   for index, point in proposal.dipped.points {

@@ -13,12 +13,7 @@ data Row { index: Size }
 pub Row is fields.Fields
 
 pub view ExportDialog(on.close) {
-  live exported = if bench.is_dipped {
-    sheet.with_dips(bench.proposal)
-  } else {
-    sheet.of_profile(bench.tested)
-  }
-
+  live exported = bench.plan.sheet()
   live file_name = if bench.is_dipped { "profile-with-dips.csv" } else { "profile.csv" }
 
   action copy_table() {

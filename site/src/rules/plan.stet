@@ -1,0 +1,70 @@
+// All that follows from a setup. The page judges, meters and exports from one Plan, and only this
+// file can make one, so those can't disagree.
+import ./profile { Profile }
+import ./proposal { Proposal, propose }
+import ./setup { Setup }
+import ./shaker { Check, Demand, Limit, Verdict }
+import ./sheet { Sheet }
+
+pub type Plan {
+  pub readonly setup: Setup,
+  pub readonly proposal: Proposal,
+  pub readonly is_dipped: Bool,
+  // The profile that's judged and exported.
+  pub readonly tested: Profile,
+  demand: Demand,
+  pub readonly checks: List<Check>,
+  pub readonly verdict: Verdict,
+}
+  claim identical(@proposal.original, @setup.profile)
+  claim @is_dipped == (@setup.uses_dips and not @proposal.departures.is_empty())
+  claim identical(@tested, if @is_dipped { @proposal.dipped } else { @setup.profile })
+  claim identical(@demand, @setup.shaker.demand(@tested, @setup.load, @setup.sigma))
+  claim @verdict == @setup.shaker.judge(@demand)
+  claim @setup.shaker.are_checks_of(@checks, @demand)
+
+pub fn Plan.new(setup: Setup) -> Plan {
+  claim identical(result.setup, setup)
+
+  proposal = propose(setup.profile, setup.parts, setup.deepest_dip)
+  is_dipped = setup.uses_dips and not proposal.departures.is_empty()
+  tested = if is_dipped { proposal.dipped } else { proposal.original }
+  demand = setup.shaker.demand(tested, setup.load, setup.sigma)
+  checks = setup.shaker.checks(demand)
+  Plan { setup, proposal, is_dipped, tested, demand, checks, verdict: setup.shaker.judge(demand) }
+}
+
+// The limits that are named after "Past the limit".
+pub fn Plan.broken(self) -> List<Limit> {
+  claim every limit: Limit { result.has(limit) == @setup.shaker.is_broken(limit, @demand) }
+  claim result.is_empty() == (@verdict != :failed)
+  claim every check in @checks { check.is_met() == not result.has(check.limit) }
+
+  @checks.filter(check => not check.is_met()).map(check => check.limit)
+}
+
+pub fn Plan.sheet(self) -> Sheet {
+  claim result.tabulates(@tested)
+
+  // Nobody is handed a changed profile that doesn't say so.
+  claim identical(@tested, @setup.profile) or result.headings.has("Departure (dB)")
+
+  if @is_dipped { sheet.with_dips(@proposal) } else { sheet.of_profile(@tested) }
+}
+
+// The shaker is never passed for a breakpoint at a frequency that it can't play.
+pub proof fn passes_only_in_range(plan: Plan) {
+  require plan.verdict == :passed
+
+  claim every point in plan.tested.points {
+    (if plan.setup.shaker.lowest is some(least) { least <= F64(point.hertz) })
+      and (if plan.setup.shaker.highest is some(most) { F64(point.hertz) <= most })
+  }
+
+  profile.lies_between_its_ends(plan.tested)
+  prove plan.demand.lowest == F64(plan.tested.start())
+  prove plan.demand.highest == F64(plan.tested.end())
+  prove every point in plan.tested.points {
+    F64(plan.tested.start()) <= F64(point.hertz) <= F64(plan.tested.end())
+  }
+}
