@@ -26,9 +26,6 @@ pub live is_dipped = @plan.is_dipped
 pub live tested = @plan.tested
 pub live checks = @plan.checks
 
-live original_demand = @setup.shaker.demand(@setup.profile, @setup.load, @setup.sigma)
-pub live original_checks = @setup.shaker.checks(@original_demand)
-
 pub fn change(make_change: fn(edit Setup)) {
   var next = copy @store.value
   make_change(edit next)

@@ -3,7 +3,7 @@ import icons { Icon }
 import unicode
 import ./bench
 import ./rules/plan { Plan }
-import ./rules/shaker { Check, Headroom }
+import ./rules/shaker
 
 pub view Verdict() {
   <div
@@ -19,7 +19,7 @@ pub view Verdict() {
     }
     <div>
       <h2>{headline(bench.plan.verdict, bench.is_dipped)}</h2>
-      <p>{explanation(bench.plan, bench.original_checks)}</p>
+      <p>{explanation(bench.plan)}</p>
     </div>
   </div>
 }
@@ -32,48 +32,24 @@ table headline(verdict: shaker.Verdict, is_dipped: Bool) -> Str {
   :unchecked | _     => "Not checked yet"
 }
 
-// A figure in dB is always the original's. Dips are proposed afresh at each level, and may shrink
-// or go, but they never add to a demand. So where the original fits, the test does, with dips or
-// without.
-fn explanation(plan: Plan, original_checks: [Check]) -> Text {
-  checks = plan.checks
-  entered = checks.count(check => check.allowed is not none)
-  broken = plan.broken()
-  room = shaker.headroom(original_checks)
-  match plan.verdict {
-    :unchecked => "Enter at least one of the shaker's limits."
-    :passed => {
-      met = if entered == checks.size {
-        "All {entered} limits are met."
-      } else {
-        "Every limit that's entered is met ({entered} of {checks.size})."
-      }
-
-      if original_checks.any(check => not check.is_met()) {
-        return "{met}\nIt fits only with the dips."
-      }
-
-      if room is some(spare) { "{met}\n{spare_room(spare)}" } else { met }
-    }
-    :failed => {
-      names = "Past the limit: {broken.map(limit => unicode.lower(limit.label)).join(", ")}."
-      is_only_too_strong = broken.all(limit => limit.follows_level())
-      if is_only_too_strong and room is some(lack) {
-        "{names}\n{missing_room(lack)}"
-      } else {
-        names
-      }
-    }
+fn explanation(plan: Plan) -> Text {
+  match plan.advice {
+    :spare(limit, gain) => "{finding(plan)}\n{limit.label} has {gain} dB to spare."
+    :lower(cut) => "{finding(plan)}\nIt would fit {cut} dB lower."
+    :only_with_dips => "{finding(plan)}\nIt fits only with the dips."
+    :nothing => finding(plan)
   }
 }
 
-// Both of these round toward the safe side, so that following the advice passes.
-fn spare_room(room: Headroom) -> Text {
-  gain = (room.gain_db.abs() * 10.0).floor() / 10.0
-  "{room.limit.label} has {gain.to_fixed(1)} dB to spare."
-}
-
-fn missing_room(room: Headroom) -> Text {
-  cut = (room.gain_db.abs() * 10.0).ceil() / 10.0
-  "It would fit {cut.to_fixed(1)} dB lower."
+fn finding(plan: Plan) -> Text {
+  entered = plan.checks.count(check => check.allowed is not none)
+  match plan.verdict {
+    :unchecked => "Enter at least one of the shaker's limits."
+    :passed if entered == plan.checks.size => "All {entered} limits are met."
+    :passed => "Every limit that's entered is met ({entered} of {plan.checks.size})."
+    :failed => {
+      names = plan.broken().map(limit => unicode.lower(limit.label))
+      "Past the limit: {names.join(", ")}."
+    }
+  }
 }

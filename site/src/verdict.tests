@@ -1,7 +1,7 @@
 import test_tabs { BrowserTab, open_tab }
 import ./helpers { demands, enter, show, verdict }
 import ./rules/digits
-import ./rules/helpers as rule_helpers { Fragile, fragile_parts }
+import ./rules/helpers as rule_helpers { Fragile, fragile_parts, profile_of }
 import ./rules/presets { Standard }
 import ./rules/segment { power_ratio }
 import ./rules/setup { Setup }
@@ -51,6 +51,16 @@ test "the limit with room to spare is the original's, and those that are past ar
   enter(tab, "Force limit", "290")
   enter(tab, "Travel limit", "1.16")
   expect verdict(tab)[1] == "Past the limit: travel. It would fit 0.3 dB lower."
+}
+
+// The profile has 10.8995412747 g rms, so 4 dB more is 17.274608767 and 1 dB less is 9.7142263863.
+test "a limit that's one last digit short of a whole step doesn't get that step" {
+  tab = open_tab("/")
+  flat = Setup { ..presets.first_visit(), profile: profile_of([(20, 0.06), (2000, 0.06)]) }
+  expect verdict_on(tab, Setup { ..flat, shaker: Shaker { acceleration: 17.27460876 } })[1]
+    .ends_with("Acceleration has 3.9 dB to spare.")
+  expect verdict_on(tab, Setup { ..flat, shaker: Shaker { acceleration: 9.714226385 } })[1]
+    .ends_with("It would fit 1.1 dB lower.")
 }
 
 // Each limit that follows the level is blank, or within 8 dB of what the profile needs.

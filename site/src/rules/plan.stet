@@ -1,5 +1,6 @@
 // All that follows from a setup. The page judges, meters and exports from one Plan, and only this
 // file can make one, so those can't disagree.
+import ./advice { Advice, advise }
 import ./profile { Profile }
 import ./proposal { Proposal, propose }
 import ./setup { Setup }
@@ -15,6 +16,8 @@ pub type Plan {
   demand: Demand,
   pub readonly checks: List<Check>,
   pub readonly verdict: Verdict,
+  original_demand: Demand,
+  pub readonly advice: Advice,
 }
   claim identical(@proposal.original, @setup.profile)
   claim @is_dipped == (@setup.uses_dips and not @proposal.departures.is_empty())
@@ -22,6 +25,11 @@ pub type Plan {
   claim identical(@demand, @setup.shaker.demand(@tested, @setup.load, @setup.sigma))
   claim @verdict == @setup.shaker.judge(@demand)
   claim @setup.shaker.are_checks_of(@checks, @demand)
+  claim identical(
+    @original_demand,
+    @setup.shaker.exact_demand(@setup.profile, @setup.load, @setup.sigma),
+  )
+  claim @advice == advise(@setup.shaker, @original_demand, @verdict)
 
 pub fn Plan.new(setup: Setup) -> Plan {
   claim identical(result.setup, setup)
@@ -31,7 +39,19 @@ pub fn Plan.new(setup: Setup) -> Plan {
   tested = if is_dipped { proposal.dipped } else { proposal.original }
   demand = setup.shaker.demand(tested, setup.load, setup.sigma)
   checks = setup.shaker.checks(demand)
-  Plan { setup, proposal, is_dipped, tested, demand, checks, verdict: setup.shaker.judge(demand) }
+  verdict = setup.shaker.judge(demand)
+  original_demand = setup.shaker.exact_demand(setup.profile, setup.load, setup.sigma)
+  Plan {
+    setup,
+    proposal,
+    is_dipped,
+    tested,
+    demand,
+    checks,
+    verdict,
+    original_demand,
+    advice: advise(setup.shaker, original_demand, verdict),
+  }
 }
 
 // The limits that are named after "Past the limit".
@@ -62,9 +82,12 @@ pub proof fn passes_only_in_range(plan: Plan) {
   }
 
   profile.lies_between_its_ends(plan.tested)
-  prove plan.demand.lowest == F64(plan.tested.start())
-  prove plan.demand.highest == F64(plan.tested.end())
   prove every point in plan.tested.points {
     F64(plan.tested.start()) <= F64(point.hertz) <= F64(plan.tested.end())
   }
+}
+
+// "It fits only with the dips" is never said of a test that has none.
+pub proof fn credits_only_dips_in_use(plan: Plan) {
+  claim if plan.advice == :only_with_dips { plan.is_dipped }
 }

@@ -3,7 +3,7 @@ import json { Json }
 import ./digits
 import ./motion
 import ./profile { Profile }
-import ./segment { decibels }
+import ./segment { power_ratio }
 
 pub const least_limit = 0.001
 pub const most_limit = 1e9
@@ -98,18 +98,48 @@ fn Demand.needed(self, limit: Limit) -> F64 {
   }
 }
 
-// The armature and the load are taken to move as one rigid mass.
 pub fn Shaker.demand(self, profile: Profile, load: Load, sigma: Sigma) -> Demand {
+  claim result.lowest == F64(profile.start()) and result.highest == F64(profile.end())
+
+  @exact_demand(profile, load, sigma).rounded()
+}
+
+// The armature and the load are taken to move as one rigid mass.
+pub fn Shaker.exact_demand(self, profile: Profile, load: Load, sigma: Sigma) -> Demand {
   totals = motion.of(profile)
   payload = load.device + load.fixture
   Demand {
-    force: without_noise((payload + @armature) * totals.acceleration * motion.gravity),
-    acceleration: without_noise(totals.acceleration),
-    velocity: without_noise(sigma * totals.velocity),
-    travel: without_noise(2.0 * sigma * totals.displacement),
-    payload: without_noise(payload),
+    force: (payload + @armature) * totals.acceleration * motion.gravity,
+    acceleration: totals.acceleration,
+    velocity: sigma * totals.velocity,
+    travel: 2.0 * sigma * totals.displacement,
+    payload,
     lowest: F64(profile.start()),
     highest: F64(profile.end()),
+  }
+}
+
+// The demand of the same profile with every level raised by `gain_db`. Levels are squares.
+pub fn Demand.turned_up(self, gain_db: F64) -> Demand {
+  if gain_db == 0.0 { return self }
+  ratio = power_ratio(gain_db).sqrt()
+  Demand {
+    ..self,
+    force: @force * ratio,
+    acceleration: @acceleration * ratio,
+    velocity: @velocity * ratio,
+    travel: @travel * ratio,
+  }
+}
+
+pub fn Demand.rounded(self) -> Demand {
+  Demand {
+    ..self,
+    force: without_noise(@force),
+    acceleration: without_noise(@acceleration),
+    velocity: without_noise(@velocity),
+    travel: without_noise(@travel),
+    payload: without_noise(@payload),
   }
 }
 
@@ -194,21 +224,3 @@ pub fn Check.usage(self) -> F64? {
 
 // Whether the demand rises and falls with the profile's level.
 pub fn Limit.follows_level(self) -> Bool { self is :force | :acceleration | :velocity | :travel }
-
-// How far the whole profile could be turned up before it met a limit, and which limit that is. It's
-// negative if the profile has to come down.
-pub data Headroom { limit: Limit, gain_db: F64 }
-
-pub fn headroom(checks: [Check]) -> Headroom? {
-  var least: Headroom? = none
-  for check in checks {
-    usage = check.usage() else continue
-    if not check.limit.follows_level() or usage == 0.0 { continue }
-    gain_db = -decibels(usage * usage)
-    if gain_db < (least?.gain_db else F64.infinity()) {
-      least = Headroom { limit: check.limit, gain_db }
-    }
-  }
-
-  least
-}

@@ -41,11 +41,3 @@ test "a profile that's exactly at a limit passes wherever it's split" {
   shaker = Shaker { acceleration: 3.0, payload: 0.3 }
   expect shaker.judge(shaker.demand(profile, Load { device: 0.1, fixture: 0.2 }, 3.0)) == :passed
 }
-
-test "the headroom is that of the nearest limit which follows the level" {
-  shaker = Shaker { force: 1000.0, acceleration: 6.0, payload: 1.0 }
-  demand = shaker.demand(flat(), load, 3.0)
-  room = headroom(Limit.all.map(limit => shaker.check(demand, limit))) else panic("there's some")
-  expect room.limit == :acceleration and is_close(room.gain_db, 6.0206, within: 1e-5)
-  expect headroom([shaker.check(demand, :payload)]) is none
-}
