@@ -17,16 +17,22 @@ pub table Width | label: Str    | octaves: F64 {
   whole         | "1 octave"    | 1.0
 }
 
+// A profile can't have a vertical edge, so a shoulder has some width unless no profile goes past
+// it.
 pub data Dip { from: Hertz, floor_from: Hertz, floor_to: Hertz, to: Hertz, depth: Depth }
   where from <= floor_from <= floor_to <= to
+    and (from < floor_from or from == 0.1)
+    and (floor_to < to or to == 20_000)
 
 // The floor is the middle half of the width.
 pub fn Dip.around(center: Hertz, width: Width, depth: Depth) -> Dip {
+  floor_from = shifted(center, -width.octaves / 4.0)
+  floor_to = shifted(center, width.octaves / 4.0)
   Dip {
-    from: shifted(center, -width.octaves / 2.0),
-    floor_from: shifted(center, -width.octaves / 4.0),
-    floor_to: shifted(center, width.octaves / 4.0),
-    to: shifted(center, width.octaves / 2.0),
+    from: max(min(shifted(center, -width.octaves / 2.0), floor_from - 0.01), 0.1),
+    floor_from,
+    floor_to,
+    to: min(max(shifted(center, width.octaves / 2.0), floor_to + 0.01), 20_000),
     depth,
   }
 }
@@ -35,9 +41,10 @@ fn shifted(hertz: Hertz, octaves: F64) -> Hertz { nearest_hertz(F64(hertz) * oct
 
 pub fn Dip.spans(self, hertz: Hertz) -> Bool { @from <= hertz <= @to }
 
-// How much of the full depth is taken off at a frequency, from 0 to 1.
+pub fn Dip.has_on_floor(self, hertz: Hertz) -> Bool { @floor_from <= hertz <= @floor_to }
+
+// How much of the full depth is taken off at a frequency in the dip, from 0 to 1.
 fn Dip.share_at(self, hertz: Hertz) -> F64 {
-  if hertz <= @from or hertz >= @to { return 0.0 }
   if hertz < @floor_from {
     return log_ratio(hertz, @from) / log_ratio(@floor_from, @from)
   }
@@ -63,7 +70,7 @@ pub fn Dip.cut(self, profile: Profile, original: Profile) -> Profile {
 
   for index in 0..dipped.points.size {
     Point { hertz, level } = dipped.points[index]
-    if not (@from < hertz < @to) { continue }
+    if not (@from < hertz < @to or @has_on_floor(hertz)) { continue }
     lowered = original.level_at(F64(hertz)) * power_ratio(-F64(@depth) * @share_at(hertz))
     dipped.move(index, Point { hertz, level: nearest_level(min(level, lowered)) })
   }

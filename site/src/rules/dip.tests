@@ -30,3 +30,16 @@ test "dips that overlap don't add up" {
   twice = Dip { ..dip, depth: 6 }.cut(dip.cut(flat, flat), flat)
   expect is_close(twice.level_at(300.0), 0.1)
 }
+
+test "a floor stays flat where it runs into the lowest or the highest frequency" {
+  white = profile_of([(0.1, 1.0), (20_000, 1.0)])
+  expect rows(Dip.around(19_000, :half, 10).cut(white, white))
+    == ["0.10 1.000", "15977.03 1.000", "17423.08 0.100", "20000.00 0.100"]
+  expect rows(Dip.around(0.1, :whole, 10).cut(white, white))
+    == ["0.10 0.100", "0.12 0.100", "0.14 1.000", "20000.00 1.000"]
+}
+
+test "a shoulder that would round to nothing is a hundredth of a hertz wide" {
+  expected = Dip { from: 0.98, floor_from: 0.99, floor_to: 1.01, to: 1.02, depth: 3 }
+  expect Dip.around(1, :twenty_fourth, 3) == expected
+}

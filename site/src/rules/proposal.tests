@@ -46,6 +46,16 @@ test "a dip for a part beyond the profile reaches the depth that's listed" {
   expect is_close(decibels(0.007 / proposal.dipped.level_at(2000.0)), F64(departure.dip.depth))
 }
 
+test "a part near the lowest or the highest frequency gets a dip as any other does" {
+  white = profile_of([(0.1, 0.04), (20_000, 0.04)])
+  var part = part_at(each(0.1, 19_500, 20_000), 10.0)
+  part.tolerates = part.response(white) * 0.8
+  proposal = propose(white, [part], 3)
+  [departure] = proposal.departures else panic("there's one dip")
+  cut = decibels(0.04 / proposal.dipped.level_at(F64(part.hertz)))
+  expect is_close(cut, F64(departure.dip.depth))
+}
+
 // A part inside the profile that tolerates a little less than it feels, so that it needs a dip.
 fn fragile_part(profile: Profile, id: Int, place: u8, quality: Quality) -> Part {
   part = part_at(along(profile, place), quality, id: id)
