@@ -1,6 +1,6 @@
 // A dip, which is also called a notch: a flat floor with a sloping shoulder on each side.
 import ./profile { Profile }
-import ./segment { Hertz, Point, nearest_hertz, nearest_level, power_ratio }
+import ./segment { Hertz, Level, Point, nearest_hertz, nearest_level, power_ratio }
 
 pub type Tenths = Decimal(1)
 
@@ -43,37 +43,143 @@ pub fn Dip.spans(self, hertz: Hertz) -> Bool { @from <= hertz <= @to }
 
 pub fn Dip.has_on_floor(self, hertz: Hertz) -> Bool { @floor_from <= hertz <= @floor_to }
 
-// How much of the full depth is taken off at a frequency in the dip, from 0 to 1.
-fn Dip.share_at(self, hertz: Hertz) -> F64 {
-  if hertz < @floor_from {
-    return log_ratio(hertz, @from) / log_ratio(@floor_from, @from)
+// The original's level less the whole depth, unless that's under the lowest level that there is.
+pub fn Dip.floor_under(self, original: Level) -> Level {
+  min(original, nearest_level(original * power_ratio(-F64(@depth))))
+}
+
+// The dip's own level at a frequency that it spans.
+fn Dip.level_under(self, original: Level, hertz: Hertz) -> Level {
+  claim result >= @floor_under(original)
+  claim if @has_on_floor(hertz) { result == @floor_under(original) }
+
+  if @has_on_floor(hertz) { return @floor_under(original) }
+  share = if hertz < @floor_from {
+    log_ratio(hertz, @from) / log_ratio(@floor_from, @from)
+  } else {
+    log_ratio(@to, hertz) / log_ratio(@to, @floor_to)
   }
 
-  if hertz > @floor_to { return log_ratio(@to, hertz) / log_ratio(@to, @floor_to) }
-  1.0
+  max(@floor_under(original), nearest_level(original * power_ratio(-F64(@depth) * share)))
 }
 
 fn log_ratio(high: Hertz, low: Hertz) -> F64 { (F64(high) / F64(low)).ln() }
+
+// The breakpoint is never above the original. It's below only in a dip, and by no more than that
+// dip's depth, and on a dip's floor it's below by at least that one's.
+pub spec fn is_as_listed(point: Point, original: Profile, dips: [Dip]) -> Bool {
+  level = original.level_of(point.hertz)
+  is_high_enough = point.level == level
+    or (any dip in dips {
+      dip.spans(point.hertz) and point.level >= dip.floor_under(level)
+    })
+
+  is_low_enough = every dip in dips {
+    not dip.has_on_floor(point.hertz) or point.level <= dip.floor_under(level)
+  }
+
+  point.level <= level and is_high_enough and is_low_enough
+}
+
+pub spec fn has_just(dipped: Profile, original: Profile, dips: [Dip]) -> Bool {
+  every point in dipped.points { is_as_listed(point, original, dips) }
+}
+
+// Whether `b` runs between the same frequencies as `a`, and bends wherever `a` can.
+pub spec fn keeps_corners(a: Profile, b: Profile) -> Bool {
+  a.start() == b.start()
+    and a.end() == b.end()
+    and (every point in a.points { b.has_corner(point.hertz) })
+}
+
+// Whether the profile has a breakpoint at each corner of the dip that it reaches.
+pub spec fn Dip.is_outlined_in(self, profile: Profile) -> Bool {
+  is_marked(profile, @from)
+    and is_marked(profile, @floor_from)
+    and is_marked(profile, @floor_to)
+    and is_marked(profile, @to)
+}
+
+spec fn is_marked(profile: Profile, hertz: Hertz) -> Bool {
+  hertz < profile.start() or hertz > profile.end() or profile.has_corner(hertz)
+}
 
 // Whether every breakpoint of `a` outside the dip is also one of `b`.
 pub spec fn Dip.keeps_outside(self, a: Profile, b: Profile) -> Bool {
   every point in a.points { @spans(point.hertz) or b.points.has(point) }
 }
 
-// Returns `profile` with the dip cut into it. The depth is measured from `original`, so where two
-// dips overlap the deeper one counts, and they don't add up.
-pub fn Dip.cut(self, profile: Profile, original: Profile) -> Profile {
+// Returns `profile`, which has the `earlier` dips, with this one cut into it too. The depth is
+// measured from `original`, so where two dips overlap the deeper one counts, and they don't add up.
+pub fn Dip.cut(self, profile: Profile, original: Profile, earlier: [Dip]) -> Profile {
   claim @keeps_outside(profile, result) and @keeps_outside(result, profile)
+  claim keeps_corners(profile, result) and @is_outlined_in(result)
+  claim if has_just(profile, original, earlier) { has_just(result, original, earlier + [self]) }
 
   var dipped = profile
-  for corner in [@from, @floor_from, @floor_to, @to] { _ = dipped.split(corner) }
+  @outline(edit dipped, original, earlier)
+  @lower(edit dipped, original)
+  dipped
+}
 
-  for index in 0..dipped.points.size {
-    Point { hertz, level } = dipped.points[index]
-    if not (@from < hertz < @to or @has_on_floor(hertz)) { continue }
-    lowered = original.level_at(F64(hertz)) * power_ratio(-F64(@depth) * @share_at(hertz))
-    dipped.move(index, Point { hertz, level: nearest_level(min(level, lowered)) })
+fn Dip.outline(self, edit profile: Profile, original: Profile, earlier: [Dip]) {
+  claim every point in old profile.points { profile.points.has(point) }
+  claim every point in profile.points {
+    (old profile.points).has(point)
+      or (@spans(point.hertz) and is_as_listed(point, original, earlier))
   }
 
-  dipped
+  claim profile.start() == (old profile).start() and profile.end() == (old profile).end()
+  claim @is_outlined_in(profile)
+
+  add_corner(edit profile, @from, original, earlier)
+  add_corner(edit profile, @floor_from, original, earlier)
+  add_corner(edit profile, @floor_to, original, earlier)
+  add_corner(edit profile, @to, original, earlier)
+}
+
+fn add_corner(edit profile: Profile, hertz: Hertz, original: Profile, dips: [Dip]) {
+  claim every point in old profile.points { profile.points.has(point) }
+  claim every point in profile.points {
+    (old profile.points).has(point)
+      or (point.hertz == hertz and is_as_listed(point, original, dips))
+  }
+
+  claim keeps_corners(old profile, profile) and is_marked(profile, hertz)
+
+  index = profile.split(hertz) else return
+  profile.move(index, without_drift(profile.points[index], original, dips))
+}
+
+// A point on the line between two breakpoints is as listed already, apart from its last bits.
+fn without_drift(point: Point, original: Profile, dips: [Dip]) -> Point {
+  claim result.hertz == point.hertz and is_as_listed(result, original, dips)
+
+  level = original.level_of(point.hertz)
+  var least = level, most = level
+  for dip in dips {
+    if dip.spans(point.hertz) { least = min(least, dip.floor_under(level)) }
+    if dip.has_on_floor(point.hertz) { most = min(most, dip.floor_under(level)) }
+  }
+
+  Point { ..point, level: max(least, min(point.level, most)) }
+}
+
+fn Dip.lower(self, edit profile: Profile, original: Profile) {
+  claim profile.points.size == old profile.points.size
+  claim every i, point in old profile.points { profile.points[i] == @lowered(point, original) }
+  claim @keeps_outside(old profile, profile) and @keeps_outside(profile, old profile)
+  claim keeps_corners(old profile, profile)
+
+  for index in 0..profile.points.size {
+    profile.move(index, @lowered(profile.points[index], original))
+  }
+}
+
+fn Dip.lowered(self, point: Point, original: Profile) -> Point {
+  if not (@from < point.hertz < @to or @has_on_floor(point.hertz)) { return point }
+  Point {
+    ..point,
+    level: min(point.level, @level_under(original.level_of(point.hertz), point.hertz)),
+  }
 }

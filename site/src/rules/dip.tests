@@ -1,4 +1,5 @@
-import ./helpers { is_close, profile_of }
+import ./helpers { Sketch, along, is_close, profile_of }
+import ./segment { decibels }
 
 const dip = Dip { from: 100, floor_from: 200, floor_to: 400, to: 800, depth: 10 }
 
@@ -13,7 +14,7 @@ test "a dip is centered on its frequency, with its floor in the middle half" {
 
 test "a dip adds four corners, and takes the breakpoints between them down too" {
   flat = profile_of([(20, 1.0), (141.42, 1.0), (2000, 1.0)])
-  expect rows(dip.cut(flat, flat)) == [
+  expect rows(dip.cut(flat, flat, [])) == [
     "20.00 1.000", "100.00 1.000", "141.42 0.316", "200.00 0.100", "400.00 0.100", "800.00 1.000",
     "2000.00 1.000",
   ]
@@ -21,25 +22,84 @@ test "a dip adds four corners, and takes the breakpoints between them down too" 
 
 test "a dip's floor follows a sloping profile, and stops at its end" {
   ramp = profile_of([(10, 0.1), (300, 3.0)])
-  expect rows(dip.cut(ramp, ramp))
+  expect rows(dip.cut(ramp, ramp, []))
     == ["10.00 0.100", "100.00 1.000", "200.00 0.200", "300.00 0.300"]
 }
 
 test "dips that overlap don't add up" {
   flat = profile_of([(20, 1.0), (2000, 1.0)])
-  twice = Dip { ..dip, depth: 6 }.cut(dip.cut(flat, flat), flat)
+  twice = Dip { ..dip, depth: 6 }.cut(dip.cut(flat, flat, []), flat, [dip])
   expect is_close(twice.level_at(300.0), 0.1)
 }
 
 test "a floor stays flat where it runs into the lowest or the highest frequency" {
   white = profile_of([(0.1, 1.0), (20_000, 1.0)])
-  expect rows(Dip.around(19_000, :half, 10).cut(white, white))
+  expect rows(Dip.around(19_000, :half, 10).cut(white, white, []))
     == ["0.10 1.000", "15977.03 1.000", "17423.08 0.100", "20000.00 0.100"]
-  expect rows(Dip.around(0.1, :whole, 10).cut(white, white))
+  expect rows(Dip.around(0.1, :whole, 10).cut(white, white, []))
     == ["0.10 0.100", "0.12 0.100", "0.14 1.000", "20000.00 1.000"]
 }
 
 test "a shoulder that would round to nothing is a hundredth of a hertz wide" {
   expected = Dip { from: 0.98, floor_from: 0.99, floor_to: 1.01, to: 1.02, depth: 3 }
   expect Dip.around(1, :twenty_fourth, 3) == expected
+}
+
+test "a floor is its depth under the original, but stops at the lowest level" {
+  expect is_close(dip.floor_under(0.04), 0.004) and dip.floor_under(5e-10) == 1e-10
+  expect is_close(Dip { ..dip, depth: 0.1 }.floor_under(1.0), 0.977237221)
+}
+
+// A model that knows only how many decibels are taken off at each corner, and joins those with
+// straight lines. It takes none off beyond its ends.
+fn cut_at(corners: [(Hertz, F64)], hertz: Hertz) -> F64 {
+  for i in 1..corners.size {
+    ((low, low_cut), (high, high_cut)) = (corners[i - 1], corners[i])
+    if low <= hertz <= high and low < high {
+      share = (F64(hertz) / F64(low)).ln() / (F64(high) / F64(low)).ln()
+      return low_cut + (high_cut - low_cut) * share
+    }
+  }
+
+  0.0
+}
+
+test "dips in any order and overlap cut what a model in decibels says" (
+  sketch: Sketch,
+  drawn: [(u8, Width, Depth); 5],
+) {
+  original = sketch.setup().profile
+  var dipped = copy original, dips = List<Dip>()
+  var model: List<(Hertz, F64)> = original.points.map(point => (point.hertz, 0.0))
+  for (place, width, depth) in drawn {
+    // Half of them crowd the top end.
+    next = Dip.around(
+      along(original, if place % 2 == 0 { place } else { 255 - place % 32 }),
+      width,
+      depth,
+    )
+    dipped = next.cut(dipped, original, dips)
+    dips.push(next)
+
+    shape = [
+      (next.from, 0.0),
+      (next.floor_from, F64(depth)),
+      (next.floor_to, F64(depth)),
+      (next.to, 0.0),
+    ]
+    frequencies = Set.of(model.map(it => it.0) + shape.map(it => it.0))
+    var after = List<(Hertz, F64)>()
+    for hertz in frequencies {
+      if original.start() <= hertz <= original.end() {
+        after.push((hertz, max(cut_at(model, hertz), cut_at(shape, hertz))))
+      }
+    }
+
+    model = after.sorted_by(it => it.0)
+  }
+
+  expect dipped.points.map(point => point.hertz) == model.map(it => it.0)
+  for i, point in dipped.points {
+    expect decibels(original.level_at(F64(point.hertz)) / point.level).is_near(model[i].1, 1e-9)
+  }
 }

@@ -45,6 +45,10 @@ pub proof fn lies_between_its_ends(profile: Profile) {
   }
 }
 
+pub spec fn Profile.has_corner(self, hertz: Hertz) -> Bool {
+  any point in @points { point.hertz == hertz }
+}
+
 // The segment that leaves the breakpoint at `index`.
 pub fn Profile.segment(self, index: Size) -> Segment {
   require index < @points.size - 1
@@ -61,6 +65,15 @@ pub fn Profile.level_at(self, frequency: F64) -> F64 {
   if frequency < F64(@start()) or frequency > F64(@end()) { return 0.0 }
   reached = @points.partition_point(point => F64(point.hertz) <= frequency)
   @segment(min(reached, @points.size - 1) - 1).level_at(frequency)
+}
+
+// The same for a frequency inside the profile, except that a breakpoint's level isn't off by a bit.
+pub fn Profile.level_of(self, hertz: Hertz) -> Level {
+  claim every point in @points { point.hertz != hertz or point.level == result }
+
+  at = @points.partition_point(point => point.hertz < hertz)
+  if @points.get(at) is some(point) and point.hertz == hertz { return point.level }
+  segment.nearest_level(@level_at(F64(hertz)))
 }
 
 // Frequencies to draw a curve through. They include every breakpoint, and `step` gives the distance

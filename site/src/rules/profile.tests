@@ -20,6 +20,12 @@ test "the level follows the segments, and is zero outside them" {
   expect profile.level_at(19.99) == 0.0 and profile.level_at(2000.01) == 0.0
 }
 
+test "the level of a frequency is on the line, and is a breakpoint's own to the bit" {
+  profile = navmat()
+  expect profile.points.all(point => profile.level_of(point.hertz) == point.level)
+  expect is_close(profile.level_of(40), 0.02) and is_close(profile.level_of(700), 0.02)
+}
+
 test "a new breakpoint goes on the line, and only between two others" {
   var profile = navmat()
   expect profile.split(40) == 1

@@ -25,6 +25,11 @@ pub type Proposal {
     @dipped.points.has(point) or is_listed(@departures, point.hertz)
   }
   claim if @departures.is_empty() { @dipped == @original }
+  // At each breakpoint, no level is raised, and each is cut by just what's listed.
+  claim dip.has_just(@dipped, @original, @departures.map(it => it.dip))
+  // So the same holds between them, where the two profiles and the bands have no corner.
+  claim dip.keeps_corners(@original, @dipped)
+  claim every departure in @departures { departure.dip.is_outlined_in(@dipped) }
 
 // With every listed dip in place, the part is within its tolerance, or else no width that's allowed
 // would protect it, even at the greatest depth.
@@ -97,7 +102,11 @@ fn Proposal.suits(self, part: Part, width: Width, depth: Depth) -> Bool {
 }
 
 fn Proposal.protects(self, part: Part, dip: Dip) -> Bool {
-  part.can_take(part.response(dip.cut(@dipped, @original)))
+  part.can_take(part.response(@dipped_by(dip)))
+}
+
+fn Proposal.dipped_by(self, dip: Dip) -> Profile {
+  dip.cut(@dipped, @original, @departures.map(it => it.dip))
 }
 
 // Finds the least depth that protects the part, given that `deepest` does.
@@ -120,7 +129,7 @@ fn Proposal.shallowest(self, part: Part, width: Width, deepest: Depth) -> Depth 
 // This is the only place where a dip is cut, and it lists the dip as it does so.
 fn Proposal.add(edit self, part: Part, width: Width, depth: Depth) {
   dip = Dip.around(part.hertz, width, depth)
-  dipped = dip.cut(@dipped, @original)
+  dipped = @dipped_by(dip)
   lost = motion.integral(@dipped, 0) - motion.integral(dipped, 0)
   @departures.push(Departure { part, width, dip, removed: lost / motion.integral(@original, 0) })
   @dipped = dipped

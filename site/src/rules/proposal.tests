@@ -17,8 +17,8 @@ test "a dip is the narrowest that works, and then the shallowest" {
   shallower = Dip { ..departure.dip, depth: departure.dip.depth - 0.1 }
   narrower = Dip.around(200, Width.all[Int(departure.width) - 1], 12)
   expect part.response(proposal.dipped) <= 10.0
-  expect part.response(shallower.cut(navmat(), navmat())) > 10.0
-  expect part.response(narrower.cut(navmat(), navmat())) > 10.0
+  expect part.response(shallower.cut(navmat(), navmat(), [])) > 10.0
+  expect part.response(narrower.cut(navmat(), navmat(), [])) > 10.0
 }
 
 test "a dip that wouldn't be enough isn't proposed" {
@@ -87,6 +87,22 @@ test "dips protect their parts, raise nothing, and go no deeper or wider than is
   expect is_close(kept + proposal.departures.sum(it => it.removed), 1.0)
 }
 
+test "dips never add to a total, or to what any part feels" (
+  points: [Point; 4],
+  drawn: [(u8, Quality); 3],
+) {
+  original = profile_from(points)
+  parts = List.filled_by(3, i => fragile_part(original, i, drawn[i].0, drawn[i].1))
+  dipped = propose(original, parts, 40).dipped
+  for power in [0, 2, 4] {
+    expect motion.integral(dipped, power) <= motion.integral(original, power) * (1.0 + 1e-12)
+  }
+
+  for part in parts {
+    expect part.response(dipped) <= part.response(original) * (1.0 + 1e-7)
+  }
+}
+
 // This follows README.md, and shares nothing with the search.
 fn is_allowed(dip: Dip, width: Width, part: Part, profile: Profile) -> Bool {
   half_power_band = F64(part.hertz) / part.quality
@@ -108,7 +124,7 @@ test "no dip that's allowed would save a part that's left over its tolerance" (
       for depth in [deepest, min(lesser, deepest)] {
         dip = Dip.around(part.hertz, width, depth)
         if not is_allowed(dip, width, part, original) { continue }
-        expect not part.can_take(part.response(dip.cut(proposal.dipped, original)))
+        expect not part.can_take(part.response(proposal.dipped_by(dip)))
       }
     }
   }
