@@ -109,12 +109,25 @@ pub spec fn Dip.keeps_outside(self, a: Profile, b: Profile) -> Bool {
   every point in a.points { @spans(point.hertz) or b.points.has(point) }
 }
 
+// This falls whenever a level does, and can't fall forever, since there are only so many floats.
+pub spec fn height(profile: Profile) -> Int {
+  claim result >= 0
+
+  profile.points.sum(point => Int(point.level.ordered_bits() - (0.0).ordered_bits()))
+}
+
+pub spec fn is_cut_further(after: Profile, before: Profile) -> Bool {
+  after.points.size > before.points.size
+    or (after.points.size == before.points.size and height(after) < height(before))
+}
+
 // Returns `profile`, which has the `earlier` dips, with this one cut into it too. The depth is
 // measured from `original`, so where two dips overlap the deeper one counts, and they don't add up.
 pub fn Dip.cut(self, profile: Profile, original: Profile, earlier: [Dip]) -> Profile {
   claim @keeps_outside(profile, result) and @keeps_outside(result, profile)
   claim keeps_corners(profile, result) and @is_outlined_in(result)
   claim if has_just(profile, original, earlier) { has_just(result, original, earlier + [self]) }
+  claim identical(result, profile) or is_cut_further(result, profile)
 
   var dipped = profile
   @outline(edit dipped, original, earlier)
@@ -131,6 +144,7 @@ fn Dip.outline(self, edit profile: Profile, original: Profile, earlier: [Dip]) {
 
   claim profile.start() == (old profile).start() and profile.end() == (old profile).end()
   claim @is_outlined_in(profile)
+  claim identical(profile, old profile) or profile.points.size > old profile.points.size
 
   add_corner(edit profile, @from, original, earlier)
   add_corner(edit profile, @floor_from, original, earlier)
@@ -146,6 +160,7 @@ fn add_corner(edit profile: Profile, hertz: Hertz, original: Profile, dips: [Dip
   }
 
   claim keeps_corners(old profile, profile) and is_marked(profile, hertz)
+  claim identical(profile, old profile) or profile.points.size > old profile.points.size
 
   index = profile.split(hertz) else return
   profile.move(index, without_drift(profile.points[index], original, dips))
@@ -170,8 +185,11 @@ fn Dip.lower(self, edit profile: Profile, original: Profile) {
   claim every i, point in old profile.points { profile.points[i] == @lowered(point, original) }
   claim @keeps_outside(old profile, profile) and @keeps_outside(profile, old profile)
   claim keeps_corners(old profile, profile)
+  claim identical(profile, old profile) or height(profile) < height(old profile)
 
   for index in 0..profile.points.size {
+    invariant identical(profile, old profile) or height(profile) < height(old profile)
+
     profile.move(index, @lowered(profile.points[index], original))
   }
 }

@@ -23,6 +23,9 @@ const samples: List<(F64, F64)> = [
   (0.6699905217924281, 0.3260725774312731), (0.9305681557970263, 0.1739274225687269),
 ]
 
+// The sharpest peak on the widest and steepest segment takes fewer than 150 steps.
+const most_steps = 500
+
 // Which of the style sheet's six colors the part is drawn in.
 pub fn Part.color(self) -> Int { @id.floor_mod(6) }
 
@@ -52,6 +55,9 @@ pub fn Part.response(self, profile: Profile) -> F64 {
 }
 
 pub fn Part.can_take(self, response: F64) -> Bool {
+  claim if @tolerates is none { result }
+  claim if @tolerates is some(most) { result == not (response > most or response.is_nan()) }
+
   if @tolerates is some(most) { response <= most } else { true }
 }
 
@@ -77,7 +83,8 @@ fn Part.mean_square(self, segment: Segment) -> F64 {
   (start, width) = (F64(segment.from.hertz), segment.log_width())
   longest_step = width / max(1.0, segment.log_rise().abs())
   var total = 0.0, done = 0.0
-  while done < width {
+  for _ in 0..most_steps {
+    if done >= width { return total }
     next = min(done + min(@fine_step(start * done.exp()), longest_step), width)
     for (place, weight) in samples {
       frequency = start * (done + place * (next - done)).exp()
@@ -88,5 +95,5 @@ fn Part.mean_square(self, segment: Segment) -> F64 {
     done = next
   }
 
-  total
+  panic("the steps didn't reach the end of a segment")
 }

@@ -53,3 +53,11 @@ test "adding a breakpoint doesn't change what a part feels" (hertz: Hertz, quali
   _ = split.split(333.33)
   expect is_close(part.response(split), part.response(navmat()), within: 1e-7)
 }
+
+test "the steps cross the widest, the narrowest and the steepest segments, whatever the part" {
+  (from, to): (Hertz, Hertz) = each((0.1, 20_000), (0.1, 0.11), (19_999.99, 20_000))
+  (start, end): (segment.Level, segment.Level) = each((1e-10, 1000.0), (1000.0, 1e-10), (1.0, 1.0))
+  part = part_at(each(0.1, 45, 20_000), each(least_quality, most_quality))
+  response = part.response(profile_of([(from, start), (to, end)]))
+  expect response.is_finite() and response > 0.0
+}

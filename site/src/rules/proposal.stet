@@ -37,6 +37,11 @@ spec fn Proposal.is_safe_or_past_help(self, part: Part, deepest: Depth) -> Bool 
   part.can_take(part.response(@dipped)) or (every width: Width { not @suits(part, width, deepest) })
 }
 
+// The part is over its tolerance, and this dip is allowed and would bring it within.
+spec fn Proposal.needs(self, part: Part, width: Width, depth: Depth) -> Bool {
+  not part.can_take(part.response(@dipped)) and @suits(part, width, depth)
+}
+
 // The part that's furthest over its tolerance goes first, since its dip may save the others too.
 pub fn propose(original: Profile, parts: [Part], deepest: Depth) -> Proposal {
   claim result.original == original
@@ -45,6 +50,7 @@ pub fn propose(original: Profile, parts: [Part], deepest: Depth) -> Proposal {
   }
 
   claim every part in parts { result.is_safe_or_past_help(part, deepest) }
+  claim terminates
 
   var proposal = Proposal { original, dipped: original, departures: [] }
   worst_first = parts.sorted_by(it => (-overload(it, original)).ordered_bits())
@@ -53,13 +59,15 @@ pub fn propose(original: Profile, parts: [Part], deepest: Depth) -> Proposal {
     proposal.add(part, width, proposal.shallowest(part, width, deepest))
   }
 
-  // Any dip can bring a part that was passed over within reach of its own. This ends, since each
-  // turn cuts one of a finite number of dips, and to cut the same one again would help nobody.
+  // Any dip can bring a part that was passed over within reach of its own. Each turn saves a part,
+  // so it changes the profile, either by adding a breakpoint or by lowering one.
   while proposal.first_to_help(worst_first, deepest) is some((part, width)) {
+    decreases (2_000_000 - proposal.dipped.points.size, dip.height(proposal.dipped))
     invariant every departure in proposal.departures {
       parts.has(departure.part) and departure.dip.depth <= deepest
     }
 
+    proof profile.is_in_order(proposal.dipped, 0, proposal.dipped.points.size - 1)
     proposal.add(part, width, proposal.shallowest(part, width, deepest))
   }
 
@@ -67,7 +75,7 @@ pub fn propose(original: Profile, parts: [Part], deepest: Depth) -> Proposal {
 }
 
 fn Proposal.first_to_help(self, parts: [Part], deepest: Depth) -> (Part, Width)? {
-  claim if result is some((part, _)) { parts.has(part) }
+  claim if result is some((part, width)) { parts.has(part) and @needs(part, width, deepest) }
   claim if result is none {
     every part in parts { @is_safe_or_past_help(part, deepest) }
   }
@@ -83,6 +91,7 @@ fn Proposal.first_to_help(self, parts: [Part], deepest: Depth) -> (Part, Width)?
 // enough.
 fn Proposal.width_for(self, part: Part, deepest: Depth) -> Width? {
   claim (result is none) == @is_safe_or_past_help(part, deepest)
+  claim if result is some(width) { @needs(part, width, deepest) }
 
   if part.can_take(part.response(@dipped)) { return none }
   Width.all.first_where(width => @suits(part, width, deepest))
@@ -111,7 +120,8 @@ fn Proposal.dipped_by(self, dip: Dip) -> Profile {
 
 // Finds the least depth that protects the part, given that `deepest` does.
 fn Proposal.shallowest(self, part: Part, width: Width, deepest: Depth) -> Depth {
-  claim result <= deepest
+  proved require @protects(part, Dip.around(part.hertz, width, deepest))
+  claim result <= deepest and @protects(part, Dip.around(part.hertz, width, result))
 
   var too_little: Tenths = 0, enough = deepest
   while enough - too_little > 0.1 {
@@ -128,6 +138,22 @@ fn Proposal.shallowest(self, part: Part, width: Width, deepest: Depth) -> Depth 
 
 // This is the only place where a dip is cut, and it lists the dip as it does so.
 fn Proposal.add(edit self, part: Part, width: Width, depth: Depth) {
+  // No dip is cut unless its part needs it, and it brings that part within its tolerance.
+  proved require not part.can_take(part.response(@dipped))
+  proved require @protects(part, Dip.around(part.hertz, width, depth))
+  claim part.can_take(part.response(@dipped))
+  claim identical(@original, old @original)
+  claim @departures.size == old @departures.size + 1
+  claim every i, departure in @departures {
+    if i < old @departures.size {
+      identical(departure, old @departures[i])
+    } else {
+      identical(departure.part, part) and departure.width == width and departure.dip.depth == depth
+    }
+  }
+
+  claim dip.is_cut_further(@dipped, old @dipped)
+
   dip = Dip.around(part.hertz, width, depth)
   dipped = @dipped_by(dip)
   lost = motion.integral(@dipped, 0) - motion.integral(dipped, 0)

@@ -1,5 +1,5 @@
 import ./helpers {
-  Fragile, along, fragile_parts, is_close, navmat, part_at, profile_from, profile_of,
+  Fragile, Sketch, along, fragile_parts, is_close, navmat, part_at, profile_from, profile_of,
 }
 import ./part { Quality }
 import ./presets { Standard }
@@ -166,4 +166,25 @@ test "a part that's exactly at its tolerance is still protected after another's 
   far.tolerates = far.response(ramp) * 0.9
   dipped = propose(ramp, [exact, far], 12).dipped
   expect [exact, far].all(part => part.can_take(part.response(dipped)))
+}
+
+// It's proved that the search ends, but it runs at each move of a drag, so it has to end soon.
+test "no part takes more than one turn of the search" (sketch: Sketch, drawn: [Fragile; 6]) {
+  original = sketch.setup().profile
+  helped = propose(original, fragile_parts(original, drawn), 12).departures.map(it => it.part.id)
+  expect Set.of(helped).size == helped.size
+}
+
+test "a part that's tipped over by others' dips takes just one more turn" {
+  ramp = profile_of([(0.1, 1e-9), (20_000, 1.0)])
+  var exact = part_at(9000, each(3.0, 10.0, 30.0))
+  exact.tolerates = exact.response(ramp) * 0.7
+  exact.tolerates = exact.response(propose(ramp, [exact], 12).dipped)
+  frequencies: List<Hertz> = [1, 2, 5]
+  far = frequencies.map(hertz => {
+    part = part_at(hertz, 1000.0, id: 2)
+    Part { ..part, tolerates: part.response(ramp) * 0.9 }
+  })
+
+  expect propose(ramp, far + [exact], 12).departures.count(it => it.part.id == 1) <= 2
 }
