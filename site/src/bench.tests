@@ -1,6 +1,6 @@
-import test_tabs { BrowserTab, css, open_tab }
+import test_tabs { css, open_tab }
 import unicode
-import ./helpers { demands, show, verdict }
+import ./helpers { demands, exported_file, show, verdict }
 import ./rules/helpers as rule_helpers { Sketch, is_close }
 import ./rules/motion
 import ./rules/pasted
@@ -8,12 +8,6 @@ import ./rules/profile { Profile }
 import ./rules/shaker { Limit }
 
 with test_tabs
-
-fn downloaded_profile(tab: BrowserTab) -> Profile {
-  tab.click("Export")
-  tab.click("Download CSV")
-  pasted.read(tab.downloads()[0].text())
-}
 
 // What a lab would work out from the file, in the order of the limits.
 fn needs(profile: Profile, entered: Setup) -> List<F64> {
@@ -46,7 +40,7 @@ test "the demands, the meters and the verdict are all those of the file that's e
   expect tab.texts(css(".limit:has(.meter.over) .needed span")) == in_red
   [headline, explanation] = verdict(tab) else panic("it has two parts")
 
-  needed = needs(downloaded_profile(tab), entered)
+  needed = needs(pasted.read(exported_file(tab)), entered)
   var past = List<Text>(), metered = 0
   for index, limit in Limit.all {
     expect is_close(leading_number(shown[index]), needed[index], within: 0.0051)

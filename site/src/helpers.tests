@@ -72,3 +72,9 @@ pub fn drag(tab: BrowserTab, from: (F64, F64), to: (F64, F64)) {
 
 // What each part feels.
 pub fn responses(tab: BrowserTab) -> List<Text> { tab.texts(css(".feels strong")) }
+
+pub fn exported_file(tab: BrowserTab) -> Text {
+  tab.click("Export")
+  tab.click("Download CSV")
+  tab.downloads()[0].text()
+}

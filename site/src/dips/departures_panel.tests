@@ -1,6 +1,9 @@
 // The dips and figures that are expected here were found separately, by summing thin slices.
 import test_tabs { BrowserTab, css, open_tab }
-import ../helpers { corners, demands, drawn_level, enter, responses, verdict }
+import ../helpers { corners, demands, drawn_level, enter, exported_file, responses, show, verdict }
+import ../rules/helpers as rule_helpers { Sketch, is_close }
+import ../rules/pasted
+import ../rules/setup { Setup }
 
 with test_tabs
 
@@ -119,4 +122,60 @@ test "each dip can bring the next part within reach" {
   ]
   expect responses(tab) == ["5.30 g rms", "4.94 g rms", "4.09 g rms"]
   expect demands(tab)[1] == "4.79 g rms"
+}
+
+data Listed { part: Text, from: F64, to: F64, depth: F64 }
+
+fn number(text: Str) -> F64 { text.to_float() else panic("{text} isn't a number") }
+
+// Reads a row such as "Part 2 552.36 to 695.93 Hz 1/3 octave 7.6 dB …".
+fn listed_in(row: Str) -> Listed {
+  words = row.words().list()
+  Listed {
+    part: "Part {words[1]}",
+    from: number(words[2]),
+    to: number(words[4]),
+    depth: number(words[8]),
+  }
+}
+
+test "a drawn profile's file departs from it just as listed, and harms just the parts that are named" (
+  sketch: Sketch,
+) {
+  entered = Setup { ..sketch.setup(), uses_dips: true }
+  tab = open_tab("/")
+  show(tab, entered)
+  listed = departures(tab).map(row => listed_in(row))
+  said = protection(tab)
+  file = exported_file(tab)
+  exported = pasted.read(file)
+  expect listed.all(it => exported.points.any(point => F64(point.hertz) == it.from))
+  expect listed.all(it => exported.points.any(point => F64(point.hertz) == it.to))
+
+  cuts = exported.points.map(it => decibels(entered.profile.level_at(F64(it.hertz)) / it.level))
+  var reached = List.filled(listed.size, false)
+  for index, point in exported.points {
+    cells = file.lines()[index + 1].split(',').list()
+    var deepest = 0.0
+    for at, dip in listed {
+      if not (dip.from <= F64(point.hertz) <= dip.to) { continue }
+      deepest = max(deepest, dip.depth)
+      if cuts[index] > dip.depth - 1e-4 { reached[at] = true }
+      expect cells[5].contains("Protects {dip.part}")
+    }
+
+    // Six digits are good to 0.00003 dB.
+    expect -1e-4 < cuts[index] < deepest + 1e-4
+    if listed.is_empty() { continue }
+    expect is_close(number(cells[3]), entered.profile.level_at(F64(point.hertz)), within: 1e-5)
+    expect number(cells[4]).is_near(-cuts[index], 0.0051)
+      and cells[5].is_empty() == (deepest == 0.0)
+  }
+
+  expect reached.all(it => it)
+  for part in entered.parts {
+    share = part.response(exported) / (part.tolerates else panic("each has a tolerance"))
+    if share.is_near(1.0, 3e-6) { continue }
+    expect said.count(line => line.contains(part.name)) == if share > 1.0 { 2 } else { 0 }
+  }
 }

@@ -3,17 +3,12 @@
 import icons { Icon }
 import ../bench
 import ../rules/part { Part }
-import ../rules/profile { Profile }
-
-fn overloaded(parts: [Part], profile: Profile) -> List<Part> {
-  parts.filter(part => not part.can_take(part.response(profile)))
-}
 
 fn names(parts: [Part]) -> Text { parts.map(part => part.name).join(", ") }
 
 pub view Protection() {
-  live at_risk = overloaded(bench.setup.parts, bench.tested)
-  live beyond_help = overloaded(bench.setup.parts, bench.proposal.dipped)
+  live at_risk = bench.plan.at_risk()
+  live beyond_help = bench.plan.past_help()
   live dips = bench.proposal.departures.size
 
   if bench.setup.parts.any(part => part.tolerates is not none) {

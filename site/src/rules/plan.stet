@@ -1,6 +1,7 @@
 // All that follows from a setup. The page judges, meters and exports from one Plan, and only this
 // file can make one, so those can't disagree.
 import ./advice { Advice, advise }
+import ./part { Part }
 import ./profile { Profile }
 import ./proposal { Proposal, propose }
 import ./setup { Setup }
@@ -20,6 +21,10 @@ pub type Plan {
   pub readonly advice: Advice,
 }
   claim identical(@proposal.original, @setup.profile)
+  claim every departure in @proposal.departures {
+    @setup.parts.has(departure.part) and departure.dip.depth <= @setup.deepest_dip
+  }
+  claim every part in @setup.parts { @proposal.is_safe_or_past_help(part, @setup.deepest_dip) }
   claim @is_dipped == (@setup.uses_dips and not @proposal.departures.is_empty())
   claim identical(@tested, if @is_dipped { @proposal.dipped } else { @setup.profile })
   claim identical(@demand, @setup.shaker.demand(@tested, @setup.load, @setup.sigma))
@@ -63,6 +68,34 @@ pub fn Plan.broken(self) -> List<Limit> {
   @checks.filter(check => not check.is_met()).map(check => check.limit)
 }
 
+// The parts that are named after "Shaken too hard".
+pub fn Plan.at_risk(self) -> List<Part> {
+  claim every part in result { @setup.parts.has(part) and is_over(part, @tested) }
+  claim every part in @setup.parts { result.has(part) or not is_over(part, @tested) }
+
+  overloaded(@setup.parts, @tested)
+}
+
+// The parts that the page says no dip is enough for.
+pub fn Plan.past_help(self) -> List<Part> {
+  claim every part in result {
+    is_over(part, @proposal.dipped) and @proposal.is_past_help(part, @setup.deepest_dip)
+  }
+
+  // Whoever switches the dips on has been told of each part that they'll still harm.
+  claim every part in @setup.parts { result.has(part) or not is_over(part, @proposal.dipped) }
+
+  overloaded(@setup.parts, @proposal.dipped)
+}
+
+spec fn is_over(part: Part, profile: Profile) -> Bool {
+  part.tolerates is some(most) and not (part.response(profile) <= most)
+}
+
+fn overloaded(parts: [Part], profile: Profile) -> List<Part> {
+  parts.filter(part => not part.can_take(part.response(profile)))
+}
+
 pub fn Plan.sheet(self) -> Sheet {
   claim result.tabulates(@tested)
 
@@ -90,4 +123,11 @@ pub proof fn passes_only_in_range(plan: Plan) {
 // "It fits only with the dips" is never said of a test that has none.
 pub proof fn credits_only_dips_in_use(plan: Plan) {
   claim if plan.advice == :only_with_dips { plan.is_dipped }
+}
+
+// "It would fit lower" is never said beside the name of a limit that a lower level can't help.
+pub proof fn lowers_only_what_that_cures(plan: Plan, limit: Limit) {
+  require plan.advice is :lower(_) and plan.broken().has(limit)
+
+  claim limit.follows_level()
 }

@@ -33,8 +33,12 @@ pub type Proposal {
 
 // With every listed dip in place, the part is within its tolerance, or else no width that's allowed
 // would protect it, even at the greatest depth.
-spec fn Proposal.is_safe_or_past_help(self, part: Part, deepest: Depth) -> Bool {
-  part.can_take(part.response(@dipped)) or (every width: Width { not @suits(part, width, deepest) })
+pub spec fn Proposal.is_safe_or_past_help(self, part: Part, deepest: Depth) -> Bool {
+  part.can_take(part.response(@dipped)) or @is_past_help(part, deepest)
+}
+
+pub spec fn Proposal.is_past_help(self, part: Part, deepest: Depth) -> Bool {
+  every width: Width { not @suits(part, width, deepest) }
 }
 
 // The part is over its tolerance, and this dip is allowed and would bring it within.
