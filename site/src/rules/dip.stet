@@ -148,6 +148,9 @@ fn Dip.outline(self, edit profile: Profile, original: Profile, earlier: [Dip]) {
 
   add_corner(edit profile, @from, original, earlier)
   add_corner(edit profile, @floor_from, original, earlier)
+
+  // This halfway step keeps the proof quick.
+  prove every point in old profile.points { profile.points.has(point) }
   add_corner(edit profile, @floor_to, original, earlier)
   add_corner(edit profile, @to, original, earlier)
 }

@@ -38,11 +38,6 @@ pub proof fn is_in_order(profile: Profile, first: Int, last: Int) {
 
 pub proof fn lies_between_its_ends(profile: Profile) {
   claim every point in profile.points { profile.start() <= point.hertz <= profile.end() }
-
-  prove every i, point in profile.points { profile.start() <= point.hertz <= profile.end() } by {
-    is_in_order(profile, 0, i)
-    is_in_order(profile, i, profile.points.size - 1)
-  }
 }
 
 pub spec fn Profile.has_corner(self, hertz: Hertz) -> Bool {

@@ -96,6 +96,9 @@ fn Proposal.first_to_help(self, parts: [Part], deepest: Depth) -> (Part, Width)?
 fn Proposal.width_for(self, part: Part, deepest: Depth) -> Width? {
   claim (result is none) == @is_safe_or_past_help(part, deepest)
   claim if result is some(width) { @needs(part, width, deepest) }
+  claim if result is some(width) {
+    every other: Width { Int(other) >= Int(width) or not @suits(part, other, deepest) }
+  }
 
   if part.can_take(part.response(@dipped)) { return none }
   Width.all.first_where(width => @suits(part, width, deepest))
@@ -126,6 +129,7 @@ fn Proposal.dipped_by(self, dip: Dip) -> Profile {
 fn Proposal.shallowest(self, part: Part, width: Width, deepest: Depth) -> Depth {
   proved require @protects(part, Dip.around(part.hertz, width, deepest))
   claim result <= deepest and @protects(part, Dip.around(part.hertz, width, result))
+  claim result == 0.1 or not @protects(part, Dip.around(part.hertz, width, result - 0.1))
 
   var too_little: Tenths = 0, enough = deepest
   while enough - too_little > 0.1 {
