@@ -18,27 +18,34 @@ A page for planning a random vibration test. Drag the corners of the spectrum, a
 |-|-|-|
 | Breakpoints stay in strictly increasing frequency. | Every profile has two or more, in that order, however it was made or changed. | That a saved profile which is out of order is refused, and that the export keeps the frequencies. |
 | Adding a breakpoint on a segment leaves the totals unchanged. | It adds one breakpoint at that frequency, and changes no other. | The totals themselves, to one part in 10¹², since the prover can't follow logarithms. |
-| A profile passes only when every entered limit is met. | Given the demands, the verdict is a pass exactly when some limit is entered and all that are entered are met. | Working out the demands, which is compared with sums of thin slices and with published totals. |
-| If you lower the profile by as much as the verdict says, or raise it by no more than is spare, the shaker can run it, with dips on or off. | Nothing. | All of it, by following the page's advice for generated parts and limits. |
-| Each proposed dip is listed as a departure. | Outside the listed bands, the dipped profile has just the original's breakpoints. With nothing listed, it is the original. No listed depth is more than you allow. | That the level is never raised or cut by more than is listed, and that a dip protects its part. |
-| The page says that no dip is enough for a part only when no dip that's allowed for it would protect it, with all the listed dips in place. | If the proposal leaves a part over its tolerance, then no allowed width, at the deepest that you allow, would protect it. | That a shallower dip wouldn't either, which widths are allowed, cutting a dip and working out what a part then feels, the order of the parts, and that the page names just those parts. |
+| A profile passes only when every entered limit is met. | The verdict is a pass exactly when some limit is entered and all that are entered are met by the demands. No breakpoint of a profile that passes is outside the frequencies entered for the shaker. | Working out the force, acceleration, velocity, travel and payload, which is compared with sums of thin slices and with published totals. |
+| The page judges and exports the same profile. | The demands are worked out from the profile whose breakpoints are the table's rows. That's the dipped one if dips are in use, and otherwise the original. A table of any profile but the original has a column for the departure. | Writing the numbers and the file, and what's in the columns after the level. |
+| The meters and the names after "Past the limit" agree with the verdict. | The names are just the limits that are broken, and there are some exactly when it fails. Each entered limit has a share for its meter, which isn't over 1 if it's met or under 1 if it's broken. | The share's size, and turning it into a bar and a percentage. |
+| If you lower the profile by as much as the verdict says, or raise it by no more than is spare, the shaker can run it, with dips on or off. | With the original's demands scaled by the figure, it passes, and with 0.1 dB more it fails. There's a figure whenever the original has the test's verdict and 1000 dB would change that. The limit that's named is the most used of those that follow the level. "Lower" is never said beside a limit that it can't cure. | That scaling the demands matches scaling the profile, that a smaller gain passes too, and that dips add to no demand beyond float noise. Tests follow the advice on drawn and on extreme profiles. |
+| Each proposed dip is listed as a departure. | Outside the listed bands, the dipped profile has just the original's breakpoints. With nothing listed, it is the original. No listed depth is more than you allow. | The width and the power lost that are listed, and the table's "Reason". |
+| A dip never raises a level, and cuts no more than is listed. | At each breakpoint, the level is no higher than the original's, and no lower than the deepest listed dip there allows. On a dip's floor it's down by at least that dip's depth, or to the lowest level. The ends don't move, and there's a breakpoint at each of the original's and at each dip's corners within them. | That the same then holds between breakpoints, where both lines are straight. Also reading the original between its breakpoints, turning dB into a ratio, and the shoulders' shape. |
+| A dip protects its part. | A dip is cut only for a part that's over its tolerance, and brings it within. No narrower allowed width would at the deepest that you allow, and nor would 0.1 dB less. The parts that are "Shaken too hard" are just those over their tolerance under the profile that's judged. | Working out what a part feels, and that later dips don't undo it. |
+| The page says that no dip is enough for a part only when no dip that's allowed for it would protect it, with all the listed dips in place. | It names just the parts that the dips leave over their tolerance. For each, no allowed width, at the deepest that you allow, would protect it. | That a shallower dip wouldn't either, which widths are allowed, working out what a part then feels, and the order of the parts. |
+| The search for dips ends. | It ends for every setup. | That it ends soon: a part takes one turn, or two if float noise tips it over. |
 
-Nothing that's drawn is proved. Page tests read back the figures, the lines and the exported file.
+Working out what a part feels may take 500 steps on a segment, which is checked at run time. The most extreme cases that are tested take under 150.
+
+The proofs end at the `Plan` that the page reads, and are about calls that return. Nothing that's drawn or worded is proved. Page tests read back the figures, the lines and the exported file, and for drawn setups they work out from that file what the page has to say.
 
 ## What was decided
 The brief left these open. The page's "How it's worked out" has the physics.
 - With no limits entered there's no verdict. The verdict is about the shaker alone, and the parts have their own.
-- The verdict's figure in dB, and the limit that it says has that much to spare, are those of the original profile without any dips, since dips are proposed afresh at each level. The figure is rounded toward the safe side. If the test passes with its dips and the original wouldn't, there's no figure, and it says "It fits only with the dips." The headline, the demands, the meters and the names after "Past the limit" are those of the profile with its dips, when they're in use.
+- The verdict's figure in dB, and the limit that it says has that much to spare, are those of the original profile without any dips, since dips are proposed afresh at each level. The figure is the last tenth of a decibel that passes. If the test passes with its dips and the original wouldn't, there's no figure, and it says "It fits only with the dips." The headline, the demands, the meters and the names after "Past the limit" are those of the profile with its dips, when they're in use.
 - A demand that equals its limit passes. Demands are rounded to ten digits first, so that float noise can't decide a tie.
 - Force and acceleration limits are rms, velocity is peak, and travel is peak to peak. Peaks are 3σ unless you change that.
-- A dip is centered on its part, 1/24 to 1 octave wide, and no deeper than you allow. Its floor has to reach the profile and, unless the dip is a whole octave, cover the part's half-power band. Where two overlap, their depths don't add up.
+- A dip is centered on its part, 1/24 to 1 octave wide, and no deeper than you allow. Its floor has to reach the profile and, unless the dip is a whole octave, cover the part's half-power band. Where two overlap, their depths don't add up. A shoulder is at least 0.01 Hz wide, and a floor that runs into 0.1 or 20,000 Hz stays flat to the end. No level is cut below 1e-10 g²/Hz.
 - Dips are found one at a time, worst part first, which is the one that the original takes furthest over its tolerance. Each gets the narrowest dip that works, and then the shallowest. It keeps that width and depth, so an earlier dip may end up deeper than it needs to be.
 - A part that the other dips bring within reach of a dip of its own gets one, which is listed and exported like any other. Such parts are taken after the rest, each time the worst that can be helped, until no more can be. If a part is still over its tolerance then, the page says that no dip is enough for it.
-- Frequencies are from 0.1 to 20,000 Hz in hundredths, and levels are from 1e-10 to 1000 g²/Hz. Exported levels have six digits.
+- Frequencies are from 0.1 to 20,000 Hz in hundredths, and levels are from 1e-10 to 1000 g²/Hz. Exported levels have six digits, so the file of a profile that's exactly at a limit can be past it by three parts in a million.
 - An entry that's out of range or out of order is refused, and so is one such as 2,200, which could be either of two numbers.
 - The standard profiles, and the published totals that test them, were written from memory, so compare one with your own copy before you rely on it. The example's shaker is made up.
 
 ## The code
-In site/src, rules/ has the arithmetic and the claims, with no state or views. bench.stet has the state, and the rest draws it.
+In site/src, rules/ has the arithmetic and the claims, with no state or views, and its plan.stet puts them together. bench.stet has the state, and the rest draws it.
 
 The page uses Stet's look, icons, data_table, undo, dialog, menus, toasts, tooltips, shortcuts and the file button from uploads. It leaves data_table's grid, since each number is checked against its neighbors in a field that's always there to tap. It leaves zoomable, since the axes fit themselves and a drag on the chart moves a corner.
