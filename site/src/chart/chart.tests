@@ -1,4 +1,4 @@
-import test_tabs { css, open_tab }
+import test_tabs { BrowserTab, css, open_tab }
 import ../helpers {
   aim_at, corners, demands, drag, drawn_level, drawn_points, enter, locate, number_in, plot,
   responses, verdict,
@@ -153,4 +153,26 @@ test "a segment with no room on it doesn't offer a new corner" {
   enter(tab, "Frequency 2", "20.01")
   aim_at(tab, 20.0, 0.02)
   expect tab.count(css(".new")) == 0
+}
+
+fn touch(tab: BrowserTab, hertz: F64, level: F64) {
+  (x, y) = locate(tab, hertz, level)
+  tab.finger_down(plot, x, y)
+}
+
+test "a level that's typed just before a tap on the line goes to its own breakpoint" {
+  tab = open_tab("/")
+  tab.type("Level 3", "0.08")
+  touch(tab, 40.0, 0.02)
+  tab.finger_up()
+  expect corners(tab)[1..4] == ["40 Hz, 0.02 g²/Hz", "80 Hz, 0.04 g²/Hz", "350 Hz, 0.08 g²/Hz"]
+}
+
+test "while a finger holds a new corner, the table removes the row that it shows" {
+  tab = open_tab("/")
+  touch(tab, 40.0, 0.02)
+  expect tab.value("Frequency 3") == "80"
+  tab.click("Remove breakpoint 3")
+  tab.finger_up()
+  expect corners(tab) == [example[0], "40 Hz, 0.02 g²/Hz", example[2], example[3]]
 }
