@@ -1,8 +1,9 @@
 import test_tabs { BrowserTab, css, open_tab }
 import ../helpers {
   aim_at, corners, demands, drag, drawn_level, drawn_points, enter, locate, number_in, plot,
-  responses, verdict,
+  responses, show, verdict,
 }
+import ../rules/presets
 
 with test_tabs
 
@@ -175,4 +176,58 @@ test "while a finger holds a new corner, the table removes the row that it shows
   tab.click("Remove breakpoint 3")
   tab.finger_up()
   expect corners(tab) == [example[0], "40 Hz, 0.02 g²/Hz", example[2], example[3]]
+}
+
+// The chart's axes are the same after each of these.
+const entries: List<(Text, Text)> = [
+  ("Frequency 3", "400"), ("Level 3", "0.08"), ("Level 4", "0.005"), ("Slope 3", "1"),
+  ("Total of the original", "6.1"), ("Resonance of Crystal", "700"), ("Device mass", "3"),
+]
+
+// Each of these is a frequency and a level: two on the line, and then two corners.
+const grips: List<(F64, F64)> = [(40.0, 0.02), (200.0, 0.04), (20.0, 0.01), (350.0, 0.04)]
+
+// Takes the steps on the example, and returns what's saved.
+fn saved_after(tab: BrowserTab, steps: fn()) -> Text? {
+  show(tab, presets.first_visit())
+  steps()
+  tab.stored(:local, "setup")
+}
+
+fn touch_and_slide(tab: BrowserTab, hertz: F64, level: F64) {
+  (x, y) = locate(tab, hertz, level)
+  tab.finger_down(plot, x, y)
+  tab.finger_move(plot, x + 10.0, y + 15.0)
+}
+
+test "a touch on the chart finishes any entry, just as Enter would have" {
+  set_time_limit(2m)
+  tab = open_tab("/")
+  (field, text) = entries[each(0..entries.size)]
+  for (hertz, level) in grips {
+    [entered, left_open] = [true, false].map(presses_enter => saved_after(tab, () => {
+      tab.type(field, text)
+      if presses_enter { tab.press("enter") }
+      touch_and_slide(tab, hertz, level)
+      tab.finger_up()
+    })) else panic("there are two")
+
+    expect left_open == entered
+  }
+}
+
+test "a control does the same while a finger holds a corner as after it has let go" {
+  set_time_limit(2m)
+  tab = open_tab("/")
+  button = each("Remove breakpoint 4", "Add a breakpoint after 2", "Add a part")
+  for (hertz, level) in grips {
+    [after, during] = [true, false].map(lets_go => saved_after(tab, () => {
+      touch_and_slide(tab, hertz, level)
+      if lets_go { tab.finger_up() }
+      tab.click(button)
+      if not lets_go { tab.finger_up() }
+    })) else panic("there are two")
+
+    expect during == after
+  }
 }
