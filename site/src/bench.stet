@@ -26,8 +26,9 @@ pub live is_dipped = @plan.is_dipped
 pub live tested = @plan.tested
 pub live checks = @plan.checks
 
+// A change is made to what's on show, so one that comes in the middle of a drag keeps the drag too.
 pub fn change(make_change: fn(edit Setup)) {
-  var next = copy @store.value
+  var next = copy @setup
   make_change(edit next)
   keep(next)
 }

@@ -1,4 +1,5 @@
 // The spectrum, on logarithmic axes.
+import browser
 import page
 import ../bench
 import ../rules/part { Part }
@@ -60,6 +61,10 @@ fn spot_of(event: PointerEvent) -> Spot {
 
 fn press(event: PointerEvent) {
   if event.button != 0 { return }
+
+  // A finger leaves the focus in a field. Its entry has to be stored before a drag moves the rows.
+  if document.active_element is some(focused) { focused.blur() }
+  await next_draw()
   target = target_at(spot_of(event), is_finger: event.touch) else return
   drag.begin(target, event.id, spot_of(event), @frame)
 }
@@ -89,7 +94,7 @@ pub view Chart() {
       class.can-add={@aimed_at is some(:line(_))}
       class.can-grab={@aimed_at is some(:corner(_) | :resonance(_))}
       class.grabbing={bench.has_draft}
-      on.pointerdown={press(event)}
+      on.pointerdown={await press(event)}
       on.pointermove={move(event)}
       on.pointerup={drag.finish(event.id)}
       on.pointercancel={drag.cancel(event.id)}

@@ -219,6 +219,9 @@ test "a touch on the chart finishes any entry, just as Enter would have" {
 test "a control does the same while a finger holds a corner as after it has let go" {
   set_time_limit(2m)
   tab = open_tab("/")
+
+  // If the page had to scroll to the button, that would move the corner that's held.
+  tab.resize(1280, 2000)
   button = each("Remove breakpoint 4", "Add a breakpoint after 2", "Add a part")
   for (hertz, level) in grips {
     [after, during] = [true, false].map(lets_go => saved_after(tab, () => {

@@ -15,7 +15,7 @@ pub data Drag { pointer: Int, grip: Grip, handle: Spot, pressed_at: Spot, frame:
 
 var latest: Drag? = none
 
-// Any other change drops the draft, and so ends the drag.
+// Any other change leaves no draft, and so ends the drag.
 pub live current = if bench.has_draft { @latest } else { none }
 
 // A press on the line adds a breakpoint there, which is then the one that's held.
