@@ -1,4 +1,5 @@
 import test_tabs { css, open_tab }
+import ../helpers { enter, exported_file, verdict }
 
 with test_tabs
 
@@ -31,4 +32,17 @@ test "a table with a dip lists the departure beside each breakpoint" {
     "695.93,0.020117,88.19,0.020117,0.00,Protects Crystal",
     "2000,0.007,-3.01,0.007,0.00,",
   ]
+}
+
+test "a profile that's scaled to just what the shaker allows still passes once it's exported" {
+  tab = open_tab("/")
+  enter(tab, "Acceleration limit", "8")
+  enter(tab, "Total of the original", "8")
+  expect verdict(tab)[0] == "The shaker can run it"
+  file = exported_file(tab)
+  tab.click("Close")
+  tab.click("Import")
+  tab.paste(css("textarea"), file)
+  tab.click("Replace the profile")
+  expect verdict(tab)[0] == "The shaker can run it"
 }
