@@ -41,7 +41,7 @@ The brief left these open. The page's "How it's worked out" has the physics.
 - A dip is centered on its part, 1/24 to 1 octave wide, and no deeper than you allow. Its floor has to reach the profile and, unless the dip is a whole octave, cover the part's half-power band. Where two overlap, their depths don't add up. A shoulder is at least 0.01 Hz wide, and a floor that runs into 0.1 or 20,000 Hz stays flat to the end. No level is cut below 1e-10 g²/Hz.
 - Dips are found one at a time, worst part first, which is the one that the original takes furthest over its tolerance. Each gets the narrowest dip that works, and then the shallowest. It keeps that width and depth, so an earlier dip may end up deeper than it needs to be.
 - A part that the other dips bring within reach of a dip of its own gets one, which is listed and exported like any other. Such parts are taken after the rest, each time the worst that can be helped, until no more can be. If a part is still over its tolerance then, the page says that no dip is enough for it.
-- Frequencies are from 0.1 to 20,000 Hz in hundredths, and levels are from 1e-10 to 1000 g²/Hz. Exported levels have six digits, so the file of a profile that's exactly at a limit can be past it by three parts in a million.
+- Frequencies are from 0.1 to 20,000 Hz in hundredths, and levels are from 1e-10 to 1000 g²/Hz. In the table and the export, levels have six digits and are rounded down, so the file of a profile that passes isn't past a limit.
 - An entry that's out of range or out of order is refused, and so is one such as 2,200, which could be either of two numbers.
 - The standard profiles, and the published totals that test them, were written from memory, so compare one with your own copy before you rely on it. The example's shaker is made up.
 

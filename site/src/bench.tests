@@ -50,9 +50,9 @@ test "the demands, the meters and the verdict are all those of the file that's e
     metered += 1
     expect leading_number(meter).is_near(min(share * 100.0, 999.0), 0.51)
 
-    // The file's six digits can't settle a near tie, so there the page need only agree with itself.
+    // The file's levels are rounded down, so it may just meet a limit that the profile is past.
     is_past = meter.starts_with(">") or leading_number(meter) > 100.0
-    expect is_past == (share > 1.0) or (limit.follows_level() and share.is_near(1.0, 3e-6))
+    expect is_past == (share > 1.0) or (limit.follows_level() and 1.0 - 5e-6 < share <= 1.0)
     if is_past { past.push(limit.label) }
   }
 

@@ -164,7 +164,7 @@ test "a drawn profile's file departs from it just as listed, and harms just the 
       expect cells[5].contains("Protects {dip.part}")
     }
 
-    // Six digits are good to 0.00003 dB.
+    // Six digits are good to 0.00005 dB.
     expect -1e-4 < cuts[index] < deepest + 1e-4
     if listed.is_empty() { continue }
     expect is_close(number(cells[3]), entered.profile.level_at(F64(point.hertz)), within: 1e-5)
@@ -175,7 +175,7 @@ test "a drawn profile's file departs from it just as listed, and harms just the 
   expect reached.all(it => it)
   for part in entered.parts {
     share = part.response(exported) / (part.tolerates else panic("each has a tolerance"))
-    if share.is_near(1.0, 3e-6) { continue }
+    if 1.0 - 5e-6 < share <= 1.0 { continue }
     expect said.count(line => line.contains(part.name)) == if share > 1.0 { 2 } else { 0 }
   }
 }

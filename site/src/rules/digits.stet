@@ -10,6 +10,14 @@ pub fn round(value: F64, significant: Int) -> F64 {
   F64.from_decimal(units, exponent)
 }
 
+// For a positive value that mustn't grow. Float noise past the twelfth digit doesn't count, so that
+// 0.02 isn't taken for 0.0199999.
+pub fn round_down(value: F64, significant: Int) -> F64 {
+  nearest = round(value, significant)
+  if nearest <= round(value, 12) { return nearest }
+  round(nearest - F64.from_decimal(1, magnitude(value) - significant + 1), significant)
+}
+
 // For a figure that was worked out. It keeps its trailing zeros, as in 6.00, and all of its whole
 // part, as in 12,345.
 pub fn figure(value: F64, significant: Int = 3) -> Text {
@@ -52,6 +60,8 @@ expect [read("2,200"), read("1,000,000"), read("200 N"), read("NaN"), read("")].
 
 expect round(0.019952623, 3) == 0.02 and round(1234.5, 2) == 1200.0
 expect round(0.1 + 0.2, 10) == 0.3
+expect [round_down(0.1239, 3), round_down(0.9999, 3), round_down(1e-10, 3)] == [0.123, 0.999, 1e-10]
+expect round_down(0.019999999999999997, 6) == 0.02
 expect [figure(6.0), figure(9.996), figure(0.012345)] == ["6.00", "10.0", "0.0123"]
 expect [figure(0.0), figure(999.7), figure(12_345.4)] == ["0", "1,000", "12,345"]
 expect [plain(2000.0), plain(0.04), plain(1e-10)] == ["2000", "0.04", "0.0000000001"]

@@ -5,8 +5,9 @@ import ./profile { Profile }
 import ./proposal { Proposal }
 import ./segment { Point, decibels }
 
-// This is far finer than a controller can hold a level.
-const level_digits = 6
+// Six digits are far finer than a controller can hold a level. They're rounded down, so that the
+// table of a profile that's exactly at a limit isn't past it.
+pub fn listed_level(level: F64) -> F64 { digits.round_down(level, 6) }
 
 pub data Sheet { headings: List<Text>, rows: List<List<Text>> }
 
@@ -16,7 +17,7 @@ pub spec fn Sheet.tabulates(self, profile: Profile) -> Bool {
     and (every i, point in profile.points {
       @rows[i].size >= 2
         and @rows[i][0] == digits.plain(F64(point.hertz))
-        and @rows[i][1] == digits.plain(point.level, 6)
+        and @rows[i][1] == digits.plain(digits.round_down(point.level, 6))
     })
 }
 
@@ -27,7 +28,7 @@ pub fn of_profile(profile: Profile) -> Sheet {
   rows: List<List<Text>> = List.filled_by(profile.points.size, index => {
     point = profile.points[index]
     slope = if index == 0 { "" } else { decibel_text(profile.segment(index - 1).slope()) }
-    [digits.plain(F64(point.hertz)), digits.plain(point.level, level_digits), slope]
+    [digits.plain(F64(point.hertz)), digits.plain(listed_level(point.level)), slope]
   })
 
   Sheet { headings: ["Frequency (Hz)", "Level (g^2/Hz)", "Slope (dB/oct)"], rows }
@@ -52,7 +53,7 @@ fn departure_cells(point: Point, proposal: Proposal) -> List<Text> {
   reasons =
     proposal.departures.filter(it => it.dip.spans(point.hertz)).map(it => "Protects {it.part.name}")
   [
-    digits.plain(original, level_digits),
+    digits.plain(listed_level(original)),
     decibel_text(decibels(point.level / original)),
     reasons.join(". "),
   ]

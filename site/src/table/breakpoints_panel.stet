@@ -10,6 +10,7 @@ import ../rules/motion
 import ../rules/segment {
   Point, decibels, highest_level, lowest_level, nearest_hertz, nearest_level, power_ratio,
 }
+import ../rules/sheet
 
 data Row { index: Size, point: Point }
 pub Row is fields.Fields
@@ -75,7 +76,7 @@ view FrequencyField(index: Size, point: Point) {
 view LevelField(index: Size, point: Point) {
   <NumberField
     name="Level {index + 1}"
-    number={digits.round(point.level, 6)}
+    number={sheet.listed_level(point.level)}
     least={lowest_level}
     most={highest_level}
     on.enter={move(index, Point { ..point, level: value })}

@@ -26,10 +26,10 @@ test "a table with a dip lists the departure beside each breakpoint" {
     "20,0.01,,0.01,0.00,",
     "80,0.04,3.01,0.04,0.00,",
     "350,0.04,0.00,0.04,0.00,",
-    "552.36,0.0253458,-3.01,0.0253458,0.00,Protects Crystal",
-    "585.2,0.00415742,-94.22,0.0239234,-7.60,Protects Crystal",
-    "656.87,0.00370381,-3.01,0.0213132,-7.60,Protects Crystal",
-    "695.93,0.020117,88.19,0.020117,0.00,Protects Crystal",
+    "552.36,0.0253457,-3.01,0.0253457,0.00,Protects Crystal",
+    "585.2,0.00415741,-94.22,0.0239234,-7.60,Protects Crystal",
+    "656.87,0.0037038,-3.01,0.0213131,-7.60,Protects Crystal",
+    "695.93,0.0201169,88.19,0.0201169,0.00,Protects Crystal",
     "2000,0.007,-3.01,0.007,0.00,",
   ]
 }
