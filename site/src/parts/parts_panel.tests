@@ -34,6 +34,13 @@ test "a part above the profile feels about what the table does" {
   expect responses(tab)[0] == "6.26 g rms" and tab.texts(css(".part dd"))[2] == "out of band"
 }
 
+test "a soft mount flexes about as far as the table moves" {
+  tab = open_tab("/")
+  enter(tab, "Resonance of Circuit board", "5")
+  enter(tab, "Q of Circuit board", "2")
+  expect tab.texts(css(".part dd"))[1] == "±0.60 mm"
+}
+
 test "a blank name or a Q of zero is refused, but a tolerance may be cleared" {
   tab = open_tab("/")
   enter(tab, "Name of Crystal", "  ")
