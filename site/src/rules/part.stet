@@ -66,8 +66,11 @@ pub fn Part.miles(self, profile: Profile) -> F64 {
   (pi / 2.0 * F64(@hertz) * @quality * profile.level_at(F64(@hertz))).sqrt()
 }
 
+// How far the part moves against the table, in mm rms.
+pub fn Part.flex(self, profile: Profile) -> F64 { @deflection(@response(profile)) }
+
 // How far the spring stretches under an acceleration in g, in millimeters.
-pub fn Part.deflection(self, acceleration: F64) -> F64 {
+fn Part.deflection(self, acceleration: F64) -> F64 {
   acceleration * motion.gravity / (tau * F64(@hertz)).powi(2) * 1000.0
 }
 

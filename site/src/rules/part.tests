@@ -61,3 +61,36 @@ test "the steps cross the widest, the narrowest and the steepest segments, whate
   response = part.response(profile_of([(from, start), (to, end)]))
   expect response.is_finite() and response > 0.0
 }
+
+// The part's motion less the table's, for each tone by its size and its lag, in mm rms.
+fn slow_flex(part: Part, profile: Profile) -> F64 {
+  slices = 12_000
+  var total = 0.0
+  for segment in profile.segments() {
+    step = segment.log_width() / F64(slices)
+    for slice in 0..slices {
+      frequency = F64(segment.from.hertz) * ((F64(slice) + 0.5) * step).exp()
+      table = segment.level_at(frequency) * (9806.65 / (tau * frequency).powi(2)).powi(2)
+      (gain, lag) = (part.power_gain(frequency).sqrt(), part.lag(frequency))
+      apart = (gain * lag.cos() - 1.0).powi(2) + (gain * lag.sin()).powi(2)
+      total += table * apart * frequency * step
+    }
+  }
+
+  total.sqrt()
+}
+
+test "a part flexes by its own motion less the table's" (
+  points: [Point; 3],
+  hertz: Hertz,
+  damping: u8,
+) {
+  (part, profile) = (part_at(hertz, F64(1 + damping % 30)), profile_from(points))
+  expect is_close(part.flex(profile), slow_flex(part, profile), within: 1e-4)
+}
+
+test "a part that's far softer than the profile stays still, and flexes as the table moves" (
+  quality: Quality,
+) {
+  expect is_close(part_at(0.1, quality).flex(navmat()), motion.of(navmat()).displacement, 1e-4)
+}
