@@ -15,7 +15,7 @@ pub view Method() {
       </li>
       <li>
         "Each part is one mass on a damped spring. Its response is integrated over the whole profile, "
-        "and Miles's shortcut is shown only to compare."
+        "and Miles's shortcut is shown only to compare. It flexes by how far it moves against the table."
       </li>
       <li>
         "A dip is the narrowest that protects its part without passing the depth that you allow, and "

@@ -36,6 +36,11 @@ pub fn Part.power_gain(self, frequency: F64) -> F64 {
   (1.0 + damping) / ((1.0 - ratio * ratio).powi(2) + damping)
 }
 
+// The same for just the acceleration that comes through the spring.
+fn Part.spring_gain(self, frequency: F64) -> F64 {
+  @power_gain(frequency) / (1.0 + (frequency / F64(@hertz) / @quality).powi(2))
+}
+
 // How far the part's acceleration is behind the table's, in radians.
 pub fn Part.lag(self, frequency: F64) -> F64 {
   ratio = frequency / F64(@hertz)
@@ -51,7 +56,7 @@ pub fn Part.peak_level(self, profile: Profile) -> F64 {
 
 // What the part feels, in g rms.
 pub fn Part.response(self, profile: Profile) -> F64 {
-  profile.segments().sum(segment => @mean_square(segment)).sqrt()
+  profile.segments().sum(segment => @mean_square(segment, it => @power_gain(it))).sqrt()
 }
 
 pub fn Part.can_take(self, response: F64) -> Bool {
@@ -66,8 +71,12 @@ pub fn Part.miles(self, profile: Profile) -> F64 {
   (pi / 2.0 * F64(@hertz) * @quality * profile.level_at(F64(@hertz))).sqrt()
 }
 
-// How far the part moves against the table, in mm rms.
-pub fn Part.flex(self, profile: Profile) -> F64 { @deflection(@response(profile)) }
+// How far the part moves against the table, in mm rms. That goes by the spring's pull alone, which
+// above the resonance can be much less than the damper's.
+pub fn Part.flex(self, profile: Profile) -> F64 {
+  pull = profile.segments().sum(segment => @mean_square(segment, it => @spring_gain(it))).sqrt()
+  @deflection(pull)
+}
 
 // How far the spring stretches under an acceleration in g, in millimeters.
 fn Part.deflection(self, acceleration: F64) -> F64 {
@@ -81,8 +90,8 @@ pub fn Part.fine_step(self, frequency: F64) -> F64 {
   0.25 * distance.clamp(0.5 / @quality, 1.0)
 }
 
-// Integrates the part's level over one segment, in steps of ln(frequency).
-fn Part.mean_square(self, segment: Segment) -> F64 {
+// Integrates the level times `gain` over one segment, in steps of ln(frequency).
+fn Part.mean_square(self, segment: Segment, gain: fn(F64) -> F64) -> F64 {
   (start, width) = (F64(segment.from.hertz), segment.log_width())
   longest_step = width / max(1.0, segment.log_rise().abs())
   var total = 0.0, done = 0.0
@@ -91,7 +100,7 @@ fn Part.mean_square(self, segment: Segment) -> F64 {
     next = min(done + min(@fine_step(start * done.exp()), longest_step), width)
     for (place, weight) in samples {
       frequency = start * (done + place * (next - done)).exp()
-      level = segment.level_at(frequency) * @power_gain(frequency)
+      level = segment.level_at(frequency) * gain(frequency)
       total += weight * (next - done) * frequency * level
     }
 
