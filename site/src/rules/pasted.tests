@@ -27,6 +27,11 @@ test "a mistake is refused, with its line" {
   expect read("") fails Problem.too_short
 }
 
+test "a first row with a stray character isn't skipped as a heading" {
+  expect read("\u{a0}5\t0.1\n20\t0.1\n80\t0.04").start() == 5
+  expect read("l0,0.1\n20,0.1\n80,0.04") fails Problem.unreadable(1)
+}
+
 test "any text is read or refused" (text: Text) {
   _ = read(text) catch problem { expect not problem.sentence().is_empty() }
 }
