@@ -32,6 +32,24 @@ test "a first row with a stray character isn't skipped as a heading" {
   expect read("l0,0.1\n20,0.1\n80,0.04") fails Problem.unreadable(1)
 }
 
+test "whatever character slips into a frequency, every row is read or the table is refused" (
+  stray: Char,
+  replaces: Bool,
+) {
+  (separator, heading) = (each(",", "\t", ";", " "), each("", "Hz Level\n"))
+  var frequencies: List<Text> = ["10", "20", "80", "350"]
+  edit slipped = frequencies[each(0, 2)]
+  slipped = "{stray}{if replaces { "0" } else { slipped }}"
+  rows = frequencies.map(hertz => "{hertz}{separator}0.04")
+  profile = read(heading.replace(" ", separator) + rows.join("\n")) catch _ { return }
+  expect profile.points.size == 4
+}
+
+test "a title may have numbers in it" {
+  title = each("Test 4", "Grms,6.06", "MIL-STD-810H 514.8", "NAVMAT P-9492 6.06 g rms", "Z1,Level")
+  expect read("{title}\n20,0.01\n80,0.04") == profile_of([(20, 0.01), (80, 0.04)])
+}
+
 test "any text is read or refused" (text: Text) {
   _ = read(text) catch problem { expect not problem.sentence().is_empty() }
 }
