@@ -1,4 +1,5 @@
 // Reading, rounding and writing numbers by their significant digits.
+import unicode
 
 // The power of ten of the value's first digit.
 fn magnitude(value: F64) -> Int { value.abs().log10().floor().to_int_clamped(-40, 40) }
@@ -43,7 +44,7 @@ pub fn signed(value: F64, places: Int = 1) -> Text {
 // Reads a number whose decimal mark is a point or a comma. One such as 2,200 is refused, since
 // readers in different countries would take it for sizes a thousand times apart.
 pub fn read(typed: Str) -> F64? {
-  text = typed.trim()
+  text = unicode.trim(typed)
   if text.cut(',') is (whole, some(rest)) and rest.size == 3 and (whole.to_int() else 0) != 0 {
     return none
   }

@@ -1,5 +1,6 @@
 // Reads a breakpoint table that was pasted or opened: a frequency and a level on each line.
 import csv
+import unicode
 import ./digits
 import ./profile { Profile }
 import ./segment { Level, Point, highest_hertz, lowest_hertz, nearest_hertz }
@@ -28,8 +29,7 @@ pub fn read(text: Str) -> Profile fails Problem {
   var points = List<Point>(), reader = csv.reader(text, csv.guess_separator(text))
   while (reader.next() catch e { fail Problem.unreadable(e.line) }) {
     cells = cells_of(reader.row)
-    is_heading = points.is_empty() and is_words(cells.first() else "")
-    if is_heading or cells.all(cell => cell.is_blank()) { continue }
+    if (points.is_empty() and is_heading(cells)) or cells.all(cell => cell.is_blank()) { continue }
 
     point = point_of(cells, reader.line)
     if points.last() is some(last) and point.hertz <= last.hertz {
@@ -47,10 +47,14 @@ fn cells_of(row: [Text]) -> List<Text> {
   if row is [only] { only.words().list().map(word => Text(word)) } else { row }
 }
 
-// A cell that starts as a number does is never a heading, so a first row with a slip isn't lost.
-fn is_words(cell: Str) -> Bool {
-  first = cell.trim().bytes.first() else return false
-  first is not '0'..='9' | '.' | '-' | '+'
+// A first row with a slip mustn't be lost. So a row isn't a heading if it starts as a number does,
+// or if it has something like l0 or ~10 and then a number.
+fn is_heading(cells: [Text]) -> Bool {
+  first = unicode.trim(cells.first() else "").bytes
+  if first.first() is none | some('0'..='9' | '.' | '-' | '+') { return false }
+  letters = first.count(byte => byte is 'a'..='z' | 'A'..='Z')
+  is_near_number = letters < 2 and first.any(byte => byte.is_digit())
+  not is_near_number or digits.read(cells.get(1) else "") is none
 }
 
 fn point_of(cells: [Text], line: Int) -> Point fails Problem {
