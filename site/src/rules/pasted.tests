@@ -14,6 +14,11 @@ test "commas, tabs, semicolons and spaces all separate columns" {
   expect read(text) == profile_of([(20, 0.01), (80.5, 0.04)])
 }
 
+test "lines may end as they do on any computer" {
+  text = ["Hz,Level", "20,0.01", "80.5,0.04", ""].join(each("\n", "\r\n", "\r"))
+  expect read(text.replace(",", each(",", "\t", ";"))) == profile_of([(20, 0.01), (80.5, 0.04)])
+}
+
 test "a mistake is refused, with its line" {
   expect read("Hz,Level\n20,0.01\n\n80") fails Problem.unreadable(4)
   expect read("2O,0.01\n80,0.04\n90,0.04") fails Problem.unreadable(1)
