@@ -26,7 +26,9 @@ pub fn Problem.sentence(self) -> Text {
 // Headings above the first number are skipped, and so are any further columns. A row that's out of
 // order is refused and not sorted, since it's more likely to be a typing mistake.
 pub fn read(text: Str) -> Profile fails Problem {
-  var points = List<Point>(), reader = csv.reader(text, csv.guess_separator(text))
+  separator = csv.guess_separator(text)
+  repaired = csv.repair(text, separator)
+  var points = List<Point>(), reader = csv.reader(repaired, separator)
   while (reader.next() catch e { fail Problem.unreadable(e.line) }) {
     cells = cells_of(reader.row)
     if (points.is_empty() and is_heading(cells)) or cells.all(cell => cell.is_blank()) { continue }
