@@ -67,6 +67,12 @@ test "allowing less depth widens a dip, until no dip is enough" {
     == ["Shaken too hard: Crystal", "No dip of up to an octave and 3.0 dB is enough for Crystal."]
 }
 
+test "a dip isn't made deeper than what's allowed by rounding" {
+  tab = open_tab("/")
+  enter(tab, "Deepest dip allowed", "7.56")
+  expect departures(tab) == ["Crystal 521.36 to 737.31 Hz 1/2 octave 6.7 dB 8.4% 23.7 → 13.0 g rms"]
+}
+
 fn set_part(tab: BrowserTab, name: Str, hertz: Str, quality: Str, tolerates: Str) {
   enter(tab, "Resonance of {name}", hertz)
   enter(tab, "Q of {name}", quality)
