@@ -4,7 +4,7 @@ import extra/data_table
 import ../bench
 import ../number_field { NumberField }
 import ../rules/digits { figure }
-import ../rules/dip { Depth, Tenths }
+import ../rules/dip { Depth }
 import ../rules/motion
 import ../rules/proposal { Proposal }
 import ../rules/segment { Hertz, decibels }
@@ -75,7 +75,7 @@ pub view DeparturesPanel() {
           least={0.1}
           most={40.0}
           unit="dB"
-          on.enter={set_deepest(value)}
+          on.enter={bench.change(setup => setup.deepest_dip = dip.deepest_within(value))}
         />
       </label>
     </header>
@@ -100,12 +100,6 @@ view Cell(row: Row, field: Text) {
     "removed" => "{figure(row.removed * 100.0, 2)}%"
     else => "{figure(row.before)} → {figure(row.after)} g rms"
   }
-}
-
-fn set_deepest(depth_db: F64) {
-  bench.change(
-    setup => setup.deepest_dip = Tenths.units((depth_db * 10.0).round().to_int_clamped(1, 400))
-  )
 }
 
 fn cost(proposal: Proposal) -> Text {

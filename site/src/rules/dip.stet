@@ -7,6 +7,10 @@ pub type Tenths = Decimal(1)
 // In decibels below the original profile.
 pub type Depth = Tenths where 0.1 <= it <= 40
 
+pub fn deepest_within(allowed_db: F64) -> Depth {
+  Tenths.units((allowed_db * 10.0).round().to_int_clamped(1, 400))
+}
+
 pub table Width | label: Str    | octaves: F64 {
   twenty_fourth | "1/24 octave" | 1.0 / 24.0
   twelfth       | "1/12 octave" | 1.0 / 12.0

@@ -7,6 +7,12 @@ fn rows(profile: Profile) -> List<Text> {
   profile.points.map(point => "{point.hertz} {point.level.to_fixed(3)}")
 }
 
+test "the deepest dip is the last tenth of a decibel that isn't past what's allowed" {
+  for hundredths in 10..=4000 {
+    expect deepest_within(F64.from_decimal(hundredths, -2)).units == hundredths / 10
+  }
+}
+
 test "a dip is centered on its frequency, with its floor in the middle half" {
   expected = Dip { from: 70.71, floor_from: 84.09, floor_to: 118.92, to: 141.42, depth: 3 }
   expect Dip.around(100, :whole, 3) == expected
