@@ -8,7 +8,7 @@ pub type Tenths = Decimal(1)
 pub type Depth = Tenths where 0.1 <= it <= 40
 
 pub fn deepest_within(allowed_db: F64) -> Depth {
-  Tenths.units((allowed_db * 10.0).round().to_int_clamped(1, 400))
+  Tenths.units((allowed_db * 10.0).floor().to_int_clamped(1, 400))
 }
 
 pub table Width | label: Str    | octaves: F64 {
