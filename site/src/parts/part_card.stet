@@ -42,7 +42,10 @@ pub view PartCard(part: Part, elapsed: Int) {
     <Trace part={part} elapsed={elapsed}/>
     <dl>
       <div><dt>"Peaks at"</dt><dd>"{figure(@peak)} g"</dd></div>
-      <div><dt>"Flexes about"</dt><dd>"±{figure(part.flex(bench.tested) * bench.setup.sigma, 2)} mm"</dd></div>
+      <div>
+        <dt>"Flexes about"</dt>
+        <dd>"±{figure(part.flex(bench.tested) * bench.setup.sigma, 2)} mm"</dd>
+      </div>
       <div><dt>"Miles's estimate"</dt><dd>{miles_text(part)}</dd></div>
     </dl>
     <Fields part={part}/>
