@@ -47,6 +47,8 @@ pub fn Dip.spans(self, hertz: Hertz) -> Bool { @from <= hertz <= @to }
 
 pub fn Dip.has_on_floor(self, hertz: Hertz) -> Bool { @floor_from <= hertz <= @floor_to }
 
+fn Dip.cuts(self, hertz: Hertz) -> Bool { @from < hertz < @to or @has_on_floor(hertz) }
+
 // The original's level less the whole depth, unless that's under the lowest level that there is.
 pub fn Dip.floor_under(self, original: Level) -> Level {
   min(original, nearest_level(original * power_ratio(-F64(@depth))))
@@ -70,12 +72,14 @@ fn Dip.level_under(self, original: Level, hertz: Hertz) -> Level {
 fn log_ratio(high: Hertz, low: Hertz) -> F64 { (F64(high) / F64(low)).ln() }
 
 // The breakpoint is never above the original. It's below only in a dip, and by no more than that
-// dip's depth, and on a dip's floor it's below by at least that one's.
+// dip's depth, and on a dip's floor it's below by at least that one's. The top of a shoulder isn't
+// in its dip, since to lower that would lower the whole segment beyond it.
 pub spec fn is_as_listed(point: Point, original: Profile, dips: [Dip]) -> Bool {
   level = original.level_of(point.hertz)
   is_high_enough = point.level == level
     or (any dip in dips {
-      dip.spans(point.hertz) and point.level >= dip.floor_under(level)
+      (dip.from < point.hertz < dip.to or dip.floor_from <= point.hertz <= dip.floor_to)
+        and point.level >= dip.floor_under(level)
     })
 
   is_low_enough = every dip in dips {
@@ -180,7 +184,7 @@ fn without_drift(point: Point, original: Profile, dips: [Dip]) -> Point {
   level = original.level_of(point.hertz)
   var least = level, most = level
   for dip in dips {
-    if dip.spans(point.hertz) { least = min(least, dip.floor_under(level)) }
+    if dip.cuts(point.hertz) { least = min(least, dip.floor_under(level)) }
     if dip.has_on_floor(point.hertz) { most = min(most, dip.floor_under(level)) }
   }
 
@@ -202,7 +206,7 @@ fn Dip.lower(self, edit profile: Profile, original: Profile) {
 }
 
 fn Dip.lowered(self, point: Point, original: Profile) -> Point {
-  if not (@from < point.hertz < @to or @has_on_floor(point.hertz)) { return point }
+  if not @cuts(point.hertz) { return point }
   Point {
     ..point,
     level: min(point.level, @level_under(original.level_of(point.hertz), point.hertz)),
