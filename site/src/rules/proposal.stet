@@ -30,6 +30,10 @@ pub type Proposal {
   // So the same holds between them, where the two profiles and the bands have no corner.
   claim dip.keeps_corners(@original, @dipped)
   claim every departure in @departures { departure.dip.is_outlined_in(@dipped) }
+  // Each dip is centered on the part that's listed, and has the width that's listed.
+  claim every departure in @departures {
+    departure.dip == Dip.around(departure.part.hertz, departure.width, departure.dip.depth)
+  }
 
 // With every listed dip in place, the part is within its tolerance, or else no width that's allowed
 // would protect it, even at the greatest depth.
@@ -46,6 +50,14 @@ spec fn Proposal.needs(self, part: Part, width: Width, depth: Depth) -> Bool {
   not part.can_take(part.response(@dipped)) and @suits(part, width, depth)
 }
 
+spec fn Proposal.is_narrowest(self, part: Part, width: Width, deepest: Depth) -> Bool {
+  every other: Width { Int(other) >= Int(width) or not @suits(part, other, deepest) }
+}
+
+spec fn Proposal.is_shallowest(self, part: Part, width: Width, depth: Depth) -> Bool {
+  depth == 0.1 or not @protects(part, Dip.around(part.hertz, width, depth - 0.1))
+}
+
 // The part that's furthest over its tolerance goes first, since its dip may save the others too.
 pub fn propose(original: Profile, parts: [Part], deepest: Depth) -> Proposal {
   claim result.original == original
@@ -60,7 +72,7 @@ pub fn propose(original: Profile, parts: [Part], deepest: Depth) -> Proposal {
   worst_first = parts.sorted_by(it => (-overload(it, original)).ordered_bits())
   for part in worst_first {
     width = proposal.width_for(part, deepest) else continue
-    proposal.add(part, width, proposal.shallowest(part, width, deepest))
+    proposal.add(part, width, proposal.shallowest(part, width, deepest), deepest)
   }
 
   // Any dip can bring a part that was passed over within reach of its own. Each turn saves a part,
@@ -72,14 +84,17 @@ pub fn propose(original: Profile, parts: [Part], deepest: Depth) -> Proposal {
     }
 
     proof profile.is_in_order(proposal.dipped, 0, proposal.dipped.points.size - 1)
-    proposal.add(part, width, proposal.shallowest(part, width, deepest))
+    proposal.add(part, width, proposal.shallowest(part, width, deepest), deepest)
   }
 
   proposal
 }
 
 fn Proposal.first_to_help(self, parts: [Part], deepest: Depth) -> (Part, Width)? {
-  claim if result is some((part, width)) { parts.has(part) and @needs(part, width, deepest) }
+  claim if result is some((part, width)) {
+    parts.has(part) and @needs(part, width, deepest) and @is_narrowest(part, width, deepest)
+  }
+
   claim if result is none {
     every part in parts { @is_safe_or_past_help(part, deepest) }
   }
@@ -96,9 +111,7 @@ fn Proposal.first_to_help(self, parts: [Part], deepest: Depth) -> (Part, Width)?
 fn Proposal.width_for(self, part: Part, deepest: Depth) -> Width? {
   claim (result is none) == @is_safe_or_past_help(part, deepest)
   claim if result is some(width) { @needs(part, width, deepest) }
-  claim if result is some(width) {
-    every other: Width { Int(other) >= Int(width) or not @suits(part, other, deepest) }
-  }
+  claim if result is some(width) { @is_narrowest(part, width, deepest) }
 
   if part.can_take(part.response(@dipped)) { return none }
   Width.all.first_where(width => @suits(part, width, deepest))
@@ -129,7 +142,7 @@ fn Proposal.dipped_by(self, dip: Dip) -> Profile {
 fn Proposal.shallowest(self, part: Part, width: Width, deepest: Depth) -> Depth {
   proved require @protects(part, Dip.around(part.hertz, width, deepest))
   claim result <= deepest and @protects(part, Dip.around(part.hertz, width, result))
-  claim result == 0.1 or not @protects(part, Dip.around(part.hertz, width, result - 0.1))
+  claim @is_shallowest(part, width, result)
 
   var too_little: Tenths = 0, enough = deepest
   while enough - too_little > 0.1 {
@@ -145,10 +158,13 @@ fn Proposal.shallowest(self, part: Part, width: Width, deepest: Depth) -> Depth 
 }
 
 // This is the only place where a dip is cut, and it lists the dip as it does so.
-fn Proposal.add(edit self, part: Part, width: Width, depth: Depth) {
+fn Proposal.add(edit self, part: Part, width: Width, depth: Depth, deepest: Depth) {
   // No dip is cut unless its part needs it, and it brings that part within its tolerance.
-  proved require not part.can_take(part.response(@dipped))
+  proved require @needs(part, width, deepest)
   proved require @protects(part, Dip.around(part.hertz, width, depth))
+
+  // No dip is wider or deeper than its part needs, beside the dips that there are so far.
+  proved require @is_narrowest(part, width, deepest) and @is_shallowest(part, width, depth)
   claim part.can_take(part.response(@dipped))
   claim identical(@original, old @original)
   claim @departures.size == old @departures.size + 1
@@ -171,5 +187,10 @@ fn Proposal.add(edit self, part: Part, width: Width, depth: Depth) {
 
 // The frequencies that a departure changes, which stop at the profile's ends.
 pub fn Proposal.band(self, departure: Departure) -> (Hertz, Hertz) {
+  claim every hertz: Hertz {
+    (result.0 <= hertz <= result.1)
+      == (departure.dip.spans(hertz) and @original.start() <= hertz <= @original.end())
+  }
+
   (max(departure.dip.from, @original.start()), min(departure.dip.to, @original.end()))
 }
