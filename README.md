@@ -7,10 +7,17 @@ A page for planning a random vibration test. Drag the corners of the spectrum, a
     stet test           # runs the tests, for which it needs Chromium
     stet release        # writes the site to site/dist
 
+## Questions for the owner
+- **Should a dip that a later one makes needless be dropped?** Today every dip keeps its width and depth. On NAVMAT, parts at 373 Hz (Q 13, 7.9 g) and 408 Hz (Q 4, 5.3 g) get two departures to approve, though the second alone protects both.
+- **Should the switch go off when its dips are gone?** Today it stays on, out of sight, so the next dip that's proposed is in use at once. The headline and the export say so.
+- **Should an import read the headings?** Today it takes the first two columns as Hz and g²/Hz, and only the summary shows a mistake. So a column of row numbers, or levels in (m/s²)²/Hz, are misread, and a file that was exported with dips comes back as an original with no departures.
+- **Should the work outlast a crash?** Today a browser that's killed can lose the last minute. A saved setup that can't be read gives way to the example, with no notice.
+- **Should the keyboard add a corner at any frequency?** Today the table adds one only in the middle of a segment, and moving it from there changes the totals unless its level is typed too.
+
 ## Using it
 - **Shape the profile.** Drag a corner, or press on the line to add one. The arrow keys nudge a corner, Delete removes it, and Escape calls off a drag. You can also type in the table, import one, or start from a standard.
 - **Enter the masses and the shaker's limits.** A blank limit isn't checked. The strips under the chart show which frequencies the force, the velocity and the travel come from.
-- **Add the resonant parts,** each with its frequency, its Q and what it tolerates. If a narrow dip would save a part, it's proposed. It changes the test only once you switch it on.
+- **Add the resonant parts,** each with its frequency, its Q and what it tolerates. If a narrow dip would save a part, it's proposed. Dips change the test only while their switch is on.
 - **Export** the table as CSV, or copy it. A table with dips also has the original level and the departure on each row.
 
 ## The rules that it keeps
@@ -19,12 +26,12 @@ A page for planning a random vibration test. Drag the corners of the spectrum, a
 | Breakpoints stay in strictly increasing frequency. | Every profile has two or more, in that order, however it was made or changed. | That a saved profile which is out of order is refused, and that the export keeps the frequencies. |
 | Adding a breakpoint on a segment leaves the totals unchanged. | It adds one breakpoint at that frequency, and changes no other. | The totals themselves, to one part in 10¹², since the prover can't follow logarithms. |
 | A profile passes only when every entered limit is met. | The verdict is a pass exactly when some limit is entered and all that are entered are met by the demands. No breakpoint of a profile that passes is outside the frequencies entered for the shaker. | Working out the force, acceleration, velocity, travel and payload, which is compared with sums of thin slices and with published totals. |
-| The page judges and exports the same profile. | The demands are worked out from the profile whose breakpoints are the table's rows. That's the dipped one if dips are in use, and otherwise the original. A table of any profile but the original has a column for the departure. | Writing the numbers and the file, and what's in the columns after the level. |
+| The page judges and exports the same profile. | The demands are worked out from the profile whose breakpoints are the table's rows. That's the dipped one if dips are in use, and otherwise the original. A table of any profile but the original has a column for the departure. | Writing the numbers and the file, that the file asks no more of the shaker or a part than the profile does, and what's in the columns after the level. |
 | The meters and the names after "Past the limit" agree with the verdict. | The names are just the limits that are broken, and there are some exactly when it fails. Each entered limit has a share for its meter, which isn't over 1 if it's met or under 1 if it's broken. | The share's size, and turning it into a bar and a percentage. |
 | If you lower the profile by as much as the verdict says, or raise it by no more than is spare, the shaker can run it, with dips on or off. | With the original's demands scaled by the figure, it passes, and with 0.1 dB more it fails. There's a figure whenever the original has the test's verdict and 1000 dB would change that. The limit that's named is the most used of those that follow the level. "Lower" is never said beside a limit that it can't cure. | That scaling the demands matches scaling the profile, that a smaller gain passes too, and that dips add to no demand beyond float noise. Tests follow the advice on drawn and on extreme profiles. |
-| Each proposed dip is listed as a departure. | Outside the listed bands, the dipped profile has just the original's breakpoints. With nothing listed, it is the original. No listed depth is more than you allow. | The width and the power lost that are listed, and the table's "Reason". |
-| A dip never raises a level, and cuts no more than is listed. | At each breakpoint, the level is no higher than the original's, and no lower than the deepest listed dip there allows. On a dip's floor it's down by at least that dip's depth, or to the lowest level. The ends don't move, and there's a breakpoint at each of the original's and at each dip's corners within them. | That the same then holds between breakpoints, where both lines are straight. Also reading the original between its breakpoints, turning dB into a ratio, and the shoulders' shape. |
-| A dip protects its part. | A dip is cut only for a part that's over its tolerance, and brings it within. No narrower allowed width would at the deepest that you allow, and nor would 0.1 dB less. The parts that are "Shaken too hard" are just those over their tolerance under the profile that's judged. | Working out what a part feels, and that later dips don't undo it. |
+| Each proposed dip is listed as a departure. | Outside the listed bands, the dipped profile has just the original's breakpoints. With nothing listed, it is the original. Each dip has the part, the width, the band and the depth that are listed, and no depth is more than you allow. | Turning a width into frequencies, rounding what you allow down to a tenth, the power lost that's listed, and the table's "Reason". |
+| A dip never raises a level, and cuts no more than is listed. | At each breakpoint, the level is no higher than the original's, and no lower than the deepest listed dip there allows. At the top of a shoulder it's the original's, unless another dip cuts there. On a dip's floor it's down by at least that dip's depth, or to the lowest level. The ends don't move, and there's a breakpoint at each of the original's and at each dip's corners within them. | That the same then holds between breakpoints, where both lines are straight. Also reading the original between its breakpoints, turning dB into a ratio, and the shoulders' shape. |
+| A dip protects its part. | A dip is cut only for a part that's over its tolerance, and brings it within. Beside the dips that were found before it, no narrower allowed width would at the deepest that you allow, and nor would 0.1 dB less. The parts that are "Shaken too hard" are just those over their tolerance under the profile that's judged. | Working out what a part feels and how far it flexes, and that later dips don't undo it. |
 | The page says that no dip is enough for a part only when no dip that's allowed for it would protect it, with all the listed dips in place. | It names just the parts that the dips leave over their tolerance. For each, no allowed width, at the deepest that you allow, would protect it. | That a shallower dip wouldn't either, which widths are allowed, working out what a part then feels, and the order of the parts. |
 | The search for dips ends. | It ends for every setup. | That it ends soon: a part takes one turn, or two if float noise tips it over. |
 
@@ -42,6 +49,8 @@ The brief left these open. The page's "How it's worked out" has the physics.
 - Dips are found one at a time, worst part first, which is the one that the original takes furthest over its tolerance. Each gets the narrowest dip that works, and then the shallowest. It keeps that width and depth, so an earlier dip may end up deeper than it needs to be.
 - A part that the other dips bring within reach of a dip of its own gets one, which is listed and exported like any other. Such parts are taken after the rest, each time the worst that can be helped, until no more can be. If a part is still over its tolerance then, the page says that no dip is enough for it.
 - Frequencies are from 0.1 to 20,000 Hz in hundredths, and levels are from 1e-10 to 1000 g²/Hz. In the table and the export, levels have six digits and are rounded down, so the file of a profile that passes isn't past a limit.
+- An entry is stored when you press Enter, leave its field or touch the chart. A change in the middle of a drag keeps the drag as it stands, and Escape or Undo calls it off.
+- An import skips the headings above its first row. A row that starts with something near a number, such as l0 or ~10, and then has a number is refused and not skipped.
 - An entry that's out of range or out of order is refused, and so is one such as 2,200, which could be either of two numbers.
 - The standard profiles, and the published totals that test them, were written from memory, so compare one with your own copy before you rely on it. The example's shaker is made up.
 
