@@ -1,5 +1,5 @@
-import test_tabs { css, open_tab }
-import ../helpers { corners }
+import test_tabs { BrowserTab, css, open_tab }
+import ../helpers { corners, exported_file }
 
 with test_tabs
 
@@ -29,4 +29,41 @@ test "a file is shown first, and Cancel leaves the profile alone" {
   expect tab.has_text(css(".reading"), "3.00 g rms")
   tab.click("Cancel")
   expect corners(tab) == original
+}
+
+// What the dialog says of a table, in which " / " stands for a new line.
+fn reading(tab: BrowserTab, table: Str) -> Text {
+  if not tab.is_visible("Replace the profile") { tab.click("Import") }
+  tab.type(field, "")
+  tab.paste(field, table.replace(" / ", "\n"))
+  tab.texts(css(".reading"))[0]
+}
+
+test "levels in (m/s²)²/Hz are converted, and the summary says so" {
+  tab = open_tab("/")
+  expect reading(tab, "Hz;ASD (m²/s³) / 10;2000 / 100;2000")
+    == "2 breakpoints from 10 to 100 Hz, making 43.3 g rms. Converted from (m/s²)²/Hz."
+  expect reading(tab, "Hz;g²/Hz;(m/s²)²/Hz / 10;0.1;9.6 / 100;0.1;9.6")
+    == "2 breakpoints from 10 to 100 Hz, making 3.00 g rms."
+
+  railway =
+    "Frequency (Hz),PSD ((m/s²)²/Hz) / 10,20 / 55,6.5 / 180,0.25 / 300,0.25 / 360,0.14 / 1000,0.14"
+  for separator in [" ", ","] {
+    expect reading(tab, railway.replace(",", separator))
+      == "6 breakpoints from 10 to 1000 Hz, making 2.83 g rms. Converted from (m/s²)²/Hz."
+  }
+
+  tab.click("Replace the profile")
+  expect exported_file(tab).lines()[..2]
+    == ["Frequency (Hz),Level (g^2/Hz),Slope (dB/oct)", "10,0.207964,"]
+}
+
+test "the headings say which columns are read" {
+  tab = open_tab("/")
+  truck = "Truck, vertical / No.,Frequency (Hz),Level (g²/Hz) / 1,5,0.015 / 2,40,0.015 / 3,500"
+  expect reading(tab, "{truck},0.00015") == "3 breakpoints from 5 to 500 Hz, making 1.08 g rms."
+  expect reading(tab, truck) == "Line 5 needs two numbers: a frequency, and then a level."
+  for table in ["LEVEL (G^2/HZ),FREQ / 0.1,10 / 0.1,100", "Test 4,Z axis / 10,0.1 / 100,0.1"] {
+    expect reading(tab, table) == "2 breakpoints from 10 to 100 Hz, making 3.00 g rms."
+  }
 }
