@@ -67,3 +67,65 @@ test "an exported table reads back" (points: List<Point>) {
     expect is_close(point.level, profile.points[i].level, within: 1e-5)
   }
 }
+
+data Column { heading: Text, cells: List<Text> }
+
+fn pick(choices: [Str], drawn: u8) -> Text { choices[Int(drawn) % choices.size] }
+
+// How a table's author laid it out, none of which changes what it means.
+data Layout { places: [u8; 6], title: u8, separator: u8, has_gap: Bool, is_in_capitals: Bool }
+
+fn Layout.write(self, columns: [Column]) -> Text {
+  order = List.filled_by(columns.size, i => i).sorted_by(i => @places[i])
+  separator = pick([",", "\t", ";"], @separator)
+  headings = order.map(i => columns[i].heading).join(separator)
+  var lines = [pick(["", "Truck, vertical", "Level 2 in m/s², to 500 Hz"], @title)].map(it => it)
+  lines.push(if @is_in_capitals { headings.upper_ascii() } else { headings })
+  if @has_gap { lines.extend(["", separator]) }
+  for row in 0..columns[0].cells.size {
+    lines.push(order.map(i => columns[i].cells[row]).join(separator))
+  }
+
+  lines.join("\n")
+}
+
+// A column that holds neither a frequency nor a level.
+fn other_column(kind: u8, rows: Size) -> Column {
+  match kind % 5 {
+    0 => Column { heading: "No.", cells: List.filled_by(rows, row => "{row + 1}") }
+    1 => Column { heading: "", cells: List.filled_by(rows, row => "{row}") }
+    2 => Column { heading: "Note", cells: List.filled(rows, "Corner") }
+    3 => Column { heading: "Velocity (m/s)", cells: List.filled(rows, "0.5") }
+    else => Column { heading: "Slope", cells: List.filled(rows, "") }
+  }
+}
+
+fn is_same(actual: Profile, expected: Profile, within: F64) -> Bool {
+  actual.points.map(it => it.hertz) == expected.points.map(it => it.hertz)
+    and actual.points.all(it => is_close(it.level, expected.level_of(it.hertz), within: within))
+}
+
+test "a table with headings gives the profile that it was written from, in any layout and unit" (
+  points: [Point; 4],
+  layout: Layout,
+  names: [u8; 2],
+  others: [u8?; 3],
+  is_metric: Bool,
+) {
+  profile = profile_from(points)
+  frequencies = Column {
+    heading: pick(["Frequency (Hz)", "freq", "f [Hz]"], names[0]),
+    cells: profile.points.map(it => "{it.hertz}"),
+  }
+
+  in_g = ["g²/Hz", "Level", "psd", "ASD (g^2)"]
+  in_meters = ["(m/s²)²/Hz", "ASD (m²/s³)", "Level m2/s3", "PSD at freq [m^2/s^3]"]
+  g_squared = if is_metric { 96.1703842225 } else { 1.0 }
+  levels = Column {
+    heading: pick(if is_metric { in_meters } else { in_g }, names[1]),
+    cells: profile.points.map(it => "{it.level * g_squared}"),
+  }
+
+  ignored = others.filter_map(it => it).map(kind => other_column(kind, profile.points.size))
+  expect is_same(read(layout.write(ignored + [frequencies, levels])), profile, within: 1e-14)
+}
