@@ -10,7 +10,7 @@ A page for planning a random vibration test. Drag the corners of the spectrum, a
 ## Questions for the owner
 - **Should a dip that a later one makes needless be dropped?** Today every dip keeps its width and depth. On NAVMAT, parts at 373 Hz (Q 13, 7.9 g) and 408 Hz (Q 4, 5.3 g) get two departures to approve, though the second alone protects both.
 - **Should the switch go off when its dips are gone?** Today it stays on, out of sight, so the next dip that's proposed is in use at once. The headline and the export say so.
-- **Should an import read the headings?** Today it takes the first two columns as Hz and g²/Hz, and only the summary shows a mistake. So a column of row numbers, or levels in (m/s²)²/Hz, are misread, and a file that was exported with dips comes back as an original with no departures.
+- **Should an import know a table with dips?** Today a file that was exported with dips comes back as an original with no departures.
 - **Should the work outlast a crash?** Today a browser that's killed can lose the last minute. A saved setup that can't be read gives way to the example, with no notice.
 - **Should the keyboard add a corner at any frequency?** Today the table adds one only in the middle of a segment, and moving it from there changes the totals unless its level is typed too.
 
@@ -19,6 +19,14 @@ A page for planning a random vibration test. Drag the corners of the spectrum, a
 - **Enter the masses and the shaker's limits.** A blank limit isn't checked. The strips under the chart show which frequencies the force, the velocity and the travel come from.
 - **Add the resonant parts,** each with its frequency, its Q and what it tolerates. If a narrow dip would save a part, it's proposed. Dips change the test only while their switch is on.
 - **Export** the table as CSV, or copy it. A table with dips also has the original level and the departure on each row.
+
+## What an import understands
+The headings are the last line that isn't blank above the first row, and capitals make no difference. Lines above that are skipped.
+- If they have as many cells as the first row, the level is the first column whose heading has "/Hz", "level", "PSD" or "ASD". The frequency is the first whose heading has "freq" or "Hz", and none of those four. Otherwise, or if either isn't found, the first two columns are read, and the whole line counts as the level's heading.
+- If the level's heading has "m/s", "m²/s", "m2/s" or "m^2/s", the levels are in (m/s²)²/Hz. They're divided by 9.80665² before their range is checked, and the summary says so. The page and the export stay in g²/Hz.
+- **No other heading or unit is understood.** So kHz is read as Hz, and mm/s² as m/s². Check the summary before you replace the profile.
+- Other columns are ignored, even a first column of labels, and a bad row is refused with its line. A first row that has something near a number, such as l0 or ~10, and then a number is refused and not skipped.
+- Spaces part the headings only if they part the first row too.
 
 ## The rules that it keeps
 | Rule | Proved | Only tested |
@@ -50,7 +58,6 @@ The brief left these open. The page's "How it's worked out" has the physics.
 - A part that the other dips bring within reach of a dip of its own gets one, which is listed and exported like any other. Such parts are taken after the rest, each time the worst that can be helped, until no more can be. If a part is still over its tolerance then, the page says that no dip is enough for it.
 - Frequencies are from 0.1 to 20,000 Hz in hundredths, and levels are from 1e-10 to 1000 g²/Hz. In the table and the export, levels have six digits and are rounded down, so the file of a profile that passes isn't past a limit.
 - An entry is stored when you press Enter, leave its field or touch the chart. A change in the middle of a drag keeps the drag as it stands, and Escape or Undo calls it off.
-- An import skips the headings above its first row. A row that starts with something near a number, such as l0 or ~10, and then has a number is refused and not skipped.
 - An entry that's out of range or out of order is refused, and so is one such as 2,200, which could be either of two numbers.
 - The standard profiles, and the published totals that test them, were written from memory, so compare one with your own copy before you rely on it. The example's shaker is made up.
 

@@ -40,7 +40,7 @@ test "the demands, the meters and the verdict are all those of the file that's e
   expect tab.texts(css(".limit:has(.meter.over) .needed span")) == in_red
   [headline, explanation] = verdict(tab) else panic("it has two parts")
 
-  needed = needs(pasted.read(exported_file(tab)), entered)
+  needed = needs(pasted.read(exported_file(tab)).profile, entered)
   var past = List<Text>(), metered = 0
   for index, limit in Limit.all {
     expect is_close(leading_number(shown[index]), needed[index], within: 0.0051)

@@ -154,7 +154,7 @@ test "a drawn profile's file departs from it just as listed, and harms just the 
   listed = departures(tab).map(row => listed_in(row))
   said = protection(tab)
   file = exported_file(tab)
-  exported = pasted.read(file)
+  exported = pasted.read(file).profile
   expect listed.all(it => exported.points.any(point => F64(point.hertz) == it.from))
   expect listed.all(it => exported.points.any(point => F64(point.hertz) == it.to))
 

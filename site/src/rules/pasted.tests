@@ -11,12 +11,13 @@ test "commas, tabs, semicolons and spaces all separate columns" {
     "  20   0.01\n80.5 0.04",
     "20, 0.01\n80.5, 0.04",
   )
-  expect read(text) == profile_of([(20, 0.01), (80.5, 0.04)])
+  expect read(text).profile == profile_of([(20, 0.01), (80.5, 0.04)])
 }
 
 test "lines may end as they do on any computer" {
   text = ["Hz,Level", "20,0.01", "80.5,0.04", ""].join(each("\n", "\r\n", "\r"))
-  expect read(text.replace(",", each(",", "\t", ";"))) == profile_of([(20, 0.01), (80.5, 0.04)])
+  expect read(text.replace(",", each(",", "\t", ";"))).profile
+    == profile_of([(20, 0.01), (80.5, 0.04)])
 }
 
 test "a mistake is refused, with its line" {
@@ -33,7 +34,7 @@ test "a mistake is refused, with its line" {
 }
 
 test "a first row with a stray character isn't skipped as a heading" {
-  expect read("\u{a0}5\t0.1\n20\t0.1\n80\t0.04").start() == 5
+  expect read("\u{a0}5\t0.1\n20\t0.1\n80\t0.04").profile.start() == 5
   expect read("l0,0.1\n20,0.1\n80,0.04") fails Problem.unreadable(1)
 }
 
@@ -46,13 +47,13 @@ test "whatever character slips into a frequency, every row is read or the table 
   edit slipped = frequencies[each(0, 2)]
   slipped = "{stray}{if replaces { "0" } else { slipped }}"
   rows = frequencies.map(hertz => "{hertz}{separator}0.04")
-  profile = read(heading.replace(" ", separator) + rows.join("\n")) catch _ { return }
-  expect profile.points.size == 4
+  found = read(heading.replace(" ", separator) + rows.join("\n")) catch _ { return }
+  expect found.profile.points.size == 4
 }
 
 test "a title may have numbers in it" {
   title = each("Test 4", "Grms,6.06", "MIL-STD-810H 514.8", "NAVMAT P-9492 6.06 g rms", "Z1,Level")
-  expect read("{title}\n20,0.01\n80,0.04") == profile_of([(20, 0.01), (80, 0.04)])
+  expect read("{title}\n20,0.01\n80,0.04").profile == profile_of([(20, 0.01), (80, 0.04)])
 }
 
 test "any text is read or refused" (text: Text) {
@@ -61,7 +62,7 @@ test "any text is read or refused" (text: Text) {
 
 test "an exported table reads back" (points: List<Point>) {
   profile = profile_from(points)
-  again = read(sheet.of_profile(profile).text(each(',', '\t')))
+  again = read(sheet.of_profile(profile).text(each(',', '\t'))).profile
   expect again.points.map(point => point.hertz) == profile.points.map(point => point.hertz)
   for i, point in again.points {
     expect is_close(point.level, profile.points[i].level, within: 1e-5)
@@ -127,5 +128,35 @@ test "a table with headings gives the profile that it was written from, in any l
   }
 
   ignored = others.filter_map(it => it).map(kind => other_column(kind, profile.points.size))
-  expect is_same(read(layout.write(ignored + [frequencies, levels])), profile, within: 1e-14)
+  found = read(layout.write(ignored + [frequencies, levels]))
+  expect is_same(found.profile, profile, within: 1e-14) and found.columns.is_metric == is_metric
+}
+
+test "unless the headings fit the first row and name both columns, the first two are read" {
+  above = each(
+    "Level,Freq",
+    "Level,Freq,Note,More",
+    "Level,Time,Note",
+    "Note,Freq,Amplitude",
+    "PSD against frequency",
+    "Level,Freq,Note\nZ axis",
+  )
+  expect read("{above}\n10,0.1,7\n100,0.1,8").profile == profile_of([(10, 0.1), (100, 0.1)])
+  metric = read("{above} in M/S²\n10,9.61704,7\n100,9.61704,8").profile
+  expect is_same(metric, profile_of([(10, 0.1), (100, 0.1)]), within: 1e-6)
+}
+
+test "a bad row is refused with its line, whichever columns are read" {
+  expect read("Name,Level,Hz\nStart,0.1,l0\nMid,0.1,20\nEnd,0.1,80") fails Problem.unreadable(2)
+  expect read("Name,Level,Hz\nStart,0.1,\nMid,0.1,20\nEnd,0.1,80") fails Problem.unreadable(2)
+  expect read("Level,Hz\nlow,10\n0.1,20\n0.1,80") fails Problem.unreadable(2)
+  expect read("Hz,Level\n,0.1\n20,0.1\n80,0.1") fails Problem.unreadable(2)
+  expect read("No.,Hz,Level\n1,20,0.1\n2,10,0.1") fails Problem.out_of_order(3)
+}
+
+test "a level's range is checked once it's converted" {
+  ends = read("Hz,(m/s²)²/Hz\n10,96170.3842225\n20,9.61703842225e-9").profile
+  expect is_same(ends, profile_of([(10, 1000.0), (20, 1e-10)]), within: 1e-14)
+  expect read("Hz,(m/s²)²/Hz\n10,1\n20,96171") fails Problem.bad_level(3)
+  expect read("Hz,(m/s²)²/Hz\n10,1\n20,9.6e-9") fails Problem.bad_level(3)
 }

@@ -30,7 +30,7 @@ test "the file asks no more of the shaker or of a part than the profile that was
   var setup = sketch.setup()
   setup.profile = setup.profile.scaled(power_ratio(F64(gain) / 256.0)) else panic("it's in range")
   plan = Plan(setup)
-  file = pasted.read(plan.sheet().text(','))
+  file = pasted.read(plan.sheet().text(',')).profile
 
   var just_enough = copy setup.shaker
   for check in plan.checks { just_enough.set(check.limit, max(check.needed, 0.001)) }

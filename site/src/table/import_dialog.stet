@@ -5,10 +5,9 @@ import widgets/dialog
 import ../bench
 import ../rules/digits
 import ../rules/motion
-import ../rules/pasted
-import ../rules/profile { Profile }
+import ../rules/pasted { Table }
 
-type Reading = blank | found(Profile) | refused(Text)
+type Reading = blank | found(Table) | refused(Text)
 
 fn reading_of(text: Str) -> Reading {
   if text.is_blank() { return :blank }
@@ -32,8 +31,8 @@ pub view ImportDialog(on.close) {
   }
 
   fn replace_profile() {
-    :found(profile) = @reading else return
-    bench.change(setup => setup.profile = profile)
+    :found(table) = @reading else return
+    bench.change(setup => setup.profile = table.profile)
     on.close()
   }
 
@@ -53,7 +52,7 @@ pub view ImportDialog(on.close) {
       <p class="reading" role="status" class.danger={@reading is :refused(_)}>
         match @reading {
           :blank => "Paste two columns, or open a CSV file."
-          :found(profile) => "{summary(profile)}"
+          :found(table) => "{summary(table)}"
           :refused(why) => "{why}"
         }
       </p>
@@ -72,8 +71,11 @@ pub view ImportDialog(on.close) {
   </dialog.Dialog>
 }
 
-fn summary(profile: Profile) -> Text {
+fn summary(table: Table) -> Text {
+  Table { profile, columns } = table
   range = "{digits.plain(F64(profile.start()))} to {digits.plain(F64(profile.end()))} Hz"
   total = digits.figure(motion.of(profile).acceleration)
-  "{profile.points.size} breakpoints from {range}, making {total} g rms."
+  var said = "{profile.points.size} breakpoints from {range}, making {total} g rms."
+  if columns.is_metric { said.add(" Converted from (m/s²)²/Hz.") }
+  said
 }
