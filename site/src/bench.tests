@@ -1,9 +1,8 @@
 import test_tabs { css, open_tab }
 import unicode
 import ./helpers { demands, exported_file, show, verdict }
-import ./rules/helpers as rule_helpers { Sketch, is_close }
+import ./rules/helpers as rule_helpers { Sketch, is_close, played_from }
 import ./rules/motion
-import ./rules/pasted
 import ./rules/profile { Profile }
 import ./rules/shaker { Limit }
 
@@ -40,7 +39,7 @@ test "the demands, the meters and the verdict are all those of the file that's e
   expect tab.texts(css(".limit:has(.meter.over) .needed span")) == in_red
   [headline, explanation] = verdict(tab) else panic("it has two parts")
 
-  needed = needs(pasted.read(exported_file(tab)).profile, entered)
+  needed = needs(played_from(exported_file(tab)), entered)
   var past = List<Text>(), metered = 0
   for index, limit in Limit.all {
     expect is_close(leading_number(shown[index]), needed[index], within: 0.0051)

@@ -1,8 +1,7 @@
 // The dips and figures that are expected here were found separately, by summing thin slices.
 import test_tabs { BrowserTab, css, open_tab }
 import ../helpers { corners, demands, drawn_level, enter, exported_file, responses, show, verdict }
-import ../rules/helpers as rule_helpers { Sketch, is_close }
-import ../rules/pasted
+import ../rules/helpers as rule_helpers { Sketch, is_close, number, played_from }
 import ../rules/setup { Setup }
 
 with test_tabs
@@ -132,8 +131,6 @@ test "each dip can bring the next part within reach" {
 
 data Listed { part: Text, from: F64, to: F64, depth: F64 }
 
-fn number(text: Str) -> F64 { text.to_float() else panic("{text} isn't a number") }
-
 // Reads a row such as "Part 2 552.36 to 695.93 Hz 1/3 octave 7.6 dB …".
 fn listed_in(row: Str) -> Listed {
   words = row.words().list()
@@ -154,7 +151,7 @@ test "a drawn profile's file departs from it just as listed, and harms just the 
   listed = departures(tab).map(row => listed_in(row))
   said = protection(tab)
   file = exported_file(tab)
-  exported = pasted.read(file).profile
+  exported = played_from(file)
   expect listed.all(it => exported.points.any(point => F64(point.hertz) == it.from))
   expect listed.all(it => exported.points.any(point => F64(point.hertz) == it.to))
 

@@ -1,3 +1,4 @@
+import csv
 import ./digits
 import ./part { Part, Quality }
 import ./profile { Profile }
@@ -23,6 +24,14 @@ pub fn profile_from(points: [Point]) -> Profile {
 
   Profile.of(ordered) else navmat()
 }
+
+// What a shaker's controller would run from an exported CSV file, which is its first two columns.
+pub fn played_from(file: Str) -> Profile {
+  rows = csv.rows(file, ',') catch _ { panic("it isn't CSV") }
+  profile_of(rows[1..].map(row => (nearest_hertz(number(row[0])), number(row[1]))))
+}
+
+pub fn number(text: Str) -> F64 { text.to_float() else panic("{text} isn't a number") }
 
 // A frequency between a profile's ends, on a logarithmic scale.
 pub fn along(profile: Profile, place: u8) -> Hertz {

@@ -1,5 +1,4 @@
-import ./helpers { Sketch, is_close }
-import ./pasted
+import ./helpers { Sketch, is_close, played_from }
 import ./presets
 import ./segment { power_ratio }
 import ./shaker { Shaker }
@@ -30,7 +29,7 @@ test "the file asks no more of the shaker or of a part than the profile that was
   var setup = sketch.setup()
   setup.profile = setup.profile.scaled(power_ratio(F64(gain) / 256.0)) else panic("it's in range")
   plan = Plan(setup)
-  file = pasted.read(plan.sheet().text(',')).profile
+  file = played_from(plan.sheet().text(','))
 
   var just_enough = copy setup.shaker
   for check in plan.checks { just_enough.set(check.limit, max(check.needed, 0.001)) }
