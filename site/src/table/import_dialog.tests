@@ -67,3 +67,25 @@ test "the headings say which columns are read" {
     expect reading(tab, table) == "2 breakpoints from 10 to 100 Hz, making 3.00 g rms."
   }
 }
+
+test "a table with dips comes back as its original, whose dips are proposed afresh" {
+  tab = open_tab("/")
+  tab.click("Use the proposed dip")
+  file = exported_file(tab)
+  tab.click("Copy")
+  copied = tab.copied() else panic("nothing was copied")
+  tab.click("Close")
+
+  two_columns = file.lines().map(line => line.split(',').list()[..2].join(",")).join("\n")
+  expect reading(tab, two_columns) == "8 breakpoints from 20 to 2000 Hz, making 5.87 g rms."
+  for table in [file, copied] {
+    expect reading(tab, table)
+      == "8 breakpoints from 20 to 2000 Hz, making 6.06 g rms. "
+        + "These are the original levels, without the table's dips."
+  }
+
+  tab.click("Replace the profile")
+  expect corners(tab).size == 8
+  expect tab.texts(css(".departures tbody tr"))
+    == ["Crystal 552.36 to 695.93 Hz 1/3 octave 7.6 dB 6.0% 23.7 → 13.0 g rms"]
+}
