@@ -1,6 +1,7 @@
-import ./helpers { Sketch, is_close, played_from }
+import ./helpers { Fragile, Sketch, along, is_close, part_at, played_from, profile_from }
+import ./pasted
 import ./presets
-import ./segment { power_ratio }
+import ./segment { Point, power_ratio }
 import ./shaker { Shaker }
 
 test "the dips are judged and exported only while they're in use" {
@@ -40,5 +41,28 @@ test "the file asks no more of the shaker or of a part than the profile that was
 
   for i, point in plan.tested.points {
     expect is_close(file.points[i].level, point.level, within: 1e-5)
+  }
+}
+
+test "whatever is exported, importing it gives the original's levels to six digits" (
+  sketch: Sketch,
+  extreme: [Point; 4]?,
+  names: [Text; 3],
+) {
+  var setup = Setup { ..sketch.setup(), uses_dips: true }
+  if extreme is some(points) {
+    setup.profile = profile_from(points)
+    setup.parts = sketch.parts.map(drawn => {
+      part = part_at(along(setup.profile, drawn.place), 10.0)
+      Part { ..part, tolerates: (part.response(setup.profile) * 0.7).clamp(0.001, 1e9) }
+    })
+  }
+
+  for index, name in names { setup.parts[index].name = name }
+  plan = Plan(setup)
+  again = pasted.read(plan.sheet().text(each(',', '\t')))
+  expect again.profile.points.map(it => it.hertz) == plan.tested.points.map(it => it.hertz)
+  for point in again.profile.points {
+    expect is_close(point.level, setup.profile.level_of(point.hertz), within: 1e-5)
   }
 }
