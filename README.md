@@ -10,7 +10,6 @@ A page for planning a random vibration test. Drag the corners of the spectrum, a
 ## Questions for the owner
 - **Should a dip that a later one makes needless be dropped?** Today every dip keeps its width and depth. On NAVMAT, parts at 373 Hz (Q 13, 7.9 g) and 408 Hz (Q 4, 5.3 g) get two departures to approve, though the second alone protects both.
 - **Should the switch go off when its dips are gone?** Today it stays on, out of sight, so the next dip that's proposed is in use at once. The headline and the export say so.
-- **Should an import know a table with dips?** Today a file that was exported with dips comes back as an original with no departures.
 - **Should the work outlast a crash?** Today a browser that's killed can lose the last minute. A saved setup that can't be read gives way to the example, with no notice.
 - **Should the keyboard add a corner at any frequency?** Today the table adds one only in the middle of a segment, and moving it from there changes the totals unless its level is typed too.
 
@@ -23,6 +22,7 @@ A page for planning a random vibration test. Drag the corners of the spectrum, a
 ## What an import understands
 The headings are the last line that isn't blank above the first row, and capitals make no difference. Lines above that are skipped.
 - If they have as many cells as the first row, the level is the first column whose heading has "/Hz", "level", "PSD" or "ASD". The frequency is the first whose heading has "freq" or "Hz", and none of those four. Otherwise, or if either isn't found, the first two columns are read, and the whole line counts as the level's heading.
+- If one heading has "Original" and one has "Departure", the table has dips. The level is then the first column headed "Original", other than the frequency's, and the summary says so. Dips are proposed afresh, as for any profile. So that a dip never passes for the original, this holds even if the cells don't match or no heading names the frequency, which is then the first column. A row with nothing in the "Original" column is refused.
 - If the level's heading has "m/s", "m²/s", "m2/s" or "m^2/s", the levels are in (m/s²)²/Hz. They're divided by 9.80665² before their range is checked, and the summary says so. The page and the export stay in g²/Hz.
 - **No other heading or unit is understood.** So kHz is read as Hz, and mm/s² as m/s². Check the summary before you replace the profile.
 - Other columns are ignored, even a first column of labels, and a bad row is refused with its line. A first row that has something near a number, such as l0 or ~10, and then a number is refused and not skipped.
@@ -35,6 +35,7 @@ The headings are the last line that isn't blank above the first row, and capital
 | Adding a breakpoint on a segment leaves the totals unchanged. | It adds one breakpoint at that frequency, and changes no other. | The totals themselves, to one part in 10¹², since the prover can't follow logarithms. |
 | A profile passes only when every entered limit is met. | The verdict is a pass exactly when some limit is entered and all that are entered are met by the demands. No breakpoint of a profile that passes is outside the frequencies entered for the shaker. | Working out the force, acceleration, velocity, travel and payload, which is compared with sums of thin slices and with published totals. |
 | The page judges and exports the same profile. | The demands are worked out from the profile whose breakpoints are the table's rows. That's the dipped one if dips are in use, and otherwise the original. A table of any profile but the original has a column for the departure. | Writing the numbers and the file, that the file asks no more of the shaker or a part than the profile does, and what's in the columns after the level. |
+| Exporting a table with dips and importing it gives back the original's levels, to six digits. | Nothing. | All of it, on drawn setups, for the file and the copied table. So is reading the headings, on tables with drawn layouts and units. |
 | The meters and the names after "Past the limit" agree with the verdict. | The names are just the limits that are broken, and there are some exactly when it fails. Each entered limit has a share for its meter, which isn't over 1 if it's met or under 1 if it's broken. | The share's size, and turning it into a bar and a percentage. |
 | If you lower the profile by as much as the verdict says, or raise it by no more than is spare, the shaker can run it, with dips on or off. | With the original's demands scaled by the figure, it passes, and with 0.1 dB more it fails. There's a figure whenever the original has the test's verdict and 1000 dB would change that. The limit that's named is the most used of those that follow the level. "Lower" is never said beside a limit that it can't cure. | That scaling the demands matches scaling the profile, that a smaller gain passes too, and that dips add to no demand beyond float noise. Tests follow the advice on drawn and on extreme profiles. |
 | Each proposed dip is listed as a departure. | Outside the listed bands, the dipped profile has just the original's breakpoints. With nothing listed, it is the original. Each dip has the part, the width, the band and the depth that are listed, and no depth is more than you allow. | Turning a width into frequencies, rounding what you allow down to a tenth, the power lost that's listed, and the table's "Reason". |

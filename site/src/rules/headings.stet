@@ -1,17 +1,29 @@
 // Works out from a table's headings where its frequencies and levels are, and the levels' unit.
 
 // Columns count from 0. `is_metric` means that the levels are in (m/s²)²/Hz, and not g²/Hz.
-pub data Columns { frequency: Size, level: Size, is_metric: Bool }
+// `leaves_out_dips` means that the table has dips, and the levels are its original ones.
+pub data Columns { frequency: Size, level: Size, is_metric: Bool, leaves_out_dips: Bool = false }
 
 // `width` is the number of cells in the first row.
 pub fn columns(headings: [Text], width: Size) -> Columns {
-  if headings.size == width
-      and headings.find_where(names_frequency) is some(frequency)
-      and headings.find_where(names_level) is some(level) {
+  named = headings.find_where(names_frequency)
+
+  // This holds whatever the width, since a table that has lost its empty cells still has dips.
+  if original_column(headings) is some(level) and level != (named else 0) {
+    is_metric = names_meters(headings[level])
+    return Columns { frequency: named else 0, level, is_metric, leaves_out_dips: true }
+  }
+
+  if headings.size == width and (named, headings.find_where(names_level)) is (some(frequency), some(level)) {
     return Columns { frequency, level, is_metric: names_meters(headings[level]) }
   }
 
   Columns { frequency: 0, level: 1, is_metric: headings.any(names_meters) }
+}
+
+fn original_column(headings: [Text]) -> Size? {
+  if not headings.any(heading => mentions(heading, ["departure"])) { return none }
+  headings.find_where(heading => mentions(heading, ["original"]) and not names_frequency(heading))
 }
 
 fn names_level(heading: Str) -> Bool { mentions(heading, ["/hz", "level", "psd", "asd"]) }

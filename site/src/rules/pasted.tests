@@ -160,3 +160,30 @@ test "a level's range is checked once it's converted" {
   expect read("Hz,(m/s²)²/Hz\n10,1\n20,96171") fails Problem.bad_level(3)
   expect read("Hz,(m/s²)²/Hz\n10,1\n20,9.6e-9") fails Problem.bad_level(3)
 }
+
+test "a table with dips that has been through other hands still gives its original levels" {
+  text = each(
+    "No.,DEPARTURE,original,Level,Hz,Original too\n1,-10,0.1,0.01,10,7\n2,0,0.1,0.1,100,7",
+    "Hz\tLevel\tOriginal\tDeparture\tReason\n10\t0.01\t0.1\t-10\n100\t0.1\t0.1\t0",
+    "f,Run,Original,Departure\n10,0.01,0.1,-10\n100,0.1,0.1,0",
+    "Original freq,Level,Original level,Departure\n10,0.01,0.1,-10\n100,0.1,0.1,0",
+    "Hz,g²/Hz,Original (m/s²)²/Hz,Departure\n10,0.01,9.61704,-10\n100,0.1,9.61704,0",
+  )
+  found = read(text)
+  expect is_same(found.profile, profile_of([(10, 0.1), (100, 0.1)]), within: 1e-6)
+  expect found.columns.leaves_out_dips
+}
+
+test "a table with dips is refused if its original levels can't be found" {
+  above = "Frequency (Hz),Level (g^2/Hz),Slope (dB/oct),Original (g^2/Hz),Departure (dB),Reason"
+  expect read("{above}\n10,0.01\n100,0.1") fails Problem.unreadable(2)
+  whole = "{above}\n10,0.01,,0.1,-10,\n100,0.1,3.01,0.1,0,"
+  expect read(whole.replace(",", " ")) fails Problem.unreadable(2)
+  expect read("{whole}\n200,0.1,0,,0,") fails Problem.unreadable(4)
+}
+
+test "neither a title nor one of the two headings alone makes it a table with dips" {
+  above = each("Hz,Level,Original", "Hz,Level,Departure", "Original spec, with no departure")
+  found = read("{above}\n10,0.1,7\n100,0.1,8")
+  expect found.profile == profile_of([(10, 0.1), (100, 0.1)]) and not found.columns.leaves_out_dips
+}

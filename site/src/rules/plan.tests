@@ -1,4 +1,4 @@
-import ./helpers { Fragile, Sketch, along, is_close, part_at, played_from, profile_from }
+import ./helpers { Sketch, along, is_close, part_at, played_from, profile_from }
 import ./pasted
 import ./presets
 import ./segment { Point, power_ratio }
@@ -61,6 +61,7 @@ test "whatever is exported, importing it gives the original's levels to six digi
   for index, name in names { setup.parts[index].name = name }
   plan = Plan(setup)
   again = pasted.read(plan.sheet().text(each(',', '\t')))
+  expect again.columns.leaves_out_dips == plan.is_dipped
   expect again.profile.points.map(it => it.hertz) == plan.tested.points.map(it => it.hertz)
   for point in again.profile.points {
     expect is_close(point.level, setup.profile.level_of(point.hertz), within: 1e-5)

@@ -76,6 +76,10 @@ fn summary(table: Table) -> Text {
   range = "{digits.plain(F64(profile.start()))} to {digits.plain(F64(profile.end()))} Hz"
   total = digits.figure(motion.of(profile).acceleration)
   var said = "{profile.points.size} breakpoints from {range}, making {total} g rms."
+  if columns.leaves_out_dips {
+    said.add(" These are the original levels, without the table's dips.")
+  }
+
   if columns.is_metric { said.add(" Converted from (m/s²)²/Hz.") }
   said
 }
