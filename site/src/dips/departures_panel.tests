@@ -129,6 +129,38 @@ test "each dip can bring the next part within reach" {
   expect demands(tab)[1] == "4.79 g rms"
 }
 
+test "a dip that a later one makes needless isn't listed, drawn or exported" {
+  tab = open_tab("/")
+  set_part(tab, "Circuit board", "300", "5", "6")
+  set_part(tab, "Crystal", "310", "25", "11")
+  expect dips(tab) == ["Circuit board 238.11 to 377.98 Hz 2/3 octave 8.8"]
+  expect tab.texts(css(".depth")) == ["-8.8 dB"]
+  tab.click("Use the proposed dip")
+  expect responses(tab) == ["5.99 g rms", "9.45 g rms"] and demands(tab)[1] == "5.72 g rms"
+  file = exported_file(tab)
+  expect file.lines()[1..].size == 8 and not file.contains("Crystal")
+}
+
+test "when a dip is dropped, those found before and after it keep their size" {
+  tab = open_tab("/")
+  tab.click("Add a part")
+  set_part(tab, "Circuit board", "264", "8", "7.4")
+  set_part(tab, "Crystal", "351", "10", "9.8")
+  set_part(tab, "Part 3", "344", "4", "4.8")
+  expect dips(tab)
+    == ["Circuit board 222 to 313.95 Hz 1/2 octave 6.8", "Part 3 243.24 to 486.49 Hz 1 octave 10.1"]
+  tab.click("Use the 2 proposed dips")
+  expect responses(tab) == ["6.33 g rms", "5.97 g rms", "4.79 g rms"]
+}
+
+// Without the board's dip, the crystal would feel 5.302 g rms.
+test "a dip that its own part no longer needs stays if another part does" {
+  tab = open_tab("/")
+  set_part(tab, "Circuit board", "373", "13", "7.9")
+  set_part(tab, "Crystal", "408", "4", "5.3")
+  expect dips(tab).size == 2 and tab.texts(css(".depth")) == ["-11.3 dB", "-11.3 dB"]
+}
+
 data Listed { part: Text, from: F64, to: F64, depth: F64 }
 
 // Reads a row such as "Part 2 552.36 to 695.93 Hz 1/3 octave 7.6 dB …".
