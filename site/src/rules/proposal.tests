@@ -130,6 +130,34 @@ test "no dip that's allowed would save a part that's left over its tolerance" (
   }
 }
 
+fn with_just(original: Profile, dips: [Dip]) -> Profile {
+  var profile = original
+  for index, dip in dips { profile = dip.cut(profile, original, dips[..index]) }
+  profile
+}
+
+// Parts within an octave of each other, so that one's dip often does another's job.
+fn crowded_parts(original: Profile, drawn: [Fragile]) -> List<Part> {
+  fragile_parts(original, drawn.map(it => Fragile { ..it, place: it.place % 32 }))
+}
+
+test "the profile has just the listed dips, and without any one of them a safe part would be over" (
+  standard: Standard,
+  drawn: [Fragile; 5],
+) {
+  original = standard.profile()
+  parts = crowded_parts(original, drawn)
+  proposal = propose(original, parts, 12)
+  dips = proposal.departures.map(it => it.dip)
+  expect proposal.dipped == with_just(original, dips)
+
+  safe = parts.filter(it => it.can_take(it.response(proposal.dipped)))
+  for index in 0..dips.size {
+    without = with_just(original, dips[..index] + dips[index + 1..])
+    expect safe.any(it => not it.can_take(it.response(without)))
+  }
+}
+
 // In the order in which they were found.
 fn dips_for(parts: [Part]) -> List<Text> {
   propose(navmat(), parts, 12).departures
