@@ -8,7 +8,6 @@ A page for planning a random vibration test. Drag the corners of the spectrum, a
     stet release        # writes the site to site/dist
 
 ## Questions for the owner
-- **Should a dip that a later one makes needless be dropped?** Today every dip keeps its width and depth. On NAVMAT, parts at 373 Hz (Q 13, 7.9 g) and 408 Hz (Q 4, 5.3 g) get two departures to approve, though the second alone protects both.
 - **Should the switch go off when its dips are gone?** Today it stays on, out of sight, so the next dip that's proposed is in use at once. The headline and the export say so.
 - **Should the work outlast a crash?** Today a browser that's killed can lose the last minute. A saved setup that can't be read gives way to the example, with no notice.
 - **Should the keyboard add a corner at any frequency?** Today the table adds one only in the middle of a segment, and moving it from there changes the totals unless its level is typed too.
@@ -40,9 +39,12 @@ The headings are the last line that isn't blank above the first row, and capital
 | If you lower the profile by as much as the verdict says, or raise it by no more than is spare, the shaker can run it, with dips on or off. | With the original's demands scaled by the figure, it passes, and with 0.1 dB more it fails. There's a figure whenever the original has the test's verdict and 1000 dB would change that. The limit that's named is the most used of those that follow the level. "Lower" is never said beside a limit that it can't cure. | That scaling the demands matches scaling the profile, that a smaller gain passes too, and that dips add to no demand beyond float noise. Tests follow the advice on drawn and on extreme profiles. |
 | Each proposed dip is listed as a departure. | Outside the listed bands, the dipped profile has just the original's breakpoints. With nothing listed, it is the original. Each dip has the part, the width, the band and the depth that are listed, and no depth is more than you allow. | Turning a width into frequencies, rounding what you allow down to a tenth, the power lost that's listed, and the table's "Reason". |
 | A dip never raises a level, and cuts no more than is listed. | At each breakpoint, the level is no higher than the original's, and no lower than the deepest listed dip there allows. At the top of a shoulder it's the original's, unless another dip cuts there. On a dip's floor it's down by at least that dip's depth, or to the lowest level. The ends don't move, and there's a breakpoint at each of the original's and at each dip's corners within them. | That the same then holds between breakpoints, where both lines are straight. Also reading the original between its breakpoints, turning dB into a ratio, and the shoulders' shape. |
-| A dip protects its part. | A dip is cut only for a part that's over its tolerance, and brings it within. Beside the dips that were found before it, no narrower allowed width would at the deepest that you allow, and nor would 0.1 dB less. The parts that are "Shaken too hard" are just those over their tolerance under the profile that's judged. | Working out what a part feels and how far it flexes, and that later dips don't undo it. |
+| A dip protects its part. | A dip is cut only for a part that's over its tolerance, and brings it within. Beside the dips that there were when it was found, no narrower allowed width would at the deepest that you allow, and nor would 0.1 dB less. The parts that are "Shaken too hard" are just those over their tolerance under the profile that's judged. | Working out what a part feels and how far it flexes, and that later dips don't undo it. |
+| Every listed dip is needed. | With the other dips cut afresh and that one left out, some part that's within its tolerance would be over. The one exception is described below. A drop keeps the other dips' parts, widths, depths and order, and never leaves more parts over. The dipped profile has a breakpoint only where the original or a listed dip has a corner. | That the earliest found dip is the one that goes, and that the levels are exactly those of the other dips cut afresh. Drawn setups are compared with a plain model. |
 | The page says that no dip is enough for a part only when no dip that's allowed for it would protect it, with all the listed dips in place. | It names just the parts that the dips leave over their tolerance. For each, no allowed width, at the deepest that you allow, would protect it. | That a shallower dip wouldn't either, which widths are allowed, working out what a part then feels, and the order of the parts. |
 | The search for dips ends. | It ends for every setup. | That it ends soon: a part takes one turn, or two if float noise tips it over. |
+
+The exception is a needless dip whose dropping would let another part be helped, and yet leave no fewer parts over their tolerances. That dip is kept, since two parts could otherwise trade places forever, and the search has to end. It takes a part that float noise tips over, and no setup that does it is known.
 
 Working out what a part feels may take 500 steps on a segment, which is checked at run time. The most extreme cases that are tested take under 150.
 
@@ -56,7 +58,8 @@ The brief left these open. The page's "How it's worked out" has the physics.
 - Force and acceleration limits are rms, velocity is peak, and travel is peak to peak. Peaks are 3σ unless you change that.
 - A dip is centered on its part, 1/24 to 1 octave wide, and no deeper than you allow. Its floor has to reach the profile and, unless the dip is a whole octave, cover the part's half-power band. Where two overlap, their depths don't add up. A shoulder is at least 0.01 Hz wide, and a floor that runs into 0.1 or 20,000 Hz stays flat to the end. No level is cut below 1e-10 g²/Hz.
 - Dips are found one at a time, worst part first, which is the one that the original takes furthest over its tolerance. Each gets the narrowest dip that works, and then the shallowest. It keeps that width and depth, so an earlier dip may end up deeper than it needs to be.
-- A part that the other dips bring within reach of a dip of its own gets one, which is listed and exported like any other. Such parts are taken after the rest, each time the worst that can be helped, until no more can be. If a part is still over its tolerance then, the page says that no dip is enough for it.
+- A part that the other dips bring within reach of a dip of its own gets one, which is listed and exported like any other. Such parts are taken after the rest, each time the worst that can be helped, until no more can be.
+- Then the earliest found dip without which every part that's within its tolerance stays within it is dropped. Any part that can now be helped is, and this repeats until no dip can be dropped. The others keep their width, depth and order, and a dropped dip leaves no trace. A dip is listed under the part that it was found for, even if only another part still needs it. If a part is over its tolerance at the end, the page says that no dip is enough for it.
 - Frequencies are from 0.1 to 20,000 Hz in hundredths, and levels are from 1e-10 to 1000 g²/Hz. In the table and the export, levels have six digits and are rounded down, so the file of a profile that passes isn't past a limit.
 - An entry is stored when you press Enter, leave its field or touch the chart. A change in the middle of a drag keeps the drag as it stands, and Escape or Undo calls it off.
 - An entry that's out of range or out of order is refused, and so is one such as 2,200, which could be either of two numbers.

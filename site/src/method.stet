@@ -20,7 +20,7 @@ pub view Method() {
       <li>
         "A dip is the narrowest that protects its part without passing the depth that you allow, and "
         "then the shallowest at that width. Its floor covers the resonance's half-power band, as far "
-        "as a dip of one octave can."
+        "as a dip of one octave can. A dip that the others make needless is dropped."
       </li>
       <li>
         "These are estimates, and the standard profiles are only places to start. Check them against "

@@ -47,6 +47,10 @@ pub fn Dip.spans(self, hertz: Hertz) -> Bool { @from <= hertz <= @to }
 
 pub fn Dip.has_on_floor(self, hertz: Hertz) -> Bool { @floor_from <= hertz <= @floor_to }
 
+pub spec fn Dip.has_corner(self, hertz: Hertz) -> Bool {
+  hertz == @from or hertz == @floor_from or hertz == @floor_to or hertz == @to
+}
+
 fn Dip.cuts(self, hertz: Hertz) -> Bool { @from < hertz < @to or @has_on_floor(hertz) }
 
 // The original's level less the whole depth, unless that's under the lowest level that there is.
@@ -134,6 +138,7 @@ pub spec fn is_cut_further(after: Profile, before: Profile) -> Bool {
 pub fn Dip.cut(self, profile: Profile, original: Profile, earlier: [Dip]) -> Profile {
   claim @keeps_outside(profile, result) and @keeps_outside(result, profile)
   claim keeps_corners(profile, result) and @is_outlined_in(result)
+  claim every point in result.points { profile.has_corner(point.hertz) or @has_corner(point.hertz) }
   claim if has_just(profile, original, earlier) { has_just(result, original, earlier + [self]) }
   claim identical(result, profile) or is_cut_further(result, profile)
 
@@ -147,7 +152,7 @@ fn Dip.outline(self, edit profile: Profile, original: Profile, earlier: [Dip]) {
   claim every point in old profile.points { profile.points.has(point) }
   claim every point in profile.points {
     (old profile.points).has(point)
-      or (@spans(point.hertz) and is_as_listed(point, original, earlier))
+      or (@has_corner(point.hertz) and is_as_listed(point, original, earlier))
   }
 
   claim profile.start() == (old profile).start() and profile.end() == (old profile).end()

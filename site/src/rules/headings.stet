@@ -14,7 +14,8 @@ pub fn columns(headings: [Text], width: Size) -> Columns {
     return Columns { frequency: named else 0, level, is_metric, leaves_out_dips: true }
   }
 
-  if headings.size == width and (named, headings.find_where(names_level)) is (some(frequency), some(level)) {
+  if headings.size == width
+      and (named, headings.find_where(names_level)) is (some(frequency), some(level)) {
     return Columns { frequency, level, is_metric: names_meters(headings[level]) }
   }
 

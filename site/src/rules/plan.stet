@@ -25,6 +25,7 @@ pub type Plan {
     @setup.parts.has(departure.part) and departure.dip.depth <= @setup.deepest_dip
   }
   claim every part in @setup.parts { @proposal.is_safe_or_past_help(part, @setup.deepest_dip) }
+  claim @proposal.has_no_needless_dip(@setup.parts, @setup.deepest_dip)
   claim @is_dipped == (@setup.uses_dips and not @proposal.departures.is_empty())
   claim identical(@tested, if @is_dipped { @proposal.dipped } else { @setup.profile })
   claim identical(@demand, @setup.shaker.demand(@tested, @setup.load, @setup.sigma))
@@ -64,6 +65,11 @@ pub fn Plan.broken(self) -> List<Limit> {
   claim every limit: Limit { result.has(limit) == @setup.shaker.is_broken(limit, @demand) }
   claim result.is_empty() == (@verdict != :failed)
   claim every check in @checks { check.is_met() == not result.has(check.limit) }
+
+  prove every limit: Limit {
+    @setup.shaker.is_broken(limit, @demand)
+      == (any check in @checks { check.limit == limit and not check.is_met() })
+  }
 
   @checks.filter(check => not check.is_met()).map(check => check.limit)
 }

@@ -8,6 +8,10 @@ import ./segment { Hertz }
 // `removed` is the share of the original's mean square that this dip takes away.
 pub data Departure { part: Part, width: Width, dip: Dip, removed: F64 }
 
+spec fn Departure.is_same_as(self, other: Departure) -> Bool {
+  identical(@part, other.part) and @width == other.width and @dip == other.dip
+}
+
 spec fn is_listed(departures: [Departure], hertz: Hertz) -> Bool {
   any departure in departures { departure.dip.spans(hertz) }
 }
@@ -30,6 +34,11 @@ pub type Proposal {
   // So the same holds between them, where the two profiles and the bands have no corner.
   claim dip.keeps_corners(@original, @dipped)
   claim every departure in @departures { departure.dip.is_outlined_in(@dipped) }
+  // No breakpoint is left of a dip that isn't listed, even inside another's band.
+  claim every point in @dipped.points {
+    @original.has_corner(point.hertz)
+      or (any departure in @departures { departure.dip.has_corner(point.hertz) })
+  }
   // Each dip is centered on the part that's listed, and has the width that's listed.
   claim every departure in @departures {
     departure.dip == Dip.around(departure.part.hertz, departure.width, departure.dip.depth)
@@ -58,7 +67,35 @@ spec fn Proposal.is_shallowest(self, part: Part, width: Width, depth: Depth) -> 
   depth == 0.1 or not @protects(part, Dip.around(part.hertz, width, depth - 0.1))
 }
 
-// The part that's furthest over its tolerance goes first, since its dip may save the others too.
+spec fn Proposal.is_settled(self, parts: [Part], deepest: Depth) -> Bool {
+  every part in parts { @is_safe_or_past_help(part, deepest) }
+}
+
+spec fn Proposal.is_within(self, parts: [Part], deepest: Depth) -> Bool {
+  every departure in @departures { parts.has(departure.part) and departure.dip.depth <= deepest }
+}
+
+// Without the dip at `index`, some part that's within its tolerance would be over.
+spec fn Proposal.is_needed(self, index: Size, parts: [Part]) -> Bool {
+  any part in parts { @keeps_safe(part) and not @without(index).keeps_safe(part) }
+}
+
+// Dropping the dip would let another part be helped, and yet leave no fewer parts over. That takes
+// a dip that tips a part over its tolerance, which only float noise can do.
+spec fn Proposal.is_a_trade(self, index: Size, parts: [Part], deepest: Depth) -> Bool {
+  fewer = @without(index)
+  not fewer.is_settled(parts, deepest)
+    and fewer.helped(parts, deepest).count_over(parts) >= @count_over(parts)
+}
+
+pub spec fn Proposal.has_no_needless_dip(self, parts: [Part], deepest: Depth) -> Bool {
+  opaque
+
+  every index in 0..@departures.size {
+    @is_needed(index, parts) or @is_a_trade(index, worst_first(parts, @original), deepest)
+  }
+}
+
 pub fn propose(original: Profile, parts: [Part], deepest: Depth) -> Proposal {
   claim result.original == original
   claim every departure in result.departures {
@@ -66,22 +103,51 @@ pub fn propose(original: Profile, parts: [Part], deepest: Depth) -> Proposal {
   }
 
   claim every part in parts { result.is_safe_or_past_help(part, deepest) }
+  claim result.has_no_needless_dip(parts, deepest)
   claim terminates
 
   var proposal = Proposal { original, dipped: original, departures: [] }
-  worst_first = parts.sorted_by(it => (-overload(it, original)).ordered_bits())
-  for part in worst_first {
+  in_turn = worst_first(parts, original)
+  for part in in_turn {
+    invariant identical(proposal.original, original) and proposal.is_within(in_turn, deepest)
+
     width = proposal.width_for(part, deepest) else continue
     proposal.add(part, width, proposal.shallowest(part, width, deepest), deepest)
   }
 
-  // Any dip can bring a part that was passed over within reach of its own. Each turn saves a part,
-  // so it changes the profile, either by adding a breakpoint or by lowering one.
-  while proposal.first_to_help(worst_first, deepest) is some((part, width)) {
+  proposal = proposal.helped(in_turn, deepest)
+  while proposal.after_a_drop(in_turn, deepest) is some(next) {
+    decreases (proposal.count_over(in_turn), proposal.departures.size)
+    invariant identical(proposal.original, original)
+    invariant proposal.is_within(in_turn, deepest) and proposal.is_settled(in_turn, deepest)
+
+    proposal = next
+  }
+
+  proposal
+}
+
+// The part that's furthest over its tolerance goes first, since its dip may save the others too.
+fn worst_first(parts: [Part], original: Profile) -> List<Part> {
+  parts.sorted_by(it => (-overload(it, original)).ordered_bits())
+}
+
+// Any dip can bring a part that was passed over within reach of its own.
+fn Proposal.helped(self, parts: [Part], deepest: Depth) -> Proposal {
+  claim identical(result.original, @original) and result.is_settled(parts, deepest)
+  claim if @is_within(parts, deepest) { result.is_within(parts, deepest) }
+  claim if @is_settled(parts, deepest) { identical(result, self) }
+  claim identical(result, self) or result.departures.size > @departures.size
+
+  // Each turn saves a part, so it changes the profile, either by adding a breakpoint or by lowering
+  // one.
+  var proposal = copy self
+  while proposal.first_to_help(parts, deepest) is some((part, width)) {
     decreases (2_000_000 - proposal.dipped.points.size, dip.height(proposal.dipped))
-    invariant every departure in proposal.departures {
-      parts.has(departure.part) and departure.dip.depth <= deepest
-    }
+    invariant identical(proposal.original, @original)
+    invariant if @is_within(parts, deepest) { proposal.is_within(parts, deepest) }
+    invariant if @is_settled(parts, deepest) { identical(proposal, self) }
+    invariant identical(proposal, self) or proposal.departures.size > @departures.size
 
     proof profile.is_in_order(proposal.dipped, 0, proposal.dipped.points.size - 1)
     proposal.add(part, width, proposal.shallowest(part, width, deepest), deepest)
@@ -89,6 +155,81 @@ pub fn propose(original: Profile, parts: [Part], deepest: Depth) -> Proposal {
 
   proposal
 }
+
+// Drops the earliest dip that no part needs, and helps any part that can then be helped. It's none
+// if no dip can be dropped.
+fn Proposal.after_a_drop(self, parts: [Part], deepest: Depth) -> Proposal? {
+  proved require @is_within(parts, deepest)
+  claim if result is some(next) {
+    identical(next.original, @original)
+      and next.is_within(parts, deepest)
+      and next.is_settled(parts, deepest)
+  }
+
+  claim if result is some(next) {
+    (next.count_over(parts), next.departures.size) < (@count_over(parts), @departures.size)
+  }
+
+  claim if result is none {
+    every index in 0..@departures.size {
+      @is_needed(index, parts) or @is_a_trade(index, parts, deepest)
+    }
+  }
+
+  safe = parts.filter(part => @keeps_safe(part))
+  for index in 0..@departures.size {
+    invariant every earlier in 0..index {
+      @is_needed(earlier, parts) or @is_a_trade(earlier, parts, deepest)
+    }
+
+    fewer = @without(index)
+
+    // The dip's own part is the likeliest to need it, so it's quickest to ask that one first.
+    asked = safe.sorted_by(part => part.id != @departures[index].part.id)
+    if asked.any(part => not fewer.keeps_safe(part)) { continue }
+
+    prove every part in parts { not @keeps_safe(part) or fewer.keeps_safe(part) }
+    prove parts.count(it => not fewer.keeps_safe(it)) <= parts.count(it => not @keeps_safe(it))
+
+    // Two parts that are exactly at their tolerances could otherwise trade places forever.
+    next = fewer.helped(parts, deepest)
+    if (next.count_over(parts), next.departures.size) < (@count_over(parts), @departures.size) {
+      return next
+    }
+  }
+
+  none
+}
+
+// The other dips are cut afresh, so that nothing is left of this one.
+fn Proposal.without(self, index: Size) -> Proposal {
+  require index < @departures.size
+
+  // The others keep their parts, widths, depths and order.
+  claim identical(result.original, @original) and result.departures.size == @departures.size - 1
+  claim every at, departure in result.departures {
+    departure.is_same_as(@departures[if at < index { at } else { at + 1 }])
+  }
+
+  var fewer = Proposal { original: @original, dipped: @original, departures: [] }
+  for at, departure in @departures {
+    invariant identical(fewer.original, @original)
+    invariant fewer.departures.size == if at <= index { at } else { at - 1 }
+    invariant every i, copied in fewer.departures {
+      copied.is_same_as(@departures[if i < index { i } else { i + 1 }])
+    }
+
+    if at != index {
+      fewer.cut(departure.part, departure.width, departure.dip.depth)
+    }
+  }
+
+  fewer
+}
+
+fn Proposal.keeps_safe(self, part: Part) -> Bool { part.can_take(part.response(@dipped)) }
+
+fn Proposal.count_over(self, parts: [Part]) -> Size { parts.count(part => not @keeps_safe(part)) }
 
 fn Proposal.first_to_help(self, parts: [Part], deepest: Depth) -> (Part, Width)? {
   claim if result is some((part, width)) {
@@ -157,7 +298,7 @@ fn Proposal.shallowest(self, part: Part, width: Width, deepest: Depth) -> Depth 
   enough
 }
 
-// This is the only place where a dip is cut, and it lists the dip as it does so.
+// This is the only place where a new dip is proposed.
 fn Proposal.add(edit self, part: Part, width: Width, depth: Depth, deepest: Depth) {
   // No dip is cut unless its part needs it, and it brings that part within its tolerance.
   proved require @needs(part, width, deepest)
@@ -177,6 +318,22 @@ fn Proposal.add(edit self, part: Part, width: Width, depth: Depth, deepest: Dept
   }
 
   claim dip.is_cut_further(@dipped, old @dipped)
+
+  @cut(part, width, depth)
+}
+
+// This is the only place where a dip is cut, and it lists the dip as it does so.
+fn Proposal.cut(edit self, part: Part, width: Width, depth: Depth) {
+  claim identical(@dipped, old @dipped_by(Dip.around(part.hertz, width, depth)))
+  claim identical(@original, old @original)
+  claim @departures.size == old @departures.size + 1
+  claim every i, departure in @departures {
+    if i < old @departures.size {
+      identical(departure, old @departures[i])
+    } else {
+      identical(departure.part, part) and departure.width == width and departure.dip.depth == depth
+    }
+  }
 
   dip = Dip.around(part.hertz, width, depth)
   dipped = @dipped_by(dip)

@@ -184,6 +184,87 @@ test "of the parts that come within reach, the worst off under the original alwa
     == ["2: 1 octave, 8.6", "4: 1 octave, 12.0", "1: 1/2 octave, 11.9", "3: 2/3 octave, 7.8"]
 }
 
+// Part 2's dip is found first, and part 3's next. Either would protect both.
+test "of two dips that could each be dropped, the one that was found first goes" {
+  parts = [
+    part_at(310, 13.0, tolerates: 9.6),
+    part_at(430, 7.0, tolerates: 5.9, id: 2),
+    part_at(430, 3.0, tolerates: 5.2, id: 3),
+  ]
+  expect dips_for(parts) == ["3: 1 octave, 11.7", "1: 1/3 octave, 5.8"]
+}
+
+// Where two shoulders cross, the line runs straight between their corners. So it can be lower once
+// part 3's corners have gone, and that's just enough for part 4.
+test "a part that a drop brings within reach is helped" {
+  parts = [
+    part_at(400, 3.0, tolerates: 6.3),
+    part_at(300, 19.0, tolerates: 9.0, id: 2),
+    part_at(320, 17.0, tolerates: 10.2, id: 3),
+    part_at(480, 10.0, tolerates: 5.67, id: 4),
+  ]
+  expect dips_for(parts) == ["2: 1/3 octave, 11.2", "1: 1 octave, 3.3", "4: 1 octave, 12.0"]
+}
+
+// This follows README.md step by step, and shares only the cutting and the responses with the
+// search.
+fn modeled_dips(original: Profile, parts: [Part]) -> List<Dip> {
+  in_turn = parts.sorted_by(it => ((it.tolerates else 1e9) / it.response(original)).ordered_bits())
+  var dips = List<Dip>()
+  for part in in_turn {
+    if modeled_dip(original, dips, part) is some(dip) { dips.push(dip) }
+  }
+
+  loop {
+    if in_turn.filter_map(part => modeled_dip(original, dips, part)).first() is some(dip) {
+      dips.push(dip)
+      continue
+    }
+
+    safe = parts.filter(part => is_safe_with(original, dips, part))
+    shorter = List.filled_by(dips.size, at => dips[..at] + dips[at + 1..])
+    dips = shorter.first_where(fewer => safe.all(part => is_safe_with(original, fewer, part)))
+      else return dips
+  }
+}
+
+fn modeled_dip(original: Profile, dips: [Dip], part: Part) -> Dip? {
+  if is_safe_with(original, dips, part) { return none }
+  for width in Width.all {
+    var dip = Dip.around(part.hertz, width, 12)
+    if not is_allowed(dip, width, part, original) { continue }
+    if not is_safe_with(original, dips + [dip], part) { continue }
+    while dip.depth > 0.1
+        and is_safe_with(original, dips + [Dip { ..dip, depth: dip.depth - 0.1 }], part) {
+      dip.depth -= 0.1
+    }
+
+    return dip
+  }
+
+  none
+}
+
+fn is_safe_with(original: Profile, dips: [Dip], part: Part) -> Bool {
+  part.can_take(part.response(with_just(original, dips)))
+}
+
+test "the dips, their order and the power that's lost are those of a plain model" (
+  standard: Standard,
+  drawn: [Fragile; 4],
+) {
+  original = standard.profile()
+
+  // No two parts are equally far over, so the last bit can't decide their order.
+  parts = crowded_parts(original, drawn)
+    .map(it => Part { ..it, tolerates: it.tolerates.map(most => most * (1.0 + F64(it.id) / 1e4)) })
+  dips = modeled_dips(original, parts)
+  departures = propose(original, parts, 12).departures
+  expect departures.map(it => it.dip) == dips
+  kept = motion.integral(with_just(original, dips), 0) / motion.integral(original, 0)
+  expect is_close(kept + departures.sum(it => it.removed), 1.0)
+}
+
 // The far dip changes what the first part feels by no more than float noise, which can be upward.
 test "a part that's exactly at its tolerance is still protected after another's dip" {
   ramp = profile_of([(0.1, 1e-9), (20_000, 1.0)])
