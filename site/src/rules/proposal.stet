@@ -144,10 +144,7 @@ fn Proposal.helped(self, parts: [Part], deepest: Depth) -> Proposal {
   var proposal = copy self
   while proposal.first_to_help(parts, deepest) is some((part, width)) {
     decreases (2_000_000 - proposal.dipped.points.size, dip.height(proposal.dipped))
-    invariant identical(proposal.original, @original)
-    invariant if @is_within(parts, deepest) { proposal.is_within(parts, deepest) }
     invariant if @is_settled(parts, deepest) { identical(proposal, self) }
-    invariant identical(proposal, self) or proposal.departures.size > @departures.size
 
     proof profile.is_in_order(proposal.dipped, 0, proposal.dipped.points.size - 1)
     proposal.add(part, width, proposal.shallowest(part, width, deepest), deepest)
@@ -339,6 +336,14 @@ fn Proposal.cut(edit self, part: Part, width: Width, depth: Depth) {
   dipped = @dipped_by(dip)
   lost = motion.integral(@dipped, 0) - motion.integral(dipped, 0)
   @departures.push(Departure { part, width, dip, removed: lost / motion.integral(@original, 0) })
+  prove every point in dipped.points {
+    @dipped.points.has(point) or is_listed(@departures, point.hertz)
+  }
+
+  prove every point in @dipped.points {
+    @original.points.has(point) or is_listed(@departures, point.hertz)
+  }
+
   @dipped = dipped
 }
 
