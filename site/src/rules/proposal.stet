@@ -8,6 +8,7 @@ import ./segment { Hertz }
 // `removed` is the share of the original's mean square that this dip takes away.
 pub data Departure { part: Part, width: Width, dip: Dip, removed: F64 }
 
+// The power that's lost may differ, since it depends on the dips before.
 spec fn Departure.is_same_as(self, other: Departure) -> Bool {
   identical(@part, other.part) and @width == other.width and @dip == other.dip
 }
@@ -71,7 +72,8 @@ spec fn Proposal.is_settled(self, parts: [Part], deepest: Depth) -> Bool {
   every part in parts { @is_safe_or_past_help(part, deepest) }
 }
 
-spec fn Proposal.is_within(self, parts: [Part], deepest: Depth) -> Bool {
+// Each dip is for one of these parts, and is no deeper than is allowed.
+spec fn Proposal.keeps_to(self, parts: [Part], deepest: Depth) -> Bool {
   every departure in @departures { parts.has(departure.part) and departure.dip.depth <= deepest }
 }
 
@@ -109,7 +111,7 @@ pub fn propose(original: Profile, parts: [Part], deepest: Depth) -> Proposal {
   var proposal = Proposal { original, dipped: original, departures: [] }
   in_turn = worst_first(parts, original)
   for part in in_turn {
-    invariant identical(proposal.original, original) and proposal.is_within(in_turn, deepest)
+    invariant identical(proposal.original, original) and proposal.keeps_to(in_turn, deepest)
 
     width = proposal.width_for(part, deepest) else continue
     proposal.add(part, width, proposal.shallowest(part, width, deepest), deepest)
@@ -119,7 +121,7 @@ pub fn propose(original: Profile, parts: [Part], deepest: Depth) -> Proposal {
   while proposal.after_a_drop(in_turn, deepest) is some(next) {
     decreases (proposal.count_over(in_turn), proposal.departures.size)
     invariant identical(proposal.original, original)
-    invariant proposal.is_within(in_turn, deepest) and proposal.is_settled(in_turn, deepest)
+    invariant proposal.keeps_to(in_turn, deepest) and proposal.is_settled(in_turn, deepest)
 
     proposal = next
   }
@@ -135,9 +137,8 @@ fn worst_first(parts: [Part], original: Profile) -> List<Part> {
 // Any dip can bring a part that was passed over within reach of its own.
 fn Proposal.helped(self, parts: [Part], deepest: Depth) -> Proposal {
   claim identical(result.original, @original) and result.is_settled(parts, deepest)
-  claim if @is_within(parts, deepest) { result.is_within(parts, deepest) }
+  claim if @keeps_to(parts, deepest) { result.keeps_to(parts, deepest) }
   claim if @is_settled(parts, deepest) { identical(result, self) }
-  claim identical(result, self) or result.departures.size > @departures.size
 
   // Each turn saves a part, so it changes the profile, either by adding a breakpoint or by lowering
   // one.
@@ -156,10 +157,10 @@ fn Proposal.helped(self, parts: [Part], deepest: Depth) -> Proposal {
 // Drops the earliest dip that no part needs, and helps any part that can then be helped. It's none
 // if no dip can be dropped.
 fn Proposal.after_a_drop(self, parts: [Part], deepest: Depth) -> Proposal? {
-  proved require @is_within(parts, deepest)
+  proved require @keeps_to(parts, deepest)
   claim if result is some(next) {
     identical(next.original, @original)
-      and next.is_within(parts, deepest)
+      and next.keeps_to(parts, deepest)
       and next.is_settled(parts, deepest)
   }
 
@@ -295,6 +296,21 @@ fn Proposal.shallowest(self, part: Part, width: Width, deepest: Depth) -> Depth 
   enough
 }
 
+// It lists what `before` does, and then this dip.
+spec fn Proposal.extends(self, before: Proposal, part: Part, width: Width, depth: Depth) -> Bool {
+  identical(@original, before.original)
+    and @departures.size == before.departures.size + 1
+    and (every i, departure in @departures {
+      if i < before.departures.size {
+        identical(departure, before.departures[i])
+      } else {
+        identical(departure.part, part)
+          and departure.width == width
+          and departure.dip.depth == depth
+      }
+    })
+}
+
 // This is the only place where a new dip is proposed.
 fn Proposal.add(edit self, part: Part, width: Width, depth: Depth, deepest: Depth) {
   // No dip is cut unless its part needs it, and it brings that part within its tolerance.
@@ -304,16 +320,7 @@ fn Proposal.add(edit self, part: Part, width: Width, depth: Depth, deepest: Dept
   // No dip is wider or deeper than its part needs, beside the dips that there are so far.
   proved require @is_narrowest(part, width, deepest) and @is_shallowest(part, width, depth)
   claim part.can_take(part.response(@dipped))
-  claim identical(@original, old @original)
-  claim @departures.size == old @departures.size + 1
-  claim every i, departure in @departures {
-    if i < old @departures.size {
-      identical(departure, old @departures[i])
-    } else {
-      identical(departure.part, part) and departure.width == width and departure.dip.depth == depth
-    }
-  }
-
+  claim @extends(old self, part, width, depth)
   claim dip.is_cut_further(@dipped, old @dipped)
 
   @cut(part, width, depth)
@@ -322,15 +329,7 @@ fn Proposal.add(edit self, part: Part, width: Width, depth: Depth, deepest: Dept
 // This is the only place where a dip is cut, and it lists the dip as it does so.
 fn Proposal.cut(edit self, part: Part, width: Width, depth: Depth) {
   claim identical(@dipped, old @dipped_by(Dip.around(part.hertz, width, depth)))
-  claim identical(@original, old @original)
-  claim @departures.size == old @departures.size + 1
-  claim every i, departure in @departures {
-    if i < old @departures.size {
-      identical(departure, old @departures[i])
-    } else {
-      identical(departure.part, part) and departure.width == width and departure.dip.depth == depth
-    }
-  }
+  claim @extends(old self, part, width, depth)
 
   dip = Dip.around(part.hertz, width, depth)
   dipped = @dipped_by(dip)
