@@ -9,7 +9,7 @@ pub fn columns(headings: [Text], width: Size) -> Columns {
   named = headings.find_where(names_frequency)
 
   // This holds whatever the width, since a table that has lost its empty cells still has dips.
-  if original_column(headings) is some(level) and level != (named else 0) {
+  if original_column(headings, named else 0) is some(level) {
     is_metric = names_meters(headings[level])
     return Columns { frequency: named else 0, level, is_metric, leaves_out_dips: true }
   }
@@ -22,9 +22,13 @@ pub fn columns(headings: [Text], width: Size) -> Columns {
   Columns { frequency: 0, level: 1, is_metric: headings.any(names_meters) }
 }
 
-fn original_column(headings: [Text]) -> Size? {
+fn original_column(headings: [Text], frequency: Size) -> Size? {
   if not headings.any(heading => mentions(heading, ["departure"])) { return none }
-  headings.find_where(heading => mentions(heading, ["original"]) and not names_frequency(heading))
+  for at, heading in headings {
+    if at != frequency and mentions(heading, ["original"]) { return at }
+  }
+
+  none
 }
 
 fn names_level(heading: Str) -> Bool { mentions(heading, ["/hz", "level", "psd", "asd"]) }

@@ -165,6 +165,7 @@ test "a table with dips that has been through other hands still gives its origin
   text = each(
     "No.,DEPARTURE,original,Level,Hz,Original too\n1,-10,0.1,0.01,10,7\n2,0,0.1,0.1,100,7",
     "Hz\tLevel\tOriginal\tDeparture\tReason\n10\t0.01\t0.1\t-10\n100\t0.1\t0.1\t0",
+    "Hz,Level,Original (g² per Hz),Departure\n10,0.01,0.1,-10\n100,0.1,0.1,0",
     "f,Run,Original,Departure\n10,0.01,0.1,-10\n100,0.1,0.1,0",
     "Original freq,Level,Original level,Departure\n10,0.01,0.1,-10\n100,0.1,0.1,0",
     "Hz,g²/Hz,Original (m/s²)²/Hz,Departure\n10,0.01,9.61704,-10\n100,0.1,9.61704,0",
