@@ -7,16 +7,11 @@ A page for planning a random vibration test. Drag the corners of the spectrum, a
     stet test           # runs the tests, for which it needs Chromium
     stet release        # writes the site to site/dist
 
-## Questions for the owner
-- **Should the switch go off when its dips are gone?** Today it stays on, out of sight, so the next dip that's proposed is in use at once. The headline and the export say so.
-- **Should the work outlast a crash?** Today a browser that's killed can lose the last minute. A saved setup that can't be read gives way to the example, with no notice.
-- **Should the keyboard add a corner at any frequency?** Today the table adds one only in the middle of a segment, and moving it from there changes the totals unless its level is typed too.
-
 ## Using it
 - **Shape the profile.** Drag a corner, or press on the line to add one. The arrow keys nudge a corner, Delete removes it, and Escape calls off a drag. You can also type in the table, import one, or start from a standard.
 - **Enter the masses and the shaker's limits.** A blank limit isn't checked. The strips under the chart show which frequencies the force, the velocity and the travel come from.
 - **Add the resonant parts,** each with its frequency, its Q and what it tolerates. If a narrow dip would save a part, it's proposed. Dips change the test only while their switch is on.
-- **Export** the table as CSV, or copy it. A table with dips also has the original level and the departure on each row.
+- **Export** the table as CSV, or copy it. A table with dips also has the original level and the departure on each row, and importing it gives the original.
 
 ## What an import understands
 The headings are the last line that isn't blank above the first row, and capitals make no difference. Lines above that are skipped.
@@ -24,7 +19,7 @@ The headings are the last line that isn't blank above the first row, and capital
 - If one heading has "Original" and one has "Departure", the table has dips. The level is then the first column headed "Original", other than the frequency's, and the summary says so. Dips are proposed afresh, as for any profile. So that a dip never passes for the original, this holds even if the cells don't match or no heading names the frequency, which is then the first column. A row with nothing in the "Original" column is refused.
 - If the level's heading has "m/s", "m²/s", "m2/s" or "m^2/s", the levels are in (m/s²)²/Hz. They're divided by 9.80665² before their range is checked, and the summary says so. The page and the export stay in g²/Hz.
 - **No other heading or unit is understood.** So kHz is read as Hz, and mm/s² as m/s². Check the summary before you replace the profile.
-- Other columns are ignored, even a first column of labels, and a bad row is refused with its line. A first row that has something near a number, such as l0 or ~10, and then a number is refused and not skipped.
+- Other columns are ignored, even a first column of labels, and a bad row is refused with its line. A first row that has something near a number, such as l0 or ~10, and then a number is refused and not skipped. One whose frequency is a word, such as "about 10", is taken for the headings.
 - Spaces part the headings only if they part the first row too.
 
 ## The rules that it keeps
@@ -51,7 +46,7 @@ Working out what a part feels may take 500 steps on a segment, which is checked 
 The proofs end at the `Plan` that the page reads, and are about calls that return. Nothing that's drawn or worded is proved. Page tests read back the figures, the lines and the exported file, and for drawn setups they work out from that file what the page has to say.
 
 ## What was decided
-The brief left these open. The page's "How it's worked out" has the physics.
+The brief left these open, and the owner has agreed to which part is worst, which dips are allowed, and their shoulders and floors. The page's "How it's worked out" has the physics.
 - With no limits entered there's no verdict. The verdict is about the shaker alone, and the parts have their own.
 - The verdict's figure in dB, and the limit that it says has that much to spare, are those of the original profile without any dips, since dips are proposed afresh at each level. The figure is the last tenth of a decibel that passes. If the test passes with its dips and the original wouldn't, there's no figure, and it says "It fits only with the dips." The headline, the demands, the meters and the names after "Past the limit" are those of the profile with its dips, when they're in use.
 - A demand that equals its limit passes. Demands are rounded to ten digits first, so that float noise can't decide a tie.
@@ -60,8 +55,11 @@ The brief left these open. The page's "How it's worked out" has the physics.
 - Dips are found one at a time, worst part first, which is the one that the original takes furthest over its tolerance. Each gets the narrowest dip that works, and then the shallowest. It keeps that width and depth, so an earlier dip may end up deeper than it needs to be.
 - A part that the other dips bring within reach of a dip of its own gets one, which is listed and exported like any other. Such parts are taken after the rest, each time the worst that can be helped, until no more can be.
 - Then the earliest found dip without which every part that's within its tolerance stays within it is dropped. Any part that can now be helped is, and this repeats until no dip can be dropped. The others keep their width, depth and order, and a dropped dip leaves no trace. A dip is listed under the part that it was found for, even if only another part still needs it. If a part is over its tolerance at the end, the page says that no dip is enough for it.
+- The dips' switch stays on, out of sight, when its dips are gone, so the next dip that's proposed is in use at once. The headline and the export say so.
 - Frequencies are from 0.1 to 20,000 Hz in hundredths, and levels are from 1e-10 to 1000 g²/Hz. In the table and the export, levels have six digits and are rounded down, so the file of a profile that passes isn't past a limit.
 - An entry is stored when you press Enter, leave its field or touch the chart. A change in the middle of a drag keeps the drag as it stands, and Escape or Undo calls it off.
+- A browser that's killed can lose the last minute's work. A saved setup that can't be read gives way to the example, with no notice.
+- The keyboard adds a corner only in the middle of a segment. Moving it from there changes the totals unless its level is typed too.
 - An entry that's out of range or out of order is refused, and so is one such as 2,200, which could be either of two numbers.
 - The standard profiles, and the published totals that test them, were written from memory, so compare one with your own copy before you rely on it. The example's shaker is made up.
 
