@@ -8,10 +8,20 @@ A page for planning a random vibration test. Drag the corners of the spectrum, a
     stet release        # writes the site to site/dist
 
 ## Using it
+- **Plan one to six axes,** in the tabs above the chart. Each has its own name, duration, profile, fixture, slip table, parts and dips' switch. The shaker, the device's mass, the peaks and the deepest dip are shared. The panels, Import, Export and the standards work on the axis on show, and with several axes an overview says which the shaker can't run.
 - **Shape the profile.** Drag a corner, or press on the line to add one. The arrow keys nudge a corner, Delete removes it, and Escape calls off a drag. You can also type in the table, import one, or start from a standard.
 - **Enter the masses and the shaker's limits.** A blank limit isn't checked. The strips under the chart show which frequencies the force, the velocity and the travel come from.
 - **Add the resonant parts,** each with its frequency, its Q and what it tolerates. If a narrow dip would save a part, it's proposed. Dips change the test only while their switch is on.
 - **Export** the table as CSV, or copy it. A table with dips also has the original level and the departure on each row, and importing it gives the original.
+- **Report** downloads one HTML file for the customer, with every axis and every proposed dip. It ends with the number of dips in use and a place to sign, or says that there are no departures.
+
+## Axes
+- An axis's demands, verdict, dips and exported table are just what they'd be if it were the only one. The test passes only when every axis meets every entered limit.
+- A name is trimmed, has 1 to 20 characters, and must differ from the others in more than capitals. A duration is blank, or 0.1 to 100,000 minutes, and the minutes are totaled only if every axis has them.
+- The slip table counts toward the force, but isn't payload.
+- "Add an axis" copies the one on show with its dips switched off, and takes the first free name of Z, X, Y, Axis 4, Axis 5 and Axis 6. Any axis can be removed but the only one.
+- The example, and a setup that was saved before there were axes, opens as one axis, Z. Starting from the example replaces the whole test.
+- Undo and Redo show the axis that they changed, if it's there. Choosing a tab isn't a step, and a half-typed entry goes to the axis where it was typed.
 
 ## What an import understands
 The headings are the last line that isn't blank above the first row, and capitals make no difference. Lines above that are skipped.
@@ -46,7 +56,7 @@ Working out what a part feels may take 500 steps on a segment, which is checked 
 The proofs end at the `Plan` that the page reads, and are about calls that return. Nothing that's drawn or worded is proved. Page tests read back the figures, the lines and the exported file, and for drawn setups they work out from that file what the page has to say.
 
 ## What was decided
-The brief left these open, and the owner has agreed to which part is worst, which dips are allowed, and their shoulders and floors. The page's "How it's worked out" has the physics.
+The brief left these open, and the owner has agreed to which part is worst, which dips are allowed, their shoulders and floors, how imports are read and which dips are needless. The page's "How it's worked out" has the physics.
 - With no limits entered there's no verdict. The verdict is about the shaker alone, and the parts have their own.
 - The verdict's figure in dB, and the limit that it says has that much to spare, are those of the original profile without any dips, since dips are proposed afresh at each level. The figure is the last tenth of a decibel that passes. If the test passes with its dips and the original wouldn't, there's no figure, and it says "It fits only with the dips." The headline, the demands, the meters and the names after "Past the limit" are those of the profile with its dips, when they're in use.
 - A demand that equals its limit passes. Demands are rounded to ten digits first, so that float noise can't decide a tie.
