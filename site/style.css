@@ -120,7 +120,7 @@ html, body { background: light-dark(#f2f5f6, #060c10); }
 }
 
 /* The verdict stays in sight while the tables are edited, if all of its column fits. */
-@media screen and (min-width: 1100px) and (min-height: 680px) {
+@media screen and (min-width: 1100px) and (min-height: 720px) {
   .bench > aside { position: sticky; top: 1rem; }
 }
 

@@ -13,7 +13,7 @@ fn needs(profile: Profile, entered: Setup) -> List<F64> {
   totals = motion.of(profile)
   payload = entered.load.device + entered.load.fixture
   [
-    (payload + entered.shaker.armature) * 9.80665 * totals.acceleration,
+    (payload + entered.load.slip_table + entered.shaker.armature) * 9.80665 * totals.acceleration,
     totals.acceleration,
     totals.velocity * entered.sigma,
     totals.displacement * entered.sigma * 2.0,

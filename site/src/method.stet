@@ -9,9 +9,9 @@ pub view Method() {
         "are peaks at the factor that you enter, and travel is peak to peak."
       </li>
       <li>
-        "Force is the rms acceleration times the mass of the device, the fixture and the armature, "
-        "moving as one. A heavy resonant load, or a shaker that's derated at some frequencies, can "
-        "need more."
+        "Force is the rms acceleration times the mass of the device, the fixture, the slip table "
+        "and the armature, moving as one. A heavy resonant load, or a shaker that's derated at some "
+        "frequencies, can need more. A slip table rests on its own bearings, so it isn't payload."
       </li>
       <li>
         "Each part is one mass on a damped spring. Its response is integrated over the whole profile, "

@@ -8,7 +8,7 @@ ul { --unit-width: 4rem; display: grid; gap: 0.45rem; margin: 0; padding: 0; lis
 
 .masses {
   display: grid;
-  grid-template-columns: repeat(4, 1fr);
+  grid-template-columns: repeat(3, 1fr);
   gap: 0.5rem;
   margin-top: 0.3rem;
   padding-top: 0.7rem;

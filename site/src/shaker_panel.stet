@@ -61,6 +61,11 @@ view Masses() {
       on.enter={bench.change(setup => setup.load.fixture = value)}
     />
     <Mass
+      of="Slip table"
+      kilograms={bench.setup.load.slip_table}
+      on.enter={bench.change(setup => setup.load.slip_table = value)}
+    />
+    <Mass
       of="Armature"
       kilograms={bench.setup.shaker.armature}
       on.enter={bench.change(setup => setup.shaker.armature = value)}

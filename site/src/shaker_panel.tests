@@ -24,6 +24,18 @@ test "each mass adds to the force, but the armature isn't payload" {
     == ["The shaker can't run it", "Past the limit: force. It would fit 2.5 dB lower."]
 }
 
+test "a slip table adds to the force, but isn't payload" {
+  tab = open_tab("/")
+  expect tab.value("Slip table mass") == "0"
+  enter(tab, "Slip table mass", "9")
+  expect (demands(tab)[0], demands(tab)[4]) == ("832 N rms", "4.2 kg")
+  expect verdict(tab)[1] == "Past the limit: force. It would fit 5.4 dB lower."
+  for mistake in ["-1", "1000001", ""] {
+    enter(tab, "Slip table mass", mistake)
+    expect tab.value("Slip table mass") == "9"
+  }
+}
+
 test "the peak factor scales the velocity and the travel alone" {
   tab = open_tab("/")
   enter(tab, "Peak factor", "6")

@@ -64,7 +64,7 @@ pub fn fragile_parts(profile: Profile, drawn: [Fragile]) -> List<Part> {
 pub data Sketch {
   corners: [(u8, u8); 6],
   parts: [Fragile; 3],
-  masses: [u8; 3],
+  masses: [u8; 4],
   sigma: u8,
   margins: [i8?; 4],
   fixed_limits: [Fit; 3],
@@ -83,7 +83,7 @@ pub fn Sketch.setup(self) -> Setup {
   }
 
   profile = profile_from(points)
-  load = Load { device: 0.5 + F64(@masses[0]), fixture: F64(@masses[1]) / 4.0 }
+  load = Load { device: 0.5 + F64(@masses[0]), fixture: F64(@masses[1]) / 4.0, slip_table: F64(@masses[3]) / 2.0 }
   sigma = 1.0 + F64(@sigma % 19) / 2.0
   var shaker = Shaker { armature: F64(@masses[2]) / 8.0 }
   for index, check in shaker.checks(shaker.demand(profile, load, sigma)) {

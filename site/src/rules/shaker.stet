@@ -39,8 +39,8 @@ pub data Shaker {
 
 pub Shaker is Json
 
-// What's bolted to the shaker's table.
-pub data Load { device: Kilograms, fixture: Kilograms }
+// What the armature has to move. A slip table rests on its own bearings, so it isn't payload.
+pub data Load { device: Kilograms, fixture: Kilograms, slip_table: Kilograms = 0.0 }
 pub Load is Json
 
 pub data Demand {
@@ -109,7 +109,7 @@ pub fn Shaker.exact_demand(self, profile: Profile, load: Load, sigma: Sigma) -> 
   totals = motion.of(profile)
   payload = load.device + load.fixture
   Demand {
-    force: (payload + @armature) * totals.acceleration * motion.gravity,
+    force: (payload + load.slip_table + @armature) * totals.acceleration * motion.gravity,
     acceleration: totals.acceleration,
     velocity: sigma * totals.velocity,
     travel: 2.0 * sigma * totals.displacement,
