@@ -1,5 +1,7 @@
 import test_tabs { css, open_tab }
-import ./helpers { corners, enter }
+import ./helpers {
+  corners, demands, dipped_example, enter, exported_file, saved_before_axes, verdict,
+}
 
 test "the first visit draws the example's profile" with test_tabs {
   tab = open_tab("/")
@@ -26,6 +28,16 @@ test "saved text that breaks a rule gives way to the example" with test_tabs {
   tab.store(:local, "setup", saved.replace("77", "777"))
   tab.reload()
   expect corners(tab)[1] == "80 Hz, 0.04 g²/Hz"
+}
+
+test "a setup that was saved before there were axes opens as it was" with test_tabs {
+  tab = open_tab("/")
+  tab.store(:local, "setup", saved_before_axes)
+  tab.reload()
+  expect demands(tab)[0] == "449 N rms" and tab.value("Slip table mass") == "0"
+  expect verdict(tab)[1] == "All 7 limits are met. It fits only with the dips."
+  expect exported_file(tab).lines() == dipped_example
+  expect tab.downloads()[0].name == "profile-with-dips.csv"
 }
 
 test "the page survives whatever is pressed" with test_tabs {

@@ -1,13 +1,15 @@
-// The page's state: the setup that's saved in the browser, and all that follows from it.
+// The page's state: the test that's saved in the browser, and all that follows from it.
 import storage
 import extra/undo
+import ./rules/campaign { Campaign }
 import ./rules/plan { Plan }
 import ./rules/presets
 import ./rules/setup { Setup }
 
-live store = storage.slot("setup", presets.first_visit(), on.outside_change: start_afresh())
+live store =
+  storage.slot("setup", Campaign.of(presets.first_visit()), on.outside_change: start_afresh())
 
-var history = undo.History<Setup>.new()
+var history = undo.History<Campaign>.new()
 
 pub live can_undo = @history.can_undo()
 pub live can_redo = @history.can_redo()
@@ -16,7 +18,7 @@ pub live can_redo = @history.can_redo()
 var draft: Setup? = none
 
 pub live has_draft = @draft is not none
-pub live setup = @draft else @store.value
+pub live setup = @draft else @store.value.setup(0)
 
 pub live plan = Plan(@setup)
 
@@ -40,7 +42,9 @@ pub fn keep_draft() {
   if @draft is some(next) { keep(copy next) }
 }
 
-fn keep(next: Setup) {
+fn keep(changed: Setup) {
+  var next = copy @store.value
+  next.set_setup(0, changed)
   @draft = none
   if next == @store.value { return }
   @history.record(@store.value)

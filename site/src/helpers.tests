@@ -1,9 +1,12 @@
 import json
 import test_tabs { BrowserTab, css }
+import ./rules/campaign { Campaign }
 import ./rules/setup { Setup }
 
 // The page takes it for another tab's change.
-pub fn show(tab: BrowserTab, shown: Setup) { tab.store(:local, "setup", json.encode(shown)) }
+pub fn show_all(tab: BrowserTab, shown: Campaign) { tab.store(:local, "setup", json.encode(shown)) }
+
+pub fn show(tab: BrowserTab, shown: Setup) { show_all(tab, Campaign.of(shown)) }
 
 pub fn enter(tab: BrowserTab, field: Str, text: Str) {
   tab.type(field, text)
@@ -78,3 +81,25 @@ pub fn exported_file(tab: BrowserTab) -> Text {
   tab.click("Download CSV")
   tab.downloads()[0].text()
 }
+
+// The lines of the file that the example exports with its dip on.
+pub const dipped_example: List<Str> = [
+  "Frequency (Hz),Level (g^2/Hz),Slope (dB/oct),Original (g^2/Hz),Departure (dB),Reason",
+  "20,0.01,,0.01,0.00,",
+  "80,0.04,3.01,0.04,0.00,",
+  "350,0.04,0.00,0.04,0.00,",
+  "552.36,0.0253457,-3.01,0.0253457,0.00,Protects Crystal",
+  "585.2,0.00415741,-94.22,0.0239234,-7.60,Protects Crystal",
+  "656.87,0.0037038,-3.01,0.0213131,-7.60,Protects Crystal",
+  "695.93,0.0201169,88.19,0.0201169,0.00,Protects Crystal",
+  "2000,0.007,-3.01,0.007,0.00,",
+]
+
+// What the page saved before there were axes, for the example with a 5.2 kg device and its dip on.
+pub const saved_before_axes =
+  `{"profile":{"points":[{"hertz":20.00,"level":0.01},{"hertz":80.00,"level":0.04},`
+    + `{"hertz":350.00,"level":0.04},{"hertz":2000.00,"level":0.007}]},"shaker":{"force":450,`
+    + `"acceleration":30,"velocity":1,"travel":19,"payload":12,"lowest":5,"highest":5000,`
+    + `"armature":0.8},"load":{"device":5.2,"fixture":1.8},"parts":[{"id":1,"name":"Circuit board",`
+    + `"hertz":140.00,"quality":10,"tolerates":12},{"id":2,"name":"Crystal","hertz":620.00,`
+    + `"quality":25,"tolerates":13}],"sigma":3,"deepest_dip":12.0,"uses_dips":true}`

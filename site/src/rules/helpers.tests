@@ -83,7 +83,12 @@ pub fn Sketch.setup(self) -> Setup {
   }
 
   profile = profile_from(points)
-  load = Load { device: 0.5 + F64(@masses[0]), fixture: F64(@masses[1]) / 4.0, slip_table: F64(@masses[3]) / 2.0 }
+  load = Load {
+    device: 0.5 + F64(@masses[0]),
+    fixture: F64(@masses[1]) / 4.0,
+    slip_table: F64(@masses[3]) / 2.0,
+  }
+
   sigma = 1.0 + F64(@sigma % 19) / 2.0
   var shaker = Shaker { armature: F64(@masses[2]) / 8.0 }
   for index, check in shaker.checks(shaker.demand(profile, load, sigma)) {

@@ -1,4 +1,4 @@
-// Everything that the person enters. The rest of the page is worked out from this.
+// The entries that one axis is planned from: its own, and those that all the axes share.
 import json { Json }
 import ./digits
 import ./dip { Depth }
@@ -18,6 +18,7 @@ pub data Setup {
   uses_dips: Bool = false,
 }
 
+// This is also what was saved before there were axes, and a Campaign is upgraded from it.
 pub Setup is Json
 
 pub fn Setup.free_part_id(self) -> Int {

@@ -1,5 +1,5 @@
 import test_tabs { css, open_tab }
-import ../helpers { enter, exported_file, verdict }
+import ../helpers { dipped_example, enter, exported_file, verdict }
 
 with test_tabs
 
@@ -21,17 +21,7 @@ test "a table with a dip lists the departure beside each breakpoint" {
   tab.click("Download CSV")
   [file] = tab.downloads() else panic("there's one file")
   expect file.name == "profile-with-dips.csv"
-  expect file.text().lines() == [
-    "Frequency (Hz),Level (g^2/Hz),Slope (dB/oct),Original (g^2/Hz),Departure (dB),Reason",
-    "20,0.01,,0.01,0.00,",
-    "80,0.04,3.01,0.04,0.00,",
-    "350,0.04,0.00,0.04,0.00,",
-    "552.36,0.0253457,-3.01,0.0253457,0.00,Protects Crystal",
-    "585.2,0.00415741,-94.22,0.0239234,-7.60,Protects Crystal",
-    "656.87,0.0037038,-3.01,0.0213131,-7.60,Protects Crystal",
-    "695.93,0.0201169,88.19,0.0201169,0.00,Protects Crystal",
-    "2000,0.007,-3.01,0.007,0.00,",
-  ]
+  expect file.text().lines() == dipped_example
 }
 
 test "a profile that's scaled to just what the shaker allows still passes once it's exported" {

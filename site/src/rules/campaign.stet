@@ -1,0 +1,90 @@
+// The whole test, which is everything that the person enters: its axes, and what they share.
+import json { Json }
+import unicode
+import ./axis { Axis, usual_names }
+import ./dip { Depth }
+import ./setup { Setup }
+import ./shaker { Kilograms, Load, Shaker, Sigma }
+
+pub const most_axes = 6
+pub const untitled = "Untitled test"
+
+pub type Campaign {
+  pub title: Text,
+  pub readonly shaker: Shaker,
+  pub readonly device: Kilograms,
+  pub readonly sigma: Sigma,
+  pub readonly deepest_dip: Depth,
+  pub readonly axes: List<Axis>,
+}
+  claim 1 <= @axes.size <= most_axes
+  // allow(slow-guard): There are six axes at most.
+  claim every i, a in @axes {
+    every j, b in @axes {
+      i == j or (a.id != b.id and not unicode.equals_no_case(a.name, b.name))
+    }
+  }
+
+// Before there were axes, one Setup was all that was saved.
+pub Campaign is Json {
+  is_saved = true
+  version = 2
+  fn upgrade(take old: Setup) -> Campaign { Campaign.of(old) }
+}
+
+pub fn Campaign.of(only: Setup) -> Campaign {
+  claim result.axes.size == 1 and identical(result.setup(0), only)
+  claim result.title == untitled and result.axes[0].name == "Z" and result.axes[0].minutes is none
+
+  Setup { profile, shaker, load, parts, sigma, deepest_dip, uses_dips } = only
+  Load { device, fixture, slip_table } = load
+  first = Axis {
+    id: 1,
+    name: usual_names[0],
+    minutes: none,
+    profile,
+    fixture,
+    slip_table,
+    parts,
+    uses_dips,
+  }
+
+  Campaign { title: untitled, shaker, device, sigma, deepest_dip, axes: [first] }
+}
+
+// An axis as a test by itself. It has nothing from the others, so they can't affect its plan.
+pub fn Campaign.setup(self, index: Size) -> Setup {
+  require index < @axes.size
+
+  Axis { profile, fixture, slip_table, parts, uses_dips, .. } = @axes[index]
+  Setup {
+    profile,
+    shaker: @shaker,
+    load: Load { device: @device, fixture, slip_table },
+    parts,
+    sigma: @sigma,
+    deepest_dip: @deepest_dip,
+    uses_dips,
+  }
+}
+
+// What the axes share changes for all of them, and the rest for just this one.
+pub fn Campaign.set_setup(edit self, index: Size, next: Setup) {
+  require index < @axes.size
+
+  claim @title == old @title and @axes.size == old @axes.size and identical(@setup(index), next)
+  claim every i, before in old @axes {
+    if i == index {
+      @axes[i].id == before.id
+        and @axes[i].name == before.name
+        and @axes[i].minutes == before.minutes
+    } else {
+      identical(@axes[i], before)
+    }
+  }
+
+  Setup { profile, shaker, load, parts, sigma, deepest_dip, uses_dips } = next
+  Load { device, fixture, slip_table } = load
+  (@shaker, @device, @sigma, @deepest_dip) = (shaker, device, sigma, deepest_dip)
+  @axes[index] = Axis { ..@axes[index], profile, fixture, slip_table, parts, uses_dips }
+}
