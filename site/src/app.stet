@@ -1,7 +1,10 @@
 // A bench for planning a random vibration test.
 import icons { Icon }
+import widgets/tabs
 import widgets/toasts
 import widgets/tooltips
+import ./axes/axis_tabs { AxisTabs }
+import ./bench
 import ./chart/chart { Chart }
 import ./dips/departures_panel { DeparturesPanel }
 import ./dips/protection { Protection }
@@ -21,17 +24,21 @@ view Page() {
       </hgroup>
       <Toolbar/>
     </header>
-    <main class="bench">
-      <Chart/>
-      <aside>
-        <Verdict/>
-        <ShakerPanel/>
-        <Protection/>
-      </aside>
-      <PartsPanel/>
-      <DeparturesPanel/>
-      <BreakpointsPanel/>
-      <Method/>
+    <main>
+      <AxisTabs/>
+      // Each axis has fields of its own, so that nothing typed for one is left in another's.
+      <tabs.Panel id="axes" class="bench" key={bench.shown_id}>
+        <Chart/>
+        <aside>
+          <Verdict/>
+          <ShakerPanel/>
+          <Protection/>
+        </aside>
+        <PartsPanel/>
+        <DeparturesPanel/>
+        <BreakpointsPanel/>
+        <Method/>
+      </tabs.Panel>
     </main>
     <toasts.ToastList/>
     <tooltips.Tooltips/>

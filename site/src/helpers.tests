@@ -1,5 +1,5 @@
 import json
-import test_tabs { BrowserTab, css }
+import test_tabs { BrowserTab, css, open_tab }
 import ./rules/campaign { Campaign }
 import ./rules/setup { Setup }
 
@@ -103,3 +103,19 @@ pub const saved_before_axes =
     + `"armature":0.8},"load":{"device":5.2,"fixture":1.8},"parts":[{"id":1,"name":"Circuit board",`
     + `"hertz":140.00,"quality":10,"tolerates":12},{"id":2,"name":"Crystal","hertz":620.00,`
     + `"quality":25,"tolerates":13}],"sigma":3,"deepest_dip":12.0,"uses_dips":true}`
+
+pub fn start_from(tab: BrowserTab, choice: Str) {
+  tab.click("Start from")
+  tab.click(choice)
+}
+
+// The example, with copies of its axis. The last is on show.
+pub fn with_axes(count: Int) -> BrowserTab {
+  tab = open_tab("/")
+  for _ in 1..count { tab.click("Add an axis") }
+  tab
+}
+
+pub fn axis_names(tab: BrowserTab) -> List<Text> { tab.texts(css("[role=tab] .name")) }
+pub fn on_show(tab: BrowserTab) -> Text { tab.texts(css("[aria-selected=true] .name")).join(", ") }
+pub fn choose(tab: BrowserTab, axis: Str) { tab.click(css("[role=tab] .name", text: axis)) }

@@ -3,6 +3,7 @@ import icons { Icon }
 import widgets/menus
 import widgets/shortcuts { Command }
 import ./bench
+import ./entry
 import ./rules/presets { Standard }
 import ./table/export_dialog { ExportDialog }
 import ./table/import_dialog { ImportDialog }
@@ -36,7 +37,10 @@ pub view Toolbar() {
       aria-label="Undo"
       data-tip="Undo"
       disabled={not bench.can_undo}
-      on.click={bench.step_back()}
+      on.click={
+        await entry.finish()
+        bench.step_back()
+      }
     >
       <Icon name={icons.undo_2}/>
     </button>
@@ -45,7 +49,10 @@ pub view Toolbar() {
       aria-label="Redo"
       data-tip="Redo"
       disabled={not bench.can_redo}
-      on.click={bench.step_forward()}
+      on.click={
+        await entry.finish()
+        bench.step_forward()
+      }
     >
       <Icon name={icons.redo_2}/>
     </button>
@@ -57,7 +64,7 @@ pub view Toolbar() {
         </menus.MenuItem>
       }
       <hr/>
-      <menus.MenuItem on.click={bench.change(setup => setup = presets.first_visit())}>
+      <menus.MenuItem on.click={bench.change_campaign(campaign => campaign = presets.example())}>
         "The example, with its shaker and parts"
       </menus.MenuItem>
     </menus.Menu>

@@ -88,3 +88,71 @@ pub fn Campaign.set_setup(edit self, index: Size, next: Setup) {
   (@shaker, @device, @sigma, @deepest_dip) = (shaker, device, sigma, deepest_dip)
   @axes[index] = Axis { ..@axes[index], profile, fixture, slip_table, parts, uses_dips }
 }
+
+spec fn Campaign.shares_with(self, other: Campaign) -> Bool {
+  identical(self, Campaign { ..other, axes: @axes })
+}
+
+fn Campaign.has_name(self, name: Str) -> Bool {
+  @axes.any(axis => unicode.equals_no_case(axis.name, name))
+}
+
+// Puts a copy of an axis last. Returns false if there's no room.
+pub fn Campaign.add(edit self, copied: Size) -> Bool {
+  require copied < @axes.size
+
+  spec before = old self
+  claim result == (before.axes.size < most_axes) and @shares_with(before)
+  claim if not result { identical(self, before) }
+  claim if result { identical(@axes[..@axes.size - 1], before.axes[..]) }
+
+  // Nobody departs from a new axis's profile without having chosen to.
+  claim if result and @axes.last() is some(added) {
+    identical(added, Axis {
+      ..before.axes[copied],
+      id: added.id,
+      name: added.name,
+      uses_dips: false,
+    })
+  }
+
+  if @axes.size == most_axes { return false }
+  var id = 1
+  while @axes.any(axis => axis.id == id) { id += 1 }
+  name = usual_names.first_where(it => not @has_name(it)) else panic("five axes have six names")
+  @axes.push(Axis { ..@axes[copied], id, name, uses_dips: false })
+  true
+}
+
+// Returns false if it's the only one.
+pub fn Campaign.remove(edit self, index: Size) -> Bool {
+  require index < @axes.size
+
+  claim result == (old @axes.size > 1) and @shares_with(old self)
+  claim if result {
+    identical(@axes, old @axes[..index] + old @axes[index + 1..])
+  }
+
+  claim if not result { identical(self, old self) }
+
+  if @axes.size == 1 { return false }
+  _ = @axes.remove(index)
+  true
+}
+
+// Which axis to show after a step from `before`, where the one at `shown` was on show. It's one
+// that the step changed or brought in, or else the same one, or else whichever is nearest to its
+// place.
+pub fn Campaign.to_show_after(self, before: Campaign, shown: Size) -> Size {
+  require shown < before.axes.size
+
+  claim result < @axes.size
+  claim if @axes.any(axis => not before.axes.has(axis)) { not before.axes.has(@axes[result]) }
+  claim if @axes.all(axis => before.axes.has(axis)) and @axes.has(before.axes[shown]) {
+    @axes[result] == before.axes[shown]
+  }
+
+  same = @axes.find_where(axis => axis.id == before.axes[shown].id)
+  if same is some(index) and not before.axes.has(@axes[index]) { return index }
+  @axes.find_where(axis => not before.axes.has(axis)) else same else min(shown, @axes.size - 1)
+}

@@ -1,8 +1,18 @@
 import ./helpers { Sketch }
+import ./presets
 
 test "any setup that was saved before there were axes is read as the one axis, Z" (sketch: Sketch) {
   read = json.decode_saved<Campaign>(json.encode(sketch.setup()))
   expect read.axes.map(it => (it.name, it.minutes)) == [("Z", none)]
   expect read.setup(0) == sketch.setup() and read.title == "Untitled test"
   expect json.decode_saved<Campaign>(json.encode(read)) == read
+}
+
+test "a new axis takes the first free name, and a seventh can't be added" {
+  var campaign = presets.example()
+  for _ in 0..5 { expect campaign.add(0) }
+  expect campaign.axes.map(it => it.name) == ["Z", "X", "Y", "Axis 4", "Axis 5", "Axis 6"]
+  expect not campaign.add(0)
+  expect campaign.remove(3) and campaign.remove(0) and campaign.add(0) and campaign.add(0)
+  expect campaign.axes.map(it => it.name) == ["X", "Y", "Axis 5", "Axis 6", "Z", "Axis 4"]
 }

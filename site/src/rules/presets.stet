@@ -1,4 +1,5 @@
 // Places to start from. They're no substitute for the standard or the shaker's data sheet.
+import ./campaign { Campaign }
 import ./part { Part }
 import ./profile { Profile }
 import ./segment { Hertz, Level, Point }
@@ -48,3 +49,5 @@ pub fn first_visit() -> Setup {
     ],
   }
 }
+
+pub fn example() -> Campaign { Campaign.of(first_visit()) }
