@@ -3,6 +3,7 @@ import icons { Icon }
 import widgets/tabs
 import widgets/toasts
 import widgets/tooltips
+import ./axes/axis_fields { AxisFields }
 import ./axes/axis_tabs { AxisTabs }
 import ./bench
 import ./chart/chart { Chart }
@@ -12,6 +13,7 @@ import ./method { Method }
 import ./parts/parts_panel { PartsPanel }
 import ./shaker_panel { ShakerPanel }
 import ./table/breakpoints_panel { BreakpointsPanel }
+import ./title_field { TitleField }
 import ./toolbar { Toolbar }
 import ./verdict { Verdict }
 
@@ -22,22 +24,26 @@ view Page() {
         <h1><Icon name={icons.activity}/>"Shaker Test Profile"</h1>
         <p>"Can the shaker run it, and what will your parts feel?"</p>
       </hgroup>
+      <TitleField/>
       <Toolbar/>
     </header>
     <main>
       <AxisTabs/>
       // Each axis has fields of its own, so that nothing typed for one is left in another's.
-      <tabs.Panel id="axes" class="bench" key={bench.shown_id}>
-        <Chart/>
-        <aside>
-          <Verdict/>
-          <ShakerPanel/>
-          <Protection/>
-        </aside>
-        <PartsPanel/>
-        <DeparturesPanel/>
-        <BreakpointsPanel/>
-        <Method/>
+      <tabs.Panel id="axes" key={bench.shown_id}>
+        <AxisFields/>
+        <div class="bench">
+          <Chart/>
+          <aside>
+            <Verdict/>
+            <ShakerPanel/>
+            <Protection/>
+          </aside>
+          <PartsPanel/>
+          <DeparturesPanel/>
+          <BreakpointsPanel/>
+          <Method/>
+        </div>
       </tabs.Panel>
     </main>
     <toasts.ToastList/>

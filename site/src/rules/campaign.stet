@@ -1,7 +1,7 @@
 // The whole test, which is everything that the person enters: its axes, and what they share.
 import json { Json }
 import unicode
-import ./axis { Axis, usual_names }
+import ./axis { Axis, Minutes, Name, usual_names }
 import ./dip { Depth }
 import ./setup { Setup }
 import ./shaker { Kilograms, Load, Shaker, Sigma }
@@ -155,4 +155,35 @@ pub fn Campaign.to_show_after(self, before: Campaign, shown: Size) -> Size {
   same = @axes.find_where(axis => axis.id == before.axes[shown].id)
   if same is some(index) and not before.axes.has(@axes[index]) { return index }
   @axes.find_where(axis => not before.axes.has(axis)) else same else min(shown, @axes.size - 1)
+}
+
+pub type NameRefusal = wrong_length | taken
+
+pub fn Campaign.rename(edit self, index: Size, typed: Str) {
+  require index < @axes.size
+
+  spec before = old self
+  spec is_taken = any i, other in before.axes {
+    i != index and unicode.equals_no_case(other.name, unicode.trim(typed))
+  }
+
+  claim succeeds == (Name.of(unicode.trim(typed)) is not none and not is_taken)
+  claim if fails { identical(self, before) } else { @axes[index].name == unicode.trim(typed) }
+  claim @shares_with(before) and @axes.size == before.axes.size
+  claim every i, axis in before.axes {
+    identical(@axes[i], if i == index { Axis { ..axis, name: @axes[i].name } } else { axis })
+  }
+
+  name = Name.of(unicode.trim(typed)) else fail NameRefusal.wrong_length
+  for i, other in @axes {
+    if i != index and unicode.equals_no_case(other.name, name) { fail NameRefusal.taken }
+  }
+
+  @axes[index].name = name
+}
+
+pub fn Campaign.set_minutes(edit self, index: Size, minutes: Minutes?) {
+  require index < @axes.size
+
+  @axes[index].minutes = minutes
 }

@@ -16,3 +16,21 @@ test "a new axis takes the first free name, and a seventh can't be added" {
   expect campaign.remove(3) and campaign.remove(0) and campaign.add(0) and campaign.add(0)
   expect campaign.axes.map(it => it.name) == ["X", "Y", "Axis 5", "Axis 6", "Z", "Axis 4"]
 }
+
+test "a name that differs only in capitals isn't free, in any alphabet" {
+  var campaign = presets.example()
+  campaign.rename(0, "x")
+  expect campaign.add(0) and campaign.add(0)
+  expect campaign.axes.map(it => it.name) == ["x", "Z", "Y"]
+  campaign.rename(0, "Längs")
+  expect campaign.rename(1, "LÄNGS") fails NameRefusal.taken
+}
+
+test "a saved test whose axes break a rule can't be read" {
+  var campaign = presets.example()
+  expect campaign.add(0)
+  saved = json.encode(campaign)
+  expect json.try_decode<Campaign>(saved) == campaign
+  (sound, broken) = each((`"X"`, `"z"`), (`"X"`, `""`), (`"id":2,"name":"X"`, `"id":1,"name":"X"`))
+  expect json.try_decode<Campaign>(saved.replace(sound, broken)) is none
+}
