@@ -116,7 +116,7 @@ html, body { background: light-dark(#f2f5f6, #060c10); }
 @media screen and (min-width: 1100px) {
   .bench { grid-template-columns: minmax(0, 1fr) 28rem; }
   .bench > * { grid-column: 1; }
-  .bench > aside { grid-area: 1 / 2 / span 5; }
+  .bench > aside { grid-area: 1 / 2 / span 6; }
 }
 
 /* The verdict stays in sight while the tables are edited, if all of its column fits. */

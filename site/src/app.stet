@@ -5,6 +5,7 @@ import widgets/toasts
 import widgets/tooltips
 import ./axes/axis_fields { AxisFields }
 import ./axes/axis_tabs { AxisTabs }
+import ./axes/overview { Overview }
 import ./bench
 import ./chart/chart { Chart }
 import ./dips/departures_panel { DeparturesPanel }
@@ -34,6 +35,7 @@ view Page() {
         <AxisFields/>
         <div class="bench">
           <Chart/>
+          if bench.has_several_axes { <Overview/> }
           <aside>
             <Verdict/>
             <ShakerPanel/>

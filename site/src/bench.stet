@@ -1,8 +1,8 @@
 // The page's state: the test that's saved in the browser, the axis on show, and all that follows.
 import storage
 import extra/undo
+import ./rules/assessment { Assessment }
 import ./rules/campaign { Campaign }
-import ./rules/plan { Plan }
 import ./rules/presets
 import ./rules/setup { Setup }
 
@@ -26,7 +26,11 @@ pub live setup = @draft else @store.value.setup(@shown_index)
 pub live campaign = if @draft is some(draft) { with_setup(draft) } else { @store.value }
 pub live has_several_axes = @store.value.axes.size > 1
 
-pub live plan = Plan(@setup)
+// What was on show before the latest change. Its plans are reused for the axes that are as they were.
+var previous = Assessment(@store.value)
+
+pub live assessment = @previous.revised(@campaign)
+pub live plan = @assessment.plans[@shown_index]
 
 // A view that reads just one of these is drawn again only when that one changes.
 pub live proposal = @plan.proposal
@@ -54,7 +58,11 @@ pub fn change_campaign(make_change: fn(edit Campaign)) {
   keep(next)
 }
 
-pub fn show_draft(next: Setup) { @draft = next }
+pub fn show_draft(next: Setup) {
+  @previous = @assessment
+  @draft = next
+}
+
 pub fn drop_draft() { @draft = none }
 pub fn keep_draft() { keep(copy @campaign) }
 
@@ -70,6 +78,7 @@ fn keep(next: Campaign) {
 }
 
 fn go_to(next: Campaign) {
+  @previous = @assessment
   @chosen_id = next.axes[next.to_show_after(@campaign, @shown_index)].id
   @draft = none
   @store.set(next)

@@ -24,7 +24,7 @@ pub view Verdict() {
   </div>
 }
 
-table headline(verdict: shaker.Verdict, is_dipped: Bool) -> Str {
+pub table headline(verdict: shaker.Verdict, is_dipped: Bool) -> Str {
   :passed    | false => "The shaker can run it"
   :passed    | true  => "The shaker can run it, with dips"
   :failed    | false => "The shaker can't run it"

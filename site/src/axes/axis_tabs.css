@@ -5,5 +5,6 @@
 .tabs { flex: 1 1 30rem; display: grid; grid-template-columns: repeat(auto-fill, minmax(max(6.5rem, 16%), 1fr)); gap: 0; margin: 0; }
 .tabs :global([role=tab]) { min-width: 0; justify-content: center; }
 .name { overflow: hidden; text-overflow: ellipsis; white-space: pre; }
+.mark { display: flex; flex: none; color: var(--bad); }
 
 @media print { .axis-tabs > button { display: none; } }

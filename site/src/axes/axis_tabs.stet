@@ -30,9 +30,12 @@ pub view AxisTabs() {
 
 view Label(id: Int) {
   // A tab can be drawn once more after its axis has gone.
-  axis = bench.campaign.axes.first_where(it => it.id == id) else return
+  index = bench.campaign.axes.find_where(axis => axis.id == id) else return
 
-  <span class="name">{axis.name}</span>
+  <span class="name">{bench.campaign.axes[index].name}</span>
+  if bench.assessment.plans[index].verdict == :failed {
+    <span class="mark" role="img" aria-label="(can't be run)"><Icon name={icons.circle_x}/></span>
+  }
 }
 
 fn select(id: Int) {

@@ -7,7 +7,7 @@ import ../rules/part { Part }
 fn names(parts: [Part]) -> Text { parts.map(part => part.name).join(", ") }
 
 pub view Protection() {
-  live at_risk = bench.plan.at_risk()
+  live at_risk = bench.plan.at_risk
   live beyond_help = bench.plan.past_help()
   live dips = bench.proposal.departures.size
 

@@ -187,3 +187,12 @@ pub fn Campaign.set_minutes(edit self, index: Size, minutes: Minutes?) {
 
   @axes[index].minutes = minutes
 }
+
+// It's none unless every axis has a duration, since part of the time would pass for all of it.
+pub fn Campaign.total_minutes(self) -> F64? {
+  claim (result is none) == (any axis in @axes { axis.minutes is none })
+
+  var total = 0.0
+  for axis in @axes { total += try axis.minutes }
+  total
+}

@@ -1,4 +1,5 @@
 import csv
+import ./campaign { Campaign }
 import ./digits
 import ./part { Part, Quality }
 import ./profile { Profile }
@@ -115,4 +116,15 @@ fn fitted(limit: Limit, needed: F64, fit: Fit) -> Positive? {
   }
 
   if limit == :lowest { needed / room } else { needed * room }
+}
+
+// An axis for each sketch. What they share is the last one's.
+pub fn campaign_from(sketches: [Sketch]) -> Campaign {
+  var campaign = Campaign.of(sketches[0].setup())
+  for index in 1..sketches.size {
+    expect campaign.add(0)
+    campaign.set_setup(index, sketches[index].setup())
+  }
+
+  campaign
 }

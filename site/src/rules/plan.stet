@@ -19,6 +19,8 @@ pub type Plan {
   pub readonly verdict: Verdict,
   original_demand: Demand,
   pub readonly advice: Advice,
+  // The parts that are named after "Shaken too hard".
+  pub readonly at_risk: List<Part>,
 }
   claim identical(@proposal.original, @setup.profile)
   claim every departure in @proposal.departures {
@@ -36,6 +38,8 @@ pub type Plan {
     @setup.shaker.exact_demand(@setup.profile, @setup.load, @setup.sigma),
   )
   claim @advice == advise(@setup.shaker, @original_demand, @verdict)
+  claim every part in @at_risk { @setup.parts.has(part) and is_over(part, @tested) }
+  claim every part in @setup.parts { @at_risk.has(part) or not is_over(part, @tested) }
 
 pub fn Plan.new(setup: Setup) -> Plan {
   claim identical(result.setup, setup)
@@ -57,6 +61,7 @@ pub fn Plan.new(setup: Setup) -> Plan {
     verdict,
     original_demand,
     advice: advise(setup.shaker, original_demand, verdict),
+    at_risk: overloaded(setup.parts, tested),
   }
 }
 
@@ -74,12 +79,13 @@ pub fn Plan.broken(self) -> List<Limit> {
   @checks.filter(check => not check.is_met()).map(check => check.limit)
 }
 
-// The parts that are named after "Shaken too hard".
-pub fn Plan.at_risk(self) -> List<Part> {
-  claim every part in result { @setup.parts.has(part) and is_over(part, @tested) }
-  claim every part in @setup.parts { result.has(part) or not is_over(part, @tested) }
+// In g rms, as tested.
+pub fn Plan.acceleration(self) -> F64 { @demand.acceleration }
 
-  overloaded(@setup.parts, @tested)
+pub fn Plan.dips_in_use(self) -> Size {
+  claim result == if @setup.uses_dips { @proposal.departures.size } else { 0 }
+
+  if @is_dipped { @proposal.departures.size } else { 0 }
 }
 
 // The parts that the page says no dip is enough for.

@@ -1,0 +1,81 @@
+// A plan for each axis of a test, and the verdict on them all.
+import ./axis { Axis }
+import ./campaign { Campaign }
+import ./plan { Plan }
+import ./setup { Setup }
+import ./shaker { Limit, Load, Verdict }
+
+pub type Assessment { pub readonly campaign: Campaign, pub readonly plans: List<Plan> }
+  claim @plans.size == @campaign.axes.size
+  // Each axis has the plan that it would have alone, whether that was worked out or reused.
+  claim every index, plan in @plans { identical(plan, Plan(@campaign.setup(index))) }
+
+pub fn Assessment.new(campaign: Campaign) -> Assessment {
+  claim identical(result.campaign, campaign)
+
+  plans = List.filled_by(campaign.axes.size, index => Plan(campaign.setup(index)))
+  Assessment { campaign, plans }
+}
+
+// The assessment of a changed test. The search for dips is slow, so it's only run again for the
+// axes that the change reaches, and a drag costs the same however many there are.
+pub fn Assessment.revised(self, campaign: Campaign) -> Assessment {
+  claim identical(result.campaign, campaign)
+
+  plans = List.filled_by(campaign.axes.size, index => @plan_for(campaign.setup(index)))
+  Assessment { campaign, plans }
+}
+
+fn Assessment.plan_for(self, setup: Setup) -> Plan {
+  claim identical(result, Plan(setup))
+
+  @plans.first_where(plan => is_same(plan.setup, setup)) else Plan(setup)
+}
+
+// A mass can be 0 or -0, which `==` doesn't tell apart.
+fn is_same(a: Setup, b: Setup) -> Bool {
+  claim if result { identical(a, b) }
+
+  a.load.device.bits() == b.load.device.bits()
+    and a.load.fixture.bits() == b.load.fixture.bits()
+    and a.load.slip_table.bits() == b.load.slip_table.bits()
+    and a.shaker.armature.bits() == b.shaker.armature.bits()
+    and a == b
+}
+
+pub fn Assessment.verdict(self) -> Verdict {
+  claim (result == :passed) == (every plan in @plans { plan.verdict == :passed })
+  claim (result == :failed) == (any plan in @plans { plan.verdict == :failed })
+  claim (result == :unchecked) == (every limit: Limit { @campaign.shaker.allowed(limit) is none })
+
+  // Nobody is told to run a test with an axis that would break a limit.
+  claim if result == :passed {
+    every plan in @plans {
+      every check in plan.checks { check.is_met() }
+    }
+  }
+
+  if @plans.any(plan => plan.verdict == :failed) { return :failed }
+  if @plans.all(plan => plan.verdict == :passed) { :passed } else { :unchecked }
+}
+
+// The places of the axes that the shaker can't run, in the tabs' order.
+pub fn Assessment.failing(self) -> List<Size> {
+  claim every index in result { index < @plans.size }
+  claim every index, plan in @plans { result.has(index) == (plan.verdict == :failed) }
+  claim every at in 1..result.size { result[at - 1] < result[at] }
+
+  var found = List<Size>()
+  for index, plan in @plans {
+    if plan.verdict == :failed { found.push(index) }
+  }
+
+  found
+}
+
+pub fn Assessment.dips_in_use(self) -> Int {
+  claim result == @plans.sum(plan => plan.dips_in_use())
+  claim (result == 0) == (every plan in @plans { not plan.is_dipped })
+
+  @plans.sum(plan => plan.dips_in_use())
+}
