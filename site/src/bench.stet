@@ -26,6 +26,9 @@ pub live setup = @draft else @store.value.setup(@shown_index)
 pub live campaign = if @draft is some(draft) { with_setup(draft) } else { @store.value }
 pub live has_several_axes = @store.value.axes.size > 1
 
+// What the panels call the thing that their figures are for.
+pub live subject = if @has_several_axes { "axis" } else { "test" }
+
 // What was on show before the latest change. Its plans are reused for the axes that are as they were.
 var previous = Assessment(@store.value)
 

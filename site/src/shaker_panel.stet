@@ -7,7 +7,7 @@ import ./rules/shaker { Check, least_limit, most_kilograms, most_limit }
 
 pub view ShakerPanel() {
   <section class="panel shaker" aria-label="Shaker">
-    <div class="limit heading"><h2>"The test needs"</h2><h2>"Shaker's limit"</h2></div>
+    <div class="limit heading"><h2>"The {bench.subject} needs"</h2><h2>"Shaker's limit"</h2></div>
     <ul>
       for check in bench.checks { <LimitRow check={check}/> }
     </ul>

@@ -21,6 +21,13 @@ test "an added axis is a copy of the one on show with its dips off, and comes la
   expect tab.is_checked("Use the proposed dip")
 }
 
+test "with several axes, the panels don't pass one axis's figures off as the whole test's" {
+  (count, word) = each((1, "test"), (2, "axis"))
+  tab = with_axes(count)
+  expect tab.is_visible("The {word} needs")
+  expect tab.has_text(css(".cost"), "The whole {word} goes from 6.06")
+}
+
 test "a slip table and a standard change one axis, and the device's mass changes them all" {
   tab = with_axes(3)
   choose(tab, "X")

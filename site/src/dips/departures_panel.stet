@@ -86,7 +86,7 @@ pub view DeparturesPanel() {
     } else {
       <data_table.Table table={@table} label="Departures" cell={Cell}/>
       if @table.page_count > 1 { <data_table.Footer table={@table}/> }
-      <p class="cost">{cost(bench.proposal)}</p>
+      <p class="cost">{cost(bench.proposal, bench.subject)}</p>
     }
   </section>
 }
@@ -102,10 +102,10 @@ view Cell(row: Row, field: Text) {
   }
 }
 
-fn cost(proposal: Proposal) -> Text {
+fn cost(proposal: Proposal, subject: Str) -> Text {
   (before, after) =
     (motion.of(proposal.original).acceleration, motion.of(proposal.dipped).acceleration)
   change = digits.signed(decibels((after / before).powi(2)), places: 2)
-  "The whole test goes from {figure(before)} to {figure(after)} g rms ({change} dB). "
+  "The whole {subject} goes from {figure(before)} to {figure(after)} g rms ({change} dB). "
     + "Each departure needs the customer's approval."
 }

@@ -14,7 +14,14 @@ pub Row is fields.Fields
 
 pub view ExportDialog(on.close) {
   live exported = bench.plan.sheet()
-  live file_name = if bench.is_dipped { "profile-with-dips.csv" } else { "profile.csv" }
+  live axis: Text? = if bench.has_several_axes {
+    bench.campaign.axes[bench.shown_index].name
+  } else {
+    none
+  }
+
+  live heading = "Export the breakpoint table{@axis.map(name => " for {name}") else ""}"
+  live file_name = name_for(@axis, bench.is_dipped)
 
   action copy_table() {
     skip if running
@@ -27,9 +34,9 @@ pub view ExportDialog(on.close) {
     }
   }
 
-  <dialog.Dialog class="export" aria-label="Export the breakpoint table" on.close={on.close()}>
+  <dialog.Dialog class="export" aria-label={@heading} on.close={on.close()}>
     <div class="stack">
-      <h2>"Export the breakpoint table"</h2>
+      <h2 class="heading">{@heading}</h2>
       <div class="columns"><Verdict/><Protection/></div>
       <p class="contents">{contents(bench.proposal.departures.size, bench.is_dipped)}</p>
       <Preview exported={@exported}/>
@@ -45,6 +52,21 @@ pub view ExportDialog(on.close) {
       </footer>
     </div>
   </dialog.Dialog>
+}
+
+// What some systems don't allow in a file's name.
+const reserved = `\/:*?"<>|`
+
+// The axis comes first, so that no name can make a file seem to have dips.
+fn name_for(axis: Text?, is_dipped: Bool) -> Text {
+  usual = if is_dipped { "profile-with-dips.csv" } else { "profile.csv" }
+  name = axis else return usual
+  var safe = ""
+  for letter in name.chars {
+    safe.push_char(if reserved.contains("{letter}") { '_' } else { letter })
+  }
+
+  "{safe}-{usual}"
 }
 
 fn contents(dips: Size, is_dipped: Bool) -> Text {

@@ -1,5 +1,5 @@
 import test_tabs { css, open_tab }
-import ../helpers { dipped_example, enter, exported_file, verdict }
+import ../helpers { choose, dipped_example, enter, exported_file, verdict, with_axes }
 
 with test_tabs
 
@@ -35,4 +35,28 @@ test "a profile that's scaled to just what the shaker allows still passes once i
   tab.paste(css("textarea"), file)
   tab.click("Replace the profile")
   expect verdict(tab)[0] == "The shaker can run it"
+}
+
+test "with several axes, the one on show is exported, and the dialog and the file name it" {
+  tab = with_axes(2)
+  enter(tab, "Axis name", "Längs <1/2>")
+  tab.click("Use the proposed dip")
+  expect exported_file(tab).lines() == dipped_example
+  expect tab.texts(css(".export .heading")) == ["Export the breakpoint table for Längs <1/2>"]
+  tab.click("Close")
+  choose(tab, "Z")
+  tab.click("Export")
+  tab.click("Download CSV")
+  expect tab.downloads().map(it => (it.name, it.text().lines().size))
+    == [("Längs _1_2_-profile-with-dips.csv", 9), ("Z-profile.csv", 5)]
+}
+
+test "an import replaces the profile of just the axis on show" {
+  tab = with_axes(2)
+  tab.click("Import")
+  tab.paste(css("textarea"), "10, 0.1\n100, 0.1")
+  tab.click("Replace the profile")
+  expect tab.value("Frequency 1") == "10"
+  choose(tab, "Z")
+  expect tab.value("Frequency 1") == "20"
 }
