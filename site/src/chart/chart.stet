@@ -113,7 +113,7 @@ pub view Chart() {
         frame={@frame}
         active={if @aimed_at is some(:resonance(index)) { index } else { none }}
       />
-      <ProfileLines frame={@frame}/>
+      <ProfileLines proposal={bench.proposal} is_dipped={bench.is_dipped} frame={@frame}/>
       <Corners
         frame={@frame}
         active={if @aimed_at is some(:corner(index)) { index } else { none }}

@@ -2,6 +2,7 @@ polyline { fill: none; stroke-linejoin: round; }
 .profile { stroke: var(--trace); stroke-width: 2.5; }
 .other { stroke: var(--foreground); stroke-width: 1.25; stroke-dasharray: 4 3; }
 .gap { fill: var(--foreground); fill-opacity: 0.2; }
+.leader { stroke: var(--foreground); stroke-opacity: 0.45; }
 
 .depth {
   fill: var(--foreground);

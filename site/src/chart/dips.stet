@@ -1,26 +1,23 @@
 // The profile that's tested, with the other version of it dashed and the dips between them shaded.
-import ../bench
-import ../rules/digits
+import ../rules/proposal { Proposal }
+import ./depth_labels
 import ./scale { Frame }
 
-pub view ProfileLines(frame: Frame) {
-  live original = bench.proposal.original
-  live dipped = bench.proposal.dipped
+pub view ProfileLines(proposal: Proposal, is_dipped: Bool, frame: Frame) {
+  (original, dipped) = (frame.spots(proposal.original), frame.spots(proposal.dipped))
+  labels = depth_labels.lay_out(proposal, frame)
 
-  if not bench.proposal.departures.is_empty() {
-    <polygon
-      class="gap"
-      points="{frame.line(@original)} {frame.spots(@dipped).reversed().join(" ")}"
-    />
-    <polyline class="other" points={frame.line(if bench.is_dipped { @original } else { @dipped })}/>
+  if not proposal.departures.is_empty() {
+    <polygon class="gap" points="{original.join(" ")} {dipped.reversed().join(" ")}"/>
+    <polyline class="other" points={(if is_dipped { original } else { dipped }).join(" ")}/>
   }
-  <polyline class="profile" points={frame.line(bench.tested)}/>
-  for index, departure in bench.proposal.departures key index {
-    (from, to) = bench.proposal.band(departure)
-    middle = (F64(from) * F64(to)).sqrt()
-    y = min(frame.y.place(@dipped.level_at(middle)) + 17.0, frame.y.start - 4.0)
-    <text class="depth" x={frame.x.place(middle)} y={y}>
-      "{digits.signed(-F64(departure.dip.depth))} dB"
-    </text>
+  <polyline class="profile" points={(if is_dipped { dipped } else { original }).join(" ")}/>
+  for index, label in labels key index {
+    if label.is_moved {
+      <line class="leader" x1={label.floor.x} y1={label.floor.y} x2={label.spot.x} y2={label.spot.y - 4.0}/>
+    }
+  }
+  for index, label in labels key index {
+    <text class="depth" x={label.spot.x} y={label.spot.y}>{label.text}</text>
   }
 }

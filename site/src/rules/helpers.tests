@@ -2,6 +2,7 @@ import csv
 import ./campaign { Campaign }
 import ./digits
 import ./part { Part, Quality }
+import ./presets
 import ./profile { Profile }
 import ./segment { Hertz, Level, Point, nearest_hertz, power_ratio }
 import ./setup { Setup }
@@ -127,4 +128,21 @@ pub fn campaign_from(sketches: [Sketch]) -> Campaign {
   }
 
   campaign
+}
+
+// The example, with two parts whose dips are both 11.3 dB deep and an eighth of an octave apart.
+pub fn close_dips() -> Setup {
+  parts = [part_at(373, 13.0, 7.9), part_at(408, 4.0, 5.3, id: 2)]
+  Setup { ..presets.first_visit(), parts }
+}
+
+// Twelve sharp parts in the top octave of the widest profile, each of which needs its own dip.
+pub fn crowded_dips() -> Setup {
+  profile = profile_of([(0.1, 0.01), (20_000, 0.01)])
+  parts = List.filled_by(12, index => {
+    part = part_at(nearest_hertz(19_500.0 / (1.06).powi(index)), 200.0, id: index + 1)
+    Part { ..part, tolerates: part.response(profile) * 0.6 }
+  })
+
+  Setup { ..presets.first_visit(), profile, parts }
 }
