@@ -29,7 +29,8 @@ pub live has_several_axes = @store.value.axes.size > 1
 // What the panels call the thing that their figures are for.
 pub live subject = if @has_several_axes { "axis" } else { "test" }
 
-// What was on show before the latest change. Its plans are reused for the axes that are as they were.
+// What was on show before the latest change. Its plans are reused for the axes that are as they
+// were.
 var previous = Assessment(@store.value)
 
 pub live assessment = @previous.revised(@campaign)

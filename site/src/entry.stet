@@ -1,7 +1,7 @@
 import browser
 
-// Stores what's half typed in a field. A finger can press a button and leave the focus where it was,
-// and the entry would then be lost or go to another axis.
+// Stores what's half typed in a field. A finger can press a button and leave the focus where it
+// was, and the entry would then be lost or go to another axis.
 pub fn finish() {
   if document.active_element is some(focused) and focused.matches("input") {
     focused.blur()

@@ -4,6 +4,7 @@ import widgets/menus
 import widgets/shortcuts { Command }
 import ./bench
 import ./entry
+import ./report/report
 import ./rules/presets { Standard }
 import ./table/export_dialog { ExportDialog }
 import ./table/import_dialog { ImportDialog }
@@ -25,6 +26,12 @@ pub fn press(event: KeyEvent) {
     some(:redo) => bench.step_forward()
     none => {}
   }
+}
+
+fn download_report() {
+  await entry.finish()
+  file = report.document(bench.assessment)
+  Files.download(Files.from_bytes("test-report.html", "text/html", file.text()))
 }
 
 pub view Toolbar() {
@@ -69,6 +76,7 @@ pub view Toolbar() {
       </menus.MenuItem>
     </menus.Menu>
     <button class="ghost" on.click={@is_importing = true}>"Import"</button>
+    <button class="ghost" on.click={await download_report()}>"Report"</button>
     <button class="primary" on.click={@is_exporting = true}>
       <Icon name={icons.download}/>"Export"
     </button>

@@ -28,7 +28,11 @@ pub fn rows(assessment: Assessment) -> List<Row> {
       level: "{digits.figure(plan.acceleration())} g rms",
       verdict: verdict.headline(plan.verdict, plan.is_dipped),
       has_failed: plan.verdict == :failed,
-      at_risk: if plan.at_risk.is_empty() { "None" } else { plan.at_risk.map(it => it.name).join(", ") },
+      at_risk: if plan.at_risk.is_empty() {
+        "None"
+      } else {
+        plan.at_risk.map(it => it.name).join(", ")
+      },
       dips: plan.dips_in_use(),
     }
   })

@@ -14,7 +14,13 @@ pub view ProfileLines(proposal: Proposal, is_dipped: Bool, frame: Frame) {
   <polyline class="profile" points={(if is_dipped { dipped } else { original }).join(" ")}/>
   for index, label in labels key index {
     if label.is_moved {
-      <line class="leader" x1={label.floor.x} y1={label.floor.y} x2={label.spot.x} y2={label.spot.y - 4.0}/>
+      <line
+        class="leader"
+        x1={label.floor.x}
+        y1={label.floor.y}
+        x2={label.spot.x}
+        y2={label.spot.y - 4.0}
+      />
     }
   }
   for index, label in labels key index {

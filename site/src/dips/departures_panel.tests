@@ -2,6 +2,7 @@
 import test_tabs { BrowserTab, css, open_tab }
 import ../helpers { corners, demands, drawn_level, enter, exported_file, responses, show, verdict }
 import ../rules/helpers as rule_helpers { Sketch, is_close, number, played_from }
+import ../rules/segment { decibels }
 import ../rules/setup { Setup }
 
 with test_tabs

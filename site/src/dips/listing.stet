@@ -1,0 +1,78 @@
+// The figures that are given for each proposed dip, on the page and in the report.
+import fields
+import ../rules/digits { figure }
+import ../rules/dip { Depth }
+import ../rules/motion
+import ../rules/proposal { Departure, Proposal }
+import ../rules/segment { Hertz, decibels }
+
+pub data Row {
+  index: Size,
+  part: Text,
+  color: Int,
+  from: Hertz,
+  to: Hertz,
+  width: Text,
+  depth: Depth,
+  removed: F64,
+  before: F64,
+  after: F64,
+}
+
+pub Row is fields.Fields
+
+spec fn Row.lists(self, departure: Departure, proposal: Proposal) -> Bool {
+  @part == departure.part.name
+    and (@from, @to) == proposal.band(departure)
+    and @width == departure.width.label
+    and @depth == departure.dip.depth
+}
+
+// A row for each dip, in order of frequency.
+pub fn rows(proposal: Proposal) -> List<Row> {
+  claim result.size == proposal.departures.size
+  claim every index, departure in proposal.departures {
+    any row in result { row.index == index and row.lists(departure, proposal) }
+  }
+
+  found = List.filled_by(proposal.departures.size, index => row_for(index, proposal))
+  found.sorted_by(row => row.from)
+}
+
+fn row_for(index: Size, proposal: Proposal) -> Row {
+  departure = proposal.departures[index]
+  part = departure.part
+  (from, to) = proposal.band(departure)
+  Row {
+    index,
+    part: part.name,
+    color: part.color(),
+    from,
+    to,
+    width: departure.width.label,
+    depth: departure.dip.depth,
+    removed: departure.removed,
+    before: part.response(proposal.original),
+    after: part.response(proposal.dipped),
+  }
+}
+
+// What's written in the column for one of the fields.
+pub fn Row.text(self, field: Str) -> Text {
+  match field {
+    "part" => @part
+    "from" => "{digits.plain(F64(@from))} to {digits.plain(F64(@to))} Hz"
+    "width" => @width
+    "depth" => "{@depth} dB"
+    "removed" => "{figure(@removed * 100.0, 2)}%"
+    else => "{figure(@before)} → {figure(@after)} g rms"
+  }
+}
+
+// How the dips together change the total.
+pub fn cost(proposal: Proposal) -> Text {
+  (before, after) =
+    (motion.of(proposal.original).acceleration, motion.of(proposal.dipped).acceleration)
+  change = digits.signed(decibels((after / before).powi(2)), places: 2)
+  "from {figure(before)} to {figure(after)} g rms ({change} dB)"
+}

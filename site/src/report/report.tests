@@ -1,0 +1,138 @@
+import html
+import test_tabs { BrowserTab, css, open_tab }
+import ../helpers { choose, enter, saved_before_axes, with_axes }
+import ../rules/helpers as rule_helpers { Sketch, campaign_from }
+import ../rules/plan { Plan }
+import ./helpers as report_helpers { axis_in, between, dips_in, lines_of, report_from }
+
+const sign_here = "Approved by | Signature | Date"
+
+test "one axis has an overview too, and its dip is there to sign for" with test_tabs {
+  tab = open_tab("/")
+  tab.store(:local, "setup", saved_before_axes)
+  tab.reload()
+  lines = lines_of(report_from(tab))
+  expect tab.downloads().map(it => it.name) == ["test-report.html"] and lines[1] == "Untitled test"
+  expect between(lines, "Overview", ["Shared"]) == [
+    "The shaker can run every axis, with dips",
+    "Axis | Duration | As tested | Verdict | Shaken too hard | Dips in use",
+    "Z | Not given | 5.87 g rms | The shaker can run it, with dips | None | 1",
+  ]
+  expect between(lines, "Shared by every axis", ["Axis: "]) == [
+    "Device | 5.2 kg",
+    "Armature | 0.8 kg",
+    "Peaks | 3 σ",
+    "Deepest dip allowed | 12.0 dB",
+    "The shaker's limits",
+    "Force | 450 N rms",
+    "Acceleration | 30 g rms",
+    "Velocity | 1 m/s peak",
+    "Travel | 19 mm p-p",
+    "Payload | 12 kg",
+    "Lowest frequency | 5 Hz",
+    "Highest frequency | 5000 Hz",
+  ]
+  expect lines[lines.size - 2..] == ["Departures for approval: 1", sign_here]
+}
+
+// Z has its dip on, and X is on show, with its crystal at 900 Hz.
+fn two_crystals() -> BrowserTab {
+  tab = open_tab("/")
+  tab.click("Use the proposed dip")
+  tab.click("Add an axis")
+  enter(tab, "Resonance of Crystal", "900")
+  tab
+}
+
+test "every proposed dip is listed under its axis, and those in use are counted" with test_tabs {
+  tab = two_crystals()
+  lines = lines_of(report_from(tab))
+  expect dips_in(axis_in(lines, "Z"))
+    == ["Crystal | 552.36 to 695.93 Hz | 1/3 octave | 7.6 dB | 6.0% | 23.7 → 13.0 g rms | In use"]
+  [unused] = dips_in(axis_in(lines, "X")) else panic("X has one dip")
+  expect unused.starts_with("Crystal | 801.81 to 1010.22 Hz | 1/3 octave | 7.9 dB")
+  expect [unused.replace(" |", "")]
+    == tab.texts(css(".departures tbody tr")).map(it => "{it} Not in use")
+  expect lines[lines.size - 2..] == ["Departures for approval: 1", sign_here]
+
+  tab.click("Use the proposed dip")
+  both = lines_of(report_from(tab))
+  expect both.has("X | Not given | 5.87 g rms | The shaker can run it, with dips | None | 1")
+  expect both[both.size - 2..] == ["Departures for approval: 2", sign_here]
+  choose(tab, "Z")
+  expect tab.value("Resonance of Crystal") == "620" and lines_of(report_from(tab)) == both
+}
+
+test "the deepest dip reaches an axis that's not on show, and no dips leave nothing to sign"
+    with test_tabs {
+  tab = two_crystals()
+  tab.click("Use the proposed dip")
+  enter(tab, "Deepest dip allowed", "7")
+  [z, x] = dips_in(lines_of(report_from(tab))) else panic("each axis has one dip")
+  expect z.contains("| 1/2 octave | 6.7 dB |") and x.contains("| 1/2 octave | 7.0 dB |")
+
+  // This is left half typed.
+  tab.type("Deepest dip allowed", "5")
+  tab.fire_event("Report", "click")
+  lines = lines_of(tab.downloads()[1].text())
+  expect dips_in(lines).is_empty() and lines.last() == "No departures from the original."
+  expect lines.has("The shaker can run every axis")
+  for name in ["Z", "X"] {
+    expect lines.has("{name} | Not given | 6.06 g rms | The shaker can run it | Crystal | 0")
+  }
+}
+
+test "the title and names appear as typed, and the file loads and runs nothing" with test_tabs {
+  tab = with_axes(2)
+  title = "</title><script src=x></script>  R&amp;D"
+  enter(tab, "Test title", title)
+  enter(tab, "Name of Crystal", "<img src=x>")
+  for (name, minutes) in [("X", "90.5"), ("Z", "0.1")] {
+    choose(tab, name)
+    enter(tab, "Duration", minutes)
+  }
+
+  enter(tab, "Axis name", "<b>A&B</b>")
+  file = report_from(tab)
+  lines = lines_of(file)
+  expect lines[1] == title and lines.has("Total duration: 90.6 minutes")
+  expect lines.has("Axis: <b>A&B</b>")
+    and lines.any(it => it.starts_with("<b>A&B</b> | 0.1 minutes"))
+  expect dips_in(lines)[1].starts_with("<img src=x> |")
+  expect not file.contains("url(") and not file.contains("@import")
+  for token in html.tokens(file) {
+    :start(tag) = token else continue
+    expect tag.name is not "script" | "link" | "img" | "b"
+    expect tag.get("src") is none and tag.get("href") is none
+  }
+}
+
+test "a drawn test's report has each axis's dips, and says there are none only if none is in use" (
+  sketches: [Sketch; 3],
+  count: u8,
+) {
+  campaign = campaign_from(sketches[..1 + Int(count) % 3])
+  lines = lines_of(document(Assessment(campaign)).text())
+  var in_use = 0
+  for index, axis in campaign.axes {
+    alone = Plan(campaign.setup(index))
+    listed = dips_in(axis_in(lines, axis.name))
+    expect listed.size == alone.proposal.departures.size
+    for departure in alone.proposal.departures {
+      expect listed.any(
+        line => line.starts_with("{departure.part.name} |")
+          and line.contains("| {departure.width.label} | {departure.dip.depth} dB |")
+          and line.ends_with(if sketches[index].uses_dips { "| In use" } else { "| Not in use" })
+      )
+    }
+
+    if sketches[index].uses_dips { in_use += listed.size }
+  }
+
+  if in_use == 0 {
+    expect lines.last() == "No departures from the original."
+  } else {
+    expect lines[lines.size - 2..] == ["Departures for approval: {in_use}", sign_here]
+    expect not lines.any(line => line.contains("No departures"))
+  }
+}
