@@ -79,7 +79,7 @@ pub fn responses(tab: BrowserTab) -> List<Text> { tab.texts(css(".feels strong")
 pub fn exported_file(tab: BrowserTab) -> Text {
   tab.click("Export")
   tab.click("Download CSV")
-  tab.downloads()[0].text()
+  tab.downloads().last()?.text() else panic("nothing was downloaded")
 }
 
 // The lines of the file that the example exports with its dip on.

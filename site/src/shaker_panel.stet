@@ -38,7 +38,7 @@ view LimitRow(check: Check) {
 }
 
 // The totals are estimates, and the rest are just as they were entered.
-fn needed_text(check: Check) -> Text {
+pub fn needed_text(check: Check) -> Text {
   number = if check.limit.follows_level() {
     digits.figure(check.needed)
   } else {

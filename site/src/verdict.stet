@@ -32,7 +32,7 @@ pub table headline(verdict: shaker.Verdict, is_dipped: Bool) -> Str {
   :unchecked | _     => "Not checked yet"
 }
 
-fn explanation(plan: Plan) -> Text {
+pub fn explanation(plan: Plan) -> Text {
   match plan.advice {
     :spare(limit, gain) => "{finding(plan)}\n{limit.label} has {gain} dB to spare."
     :lower(cut) => "{finding(plan)}\nIt would fit {cut} dB lower."

@@ -4,13 +4,12 @@ import ./scale { Frame, Tick }
 
 pub view Grid(frame: Frame) {
   live has_minor_rows = frame.y.pixels_per_decade() > 50.0
-  live labels_minor_columns = frame.x.pixels_per_decade() > 150.0
 
   <g class="grid" aria-hidden="true">
     for tick in frame.x.ticks() key tick.value().bits() {
       x = frame.x.place(tick.value())
       <line class.major={tick.digit == 1} x1={x} x2={x} y1={frame.y.end} y2={frame.y.start}/>
-      if tick.digit == 1 or (@labels_minor_columns and tick.digit is 2 | 5) {
+      if labels_column(tick, frame) {
         <text class="x-label" x={x} y={frame.y.start + 17.0}>{digits.plain(tick.value())}</text>
       }
     }
@@ -28,6 +27,10 @@ pub view Grid(frame: Frame) {
   </g>
 }
 
-fn level_label(tick: Tick) -> Text {
+pub fn labels_column(tick: Tick, frame: Frame) -> Bool {
+  tick.digit == 1 or (tick.digit is 2 | 5 and frame.x.pixels_per_decade() > 150.0)
+}
+
+pub fn level_label(tick: Tick) -> Text {
   if tick.exponent.abs() > 4 { "1e{tick.exponent}" } else { digits.plain(tick.value()) }
 }

@@ -3,21 +3,94 @@ import markup
 import ../dips/listing
 import ../rules/digits { plain }
 import ../rules/plan { Plan }
-import ../rules/shaker { Positive }
-import ./blocks { figure_cell, name_cell }
+import ../rules/setup { Setup }
+import ../rules/shaker { Check, Positive }
+import ../rules/sheet { Sheet }
+import ../shaker_panel { needed_text }
+import ../verdict
+import ./blocks { figure_cell, name_cell, words_cell }
+import ./figure
 
 pub fn of(name: Str, plan: Plan) -> Html {
   """
     <section class="axis">
     <h2 class="typed">Axis: {name}</h2>
+    <p class="verdict {plan.verdict}">{verdict.headline(plan.verdict, plan.is_dipped)}</p>
+    <p>{explanation(plan)}</p>
+    {masses(plan.setup)}
+    <h3>Demands on the shaker</h3>
+    {demands(plan.checks)}
+    <h3>Profile</h3>
+    {figure.of(plan)}
+    <h3>What the parts feel</h3>
+    {parts(plan)}
     <h3>Proposed dips</h3>
     {dips(plan)}
+    <h3>Breakpoints as exported</h3>
+    {breakpoints(plan.sheet())}
     </section>
     """
 }
 
 pub fn limit_text(allowed: Positive?, unit: Str) -> Text {
   if allowed is some(most) { "{plain(most)} {unit}" } else { "Not given" }
+}
+
+// With no limits the page asks for one, which isn't for the customer to do.
+fn explanation(plan: Plan) -> Text {
+  if plan.verdict == :unchecked { return "None of the shaker's limits is given." }
+  verdict.explanation(plan).replace("\n", " ")
+}
+
+fn masses(setup: Setup) -> Html {
+  blocks.entries([
+    ("Device", "{plain(setup.load.device)} kg"),
+    ("Fixture", "{plain(setup.load.fixture)} kg"),
+    ("Slip table", "{plain(setup.load.slip_table)} kg"),
+    ("Armature", "{plain(setup.shaker.armature)} kg"),
+  ])
+}
+
+fn demands(checks: [Check]) -> Html {
+  rows: List<List<Html>> = checks.map(check => [
+    words_cell(check.limit.label),
+    figure_cell(needed_text(check)),
+    figure_cell(limit_text(check.allowed, check.limit.unit)),
+    result_cell(check.allowed, check.is_met(), "Met", "Past the limit"),
+  ])
+
+  blocks.table("demands", ["Demand", "Needed", "Limit", "Result"], rows)
+}
+
+fn parts(plan: Plan) -> Html {
+  if plan.setup.parts.is_empty() { return "<p>No resonant parts are given.</p>" }
+  rows: List<List<Html>> = plan.setup.parts.map(part => [
+    name_cell(part.name),
+    figure_cell("{plain(F64(part.hertz))} Hz"),
+    figure_cell(plain(part.quality)),
+    figure_cell("{digits.figure(part.response(plan.tested))} g rms"),
+    figure_cell(limit_text(part.tolerates, "g rms")),
+    result_cell(part.tolerates, not plan.at_risk.has(part), "Within tolerance", "Shaken too hard"),
+  ])
+
+  blocks.table("parts", ["Part", "Resonance", "Q", "Feels", "Tolerates", "Result"], rows)
+}
+
+fn result_cell(allowed: Positive?, is_met: Bool, if_met: Str, if_not: Str) -> Html {
+  if allowed is none { return words_cell("Not checked") }
+  words_cell(if is_met { if_met } else { if_not }, is_bad: not is_met)
+}
+
+fn breakpoints(sheet: Sheet) -> Html {
+  rows = sheet.rows.map(cells => List.filled_by(cells.size, column => {
+    if sheet.headings[column] == "Reason" {
+      name_cell(cells[column])
+    } else {
+      figure_cell(cells[column])
+    }
+  }))
+
+  blocks.table("breakpoints", sheet.headings, rows)
 }
 
 fn dips(plan: Plan) -> Html {

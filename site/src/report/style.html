@@ -31,7 +31,23 @@ td { white-space: nowrap; }
 td.words { white-space: normal; }
 h1, .verdict, .typed { white-space: pre-wrap; overflow-wrap: anywhere; }
 td.typed { min-width: 4.5rem; }
-tr, dl, footer { break-inside: avoid; }
+tr, dl, figure, footer { break-inside: avoid; }
+
+figure { margin: 0; }
+svg { display: block; width: 100%; font-size: 12px; }
+text { fill: #4b5d66; text-anchor: middle; }
+.y-label, .unit { text-anchor: end; }
+.minor { stroke: #e8edef; }
+.major { stroke: #b9c5cb; }
+polyline { fill: none; stroke-linejoin: round; }
+.profile { stroke: #0b7285; stroke-width: 2.5; }
+.other { stroke: #14232b; stroke-width: 1.25; stroke-dasharray: 4 3; }
+.leader { stroke: #7d8d95; }
+.depth { fill: #14232b; stroke: #fff; stroke-width: 3; paint-order: stroke; font-weight: 600; }
+figcaption { display: flex; justify-content: center; gap: 1.5rem; font-size: 12px; }
+figcaption p::before { content: ""; display: inline-block; width: 1.5rem; margin-inline-end: 0.4rem; vertical-align: middle; }
+.solid::before { border-top: 2.5px solid #0b7285; }
+.dashed::before { border-top: 1.5px dashed; }
 
 .signing { display: grid; grid-template-columns: 2fr 2fr 1fr; gap: 1.5rem; margin-top: 3.5rem; }
 .signing span { padding-top: 0.2rem; border-top: 1px solid; }
