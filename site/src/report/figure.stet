@@ -14,7 +14,8 @@ const height = 292.0
 
 pub fn of(plan: Plan) -> Html {
   proposal = plan.proposal
-  var frame = Frame.fitting(proposal.original, [], proposal.dipped.points.map(it => F64(it.level)), width)
+  var frame =
+    Frame.fitting(proposal.original, [], proposal.dipped.points.map(it => F64(it.level)), width)
   frame.y.start = bottom
   other: Html = if proposal.departures.is_empty() {
     ""
@@ -36,7 +37,10 @@ pub fn of(plan: Plan) -> Html {
 }
 
 fn legend(plan: Plan) -> Html {
-  if plan.is_dipped { return "<p class='solid'>As tested</p><p class='dashed'>Original</p>" }
+  if plan.is_dipped {
+    return "<p class='solid'>As tested</p><p class='dashed'>Original</p>"
+  }
+
   tested: Html = "<p class='solid'>Original, and as tested</p>"
   if plan.proposal.departures.is_empty() { return tested }
   "{tested}<p class='dashed'>Proposed, but not in use</p>"

@@ -7,8 +7,13 @@ import ./shaker { Limit, Load, Verdict }
 
 pub type Assessment { pub readonly campaign: Campaign, pub readonly plans: List<Plan> }
   claim @plans.size == @campaign.axes.size
-  // Each axis has the plan that it would have alone, whether that was worked out or reused.
-  claim every index, plan in @plans { identical(plan, Plan(@campaign.setup(index))) }
+  claim every index, plan in @plans { identical(plan.setup, @campaign.setup(index)) }
+  claim every plan in @plans { is_as_if_alone(plan) }
+
+// Whether it was worked out or reused, it's the plan that its setup would have as a test by itself.
+spec fn is_as_if_alone(plan: Plan) -> Bool {
+  if Plan(plan.setup) returns alone { identical(plan, alone) }
+}
 
 pub fn Assessment.new(campaign: Campaign) -> Assessment {
   claim identical(result.campaign, campaign)
@@ -27,7 +32,7 @@ pub fn Assessment.revised(self, campaign: Campaign) -> Assessment {
 }
 
 fn Assessment.plan_for(self, setup: Setup) -> Plan {
-  claim identical(result, Plan(setup))
+  claim identical(result.setup, setup) and is_as_if_alone(result)
 
   @plans.first_where(plan => is_same(plan.setup, setup)) else Plan(setup)
 }
@@ -74,7 +79,8 @@ pub fn Assessment.failing(self) -> List<Size> {
 }
 
 pub fn Assessment.dips_in_use(self) -> Int {
-  claim result == @plans.sum(plan => plan.dips_in_use())
+  claim result
+    == @plans.sum(plan => if plan.setup.uses_dips { plan.proposal.departures.size } else { 0 })
   claim (result == 0) == (every plan in @plans { not plan.is_dipped })
 
   @plans.sum(plan => plan.dips_in_use())

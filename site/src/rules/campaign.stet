@@ -135,6 +135,13 @@ pub fn Campaign.remove(edit self, index: Size) -> Bool {
 
   claim if not result { identical(self, old self) }
 
+  // So an axis is planned from the same entries when it's the only one left.
+  claim if result {
+    every i in 0..@axes.size {
+      identical(@setup(i), (old self).setup(if i < index { i } else { i + 1 }))
+    }
+  }
+
   if @axes.size == 1 { return false }
   _ = @axes.remove(index)
   true
