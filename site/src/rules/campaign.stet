@@ -164,6 +164,11 @@ pub fn Campaign.to_show_after(self, before: Campaign, shown: Size) -> Size {
   @axes.find_where(axis => not before.axes.has(axis)) else same else min(shown, @axes.size - 1)
 }
 
+// An accent can be typed as a part of its letter or after it, and looks the same either way.
+fn are_alike(name: Str, other: Str) -> Bool {
+  unicode.equals_no_case(name, other) or unicode.name_key(name) == unicode.name_key(other)
+}
+
 pub type NameRefusal = wrong_length | taken
 
 pub fn Campaign.rename(edit self, index: Size, typed: Str) {
@@ -171,7 +176,7 @@ pub fn Campaign.rename(edit self, index: Size, typed: Str) {
 
   spec before = old self
   spec is_taken = any i, other in before.axes {
-    i != index and unicode.equals_no_case(other.name, unicode.trim(typed))
+    i != index and are_alike(other.name, unicode.trim(typed))
   }
 
   claim succeeds == (Name.of(unicode.trim(typed)) is not none and not is_taken)
@@ -183,7 +188,7 @@ pub fn Campaign.rename(edit self, index: Size, typed: Str) {
 
   name = Name.of(unicode.trim(typed)) else fail NameRefusal.wrong_length
   for i, other in @axes {
-    if i != index and unicode.equals_no_case(other.name, name) { fail NameRefusal.taken }
+    if i != index and are_alike(other.name, name) { fail NameRefusal.taken }
   }
 
   @axes[index].name = name

@@ -24,6 +24,7 @@ test "a name that differs only in capitals isn't free, in any alphabet" {
   expect campaign.axes.map(it => it.name) == ["x", "Z", "Y"]
   campaign.rename(0, "Längs")
   expect campaign.rename(1, "LÄNGS") fails NameRefusal.taken
+  expect campaign.rename(1, "La\u{308}ngs") fails NameRefusal.taken
 }
 
 test "a saved test whose axes break a rule can't be read" {
