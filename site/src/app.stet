@@ -35,12 +35,12 @@ view Page() {
         <AxisFields/>
         <div class="bench">
           <Chart/>
-          if bench.has_several_axes { <Overview/> }
           <aside>
             <Verdict/>
             <ShakerPanel/>
             <Protection/>
           </aside>
+          if bench.has_several_axes { <Overview/> }
           <PartsPanel/>
           <DeparturesPanel/>
           <BreakpointsPanel/>

@@ -1,6 +1,6 @@
 import test_tabs { css, open_tab }
 import ./helpers {
-  corners, demands, dipped_example, enter, exported_file, saved_before_axes, verdict,
+  axis_names, corners, demands, dipped_example, enter, exported_file, saved_before_axes, verdict,
 }
 
 test "the first visit draws the example's profile" with test_tabs {
@@ -21,6 +21,23 @@ test "the page fits a phone, a tablet and a laptop" with test_tabs {
   }
 }
 
+test "six axes with the longest names fit too" with test_tabs {
+  tab = open_tab("/")
+  enter(tab, "Duration", "100000")
+  enter(tab, "Device mass", "9")
+  for index in 0..6 {
+    if index > 0 { tab.click("Add an axis") }
+    enter(tab, "Axis name", "{"W".repeat(19)}{index}")
+  }
+
+  for width in [340, 390, 820, 1100, 1440] {
+    tab.resize(width, 800)
+    expect not tab.overflows_horizontally(css("html"))
+    expect not tab.overflows_horizontally(css(".number-field input, .overview td, [role=tablist]"))
+    expect tab.bounding_box(css(".overview table")).width < tab.bounding_box(css(".overview")).width
+  }
+}
+
 test "saved text that breaks a rule gives way to the example" with test_tabs {
   tab = open_tab("/")
   enter(tab, "Frequency 2", "77")
@@ -34,6 +51,9 @@ test "a setup that was saved before there were axes opens as it was" with test_t
   tab = open_tab("/")
   tab.store(:local, "setup", saved_before_axes)
   tab.reload()
+  expect axis_names(tab) == ["Z"]
+    and tab.count(css(".overview")) == 0
+    and tab.value("Duration") == ""
   expect demands(tab)[0] == "449 N rms" and tab.value("Slip table mass") == "0"
   expect verdict(tab)[1] == "All 7 limits are met. It fits only with the dips."
   expect exported_file(tab).lines() == dipped_example

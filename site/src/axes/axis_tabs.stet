@@ -31,8 +31,9 @@ pub view AxisTabs() {
 view Label(id: Int) {
   // A tab can be drawn once more after its axis has gone.
   index = bench.campaign.axes.find_where(axis => axis.id == id) else return
+  name = bench.campaign.axes[index].name
 
-  <span class="name">{bench.campaign.axes[index].name}</span>
+  <span class="name" title={name}>{name}</span>
   if bench.assessment.plans[index].verdict == :failed {
     <span class="mark" role="img" aria-label="(can't be run)"><Icon name={icons.circle_x}/></span>
   }
