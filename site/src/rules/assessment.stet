@@ -33,13 +33,14 @@ pub fn Assessment.revised(self, campaign: Campaign) -> Assessment {
 
 fn Assessment.plan_for(self, setup: Setup) -> Plan {
   claim identical(result.setup, setup) and is_as_if_alone(result)
+  claim if @plans.any(plan => is_same(plan.setup, setup)) { Plan.new never called }
 
   @plans.first_where(plan => is_same(plan.setup, setup)) else Plan(setup)
 }
 
 // A mass can be 0 or -0, which `==` doesn't tell apart.
 fn is_same(a: Setup, b: Setup) -> Bool {
-  claim if result { identical(a, b) }
+  claim result == identical(a, b)
 
   a.load.device.bits() == b.load.device.bits()
     and a.load.fixture.bits() == b.load.fixture.bits()
