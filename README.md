@@ -47,13 +47,18 @@ The headings are the last line that isn't blank above the first row, and capital
 | A dip protects its part. | A dip is cut only for a part that's over its tolerance, and brings it within. Beside the dips that there were when it was found, no narrower allowed width would at the deepest that you allow, and nor would 0.1 dB less. The parts that are "Shaken too hard" are just those over their tolerance under the profile that's judged. | Working out what a part feels and how far it flexes, and that later dips don't undo it. |
 | Every listed dip is needed. | With the other dips cut afresh and that one left out, some part that's within its tolerance would be over. The one exception is described below. A drop keeps the other dips' parts, widths, depths and order, and never leaves more parts over. The dipped profile has a breakpoint only where the original or a listed dip has a corner. | That the earliest found dip is the one that goes, and that the levels are exactly those of the other dips cut afresh. Drawn setups are compared with a plain model. |
 | The page says that no dip is enough for a part only when no dip that's allowed for it would protect it, with all the listed dips in place. | It names just the parts that the dips leave over their tolerance. For each, no allowed width, at the deepest that you allow, would protect it. | That a shallower dip wouldn't either, which widths are allowed, working out what a part then feels, and the order of the parts. |
+| An axis's demands, verdict, dips and table are what they'd be if it were the only one. | Each axis has just the plan that its own entries and the shared ones give, whether it was worked out afresh or kept from before. Changing, adding, renaming or removing an axis leaves the others' own entries as they were. A kept plan is reused whenever the entries are the same. | That the panels show and change the axis on show, where a half-typed entry goes, and Undo and Redo. A drag's speed was measured by hand. |
+| The test passes only when every axis meets every entered limit. | It passes exactly when every axis does, fails exactly when one does, and is unchecked exactly when no limit is entered. The failing axes that are found for the headline are just those, in the tabs' order. | The headline's words, the overview's rows and the tabs' marks. |
+| A test has one to six axes, with different names. | That holds however it was made or changed, and in spite of capitals. A name is refused exactly when it's the wrong length once trimmed, or is like another's. A new axis is a copy with its dips off. There's a total duration exactly when every axis has one. | Which name a new axis takes, the total itself, and reading a saved test. |
+| The report lists every dip in use, and says that there are no departures only when none is. | Its last heading says so exactly when no axis has dips in use, and each axis is then tested with its original. Otherwise it has their number on all axes. An axis's list has a row for each proposed dip, with its part, band, width and depth. | Putting those rows in the file with "In use" or "Not in use", on drawn tests, and all the rest of the report. |
+| No depth label lies over another. | Any two are placed at least 63.5 pixels apart across, or 17.5 up and down. | That the text fits in that room, and that each dip gets a label. |
 | The search for dips ends. | It ends for every setup. | That it ends soon: a part takes one turn, or two if float noise tips it over. |
 
 The exception is a needless dip whose dropping would let another part be helped, and yet leave no fewer parts over their tolerances. That dip is kept, since two parts could otherwise trade places forever, and the search has to end. It takes a part that float noise tips over, and no setup that does it is known.
 
 Working out what a part feels may take 500 steps on a segment, which is checked at run time. The most extreme cases that are tested take under 150.
 
-The proofs end at the `Plan` that the page reads, and are about calls that return. Nothing that's drawn or worded is proved. Page tests read back the figures, the lines and the exported file, and for drawn setups they work out from that file what the page has to say.
+The proofs end at the `Assessment` that the page reads, which has a `Plan` for each axis, and are about calls that return. Apart from the report's last heading and the labels' places, nothing that's drawn or worded is proved. Page tests read back the figures, the lines and the exported file, and for drawn setups they work out from that file what the page has to say.
 
 ## What was decided
 The brief left these open, and the owner has agreed to which part is worst, which dips are allowed, their shoulders and floors, how imports are read and which dips are needless. The page's "How it's worked out" has the physics.
@@ -71,9 +76,14 @@ The brief left these open, and the owner has agreed to which part is worst, whic
 - A browser that's killed can lose the last minute's work. A saved setup that can't be read gives way to the example, with no notice.
 - The keyboard adds a corner only in the middle of a segment. Moving it from there changes the totals unless its level is typed too.
 - An entry that's out of range or out of order is refused, and so is one such as 2,200, which could be either of two numbers.
+- A title is trimmed, and a blank one becomes "Untitled test". A name's characters are Unicode code points, and two names that differ only in how an accent was typed count as the same.
+- A reload shows the first axis. Undoing a shared entry stays on the axis on show, and when that axis goes, the one nearest to its place is shown. Choosing a tab in the middle of a drag keeps the drag on its own axis.
+- With several axes, an export is named as in X-profile-with-dips.csv, with _ for any character that a file's name can't have. The report is test-report.html. It has no date but the signer's, and its charts leave out the parts' curves.
+- A depth label that would lie over another moves to the nearest free place, with a line to its dip. It's left out only if the plot is full, which takes dozens of dips, and the dip is still listed.
+- A version of the page from before there were axes can't read what this one saves, and shows the example.
 - The standard profiles, and the published totals that test them, were written from memory, so compare one with your own copy before you rely on it. The example's shaker is made up.
 
 ## The code
-In site/src, rules/ has the arithmetic and the claims, with no state or views, and its plan.stet puts them together. bench.stet has the state, and the rest draws it.
+In site/src, rules/ has the arithmetic and the claims, with no state or views, and its plan.stet puts them together for one axis's `Setup`. There campaign.stet has the whole test, which is what's saved, and assessment.stet has a plan for each of its axes. bench.stet has the state, report/ writes the report, and the rest draws the page.
 
-The page uses Stet's look, icons, data_table, undo, dialog, menus, toasts, tooltips, shortcuts and the file button from uploads. It leaves data_table's grid, since each number is checked against its neighbors in a field that's always there to tap. It leaves zoomable, since the axes fit themselves and a drag on the chart moves a corner.
+The page uses Stet's look, icons, data_table, undo, tabs, dialog, menus, toasts, tooltips, shortcuts and the file button from uploads. It leaves data_table's grid, since each number is checked against its neighbors in a field that's always there to tap. It leaves zoomable, since the chart's scales fit themselves and a drag on the chart moves a corner. The report's tables are plain HTML, since a page's parts can't be drawn into a file.
