@@ -23,6 +23,14 @@ A page for planning a random vibration test. Drag the corners of the spectrum, a
 - The example, and a setup that was saved before there were axes, opens as one axis, Z. Starting from the example replaces the whole test.
 - Undo and Redo show the axis that they changed, if it's there. Choosing a tab isn't a step, and a half-typed entry goes to the axis where it was typed.
 
+## Whole hertz
+- The switch is in the export's dialog, and is shared by every axis. It's off in the example and in older saves, it's one step to undo, and it changes nothing that you entered.
+- While it's on, each breakpoint goes to the nearest whole hertz, with a half going up, and keeps its level. The slopes are those between the rows as they're written. The dialog and the report say "Frequencies are rounded to whole hertz."
+- **The rounded profile is the one that's judged,** since it's the one that's run. So the switch can change the demands, what the parts feel and even the verdict. Wherever this file speaks of the original that's judged, dipped or exported, it then means the rounded one. Rounding isn't counted as a departure.
+- **Dips are proposed afresh, with their corners rounded,** so they still protect their parts and raise no level, and the listed bands are those in the table. A dip's depth or width can differ from what it is with the switch off. A width that would lose a shoulder to rounding isn't allowed, except for a whole octave, whose shoulder is then made 1 Hz wide. That only happens under 7.5 Hz.
+- **An axis has no table if two of its breakpoints would round to the same frequency, or one to 0 Hz.** Breakpoints have to stay in increasing order, and to drop or move one would change the test. The page, the dialog and the report name the first such breakpoints, and that axis is judged as it was entered. Move or remove one, or switch it off.
+- A breakpoint that's added on a segment goes at a whole hertz, if one is free there, so that rounding can't move it off the line. It's on the line that you entered, so if an end of that segment has a fraction, the rounded profile's totals can shift a little.
+
 ## What an import understands
 The headings are the last line that isn't blank above the first row, and capitals make no difference. Lines above that are skipped.
 - If they have as many cells as the first row, the level is the first column whose heading has "/Hz", "level", "PSD" or "ASD". The frequency is the first whose heading has "freq" or "Hz", and none of those four. Otherwise, or if either isn't found, the first two columns are read, and the whole line counts as the level's heading.
@@ -61,7 +69,7 @@ Working out what a part feels may take 500 steps on a segment, which is checked 
 The proofs end at the `Assessment` that the page reads, which has a `Plan` for each axis, and are about calls that return. Apart from the report's last heading and the labels' places, nothing that's drawn or worded is proved. Page tests read back the figures, the lines and the exported file, and for drawn setups they work out from that file what the page has to say.
 
 ## What was decided
-The brief left these open, and the owner has agreed to which part is worst, which dips are allowed, their shoulders and floors, how imports are read and which dips are needless. The page's "How it's worked out" has the physics.
+The brief left these open, and the owner has agreed to which part is worst, which dips are allowed, their shoulders and floors, how imports are read and which dips are needless, and to what's said of titles, reloads, files' names and depth labels. The page's "How it's worked out" has the physics.
 - With no limits entered there's no verdict. The verdict is about the shaker alone, and the parts have their own.
 - The verdict's figure in dB, and the limit that it says has that much to spare, are those of the original profile without any dips, since dips are proposed afresh at each level. The figure is the last tenth of a decibel that passes. If the test passes with its dips and the original wouldn't, there's no figure, and it says "It fits only with the dips." The headline, the demands, the meters and the names after "Past the limit" are those of the profile with its dips, when they're in use.
 - A demand that equals its limit passes. Demands are rounded to ten digits first, so that float noise can't decide a tie.
