@@ -1,5 +1,6 @@
 // A dip, which is also called a notch: a flat floor with a sloping shoulder on each side.
 import ./profile { Profile }
+import ./rounding { is_whole, rounds_to }
 import ./segment { Hertz, Level, Point, nearest_hertz, nearest_level, power_ratio }
 
 pub type Tenths = Decimal(1)
@@ -42,6 +43,37 @@ pub fn Dip.around(center: Hertz, width: Width, depth: Depth) -> Dip {
 }
 
 fn shifted(hertz: Hertz, octaves: F64) -> Hertz { nearest_hertz(F64(hertz) * octaves.exp2()) }
+
+// A corner that would be at 0 Hz is at 0.1, which is below any profile in whole hertz.
+pub fn Dip.in_whole_hertz(self) -> Dip {
+  claim result.depth == @depth
+  claim every hertz: Hertz {
+    not result.has_corner(hertz) or is_whole(hertz) or hertz == 0.1
+  }
+
+  claim if @keeps_shoulders() and @from >= 0.5 {
+    rounds_to(@from, result.from)
+      and rounds_to(@floor_from, result.floor_from)
+      and rounds_to(@floor_to, result.floor_to)
+      and rounds_to(@to, result.to)
+  }
+
+  (floor_from, floor_to) = (rounding.nearest(@floor_from), rounding.nearest(@floor_to))
+  Dip {
+    from: max(min(rounding.nearest(@from), floor_from - 1), 0.1),
+    floor_from: max(floor_from, 0.1),
+    floor_to: max(floor_to, 0.1),
+    to: min(max(rounding.nearest(@to), floor_to + 1), 20_000),
+    depth: @depth,
+  }
+}
+
+// Whether it can be put in whole hertz without having a shoulder widened.
+pub fn Dip.keeps_shoulders(self) -> Bool {
+  rounding.nearest(@from) < rounding.nearest(@floor_from)
+    and (rounding.nearest(@floor_to) < rounding.nearest(@to)
+      or rounding.nearest(@floor_to) == 20_000)
+}
 
 pub fn Dip.spans(self, hertz: Hertz) -> Bool { @from <= hertz <= @to }
 

@@ -51,6 +51,25 @@ test "a shoulder that would round to nothing is a hundredth of a hertz wide" {
   expect Dip.around(1, :twenty_fourth, 3) == expected
 }
 
+fn whole_corners(center: Hertz, width: Width) -> List<Hertz> {
+  Dip { from, floor_from, floor_to, to, .. } = Dip.around(center, width, 3).in_whole_hertz()
+  [from, floor_from, floor_to, to]
+}
+
+test "in whole hertz a dip's corners are rounded, and a shoulder is at least 1 Hz wide" {
+  expect whole_corners(100, :whole) == [71, 84, 119, 141]
+  expect whole_corners(19_000, :half) == [15_977, 17_423, 20_000, 20_000]
+  expect whole_corners(5, :whole) == [3, 4, 6, 7]
+  expect whole_corners(1, :whole) == [0.1, 1, 1, 2]
+  expect whole_corners(0.1, :whole) == [0.1, 0.1, 0.1, 1]
+}
+
+test "from 7.5 Hz up, a dip of an octave never has to be widened" {
+  for hundredths in 750..=2_000_000 {
+    expect Dip.around(nearest_hertz(F64(hundredths) / 100.0), :whole, 3).keeps_shoulders()
+  }
+}
+
 test "a floor is its depth under the original, but stops at the lowest level" {
   expect is_close(dip.floor_under(0.04), 0.004) and dip.floor_under(5e-10) == 1e-10
   expect is_close(Dip { ..dip, depth: 0.1 }.floor_under(1.0), 0.977237221)

@@ -22,6 +22,8 @@ pub type Proposal {
   pub readonly original: Profile,
   pub readonly dipped: Profile,
   pub readonly departures: List<Departure>,
+  // Whether the dips' corners are rounded.
+  pub readonly is_whole_hertz: Bool,
 }
   claim every point in @dipped.points {
     @original.points.has(point) or is_listed(@departures, point.hertz)
@@ -42,8 +44,18 @@ pub type Proposal {
   }
   // Each dip is centered on the part that's listed, and has the width that's listed.
   claim every departure in @departures {
-    departure.dip == Dip.around(departure.part.hertz, departure.width, departure.dip.depth)
+    departure.dip == dip_for(departure.part, departure.width, departure.dip.depth, @is_whole_hertz)
   }
+
+// A dip is rounded before it's tried, so the one that's exported is the one that protects the part.
+fn dip_for(part: Part, width: Width, depth: Depth, is_whole_hertz: Bool) -> Dip {
+  exact = Dip.around(part.hertz, width, depth)
+  if is_whole_hertz { exact.in_whole_hertz() } else { exact }
+}
+
+spec fn Proposal.starts_as(self, other: Proposal) -> Bool {
+  identical(@original, other.original) and @is_whole_hertz == other.is_whole_hertz
+}
 
 // With every listed dip in place, the part is within its tolerance, or else no width that's allowed
 // would protect it, even at the greatest depth.
@@ -65,7 +77,7 @@ spec fn Proposal.is_narrowest(self, part: Part, width: Width, deepest: Depth) ->
 }
 
 spec fn Proposal.is_shallowest(self, part: Part, width: Width, depth: Depth) -> Bool {
-  depth == 0.1 or not @protects(part, Dip.around(part.hertz, width, depth - 0.1))
+  depth == 0.1 or not @protects(part, dip_for(part, width, depth - 0.1, @is_whole_hertz))
 }
 
 spec fn Proposal.is_settled(self, parts: [Part], deepest: Depth) -> Bool {
@@ -98,8 +110,13 @@ pub spec fn Proposal.has_no_needless_dip(self, parts: [Part], deepest: Depth) ->
   }
 }
 
-pub fn propose(original: Profile, parts: [Part], deepest: Depth) -> Proposal {
-  claim result.original == original
+pub fn propose(
+  original: Profile,
+  parts: [Part],
+  deepest: Depth,
+  is_whole_hertz: Bool = false,
+) -> Proposal {
+  claim result.original == original and result.is_whole_hertz == is_whole_hertz
   claim every departure in result.departures {
     parts.has(departure.part) and departure.dip.depth <= deepest
   }
@@ -108,10 +125,11 @@ pub fn propose(original: Profile, parts: [Part], deepest: Depth) -> Proposal {
   claim result.has_no_needless_dip(parts, deepest)
   claim terminates
 
-  var proposal = Proposal { original, dipped: original, departures: [] }
+  var proposal = Proposal { original, dipped: original, departures: [], is_whole_hertz }
   in_turn = worst_first(parts, original)
   for part in in_turn {
-    invariant identical(proposal.original, original) and proposal.keeps_to(in_turn, deepest)
+    invariant identical(proposal.original, original) and proposal.is_whole_hertz == is_whole_hertz
+    invariant proposal.keeps_to(in_turn, deepest)
 
     width = proposal.width_for(part, deepest) else continue
     proposal.add(part, width, proposal.shallowest(part, width, deepest), deepest)
@@ -120,7 +138,7 @@ pub fn propose(original: Profile, parts: [Part], deepest: Depth) -> Proposal {
   proposal = proposal.helped(in_turn, deepest)
   while proposal.after_a_drop(in_turn, deepest) is some(next) {
     decreases (proposal.count_over(in_turn), proposal.departures.size)
-    invariant identical(proposal.original, original)
+    invariant identical(proposal.original, original) and proposal.is_whole_hertz == is_whole_hertz
     invariant proposal.keeps_to(in_turn, deepest) and proposal.is_settled(in_turn, deepest)
 
     proposal = next
@@ -136,7 +154,7 @@ fn worst_first(parts: [Part], original: Profile) -> List<Part> {
 
 // Any dip can bring a part that was passed over within reach of its own.
 fn Proposal.helped(self, parts: [Part], deepest: Depth) -> Proposal {
-  claim identical(result.original, @original) and result.is_settled(parts, deepest)
+  claim result.starts_as(self) and result.is_settled(parts, deepest)
   claim if @keeps_to(parts, deepest) { result.keeps_to(parts, deepest) }
   claim if @is_settled(parts, deepest) { identical(result, self) }
 
@@ -159,9 +177,7 @@ fn Proposal.helped(self, parts: [Part], deepest: Depth) -> Proposal {
 fn Proposal.after_a_drop(self, parts: [Part], deepest: Depth) -> Proposal? {
   proved require @keeps_to(parts, deepest)
   claim if result is some(next) {
-    identical(next.original, @original)
-      and next.keeps_to(parts, deepest)
-      and next.is_settled(parts, deepest)
+    next.starts_as(self) and next.keeps_to(parts, deepest) and next.is_settled(parts, deepest)
   }
 
   claim if result is some(next) {
@@ -204,14 +220,20 @@ fn Proposal.without(self, index: Size) -> Proposal {
   require index < @departures.size
 
   // The others keep their parts, widths, depths and order.
-  claim identical(result.original, @original) and result.departures.size == @departures.size - 1
+  claim result.starts_as(self) and result.departures.size == @departures.size - 1
   claim every at, departure in result.departures {
     departure.is_same_as(@departures[if at < index { at } else { at + 1 }])
   }
 
-  var fewer = Proposal { original: @original, dipped: @original, departures: [] }
+  var fewer = Proposal {
+    original: @original,
+    dipped: @original,
+    departures: [],
+    is_whole_hertz: @is_whole_hertz,
+  }
+
   for at, departure in @departures {
-    invariant identical(fewer.original, @original)
+    invariant fewer.starts_as(self)
     invariant fewer.departures.size == if at <= index { at } else { at - 1 }
     invariant every i, copied in fewer.departures {
       copied.is_same_as(@departures[if i < index { i } else { i + 1 }])
@@ -261,12 +283,14 @@ fn overload(part: Part, profile: Profile) -> F64 {
 }
 
 // A floor that's narrower than the resonance's peak would miss it as soon as the part drifted, so
-// it's only tried if there's no wider one.
+// it's only tried if there's no wider one. So is a dip that would have to be widened to fit whole
+// hertz, since it wouldn't have the width that's listed.
 fn Proposal.suits(self, part: Part, width: Width, depth: Depth) -> Bool {
-  dip = Dip.around(part.hertz, width, depth)
+  dip = dip_for(part, width, depth, @is_whole_hertz)
+  keeps_width = not @is_whole_hertz or Dip.around(part.hertz, width, depth).keeps_shoulders()
   covers_peak = F64(dip.floor_to - dip.floor_from) >= F64(part.hertz) / part.quality
   meets_profile = dip.floor_to >= @original.start() and dip.floor_from <= @original.end()
-  (covers_peak or width == :whole) and meets_profile and @protects(part, dip)
+  ((covers_peak and keeps_width) or width == :whole) and meets_profile and @protects(part, dip)
 }
 
 fn Proposal.protects(self, part: Part, dip: Dip) -> Bool {
@@ -279,14 +303,14 @@ fn Proposal.dipped_by(self, dip: Dip) -> Profile {
 
 // Finds the least depth that protects the part, given that `deepest` does.
 fn Proposal.shallowest(self, part: Part, width: Width, deepest: Depth) -> Depth {
-  proved require @protects(part, Dip.around(part.hertz, width, deepest))
-  claim result <= deepest and @protects(part, Dip.around(part.hertz, width, result))
+  proved require @protects(part, dip_for(part, width, deepest, @is_whole_hertz))
+  claim result <= deepest and @protects(part, dip_for(part, width, result, @is_whole_hertz))
   claim @is_shallowest(part, width, result)
 
   var too_little: Tenths = 0, enough = deepest
   while enough - too_little > 0.1 {
     middle = Tenths.units((too_little.units + enough.units) / 2)
-    if @protects(part, Dip.around(part.hertz, width, middle)) {
+    if @protects(part, dip_for(part, width, middle, @is_whole_hertz)) {
       enough = middle
     } else {
       too_little = middle
@@ -298,7 +322,7 @@ fn Proposal.shallowest(self, part: Part, width: Width, deepest: Depth) -> Depth 
 
 // It lists what `before` does, and then this dip.
 spec fn Proposal.extends(self, before: Proposal, part: Part, width: Width, depth: Depth) -> Bool {
-  identical(@original, before.original)
+  @starts_as(before)
     and @departures.size == before.departures.size + 1
     and (every i, departure in @departures {
       if i < before.departures.size {
@@ -315,7 +339,7 @@ spec fn Proposal.extends(self, before: Proposal, part: Part, width: Width, depth
 fn Proposal.add(edit self, part: Part, width: Width, depth: Depth, deepest: Depth) {
   // No dip is cut unless its part needs it, and it brings that part within its tolerance.
   proved require @needs(part, width, deepest)
-  proved require @protects(part, Dip.around(part.hertz, width, depth))
+  proved require @protects(part, dip_for(part, width, depth, @is_whole_hertz))
 
   // No dip is wider or deeper than its part needs, beside the dips that there are so far.
   proved require @is_narrowest(part, width, deepest) and @is_shallowest(part, width, depth)
@@ -328,10 +352,10 @@ fn Proposal.add(edit self, part: Part, width: Width, depth: Depth, deepest: Dept
 
 // This is the only place where a dip is cut, and it lists the dip as it does so.
 fn Proposal.cut(edit self, part: Part, width: Width, depth: Depth) {
-  claim identical(@dipped, old @dipped_by(Dip.around(part.hertz, width, depth)))
+  claim identical(@dipped, old @dipped_by(dip_for(part, width, depth, @is_whole_hertz)))
   claim @extends(old self, part, width, depth)
 
-  dip = Dip.around(part.hertz, width, depth)
+  dip = dip_for(part, width, depth, @is_whole_hertz)
   dipped = @dipped_by(dip)
   lost = motion.integral(@dipped, 0) - motion.integral(dipped, 0)
   @departures.push(Departure { part, width, dip, removed: lost / motion.integral(@original, 0) })

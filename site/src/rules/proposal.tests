@@ -56,6 +56,20 @@ test "a part near the lowest or the highest frequency gets a dip as any other do
   expect is_close(cut, F64(departure.dip.depth))
 }
 
+test "in whole hertz, a width that would lose a shoulder is passed over, unless it's an octave" {
+  white = profile_of([(1, 0.04), (2000, 0.04)])
+  found = [10.0, 5.0].map(frequency => {
+    var part = part_at(segment.nearest_hertz(frequency), 10.0)
+    part.tolerates = part.response(white) * 0.8
+    expect propose(white, [part], 12).departures.map(it => it.width) == [:third]
+    proposal = propose(white, [part], 12, is_whole_hertz: true)
+    expect part.can_take(part.response(proposal.dipped))
+    proposal.departures.map(it => "{it.width.label}: {it.dip.from} to {it.dip.to}")
+  })
+
+  expect found == [["1/2 octave: 8.00 to 12.00"], ["1 octave: 3.00 to 7.00"]]
+}
+
 // A part inside the profile that tolerates a little less than it feels, so that it needs a dip.
 fn fragile_part(profile: Profile, id: Int, place: u8, quality: Quality) -> Part {
   part = part_at(along(profile, place), quality, id: id)
@@ -68,9 +82,10 @@ test "dips protect their parts, raise nothing, and go no deeper or wider than is
   places: [(u8, Quality); 3],
   deepest: Depth,
 ) {
+  is_whole_hertz = each(false, true)
   original = profile_from(points)
   parts = List.filled_by(3, i => fragile_part(original, i, places[i].0, places[i].1))
-  proposal = propose(original, parts, deepest)
+  proposal = propose(original, parts, deepest, is_whole_hertz: is_whole_hertz)
   for departure in proposal.departures {
     expect departure.part.can_take(departure.part.response(proposal.dipped))
   }
@@ -93,7 +108,7 @@ test "dips never add to a total, or to what any part feels" (
 ) {
   original = profile_from(points)
   parts = List.filled_by(3, i => fragile_part(original, i, drawn[i].0, drawn[i].1))
-  dipped = propose(original, parts, 40).dipped
+  dipped = propose(original, parts, 40, is_whole_hertz: each(false, true)).dipped
   for power in [0, 2, 4] {
     expect motion.integral(dipped, power) <= motion.integral(original, power) * (1.0 + 1e-12)
   }
@@ -208,15 +223,16 @@ test "a part that a drop brings within reach is helped" {
 
 // This follows README.md step by step, and shares only the cutting and the responses with the
 // search.
-fn modeled_dips(original: Profile, parts: [Part]) -> List<Dip> {
+fn modeled_dips(original: Profile, parts: [Part], is_whole_hertz: Bool) -> List<Dip> {
   in_turn = parts.sorted_by(it => ((it.tolerates else 1e9) / it.response(original)).ordered_bits())
   var dips = List<Dip>()
   for part in in_turn {
-    if modeled_dip(original, dips, part) is some(dip) { dips.push(dip) }
+    if modeled_dip(original, dips, part, is_whole_hertz) is some(dip) { dips.push(dip) }
   }
 
   loop {
-    if in_turn.filter_map(part => modeled_dip(original, dips, part)).first() is some(dip) {
+    if in_turn.filter_map(part => modeled_dip(original, dips, part, is_whole_hertz)).first()
+        is some(dip) {
       dips.push(dip)
       continue
     }
@@ -228,10 +244,11 @@ fn modeled_dips(original: Profile, parts: [Part]) -> List<Dip> {
   }
 }
 
-fn modeled_dip(original: Profile, dips: [Dip], part: Part) -> Dip? {
+fn modeled_dip(original: Profile, dips: [Dip], part: Part, is_whole_hertz: Bool) -> Dip? {
   if is_safe_with(original, dips, part) { return none }
   for width in Width.all {
     var dip = Dip.around(part.hertz, width, 12)
+    if is_whole_hertz { dip = modeled_rounding(dip) else continue }
     if not is_allowed(dip, width, part, original) { continue }
     if not is_safe_with(original, dips + [dip], part) { continue }
     while dip.depth > 0.1
@@ -243,6 +260,15 @@ fn modeled_dip(original: Profile, dips: [Dip], part: Part) -> Dip? {
   }
 
   none
+}
+
+// It's none if a shoulder would be lost. No standard starts low enough for an octave to lose one.
+fn modeled_rounding(dip: Dip) -> Dip? {
+  corners = [dip.from, dip.floor_from, dip.floor_to, dip.to]
+  [from, floor_from, floor_to, to] =
+    corners.map(it => segment.nearest_hertz((F64(it) + 0.5).floor())) else panic("there are four")
+  if from == floor_from or floor_to == to { return none }
+  Dip { from, floor_from, floor_to, to, depth: dip.depth }
 }
 
 fn is_safe_with(original: Profile, dips: [Dip], part: Part) -> Bool {
@@ -258,8 +284,9 @@ test "the dips, their order and the power that's lost are those of a plain model
   // No two parts are equally far over, so the last bit can't decide their order.
   parts = crowded_parts(original, drawn)
     .map(it => Part { ..it, tolerates: it.tolerates.map(most => most * (1.0 + F64(it.id) / 1e4)) })
-  dips = modeled_dips(original, parts)
-  departures = propose(original, parts, 12).departures
+  is_whole_hertz = each(false, true)
+  dips = modeled_dips(original, parts, is_whole_hertz)
+  departures = propose(original, parts, 12, is_whole_hertz: is_whole_hertz).departures
   expect departures.map(it => it.dip) == dips
   kept = motion.integral(with_just(original, dips), 0) / motion.integral(original, 0)
   expect is_close(kept + departures.sum(it => it.removed), 1.0)
