@@ -42,7 +42,7 @@ test "following the advice on a drawn profile passes, with dips on or off" (
   sketch: Sketch,
   share_used: u8,
 ) {
-  start = sketch.setup()
+  start = Setup { ..sketch.setup(), uses_whole_hertz: each(false, true) }
   gain = match Plan(start).advice {
     :spare(_, spare) => F64(spare)
     :lower(cut) => -F64(cut)

@@ -15,6 +15,7 @@ pub type Campaign {
   pub readonly device: Kilograms,
   pub readonly sigma: Sigma,
   pub readonly deepest_dip: Depth,
+  pub readonly uses_whole_hertz: Bool = false,
   pub readonly axes: List<Axis>,
 }
   claim 1 <= @axes.size <= most_axes
@@ -36,7 +37,7 @@ pub fn Campaign.of(only: Setup) -> Campaign {
   claim result.axes.size == 1 and identical(result.setup(0), only)
   claim result.title == untitled and result.axes[0].name == "Z" and result.axes[0].minutes is none
 
-  Setup { profile, shaker, load, parts, sigma, deepest_dip, uses_dips } = only
+  Setup { profile, shaker, load, parts, sigma, deepest_dip, uses_dips, uses_whole_hertz } = only
   Load { device, fixture, slip_table } = load
   first = Axis {
     id: 1,
@@ -49,7 +50,7 @@ pub fn Campaign.of(only: Setup) -> Campaign {
     uses_dips,
   }
 
-  Campaign { title: untitled, shaker, device, sigma, deepest_dip, axes: [first] }
+  Campaign { title: untitled, shaker, device, sigma, deepest_dip, uses_whole_hertz, axes: [first] }
 }
 
 // An axis as a test by itself. It has nothing from the others, so they can't affect its plan.
@@ -65,6 +66,7 @@ pub fn Campaign.setup(self, index: Size) -> Setup {
     sigma: @sigma,
     deepest_dip: @deepest_dip,
     uses_dips,
+    uses_whole_hertz: @uses_whole_hertz,
   }
 }
 
@@ -83,9 +85,10 @@ pub fn Campaign.set_setup(edit self, index: Size, next: Setup) {
     }
   }
 
-  Setup { profile, shaker, load, parts, sigma, deepest_dip, uses_dips } = next
+  Setup { profile, shaker, load, parts, sigma, deepest_dip, uses_dips, uses_whole_hertz } = next
   Load { device, fixture, slip_table } = load
   (@shaker, @device, @sigma, @deepest_dip) = (shaker, device, sigma, deepest_dip)
+  @uses_whole_hertz = uses_whole_hertz
   @axes[index] = Axis { ..@axes[index], profile, fixture, slip_table, parts, uses_dips }
 }
 

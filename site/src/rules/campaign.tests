@@ -1,4 +1,4 @@
-import ./helpers { Sketch }
+import ./helpers { Sketch, campaign_from }
 import ./presets
 
 test "any setup that was saved before there were axes is read as the one axis, Z" (sketch: Sketch) {
@@ -34,4 +34,17 @@ test "a saved test whose axes break a rule can't be read" {
   expect json.try_decode<Campaign>(saved) == campaign
   (sound, broken) = each((`"X"`, `"z"`), (`"X"`, `""`), (`"id":2,"name":"X"`, `"id":1,"name":"X"`))
   expect json.try_decode<Campaign>(saved.replace(sound, broken)) is none
+}
+
+test "whole hertz is shared by every axis, is saved, and changes no other entry" (
+  sketches: [Sketch; 3],
+) {
+  (before, shown) = (campaign_from(sketches), each(0..3))
+  var after = copy before
+  after.set_setup(shown, Setup { ..before.setup(shown), uses_whole_hertz: true })
+  for index in 0..3 {
+    expect after.setup(index) == Setup { ..before.setup(index), uses_whole_hertz: true }
+  }
+
+  expect json.decode_saved<Campaign>(json.encode(after)) == after
 }

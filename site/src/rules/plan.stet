@@ -4,12 +4,16 @@ import ./advice { Advice, advise }
 import ./part { Part }
 import ./profile { Profile }
 import ./proposal { Proposal, propose }
+import ./rounding { Obstacle }
 import ./setup { Setup }
 import ./shaker { Check, Demand, Limit, Verdict }
 import ./sheet { Sheet }
 
 pub type Plan {
   pub readonly setup: Setup,
+  // Why the profile isn't in whole hertz, though the setup asks for that.
+  pub readonly obstacle: Obstacle?,
+  // Its original is the setup's profile, rounded if that's asked for and can be done.
   pub readonly proposal: Proposal,
   pub readonly is_dipped: Bool,
   // The profile that's judged and exported.
@@ -22,20 +26,26 @@ pub type Plan {
   // The parts that are named after "Shaken too hard".
   pub readonly at_risk: List<Part>,
 }
-  claim identical(@proposal.original, @setup.profile)
+  claim (@obstacle is none) == (not @setup.uses_whole_hertz or rounding.has_room(@setup.profile))
+  claim @proposal.is_whole_hertz == (@setup.uses_whole_hertz and @obstacle is none)
+  claim if @proposal.is_whole_hertz {
+    rounding.is_rounded_from(@proposal.original, @setup.profile)
+  } else {
+    identical(@proposal.original, @setup.profile)
+  }
   claim every departure in @proposal.departures {
     @setup.parts.has(departure.part) and departure.dip.depth <= @setup.deepest_dip
   }
   claim every part in @setup.parts { @proposal.is_safe_or_past_help(part, @setup.deepest_dip) }
   claim @proposal.has_no_needless_dip(@setup.parts, @setup.deepest_dip)
   claim @is_dipped == (@setup.uses_dips and not @proposal.departures.is_empty())
-  claim identical(@tested, if @is_dipped { @proposal.dipped } else { @setup.profile })
+  claim identical(@tested, if @is_dipped { @proposal.dipped } else { @proposal.original })
   claim identical(@demand, @setup.shaker.demand(@tested, @setup.load, @setup.sigma))
   claim @verdict == @setup.shaker.judge(@demand)
   claim @setup.shaker.are_checks_of(@checks, @demand)
   claim identical(
     @original_demand,
-    @setup.shaker.exact_demand(@setup.profile, @setup.load, @setup.sigma),
+    @setup.shaker.exact_demand(@proposal.original, @setup.load, @setup.sigma),
   )
   claim @advice == advise(@setup.shaker, @original_demand, @verdict)
   claim every part in @at_risk { @setup.parts.has(part) and is_over(part, @tested) }
@@ -44,15 +54,18 @@ pub type Plan {
 pub fn Plan.new(setup: Setup) -> Plan {
   claim identical(result.setup, setup)
 
-  proposal = propose(setup.profile, setup.parts, setup.deepest_dip)
+  (original, obstacle) = original_of(setup)
+  is_whole_hertz = setup.uses_whole_hertz and obstacle is none
+  proposal = propose(original, setup.parts, setup.deepest_dip, is_whole_hertz: is_whole_hertz)
   is_dipped = setup.uses_dips and not proposal.departures.is_empty()
   tested = if is_dipped { proposal.dipped } else { proposal.original }
   demand = setup.shaker.demand(tested, setup.load, setup.sigma)
   checks = setup.shaker.checks(demand)
   verdict = setup.shaker.judge(demand)
-  original_demand = setup.shaker.exact_demand(setup.profile, setup.load, setup.sigma)
+  original_demand = setup.shaker.exact_demand(proposal.original, setup.load, setup.sigma)
   Plan {
     setup,
+    obstacle,
     proposal,
     is_dipped,
     tested,
@@ -63,6 +76,13 @@ pub fn Plan.new(setup: Setup) -> Plan {
     advice: advise(setup.shaker, original_demand, verdict),
     at_risk: overloaded(setup.parts, tested),
   }
+}
+
+// Rounding comes before all else, since the rounded profile is the one that the shaker will run.
+fn original_of(setup: Setup) -> (Profile, Obstacle?) {
+  if not setup.uses_whole_hertz { return (setup.profile, none) }
+  rounded = rounding.of(setup.profile) catch obstacle { return (setup.profile, obstacle) }
+  (rounded, none)
 }
 
 // The limits that are named after "Past the limit".
@@ -111,8 +131,8 @@ fn overloaded(parts: [Part], profile: Profile) -> List<Part> {
 pub fn Plan.sheet(self) -> Sheet {
   claim result.tabulates(@tested)
 
-  // Nobody is handed a changed profile that doesn't say so.
-  claim identical(@tested, @setup.profile) or result.headings.has("Departure (dB)")
+  // Nobody is handed a changed profile that doesn't say so, but for the rounding that they chose.
+  claim @setup.is_run_as(@tested) or result.headings.has("Departure (dB)")
 
   if @is_dipped { sheet.with_dips(@proposal) } else { sheet.of_profile(@tested) }
 }

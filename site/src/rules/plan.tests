@@ -1,4 +1,4 @@
-import ./helpers { Sketch, along, is_close, part_at, played_from, profile_from }
+import ./helpers { Sketch, along, is_close, part_at, played_from, profile_from, profile_of }
 import ./pasted
 import ./presets
 import ./segment { Point, power_ratio }
@@ -15,6 +15,44 @@ test "the dips are judged and exported only while they're in use" {
   expect dipped.broken().is_empty() and dipped.verdict == :passed
 }
 
+fn in_whole_hertz(profile: Profile) -> Setup {
+  Setup { ..presets.first_visit(), profile, uses_whole_hertz: true }
+}
+
+test "a profile that rounding takes past a limit doesn't pass" {
+  var setup = in_whole_hertz(profile_of([(20.49, 0.01), (1999.5, 0.01)]))
+  setup.shaker = Shaker { acceleration: 4.449, lowest: 20.25, highest: 1999.75 }
+  expect Plan(Setup { ..setup, uses_whole_hertz: false }).verdict == :passed
+  expect Plan(setup).broken() == [:acceleration, :lowest, :highest]
+}
+
+test "the advice is for the rounded profile" {
+  var setup = in_whole_hertz(profile_of([(1.49, 0.01), (100, 0.01)]))
+
+  // It travels 47 mm from 1.49 Hz, and 86 mm from 1 Hz.
+  setup.shaker = Shaker { travel: 60.0 }
+  expect Plan(Setup { ..setup, uses_whole_hertz: false }).advice is :spare(_, _)
+  :lower(cut) = Plan(setup).advice else panic("it's past the limit")
+  setup.profile = setup.profile.scaled(power_ratio(-F64(cut))) else panic("it's in range")
+  expect Plan(setup).verdict == :passed
+}
+
+test "a dip that rounding would spoil is made deep enough again" {
+  var setup = Setup { ..presets.first_visit(), parts: [part_at(40, 10.0, 2.0)], uses_dips: true }
+  exact = Plan(setup).proposal
+  spoiled = exact.departures[0].dip.in_whole_hertz().cut(setup.profile, setup.profile, [])
+  expect setup.parts[0].response(spoiled) > 2.0
+  setup.uses_whole_hertz = true
+  plan = Plan(setup)
+  expect plan.is_dipped and setup.parts[0].response(played_from(plan.sheet().text(','))) <= 2.0
+}
+
+test "a profile that can't be rounded is judged as it was entered" {
+  setup = in_whole_hertz(profile_of([(20, 0.01), (100, 0.01), (100.01, 0.04), (2000, 0.04)]))
+  expect Plan(setup).obstacle == Obstacle.tie(100, 100.01)
+  expect Plan(setup).checks == Plan(Setup { ..setup, uses_whole_hertz: false }).checks
+}
+
 test "a meter shows the share of its limit, and the lowest frequency's is the other way up" {
   shaker = Shaker { payload: 8.4, lowest: 25.0, highest: 1600.0 }
   plan = Plan(Setup { ..presets.first_visit(), shaker })
@@ -27,7 +65,7 @@ test "the file asks no more of the shaker or of a part than the profile that was
   gain: u8,
 ) {
   // Scaling gives the levels more digits than the file has.
-  var setup = sketch.setup()
+  var setup = Setup { ..sketch.setup(), uses_whole_hertz: each(false, true) }
   setup.profile = setup.profile.scaled(power_ratio(F64(gain) / 256.0)) else panic("it's in range")
   plan = Plan(setup)
   file = played_from(plan.sheet().text(','))

@@ -4,6 +4,7 @@ import ./digits
 import ./dip { Depth }
 import ./part { Part }
 import ./profile { Profile }
+import ./rounding
 import ./segment { nearest_hertz }
 import ./shaker { Load, Shaker, Sigma }
 
@@ -16,10 +17,16 @@ pub data Setup {
   sigma: Sigma = 3.0,
   deepest_dip: Depth = 12,
   uses_dips: Bool = false,
+  uses_whole_hertz: Bool = false,
 }
 
 // This is also what was saved before there were axes, and a Campaign is upgraded from it.
 pub Setup is Json
+
+// Whether `tested` is the profile that was entered, with no change but a rounding that's asked for.
+pub spec fn Setup.is_run_as(self, tested: Profile) -> Bool {
+  identical(tested, @profile) or (@uses_whole_hertz and rounding.is_rounded_from(tested, @profile))
+}
 
 pub fn Setup.free_part_id(self) -> Int {
   claim every part in @parts { part.id != result }
