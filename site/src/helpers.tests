@@ -119,3 +119,15 @@ pub fn with_axes(count: Int) -> BrowserTab {
 pub fn axis_names(tab: BrowserTab) -> List<Text> { tab.texts(css("[role=tab] .name")) }
 pub fn on_show(tab: BrowserTab) -> Text { tab.texts(css("[aria-selected=true] .name")).join(", ") }
 pub fn choose(tab: BrowserTab, axis: Str) { tab.click(css("[role=tab] .name", text: axis)) }
+
+pub fn import_rows(tab: BrowserTab, rows: Str) {
+  tab.click("Import")
+  tab.paste(css("textarea"), rows)
+  tab.click("Replace the profile")
+}
+
+pub fn switch_whole_hertz(tab: BrowserTab) {
+  tab.click("Export")
+  tab.click("Whole hertz")
+  tab.click("Close")
+}

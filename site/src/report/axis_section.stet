@@ -3,9 +3,9 @@ import markup
 import ../dips/listing
 import ../rules/digits { plain }
 import ../rules/plan { Plan }
+import ../rules/rounding
 import ../rules/setup { Setup }
 import ../rules/shaker { Check, Positive }
-import ../rules/sheet { Sheet }
 import ../shaker_panel { needed_text }
 import ../verdict
 import ./blocks { figure_cell, name_cell, words_cell }
@@ -27,7 +27,8 @@ pub fn of(name: Str, plan: Plan) -> Html {
     <h3>Proposed dips</h3>
     {dips(plan)}
     <h3>Breakpoints as exported</h3>
-    {breakpoints(plan.sheet())}
+    {blocks.paragraph(if plan.setup.uses_whole_hertz { rounding.notice } else { none })}
+    {breakpoints(plan)}
     </section>
     """
 }
@@ -81,7 +82,8 @@ fn result_cell(allowed: Positive?, is_met: Bool, if_met: Str, if_not: Str) -> Ht
   words_cell(if is_met { if_met } else { if_not }, is_bad: not is_met)
 }
 
-fn breakpoints(sheet: Sheet) -> Html {
+fn breakpoints(plan: Plan) -> Html {
+  sheet = plan.sheet() catch obstacle { return "<p class='failed'>{obstacle.sentence()}</p>" }
   rows = sheet.rows.map(cells => List.filled_by(cells.size, column => {
     if sheet.headings[column] == "Reason" {
       name_cell(cells[column])

@@ -1,6 +1,8 @@
 import html
 import test_tabs { open_tab }
-import ../helpers { choose, dipped_example, enter, exported_file, with_axes }
+import ../helpers {
+  choose, dipped_example, enter, exported_file, import_rows, switch_whole_hertz, with_axes,
+}
 import ../rules/helpers as rule_helpers { close_dips, crowded_dips }
 import ../rules/presets
 import ../rules/setup { Setup }
@@ -49,6 +51,23 @@ test "each axis has what its parts feel as tested, and the table that it exports
   expect z.has("Crystal | 620 Hz | 25 | 13.0 g rms | 13 g rms | Within tolerance")
   expect table_in(z) == dipped_example.map(it => Text(it)) and table_in(x).size == 1 + 4
   expect table_in(x) == exported_file(tab).lines().map(it => Text(it))
+}
+
+test "in whole hertz each table says so, and an axis that can't be rounded has none"
+    with test_tabs {
+  tab = with_axes(2)
+  import_rows(tab, "0.4,0.01\n100,0.01")
+  switch_whole_hertz(tab)
+  lines = lines_of(report_from(tab))
+  expect table_in(axis_in(lines, "Z"))[..3] == [
+    "Frequencies are rounded to whole hertz.",
+    "Frequency (Hz),Level (g^2/Hz),Slope (dB/oct)",
+    "20,0.01,",
+  ]
+  expect table_in(axis_in(lines, "X")) == [
+    "Frequencies are rounded to whole hertz.",
+    "There's no table in whole hertz, since 0.4 Hz would become 0 Hz.",
+  ]
 }
 
 fn table_in(lines: [Text]) -> List<Text> {

@@ -128,13 +128,23 @@ fn overloaded(parts: [Part], profile: Profile) -> List<Part> {
   parts.filter(part => not part.can_take(part.response(profile)))
 }
 
-pub fn Plan.sheet(self) -> Sheet {
-  claim result.tabulates(@tested)
+pub fn Plan.sheet(self) -> Sheet fails Obstacle {
+  claim fails == (@setup.uses_whole_hertz and not rounding.has_room(@setup.profile))
+  claim if succeeds { result.tabulates(@tested) }
+
+  // The older controller is never handed a fraction of a hertz.
+  claim if succeeds and @setup.uses_whole_hertz {
+    every point in @tested.points { rounding.is_whole(point.hertz) }
+  }
 
   // Nobody is handed a changed profile that doesn't say so, but for the rounding that they chose.
-  claim @setup.is_run_as(@tested) or result.headings.has("Departure (dB)")
+  claim if succeeds {
+    @setup.is_run_as(@tested) or result.headings.has("Departure (dB)")
+  }
 
-  if @is_dipped { sheet.with_dips(@proposal) } else { sheet.of_profile(@tested) }
+  if @obstacle is some(obstacle) { fail obstacle }
+  if @is_dipped { return sheet.with_dips(@proposal) }
+  sheet.of_profile(@tested, is_whole_hertz: @setup.uses_whole_hertz)
 }
 
 // The shaker is never passed for a breakpoint at a frequency that it can't play.

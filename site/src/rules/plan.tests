@@ -1,7 +1,10 @@
-import ./helpers { Sketch, along, is_close, part_at, played_from, profile_from, profile_of }
+import ./helpers {
+  Fragile, Sketch, along, fragile_parts, is_close, number, part_at, played_from, profile_from,
+  profile_of,
+}
 import ./pasted
 import ./presets
-import ./segment { Point, power_ratio }
+import ./segment { Point, nearest_hertz, power_ratio }
 import ./shaker { Shaker }
 
 test "the dips are judged and exported only while they're in use" {
@@ -47,9 +50,9 @@ test "a dip that rounding would spoil is made deep enough again" {
   expect plan.is_dipped and setup.parts[0].response(played_from(plan.sheet().text(','))) <= 2.0
 }
 
-test "a profile that can't be rounded is judged as it was entered" {
+test "a profile that can't be rounded has no table, and is judged as it was entered" {
   setup = in_whole_hertz(profile_of([(20, 0.01), (100, 0.01), (100.01, 0.04), (2000, 0.04)]))
-  expect Plan(setup).obstacle == Obstacle.tie(100, 100.01)
+  expect Plan(setup).sheet() fails Obstacle.tie(100, 100.01)
   expect Plan(setup).checks == Plan(Setup { ..setup, uses_whole_hertz: false }).checks
 }
 
@@ -104,4 +107,55 @@ test "whatever is exported, importing it gives the original's levels to six digi
   for point in again.profile.points {
     expect is_close(point.level, setup.profile.level_of(point.hertz), within: 1e-5)
   }
+}
+
+// Corners that are 0.01 to 41 Hz apart, from the lowest frequency up, so that they often meet.
+fn crowded_setup(corners: [(u16, u8)], drawn: [Fragile]) -> Setup {
+  var points = List<Point>(), hundredths = 9
+  for (step, height) in corners {
+    hundredths += 1 + Int(step) % 4100
+    hertz = nearest_hertz(F64(hundredths) / 100.0)
+    points.push(Point { hertz, level: 1e-3 * power_ratio(F64(height) / 13.0) })
+  }
+
+  profile = profile_from(points)
+  Setup {
+    ..in_whole_hertz(profile),
+    parts: fragile_parts(profile, drawn),
+    uses_dips: each(false, true),
+  }
+}
+
+test "a table in whole hertz keeps its levels, slopes and protection, unless corners meet" (
+  corners: [(u16, u8); 4],
+  drawn: [Fragile; 2],
+) {
+  setup = crowded_setup(corners, drawn)
+  plan = Plan(setup)
+  wanted = setup.profile.points.map(it => "{(it.hertz.units + 50) / 100}")
+  table = plan.sheet() catch _ {
+    expect wanted.has("0") or Set.of(wanted).size < wanted.size
+    return
+  }
+
+  expect table.rows.all(row => row[0].parse_digits(10) is not none)
+  if not plan.is_dipped { expect table.rows.map(row => row[0]) == wanted }
+  for index, point in setup.profile.points {
+    row = table.rows.first_where(it => it[0] == wanted[index]) else panic("a breakpoint is lost")
+    expect is_close(number(row[if plan.is_dipped { 3 } else { 1 }]), point.level, within: 1e-5)
+    expect row[1] == row[if plan.is_dipped { 3 } else { 1 }] or row[5] != ""
+  }
+
+  for index in 1..table.rows.size {
+    (from, to) = (table.rows[index - 1], table.rows[index])
+    rise = 10.0 * (number(to[1]) / number(from[1])).log10()
+    expect number(to[2]).is_near(rise / (number(to[0]) / number(from[0])).log2(), 0.005001)
+  }
+
+  if not plan.is_dipped { return }
+  file = played_from(table.text(','))
+  expect table.rows.all(row => number(row[1]) <= number(row[3]))
+  expect plan.proposal.departures.all(it => it.part.can_take(it.part.response(file)))
+  expect pasted.read(table.text(',')).profile.points.map(it => it.level)
+    == table.rows.map(row => number(row[3]))
 }

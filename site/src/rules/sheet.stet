@@ -3,7 +3,7 @@ import csv
 import ./digits
 import ./profile { Profile }
 import ./proposal { Proposal }
-import ./segment { Point, decibels }
+import ./segment { Point, Segment, decibels, nearest_level }
 
 // Six digits are far finer than a controller can hold a level. They're rounded down, so that the
 // table of a profile that's exactly at a limit isn't past it.
@@ -22,16 +22,32 @@ pub spec fn Sheet.tabulates(self, profile: Profile) -> Bool {
 }
 
 // The headings are ASCII, since not every controller reads anything else.
-pub fn of_profile(profile: Profile) -> Sheet {
+pub fn of_profile(profile: Profile, is_whole_hertz: Bool = false) -> Sheet {
   claim result.tabulates(profile)
 
   rows: List<List<Text>> = List.filled_by(profile.points.size, index => {
     point = profile.points[index]
-    slope = if index == 0 { "" } else { decibel_text(profile.segment(index - 1).slope()) }
+    slope = if index == 0 { "" } else { slope_text(profile.segment(index - 1), is_whole_hertz) }
     [digits.plain(F64(point.hertz)), digits.plain(listed_level(point.level)), slope]
   })
 
   Sheet { headings: ["Frequency (Hz)", "Level (g^2/Hz)", "Slope (dB/oct)"], rows }
+}
+
+// In whole hertz it's the slope between the rows as they're written. On a narrow segment, even the
+// digits that a level loses can show in it.
+fn slope_text(line: Segment, is_whole_hertz: Bool) -> Text {
+  written = if is_whole_hertz {
+    Segment { from: listed(line.from), to: listed(line.to) }
+  } else {
+    line
+  }
+
+  decibel_text(written.slope())
+}
+
+fn listed(point: Point) -> Point {
+  Point { ..point, level: nearest_level(listed_level(point.level)) }
 }
 
 // The departures go in the table itself, so that it can't be passed on without them.
@@ -39,7 +55,7 @@ pub fn with_dips(proposal: Proposal) -> Sheet {
   claim result.tabulates(proposal.dipped)
   claim result.headings.has("Departure (dB)")
 
-  var sheet = of_profile(proposal.dipped)
+  var sheet = of_profile(proposal.dipped, is_whole_hertz: proposal.is_whole_hertz)
   sheet.headings.extend(["Original (g^2/Hz)", "Departure (dB)", "Reason"])
   for index, point in proposal.dipped.points {
     sheet.rows[index].append(departure_cells(point, proposal))

@@ -6,6 +6,7 @@ import widgets/dialog
 import widgets/toasts
 import ../bench
 import ../dips/protection { Protection }
+import ../rules/rounding
 import ../rules/sheet { Sheet }
 import ../verdict { Verdict }
 
@@ -13,7 +14,7 @@ data Row { index: Size }
 pub Row is fields.Fields
 
 pub view ExportDialog(on.close) {
-  live exported = bench.plan.sheet()
+  live exported: Sheet? = bench.plan.sheet() catch _ { none }
   live axis: Text? = if bench.has_several_axes {
     bench.campaign.axes[bench.shown_index].name
   } else {
@@ -26,32 +27,61 @@ pub view ExportDialog(on.close) {
   action copy_table() {
     skip if running
 
+    table = @exported else return
+
     // Spreadsheets take cells that have tabs between them.
-    if await Clipboard.write(@exported.text('\t')) {
+    if await Clipboard.write(table.text('\t')) {
       toasts.show("The table was copied.", kind: :success)
     } else {
       toasts.show("This browser wouldn't copy it, so download it instead.", kind: :error)
     }
   }
 
+  fn download_table() {
+    table = @exported else return
+    Files.download(Files.from_bytes(@file_name, "text/csv", table.text(',')))
+  }
+
   <dialog.Dialog class="export" aria-label={@heading} on.close={on.close()}>
     <div class="stack">
       <h2 class="heading">{@heading}</h2>
       <div class="columns"><Verdict/><Protection/></div>
-      <p class="contents">{contents(bench.proposal.departures.size, bench.is_dipped)}</p>
-      <Preview exported={@exported}/>
+      <WholeHertz/>
+      if @exported is some(exported) {
+        <p class="contents">{contents(bench.proposal.departures.size, bench.is_dipped)}</p>
+        <Preview exported={exported}/>
+      }
+      if bench.plan.obstacle is some(obstacle) {
+        <p class="obstacle danger" role="alert">
+          "{obstacle.sentence()} Move or remove a breakpoint, or switch off whole hertz."
+        </p>
+      }
       <footer class="dialog-buttons">
         <button class="ghost" on.click={on.close()}>"Close"</button>
-        <button on.click={copy_table()}><Icon name={icons.clipboard_copy}/>"Copy"</button>
-        <button
-          class="primary"
-          on.click={Files.download(Files.from_bytes(@file_name, "text/csv", @exported.text(',')))}
-        >
+        <button disabled={@exported is none} on.click={copy_table()}>
+          <Icon name={icons.clipboard_copy}/>"Copy"
+        </button>
+        <button class="primary" disabled={@exported is none} on.click={download_table()}>
           <Icon name={icons.download}/>"Download CSV"
         </button>
       </footer>
     </div>
   </dialog.Dialog>
+}
+
+view WholeHertz() {
+  <div class="whole-hertz">
+    <label>
+      <input
+        type="checkbox"
+        role="switch"
+        checked={bench.setup.uses_whole_hertz}
+        on.change={bench.change(setup => setup.uses_whole_hertz = checked)}
+      />
+      "Whole hertz"
+    </label>
+    if bench.setup.uses_whole_hertz { <p>{rounding.notice}</p> }
+  </div>
 }
 
 // What some systems don't allow in a file's name.

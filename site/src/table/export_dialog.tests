@@ -1,5 +1,5 @@
 import test_tabs { css, open_tab }
-import ../helpers { choose, dipped_example, enter, exported_file, verdict, with_axes }
+import ../helpers { choose, dipped_example, enter, exported_file, import_rows, verdict, with_axes }
 
 with test_tabs
 
@@ -59,4 +59,43 @@ test "an import replaces the profile of just the axis on show" {
   expect tab.value("Frequency 1") == "10"
   choose(tab, "Z")
   expect tab.value("Frequency 1") == "20"
+}
+
+test "the switch rounds the preview, the file and the copied table, and the dialog says so" {
+  tab = open_tab("/")
+  import_rows(tab, "20.49,0.01\n80.5,0.04\n350.51,0.04\n1999.5,0.007")
+  tab.click("Export")
+  expect not tab.is_checked("Whole hertz") and not tab.screen().contains("rounded")
+  tab.click("Whole hertz")
+  expect tab.is_visible("Frequencies are rounded to whole hertz.")
+  tab.click("Download CSV")
+  [file] = tab.downloads() else panic("there's one file")
+  expect file.name == "profile.csv"
+  expect file.text().lines() == [
+    "Frequency (Hz),Level (g^2/Hz),Slope (dB/oct)",
+    "20,0.01,",
+    "81,0.04,2.98",
+    "351,0.04,0.00",
+    "2000,0.007,-3.02",
+  ]
+  expect tab.texts(css(".export tbody tr"))
+    == ["20 0.01", "81 0.04 2.98", "351 0.04 0.00", "2000 0.007 -3.02"]
+  tab.click("Copy")
+  expect tab.copied() == file.text().replace(",", "\t")
+}
+
+test "there's nothing to export while two breakpoints round to one frequency, and it says why" {
+  tab = open_tab("/")
+  import_rows(tab, "20,0.01\n99.6,0.01\n100.4,0.04\n2000,0.04")
+  tab.click("Export")
+  tab.click("Whole hertz")
+  expect tab.texts(css(".export .obstacle")) == [
+    "There's no table in whole hertz, since 99.6 and 100.4 Hz would both become 100 Hz. "
+      + "Move or remove a breakpoint, or switch off whole hertz.",
+  ]
+  expect tab.is_disabled("Copy") and tab.is_disabled("Download CSV")
+  expect tab.count(css(".export table")) == 0
+  tab.click("Close")
+  enter(tab, "Frequency 3", "100.5")
+  expect exported_file(tab).lines()[2..4] == ["100,0.01,0.00", "101,0.04,419.40"]
 }
