@@ -1,6 +1,7 @@
 import test_tabs { css, open_tab }
 import ./helpers {
-  axis_names, corners, demands, dipped_example, enter, exported_file, saved_before_axes, verdict,
+  axis_names, choose, corners, demands, dipped_example, enter, exported_file, saved_before_axes,
+  verdict,
 }
 
 test "the first visit draws the example's profile" with test_tabs {
@@ -58,6 +59,41 @@ test "a setup that was saved before there were axes opens as it was" with test_t
   expect verdict(tab)[1] == "All 7 limits are met. It fits only with the dips."
   expect exported_file(tab).lines() == dipped_example
   expect tab.downloads()[0].name == "profile-with-dips.csv"
+}
+
+// Z has its dip on. X and Y run from 10.4 to 499.6 Hz, and Y has a duration and a slip table.
+const saved_before_whole_hertz =
+  `{"stet_version":2,"title":"Untitled test","shaker":{"force":450,"acceleration":30,`
+    + `"velocity":1,"travel":19,"payload":12,"lowest":5,"highest":5000,"armature":0.8},`
+    + `"device":2.4,"sigma":3,"deepest_dip":12.0,"axes":[{"id":1,"name":"Z",`
+    + `"profile":{"points":[{"hertz":20.00,"level":0.01},{"hertz":80.00,"level":0.04},`
+    + `{"hertz":350.00,"level":0.04},{"hertz":2000.00,"level":0.007}]},"fixture":1.8,`
+    + `"slip_table":0,"parts":[{"id":1,"name":"Circuit board","hertz":140.00,"quality":10,`
+    + `"tolerates":12},{"id":2,"name":"Crystal","hertz":620.00,"quality":25,"tolerates":13}],`
+    + `"uses_dips":true},{"id":2,"name":"X","profile":{"points":[{"hertz":10.40,"level":0.015},`
+    + `{"hertz":40.50,"level":0.015},{"hertz":499.60,"level":0.00015}]},"fixture":1.8,`
+    + `"slip_table":0,"parts":[{"id":1,"name":"Circuit board","hertz":140.00,"quality":10,`
+    + `"tolerates":12},{"id":2,"name":"Crystal","hertz":620.00,"quality":25,"tolerates":13}],`
+    + `"uses_dips":false},{"id":3,"name":"Y","minutes":60,"profile":{"points":[{"hertz":10.40,`
+    + `"level":0.015},{"hertz":40.50,"level":0.015},{"hertz":499.60,"level":0.00015}]},`
+    + `"fixture":1.8,"slip_table":9,"parts":[{"id":1,"name":"Circuit board","hertz":140.00,`
+    + `"quality":10,"tolerates":12},{"id":2,"name":"Crystal","hertz":620.00,"quality":25,`
+    + `"tolerates":13}],"uses_dips":false}]}`
+
+test "three axes that were saved before whole hertz open as they were, with it off" with test_tabs {
+  tab = open_tab("/")
+  tab.store(:local, "setup", saved_before_whole_hertz)
+  tab.reload()
+  expect axis_names(tab) == ["Z", "X", "Y"]
+  expect tab.texts(css(".overview tbody tr")) == [
+    "Z Not given 5.87 g rms The shaker can run it, with dips None 1",
+    "X Not given 1.04 g rms The shaker can run it None 0",
+    "Y 60 minutes 1.04 g rms The shaker can run it None 0",
+  ]
+  expect exported_file(tab).lines() == dipped_example and not tab.is_checked("Whole hertz")
+  tab.click("Close")
+  choose(tab, "Y")
+  expect tab.value("Slip table mass") == "9" and demands(tab)[5..] == ["10.4 Hz", "499.6 Hz"]
 }
 
 test "the page survives whatever is pressed" with test_tabs {

@@ -30,8 +30,9 @@ fn leading_number(text: Str) -> F64 {
 
 test "the demands, the meters and the verdict are all those of the file that's exported" (
   sketch: Sketch,
+  uses_whole_hertz: Bool,
 ) {
-  entered = sketch.setup()
+  entered = Setup { ..sketch.setup(), uses_whole_hertz }
   tab = open_tab("/")
   show(tab, entered)
   (shown, meters) = (demands(tab), tab.texts(css(".shaker .percent")))

@@ -7,7 +7,7 @@ import ../rules/helpers as rule_helpers { close_dips, crowded_dips }
 import ../rules/presets
 import ../rules/setup { Setup }
 import ../rules/shaker { Shaker }
-import ./helpers as report_helpers { axis_in, between, lines_of, report_from }
+import ./helpers as report_helpers { axis_in, between, lines_of, report_from, table_in }
 
 test "each axis has its own masses, demands and verdict" with test_tabs {
   tab = with_axes(2)
@@ -68,10 +68,6 @@ test "in whole hertz each table says so, and an axis that can't be rounded has n
     "Frequencies are rounded to whole hertz.",
     "There's no table in whole hertz, since 0.4 Hz would become 0 Hz.",
   ]
-}
-
-fn table_in(lines: [Text]) -> List<Text> {
-  between(lines, "Breakpoints as exported", []).map(line => line.replace(" | ", ","))
 }
 
 fn section_for(entered: Setup) -> Text { "<body>{of("Z", Plan(entered)).text()}" }

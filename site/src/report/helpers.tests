@@ -35,6 +35,11 @@ pub fn axis_in(lines: [Text], name: Str) -> List<Text> {
   between(lines, "Axis: {name}", ["Axis: ", "Departures for", "No departures"])
 }
 
+// An axis's exported table, as the lines of a CSV file.
+pub fn table_in(lines: [Text]) -> List<Text> {
+  between(lines, "Breakpoints as exported", []).map(line => line.replace(" | ", ","))
+}
+
 pub fn dips_in(lines: [Text]) -> List<Text> {
   lines.filter(line => line.ends_with("| In use") or line.ends_with("| Not in use"))
 }
