@@ -1,8 +1,9 @@
 // What a pointer on the chart is aiming at, and where a drag or an arrow key takes a corner.
 import ../rules/digits
 import ../rules/part { Part }
+import ../rules/plan { Plan }
+import ../rules/rounding
 import ../rules/segment { Hertz, Point, nearest_hertz, nearest_level, power_ratio }
-import ../rules/setup { Setup }
 import ./scale { Frame, Scale }
 
 // How near a drag has to come to a round number to stick to it, in pixels.
@@ -24,7 +25,8 @@ pub fn handle_of(part: Part, frame: Frame) -> Spot {
 }
 
 // A corner that's within `reach` wins over the line that runs through it.
-pub fn target_at(spot: Spot, setup: Setup, frame: Frame, reach: F64) -> Target? {
+pub fn target_at(spot: Spot, plan: Plan, frame: Frame, reach: F64) -> Target? {
+  Plan { setup, proposal, .. } = plan
   corners = setup.profile.points.map(point => spot_of(point, frame))
   handles = corners + setup.parts.map(part => handle_of(part, frame))
   nearest = try index_of_nearest(handles, spot)
@@ -36,12 +38,25 @@ pub fn target_at(spot: Spot, setup: Setup, frame: Frame, reach: F64) -> Target? 
     }
   }
 
-  feet = List.filled_by(corners.size - 1, i => foot(spot, corners[i], corners[i + 1]))
+  // In whole hertz, the line that's drawn can miss the corners that were entered.
+  bends = if proposal.is_whole_hertz {
+    proposal.original.points.map(it => spot_of(it, frame))
+  } else {
+    corners
+  }
+
+  feet = List.filled_by(bends.size - 1, i => foot(spot, bends[i], bends[i + 1]))
   on_line = feet[try index_of_nearest(feet, spot)]
   if on_line.distance(spot) > reach * 0.7 { return none }
 
   // On a steep segment, the frequency can round to that of a corner, or to one past the end.
   hertz = nearest_hertz(snapped(frame.x, on_line.x, []))
+  if proposal.is_whole_hertz {
+    return :line(
+      try setup.profile.segments().filter_map(it => rounding.place_on(it, hertz)).first()
+    )
+  }
+
   has_room = setup.profile.segments().any(line => line.from.hertz < hertz < line.to.hertz)
   if has_room { :line(hertz) } else { none }
 }

@@ -14,7 +14,8 @@ svg { display: block; overflow: visible; width: 100%; font-size: 12px; user-sele
 .grabbing { cursor: grabbing; }
 
 .area { fill: var(--trace); fill-opacity: 0.13; }
-.hint { max-width: none; margin: 0.4rem 1rem 0; font-size: 0.85rem; color: var(--muted-foreground); }
+.hint, .rounding { max-width: none; margin: 0.4rem 1rem 0; font-size: 0.85rem; }
+.hint { color: var(--muted-foreground); }
 
 @media print {
   .chart { color-scheme: light; }

@@ -2,9 +2,9 @@
 import browser
 import page
 import ../bench
-import ../rules/part { Part }
 import ../rules/proposal { Proposal }
 import ../rules/segment { Point, nearest_level }
+import ../rules/setup { Setup }
 import ./aim { Spot, Target }
 import ./corners { Corners, NewCorner }
 import ./dips { ProfileLines }
@@ -27,7 +27,7 @@ var mouse: Spot? = none
 var shows_responses = true
 
 live frame =
-  drag.current?.frame else fitted_frame(bench.proposal, bench.setup.parts, @shows_responses, @width)
+  drag.current?.frame else fitted_frame(bench.proposal, bench.setup, @shows_responses, @width)
 
 live aimed_at: Target? = if drag.current is some(held) {
   match held.grip {
@@ -41,18 +41,20 @@ live aimed_at: Target? = if drag.current is some(held) {
 }
 
 // The axes make room for the floor of each dip, and for each peak that stands above the profile.
-fn fitted_frame(proposal: Proposal, parts: [Part], has_peaks: Bool, chart_width: F64) -> Frame {
-  profile = proposal.original
+fn fitted_frame(proposal: Proposal, setup: Setup, has_peaks: Bool, chart_width: F64) -> Frame {
+  (profile, parts) = (proposal.original, setup.parts)
   var levels = proposal.dipped.points.map(point => F64(point.level))
   if has_peaks {
     levels.extend(parts.map(part => max(part.peak_level(profile), levels[0])))
   }
 
-  Frame.fitting(profile, parts.map(part => F64(part.hertz)), levels, chart_width)
+  // The corners that were entered can be past the ends of a rounded profile.
+  handles = parts.map(part => part.hertz) + [setup.profile.start(), setup.profile.end()]
+  Frame.fitting(profile, handles.map(it => F64(it)), levels, chart_width)
 }
 
 fn target_at(spot: Spot, is_finger: Bool = false) -> Target? {
-  aim.target_at(spot, bench.setup, @frame, if is_finger { 24.0 } else { 14.0 })
+  aim.target_at(spot, bench.plan, @frame, if is_finger { 24.0 } else { 14.0 })
 }
 
 fn spot_of(event: PointerEvent) -> Spot {
@@ -127,5 +129,14 @@ pub view Chart() {
       "Drag a corner or a part's diamond, or press on the line to add a corner."
       <span class="wide-only">" Arrows nudge, Delete removes."</span>
     </p>
+    if bench.plan.obstacle is some(obstacle) {
+      <p class="rounding danger">
+        "{obstacle.sentence()} The profile is judged as you entered it."
+      </p>
+    } else if bench.setup.uses_whole_hertz {
+      <p class="rounding">
+        "Whole hertz is on in Export, so the rounded profile is drawn and judged."
+      </p>
+    }
   </section>
 }

@@ -1,7 +1,7 @@
 import test_tabs { BrowserTab, css, open_tab }
 import ../helpers {
-  aim_at, corners, demands, drag, drawn_level, drawn_points, enter, locate, number_in, plot,
-  responses, show, verdict,
+  aim_at, corners, demands, drag, drawn_level, drawn_points, enter, import_rows, locate, number_in,
+  plot, responses, show, switch_whole_hertz, verdict,
 }
 import ../rules/presets
 
@@ -47,6 +47,34 @@ test "a press on the line adds a breakpoint, and the totals stay" {
   drag(tab, (40.0, 0.021), (40.0, 0.021))
   expect corners(tab)[1] == "40 Hz, 0.02 g²/Hz" and corners(tab).size == 5
   expect demands(tab) == before
+}
+
+test "in whole hertz, a press on the line adds a breakpoint at a whole one, and the totals stay" {
+  tab = open_tab("/")
+  switch_whole_hertz(tab)
+  before = demands(tab)
+  drag(tab, (34.3, 0.01715), (34.3, 0.01715))
+  expect corners(tab)[1] == "34 Hz, 0.017 g²/Hz" and demands(tab) == before
+}
+
+test "in whole hertz the line is the one that's judged, and the corners are those entered" {
+  tab = open_tab("/")
+  import_rows(tab, "2.49,0.01\n10.5,0.1\n2000,0.01")
+  expect tab.count(css(".rounding")) == 0
+  switch_whole_hertz(tab)
+  expect corners(tab)[0] == "2.49 Hz, 0.01 g²/Hz" and demands(tab)[5] == "2 Hz"
+  expect drawn_points(tab, css("#plot .profile"))[0].0.is_near(locate(tab, 2.0, 0.01).0, 0.1)
+  expect tab.texts(css(".rounding"))
+    == ["Whole hertz is on in Export, so the rounded profile is drawn and judged."]
+  drag(tab, (3.0, 0.0173), (3.0, 0.0173))
+  expect corners(tab)[1].starts_with("3 Hz")
+
+  enter(tab, "Frequency 1", "2.5")
+  expect demands(tab)[5] == "2.5 Hz"
+  expect tab.texts(css(".rounding")) == [
+    "There's no table in whole hertz, since 2.5 and 3 Hz would both become 3 Hz. "
+      + "The profile is judged as you entered it.",
+  ]
 }
 
 test "a press on a corner, or away from the line, changes nothing" {

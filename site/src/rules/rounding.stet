@@ -1,7 +1,7 @@
 // Frequencies in whole hertz, for a controller that takes no others.
 import ./digits
 import ./profile { Profile }
-import ./segment { Hertz, Hundredths, Point }
+import ./segment { Hertz, Hundredths, Point, Segment }
 
 pub const notice = "Frequencies are rounded to whole hertz."
 
@@ -17,6 +17,18 @@ pub fn nearest(hertz: Hertz) -> Hundredths {
   claim rounds_to(hertz, result)
 
   Hundredths.units((hertz.units + 50) / 100 * 100)
+}
+
+// Where to add a breakpoint that's wanted near `hertz`, so that rounding won't move it off the
+// segment or onto an end.
+pub fn place_on(line: Segment, hertz: Hertz) -> Hertz? {
+  claim (result is not none) == (nearest(line.from.hertz) < nearest(hertz) < nearest(line.to.hertz))
+  claim if result is some(place) {
+    rounds_to(hertz, place) and line.from.hertz < place < line.to.hertz
+  }
+
+  whole = nearest(hertz)
+  if nearest(line.from.hertz) < whole < nearest(line.to.hertz) { Hertz.of(whole) } else { none }
 }
 
 // Why a profile can't be put in whole hertz.

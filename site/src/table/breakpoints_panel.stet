@@ -7,8 +7,9 @@ import ../bench
 import ../number_field { NumberField }
 import ../rules/digits
 import ../rules/motion
+import ../rules/rounding
 import ../rules/segment {
-  Point, decibels, highest_level, lowest_level, nearest_hertz, nearest_level, power_ratio,
+  Hertz, Point, decibels, highest_level, lowest_level, nearest_hertz, nearest_level, power_ratio,
 }
 import ../rules/sheet
 
@@ -24,6 +25,7 @@ const columns = [
 ]
 
 live profile = bench.setup.profile
+live is_rounded = bench.proposal.is_whole_hertz
 
 pub view BreakpointsPanel() {
   live rows =
@@ -101,8 +103,14 @@ view SlopeField(index: Size) {
   />
 }
 
+fn middle_after(index: Size) -> Hertz? {
+  if index >= @profile.points.size - 1 { return none }
+  line = @profile.segment(index)
+  if @is_rounded { rounding.place_on(line, try line.middle()) } else { line.middle() }
+}
+
 view Buttons(index: Size) {
-  middle = if index < @profile.points.size - 1 { @profile.segment(index).middle() } else { none }
+  middle = middle_after(index)
 
   <span class="buttons">
     if middle is some(hertz) {

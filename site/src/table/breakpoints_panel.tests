@@ -1,5 +1,5 @@
 import test_tabs { BrowserTab, css, open_tab }
-import ../helpers { corners, demands, drag, enter, responses }
+import ../helpers { corners, demands, drag, enter, import_rows, responses, switch_whole_hertz }
 
 with test_tabs
 
@@ -39,6 +39,16 @@ test "adding breakpoints changes no total, no response and no dip" {
   for after in [3, 3, 1] { tab.click("Add a breakpoint after {after}") }
   expect column(tab, "Frequency") == ["20", "40", "80", "350", "541", "837", "2000"]
   expect (demands(tab), responses(tab), tab.texts(css(".departures tbody tr"))) == before
+}
+
+test "in whole hertz a breakpoint is added at a whole one, if there's room, so no total changes" {
+  tab = open_tab("/")
+  import_rows(tab, "5,0.001\n6,0.002\n12,0.1\n2000,0.001")
+  switch_whole_hertz(tab)
+  before = (demands(tab), responses(tab))
+  tab.click("Add a breakpoint after 2")
+  expect column(tab, "Frequency") == ["5", "6", "8", "12", "2000"]
+  expect (demands(tab), responses(tab)) == before and not tab.is_visible("Add a breakpoint after 1")
 }
 
 test "there's no room for a breakpoint between two that touch" {
