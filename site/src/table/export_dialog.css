@@ -5,3 +5,4 @@ h2, p { margin: 0; }
 .export :global(td) { height: auto; padding-block: 0.3rem; }
 .heading { white-space: pre-wrap; overflow-wrap: anywhere; }
 .whole-hertz { display: flex; flex-wrap: wrap; align-items: center; gap: 0.25rem 1rem; }
+.export .obstacle { color: var(--bad); }

@@ -52,7 +52,7 @@ pub view ExportDialog(on.close) {
         <Preview exported={exported}/>
       }
       if bench.plan.obstacle is some(obstacle) {
-        <p class="obstacle danger" role="alert">
+        <p class="obstacle" role="alert">
           "{obstacle.sentence()} Move or remove a breakpoint, or switch off whole hertz."
         </p>
       }
