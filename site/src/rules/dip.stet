@@ -45,12 +45,15 @@ pub fn Dip.around(center: Hertz, width: Width, depth: Depth) -> Dip {
 fn shifted(hertz: Hertz, octaves: F64) -> Hertz { nearest_hertz(F64(hertz) * octaves.exp2()) }
 
 // A corner that would be at 0 Hz is at 0.1, which is below any profile in whole hertz.
-pub fn Dip.in_whole_hertz(self) -> Dip {
-  claim result.depth == @depth
-  claim every hertz: Hertz {
-    not result.has_corner(hertz) or is_whole(hertz) or hertz == 0.1
-  }
+pub spec fn Dip.has_whole_corners(self) -> Bool {
+  (is_whole(@from) or @from == 0.1)
+    and (is_whole(@floor_from) or @floor_from == 0.1)
+    and (is_whole(@floor_to) or @floor_to == 0.1)
+    and is_whole(@to)
+}
 
+pub fn Dip.in_whole_hertz(self) -> Dip {
+  claim result.depth == @depth and result.has_whole_corners()
   claim if @keeps_shoulders() and @from >= 0.5 {
     rounds_to(@from, result.from)
       and rounds_to(@floor_from, result.floor_from)

@@ -143,6 +143,10 @@ pub fn Plan.sheet(self) -> Sheet fails Obstacle {
   }
 
   if @obstacle is some(obstacle) { fail obstacle }
+  proof {
+    if @proposal.is_whole_hertz { proposal.adds_no_fraction(@proposal) }
+  }
+
   if @is_dipped { return sheet.with_dips(@proposal) }
   sheet.of_profile(@tested, is_whole_hertz: @setup.uses_whole_hertz)
 }

@@ -3,6 +3,7 @@ import ./dip { Depth, Dip, Tenths, Width }
 import ./motion
 import ./part { Part }
 import ./profile { Profile }
+import ./rounding { is_whole }
 import ./segment { Hertz }
 
 // `removed` is the share of the original's mean square that this dip takes away.
@@ -44,13 +45,26 @@ pub type Proposal {
   }
   // Each dip is centered on the part that's listed, and has the width that's listed.
   claim every departure in @departures {
-    departure.dip == dip_for(departure.part, departure.width, departure.dip.depth, @is_whole_hertz)
+    exact = Dip.around(departure.part.hertz, departure.width, departure.dip.depth)
+    departure.dip == if @is_whole_hertz { exact.in_whole_hertz() } else { exact }
   }
+  claim every departure in @departures { not @is_whole_hertz or departure.dip.has_whole_corners() }
 
 // A dip is rounded before it's tried, so the one that's exported is the one that protects the part.
 fn dip_for(part: Part, width: Width, depth: Depth, is_whole_hertz: Bool) -> Dip {
   exact = Dip.around(part.hertz, width, depth)
   if is_whole_hertz { exact.in_whole_hertz() } else { exact }
+}
+
+pub proof fn adds_no_fraction(proposal: Proposal) {
+  require proposal.is_whole_hertz
+  require every point in proposal.original.points { is_whole(point.hertz) }
+
+  claim every point in proposal.dipped.points { is_whole(point.hertz) }
+
+  // A dip's corner at 0.1 Hz is below the profile's start.
+  profile.lies_between_its_ends(proposal.dipped)
+  prove proposal.dipped.start() >= 1
 }
 
 spec fn Proposal.starts_as(self, other: Proposal) -> Bool {
