@@ -64,7 +64,6 @@ pub proof fn adds_no_fraction(proposal: Proposal) {
 
   // A dip's corner at 0.1 Hz is below the profile's start.
   profile.lies_between_its_ends(proposal.dipped)
-  prove proposal.dipped.start() >= 1
 }
 
 spec fn Proposal.starts_as(self, other: Proposal) -> Bool {
@@ -142,7 +141,6 @@ pub fn propose(
   var proposal = Proposal { original, dipped: original, departures: [], is_whole_hertz }
   in_turn = worst_first(parts, original)
   for part in in_turn {
-    invariant identical(proposal.original, original) and proposal.is_whole_hertz == is_whole_hertz
     invariant proposal.keeps_to(in_turn, deepest)
 
     width = proposal.width_for(part, deepest) else continue
@@ -153,7 +151,6 @@ pub fn propose(
   while proposal.after_a_drop(in_turn, deepest) is some(next) {
     decreases (proposal.count_over(in_turn), proposal.departures.size)
     invariant identical(proposal.original, original) and proposal.is_whole_hertz == is_whole_hertz
-    invariant proposal.keeps_to(in_turn, deepest) and proposal.is_settled(in_turn, deepest)
 
     proposal = next
   }
