@@ -8,11 +8,11 @@ A page for planning a random vibration test. Drag the corners of the spectrum, a
     stet release        # writes the site to site/dist
 
 ## Using it
-- **Plan one to six axes,** in the tabs above the chart. Each has its own name, duration, profile, fixture, slip table, parts and dips' switch. The shaker, the device's mass, the peaks and the deepest dip are shared. The panels, Import, Export and the standards work on the axis on show, and with several axes an overview says which the shaker can't run.
+- **Plan one to six axes,** in the tabs above the chart. Each has its own name, duration, profile, fixture, slip table, parts and dips' switch. The shaker, the device's mass, the peaks, the deepest dip and whole hertz are shared. The panels, Import, Export and the standards work on the axis on show, and with several axes an overview says which the shaker can't run.
 - **Shape the profile.** Drag a corner, or press on the line to add one. The arrow keys nudge a corner, Delete removes it, and Escape calls off a drag. You can also type in the table, import one, or start from a standard.
 - **Enter the masses and the shaker's limits.** A blank limit isn't checked. The strips under the chart show which frequencies the force, the velocity and the travel come from.
 - **Add the resonant parts,** each with its frequency, its Q and what it tolerates. If a narrow dip would save a part, it's proposed. Dips change the test only while their switch is on.
-- **Export** the table as CSV, or copy it. A table with dips also has the original level and the departure on each row, and importing it gives the original.
+- **Export** the table as CSV, or copy it. A table with dips also has the original level and the departure on each row, and importing it gives the original. "Whole hertz" rounds its frequencies for an older controller.
 - **Report** downloads one HTML file for the customer, with every axis and every proposed dip. It ends with the number of dips in use and a place to sign, or says that there are no departures.
 
 ## Axes
@@ -26,10 +26,10 @@ A page for planning a random vibration test. Drag the corners of the spectrum, a
 ## Whole hertz
 - The switch is in the export's dialog, and is shared by every axis. It's off in the example and in older saves, it's one step to undo, and it changes nothing that you entered.
 - While it's on, each breakpoint goes to the nearest whole hertz, with a half going up, and keeps its level. The slopes are those between the rows as they're written. The dialog and the report say "Frequencies are rounded to whole hertz."
-- **The rounded profile is the one that's judged,** since it's the one that's run. So the switch can change the demands, what the parts feel and even the verdict. Wherever this file speaks of the original that's judged, dipped or exported, it then means the rounded one. Rounding isn't counted as a departure.
+- **The rounded profile is the one that's judged,** since it's the one that's run. So the switch can change the demands, what the parts feel and even the verdict. The chart draws the rounded line, with the corners and slopes that you entered, and says so. Wherever this file speaks of the original that's judged, dipped or exported, it then means the rounded one. Rounding isn't counted as a departure.
 - **Dips are proposed afresh, with their corners rounded,** so they still protect their parts and raise no level, and the listed bands are those in the table. A dip's depth or width can differ from what it is with the switch off. A width that would lose a shoulder to rounding isn't allowed, except for a whole octave, whose shoulder is then made 1 Hz wide. That only happens under 7.5 Hz.
-- **An axis has no table if two of its breakpoints would round to the same frequency, or one to 0 Hz.** Breakpoints have to stay in increasing order, and to drop or move one would change the test. The page, the dialog and the report name the first such breakpoints, and that axis is judged as it was entered. Move or remove one, or switch it off.
-- A breakpoint that's added on a segment goes at a whole hertz, if one is free there, so that rounding can't move it off the line. It's on the line that you entered, so if an end of that segment has a fraction, the rounded profile's totals can shift a little.
+- **An axis has no table if two of its breakpoints would round to the same frequency, or one to 0 Hz.** Breakpoints have to stay in increasing order, and to drop or move one would change the test. The page, the dialog and the report name the first such breakpoints, Copy and Download are off, and that axis is judged as it was entered. Move or remove one, or switch it off.
+- A breakpoint that's added on a segment goes at the nearest whole hertz, so that rounding can't move it off the line, and none is added if that's taken. It's on the line that you entered, so if an end of that segment has a fraction, the rounded profile's totals can shift a little. The totals of what you entered never do.
 
 ## What an import understands
 The headings are the last line that isn't blank above the first row, and capitals make no difference. Lines above that are skipped.
@@ -46,11 +46,13 @@ The headings are the last line that isn't blank above the first row, and capital
 | Breakpoints stay in strictly increasing frequency. | Every profile has two or more, in that order, however it was made or changed. | That a saved profile which is out of order is refused, and that the export keeps the frequencies. |
 | Adding a breakpoint on a segment leaves the totals unchanged. | It adds one breakpoint at that frequency, and changes no other. | The totals themselves, to one part in 10¹², since the prover can't follow logarithms. |
 | A profile passes only when every entered limit is met. | The verdict is a pass exactly when some limit is entered and all that are entered are met by the demands. No breakpoint of a profile that passes is outside the frequencies entered for the shaker. | Working out the force, acceleration, velocity, travel and payload, which is compared with sums of thin slices and with published totals. |
-| The page judges and exports the same profile. | The demands are worked out from the profile whose breakpoints are the table's rows. That's the dipped one if dips are in use, and otherwise the original. A table of any profile but the original has a column for the departure. | Writing the numbers and the file, that the file asks no more of the shaker or a part than the profile does, and what's in the columns after the level. |
+| The page judges and exports the same profile. | The demands are worked out from the profile whose breakpoints are the table's rows. That's the dipped one if dips are in use, and otherwise the original. A table of any profile but the original, rounded if you asked for that, has a column for the departure. | Writing the numbers and the file, that the file asks no more of the shaker or a part than the profile does, and what's in the columns after the level. |
+| With whole hertz on, every frequency in an exported table is a whole number. | That holds for the profile that each table lists, with dips or without. The rounded original has just the breakpoints that you entered, each at the nearest whole hertz and with its level. There's no table exactly when two would meet or one would be 0 Hz. | Writing the numbers, the slopes, the sentence in the dialog and the report, and where an added breakpoint goes on the page. |
+| Whole hertz changes nothing that you entered, and nothing at all while it's off. | A plan holds the entries as they were. With it off, the original is the very profile that you entered, and no dip is rounded. | The switch itself, Undo and Redo, reloads and older saves. |
 | Exporting a table with dips and importing it gives back the original's levels, to six digits. | Nothing. | All of it, on drawn setups, for the file and the copied table. So is reading the headings, on tables with drawn layouts and units. |
 | The meters and the names after "Past the limit" agree with the verdict. | The names are just the limits that are broken, and there are some exactly when it fails. Each entered limit has a share for its meter, which isn't over 1 if it's met or under 1 if it's broken. | The share's size, and turning it into a bar and a percentage. |
 | If you lower the profile by as much as the verdict says, or raise it by no more than is spare, the shaker can run it, with dips on or off. | With the original's demands scaled by the figure, it passes, and with 0.1 dB more it fails. There's a figure whenever the original has the test's verdict and 1000 dB would change that. The limit that's named is the most used of those that follow the level. "Lower" is never said beside a limit that it can't cure. | That scaling the demands matches scaling the profile, that a smaller gain passes too, and that dips add to no demand beyond float noise. Tests follow the advice on drawn and on extreme profiles. |
-| Each proposed dip is listed as a departure. | Outside the listed bands, the dipped profile has just the original's breakpoints. With nothing listed, it is the original. Each dip has the part, the width, the band and the depth that are listed, and no depth is more than you allow. | Turning a width into frequencies, rounding what you allow down to a tenth, the power lost that's listed, and the table's "Reason". |
+| Each proposed dip is listed as a departure. | Outside the listed bands, the dipped profile has just the original's breakpoints. With nothing listed, it is the original. Each dip has the part, the width, the band and the depth that are listed, and no depth is more than you allow. | Turning a width into frequencies, widening a shoulder to 1 Hz, rounding what you allow down to a tenth, the power lost that's listed, and the table's "Reason". |
 | A dip never raises a level, and cuts no more than is listed. | At each breakpoint, the level is no higher than the original's, and no lower than the deepest listed dip there allows. At the top of a shoulder it's the original's, unless another dip cuts there. On a dip's floor it's down by at least that dip's depth, or to the lowest level. The ends don't move, and there's a breakpoint at each of the original's and at each dip's corners within them. | That the same then holds between breakpoints, where both lines are straight. Also reading the original between its breakpoints, turning dB into a ratio, and the shoulders' shape. |
 | A dip protects its part. | A dip is cut only for a part that's over its tolerance, and brings it within. Beside the dips that there were when it was found, no narrower allowed width would at the deepest that you allow, and nor would 0.1 dB less. The parts that are "Shaken too hard" are just those over their tolerance under the profile that's judged. | Working out what a part feels and how far it flexes, and that later dips don't undo it. |
 | Every listed dip is needed. | With the other dips cut afresh and that one left out, some part that's within its tolerance would be over. The one exception is described below. A drop keeps the other dips' parts, widths, depths and order, and never leaves more parts over. The dipped profile has a breakpoint only where the original or a listed dip has a corner. | That the earliest found dip is the one that goes, and that the levels are exactly those of the other dips cut afresh. Drawn setups are compared with a plain model. |
@@ -58,7 +60,7 @@ The headings are the last line that isn't blank above the first row, and capital
 | An axis's demands, verdict, dips and table are what they'd be if it were the only one. | Each axis has just the plan that its own entries and the shared ones give, whether it was worked out afresh or kept from before. Changing, adding, renaming or removing an axis leaves the others' own entries as they were. A kept plan is reused whenever the entries are the same. | That the panels show and change the axis on show, where a half-typed entry goes, and Undo and Redo. A drag's speed was measured by hand. |
 | The test passes only when every axis meets every entered limit. | It passes exactly when every axis does, fails exactly when one does, and is unchecked exactly when no limit is entered. The failing axes that are found for the headline are just those, in the tabs' order. | The headline's words, the overview's rows and the tabs' marks. |
 | A test has one to six axes, with different names. | That holds however it was made or changed, and in spite of capitals. A name is refused exactly when it's the wrong length once trimmed, or is like another's. A new axis is a copy with its dips off. There's a total duration exactly when every axis has one. | Which name a new axis takes, the total itself, and reading a saved test. |
-| The report lists every dip in use, and says that there are no departures only when none is. | Its last heading says so exactly when no axis has dips in use, and each axis is then tested with its original. Otherwise it has their number on all axes. An axis's list has a row for each proposed dip, with its part, band, width and depth. | Putting those rows in the file with "In use" or "Not in use", on drawn tests, and all the rest of the report. |
+| The report lists every dip in use, and says that there are no departures only when none is. | Its last heading says so exactly when no axis has dips in use, and each axis is then tested with its original, rounded if you asked for that. Otherwise it has their number on all axes. An axis's list has a row for each proposed dip, with its part, band, width and depth. | Putting those rows in the file with "In use" or "Not in use", on drawn tests, and all the rest of the report. |
 | No depth label lies over another. | Any two are placed at least 63.5 pixels apart across, or 17.5 up and down. | That the text fits in that room, and that each dip gets a label. |
 | The search for dips ends. | It ends for every setup. | That it ends soon: a part takes one turn, or two if float noise tips it over. |
 
@@ -88,7 +90,7 @@ The brief left these open, and the owner has agreed to which part is worst, whic
 - A reload shows the first axis. Undoing a shared entry stays on the axis on show, and when that axis goes, the one nearest to its place is shown. Choosing a tab in the middle of a drag keeps the drag on its own axis.
 - With several axes, an export is named as in X-profile-with-dips.csv, with _ for any character that a file's name can't have. The report is test-report.html. It has no date but the signer's, and its charts leave out the parts' curves.
 - A depth label that would lie over another moves to the nearest free place, with a line to its dip. It's left out only if the plot is full, which takes dozens of dips, and the dip is still listed.
-- A version of the page from before there were axes can't read what this one saves, and shows the example.
+- A version of the page from before there were axes can't read what this one saves, and shows the example. One from before whole hertz reads it, and forgets the switch.
 - The standard profiles, and the published totals that test them, were written from memory, so compare one with your own copy before you rely on it. The example's shaker is made up.
 
 ## The code
