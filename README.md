@@ -29,7 +29,7 @@ A page for planning a random vibration test. Drag the corners of the spectrum, a
 - **The rounded profile is the one that's judged,** since it's the one that's run. So the switch can change the demands, what the parts feel and even the verdict. The chart draws the rounded line, with the corners and slopes that you entered, and says so. Wherever this file speaks of the original that's judged, dipped or exported, it then means the rounded one. Rounding isn't counted as a departure.
 - **Dips are proposed afresh, with their corners rounded,** so they still protect their parts and raise no level, and the listed bands are those in the table. A dip's depth or width can differ from what it is with the switch off. A width that would lose a shoulder to rounding isn't allowed, except for a whole octave, whose shoulder is then made 1 Hz wide. That only happens under 7.5 Hz.
 - **An axis has no table if two of its breakpoints would round to the same frequency, or one to 0 Hz.** Breakpoints have to stay in increasing order, and to drop or move one would change the test. The page, the dialog and the report name the first such breakpoints, Copy and Download are off, and that axis is judged as it was entered. Move or remove one, or switch it off.
-- A breakpoint that's added on a segment goes at the nearest whole hertz, so that rounding can't move it off the line, and none is added if that's taken. It's on the line that you entered, so if an end of that segment has a fraction, the rounded profile's totals can shift a little. The totals of what you entered never do.
+- A breakpoint that's added on a segment goes at the nearest whole hertz, so that rounding can't move it off the line, and none is added if that's taken. It's on the line that you entered, so if an end of that segment has a fraction, the rounded profile's totals can change, even by enough to change the verdict (bug 1 in REVIEWS.md). The totals of what you entered never do.
 
 ## What an import understands
 The headings are the last line that isn't blank above the first row, and capitals make no difference. Lines above that are skipped.
@@ -41,34 +41,38 @@ The headings are the last line that isn't blank above the first row, and capital
 - Spaces part the headings only if they part the first row too.
 
 ## The rules that it keeps
+The "original" here is the profile without dips. With whole hertz on it's the rounded one, and nothing limits how much rounding changes a demand.
+
+These gaps are shared by many rules:
+- **The physics is only tested.** The proofs show what's done with each demand and with what each part feels, and not that those figures are right. They're compared with sums of thin slices and with published totals. How far a part flexes is only tested too.
+- **What you see and download is only tested,** apart from the report's last heading and the places of the depth labels. So are typing, dragging, Undo and Redo, and reading imports and saved tests. Tests read back the page's figures and lines, and check them against the exported file on random setups.
+- **Which widths a dip may have is only tested,** and so is turning a width into frequencies. Where a rule says "allowed", its proof takes the program's word for it. In whole hertz, a dip's listed width is the one before rounding, and its floor can miss part of the half-power band (bug 2 in REVIEWS.md).
+- **The proofs don't rule out stopping with an error.** For example, working out what a part feels gives up after 500 steps on a segment. The most extreme cases that are tested take under 150.
+
 | Rule | Proved | Only tested |
 |-|-|-|
-| Breakpoints stay in strictly increasing frequency. | Every profile has two or more, in that order, however it was made or changed. | That a saved profile which is out of order is refused, and that the export keeps the frequencies. |
-| Adding a breakpoint on a segment leaves the totals unchanged. | It adds one breakpoint at that frequency, and changes no other. | The totals themselves, to one part in 10¹², since the prover can't follow logarithms. |
-| A profile passes only when every entered limit is met. | The verdict is a pass exactly when some limit is entered and all that are entered are met by the demands. No breakpoint of a profile that passes is outside the frequencies entered for the shaker. | Working out the force, acceleration, velocity, travel and payload, which is compared with sums of thin slices and with published totals. |
-| The page judges and exports the same profile. | The demands are worked out from the profile whose breakpoints are the table's rows. That's the dipped one if dips are in use, and otherwise the original. A table of any profile but the original, rounded if you asked for that, has a column for the departure. | Writing the numbers and the file, that the file asks no more of the shaker or a part than the profile does, and what's in the columns after the level. |
-| With whole hertz on, every frequency in an exported table is a whole number. | That holds for the profile that each table lists, with dips or without. The rounded original has just the breakpoints that you entered, each at the nearest whole hertz and with its level. There's no table exactly when two would meet or one would be 0 Hz. | Writing the numbers, the slopes, the sentence in the dialog and the report, and where an added breakpoint goes on the page. |
-| Whole hertz changes nothing that you entered, and nothing at all while it's off. | A plan holds the entries as they were. With it off, the original is the very profile that you entered, and no dip is rounded. | The switch itself, Undo and Redo, reloads and older saves. |
-| Exporting a table with dips and importing it gives back the original's levels, to six digits. | Nothing. | All of it, on drawn setups, for the file and the copied table. So is reading the headings, on tables with drawn layouts and units. |
-| The meters and the names after "Past the limit" agree with the verdict. | The names are just the limits that are broken, and there are some exactly when it fails. Each entered limit has a share for its meter, which isn't over 1 if it's met or under 1 if it's broken. | The share's size, and turning it into a bar and a percentage. |
-| If you lower the profile by as much as the verdict says, or raise it by no more than is spare, the shaker can run it, with dips on or off. | With the original's demands scaled by the figure, it passes, and with 0.1 dB more it fails. There's a figure whenever the original has the test's verdict and 1000 dB would change that. The limit that's named is the most used of those that follow the level. "Lower" is never said beside a limit that it can't cure. | That scaling the demands matches scaling the profile, that a smaller gain passes too, and that dips add to no demand beyond float noise. Tests follow the advice on drawn and on extreme profiles. |
-| Each proposed dip is listed as a departure. | Outside the listed bands, the dipped profile has just the original's breakpoints. With nothing listed, it is the original. Each dip has the part, the width, the band and the depth that are listed, and no depth is more than you allow. | Turning a width into frequencies, widening a shoulder to 1 Hz, rounding what you allow down to a tenth, the power lost that's listed, and the table's "Reason". |
-| A dip never raises a level, and cuts no more than is listed. | At each breakpoint, the level is no higher than the original's, and no lower than the deepest listed dip there allows. At the top of a shoulder it's the original's, unless another dip cuts there. On a dip's floor it's down by at least that dip's depth, or to the lowest level. The ends don't move, and there's a breakpoint at each of the original's and at each dip's corners within them. | That the same then holds between breakpoints, where both lines are straight. Also reading the original between its breakpoints, turning dB into a ratio, and the shoulders' shape. |
-| A dip protects its part. | A dip is cut only for a part that's over its tolerance, and brings it within. Beside the dips that there were when it was found, no narrower allowed width would at the deepest that you allow, and nor would 0.1 dB less. The parts that are "Shaken too hard" are just those over their tolerance under the profile that's judged. | Working out what a part feels and how far it flexes, and that later dips don't undo it. |
-| Every listed dip is needed. | With the other dips cut afresh and that one left out, some part that's within its tolerance would be over. The one exception is described below. A drop keeps the other dips' parts, widths, depths and order, and never leaves more parts over. The dipped profile has a breakpoint only where the original or a listed dip has a corner. | That the earliest found dip is the one that goes, and that the levels are exactly those of the other dips cut afresh. Drawn setups are compared with a plain model. |
-| The page says that no dip is enough for a part only when no dip that's allowed for it would protect it, with all the listed dips in place. | It names just the parts that the dips leave over their tolerance. For each, no allowed width, at the deepest that you allow, would protect it. | That a shallower dip wouldn't either, which widths are allowed, working out what a part then feels, and the order of the parts. |
-| An axis's demands, verdict, dips and table are what they'd be if it were the only one. | Each axis has just the plan that its own entries and the shared ones give, whether it was worked out afresh or kept from before. Changing, adding, renaming or removing an axis leaves the others' own entries as they were. A kept plan is reused whenever the entries are the same. | That the panels show and change the axis on show, where a half-typed entry goes, and Undo and Redo. A drag's speed was measured by hand. |
-| The test passes only when every axis meets every entered limit. | It passes exactly when every axis does, fails exactly when one does, and is unchecked exactly when no limit is entered. The failing axes that are found for the headline are just those, in the tabs' order. | The headline's words, the overview's rows and the tabs' marks. |
-| A test has one to six axes, with different names. | That holds however it was made or changed, and in spite of capitals. A name is refused exactly when it's the wrong length once trimmed, or is like another's. A new axis is a copy with its dips off. There's a total duration exactly when every axis has one. | Which name a new axis takes, the total itself, and reading a saved test. |
-| The report lists every dip in use, and says that there are no departures only when none is. | Its last heading says so exactly when no axis has dips in use, and each axis is then tested with its original, rounded if you asked for that. Otherwise it has their number on all axes. An axis's list has a row for each proposed dip, with its part, band, width and depth. | Putting those rows in the file with "In use" or "Not in use", on drawn tests, and all the rest of the report. |
-| No depth label lies over another. | Any two are placed at least 63.5 pixels apart across, or 17.5 up and down. | That the text fits in that room, and that each dip gets a label. |
-| The search for dips ends. | It ends for every setup. | That it ends soon: a part takes one turn, or two if float noise tips it over. |
+| Breakpoints stay in strictly increasing frequency. | Every profile has two or more, in that order, however it was made or changed. | That a saved profile which is out of order is refused. |
+| Adding a breakpoint on a segment leaves the totals unchanged. | It adds one breakpoint at that frequency, and changes no other. | The new breakpoint's level, and that the totals of the profile that you entered stay the same, to one part in 10¹². **With whole hertz on, the totals that are judged can change** (bug 1 in REVIEWS.md). |
+| A profile passes only when every entered limit is met. | It passes exactly when at least one limit is entered and the demands meet all that are. If it passes, no breakpoint that's run is outside the frequencies entered for the shaker. | Only the shared gaps. |
+| The page judges and exports the same profile. | The demands are worked out from the profile that the table lists: the dipped one if dips are in use, and otherwise the original. A table with dips has a column for the departure. | That the levels as they're written ask no more of the shaker or a part than the profile does, and what's in the columns after the level. |
+| With whole hertz on, every frequency in an exported table is a whole number. | That holds for the profile that each table lists, with dips or without. Each breakpoint that you entered goes to the nearest whole hertz and keeps its level. There's no table exactly when two would meet or one would be 0 Hz. | The slopes, and where an added breakpoint goes. |
+| Whole hertz changes nothing that you entered, and nothing at all while it's off. | Working out the results leaves your entries as they were. With it off, the original is just what you entered, and no dip is rounded to whole hertz. | That pressing the switch changes no other entry. |
+| Exporting a table with dips and importing it gives back the original's levels, to six digits. | Nothing. | All of it, on random setups, for the file and the copied table. So is reading the headings, in random layouts and units. |
+| The meters and the names after "Past the limit" agree with the verdict. | The names are just the limits that are broken, and there are some exactly when it fails. No meter's figure is over 100% for a limit that's met, or under 100% for one that's broken. | The size of that figure. |
+| If you lower the profile by as much as the verdict says, or raise it by no more than is spare, the shaker can run it, with dips on or off. | The original's demands pass when they're scaled by that many dB, and fail 0.1 dB higher. A figure is given unless the dips change the verdict, or 1000 dB wouldn't. The limit that's named is the most used of force, acceleration, velocity and travel. You're never told to lower the level while the payload or a frequency is past its limit. | That scaling the profile scales its demands like that, that a smaller rise passes too, and that dips add to no demand. Tests follow the advice on random and on extreme profiles. |
+| Each proposed dip is listed as a departure. | Outside the listed bands, the dipped profile has just the original's breakpoints. With nothing listed, it is the original. Each dip has the part, the band and the depth that are listed, and is no deeper than you allow. | Rounding the depth that you allow down to a tenth, the power lost, and the table's "Reason". |
+| A dip never raises a level, and cuts no more than is listed. | No breakpoint is above the original, or further below it than the deepest dip listed there. One on a dip's floor is down by at least that dip's depth, or to 1e-10 g²/Hz. One at the top of a shoulder isn't lowered, unless by another dip. The first and last frequencies don't move, and between them there's a breakpoint at every corner of the original and of each dip. | That the same holds between breakpoints. Also finding the original's level between its own breakpoints, turning dB into a ratio, and the shoulders' shape. |
+| A dip protects its part. | When a dip is found, its part is over its tolerance, and the dip brings it within. At that point, no narrower allowed dip would do, even at the greatest depth, and nor would one 0.1 dB shallower. "Shaken too hard" names just the parts that are over their tolerance under the profile that's judged. | That later dips don't undo it. |
+| Every listed dip is needed. | Without it, some part that's within its tolerance would be over, with the one exception below. Dropping a dip keeps the others' parts, widths, depths and order, and never leaves more parts over. None of a dropped dip's breakpoints is left behind. | That the earliest found dip is the one that goes, and that the levels are then just those of the other dips. |
+| The page says that no dip is enough for a part only when that's so. | It names just the parts that all the listed dips leave over their tolerance. For each, no further dip of an allowed width, at the greatest depth that you allow, would protect it. | That a shallower dip wouldn't either, and the order of the parts. |
+| An axis's demands, verdict, dips and table are what they'd be if it were the only one. | They come from just its own entries and the shared ones, and are never out of date. Adding, renaming or removing an axis, or changing its profile, masses, parts or dips' switch, leaves the other axes' own entries as they were. An axis whose entries are the same isn't worked out again. | Changing a duration, that the panels show and change the axis on show, and where a half-typed entry goes. |
+| The test passes only when every axis meets every entered limit. | It passes exactly when every axis does, fails exactly when one does, and is unchecked exactly when no limit is entered. The headline's list has just the failing axes, in the tabs' order. | The overview's rows and the tabs' marks. |
+| A test has one to six axes, with different names. | That holds however it was made or changed, and capitals don't make a name different. A name is refused exactly when it's the wrong length once trimmed, or is like another's. A new axis is a copy with its dips off. There's a total duration exactly when every axis has one. | Which name a new axis takes, and the total itself. |
+| The report lists every dip in use, and says that there are no departures only when none is. | Its last heading says "No departures" exactly when no axis has dips in use, and each axis then runs its original. Otherwise it counts the dips in use on all axes. An axis's list has a row for each proposed dip, with its part, band, width and depth. | Putting those rows in the file with "In use" or "Not in use". |
+| No depth label lies over another. | Any two are at least 63.5 pixels apart across, or 17.5 up and down. | That the text fits in that room, and that each dip gets a label. |
+| The search for dips ends. | It ends for every setup. | That it ends soon, after one or two turns for each part. A drag's speed was measured by hand. |
 
-The exception is a needless dip whose dropping would let another part be helped, and yet leave no fewer parts over their tolerances. That dip is kept, since two parts could otherwise trade places forever, and the search has to end. It takes a part that float noise tips over, and no setup that does it is known.
-
-Working out what a part feels may take 500 steps on a segment, which is checked at run time. The most extreme cases that are tested take under 150.
-
-The proofs end at the `Assessment` that the page reads, which has a `Plan` for each axis, and are about calls that return. Apart from the report's last heading and the labels' places, nothing that's drawn or worded is proved. Page tests read back the figures, the lines and the exported file, and for drawn setups they work out from that file what the page has to say.
+The exception: a needless dip is kept if dropping it would let another part be helped, and yet leave no fewer parts over their tolerances. Otherwise two parts could trade places forever. That takes a part so near its tolerance that the arithmetic's last digit decides, and no setup that does it is known.
 
 ## What was decided
 The brief left these open, and the owner has agreed to which part is worst, which dips are allowed, their shoulders and floors, how imports are read and which dips are needless, and to what's said of titles, reloads, files' names and depth labels. The page's "How it's worked out" has the physics.
@@ -94,6 +98,6 @@ The brief left these open, and the owner has agreed to which part is worst, whic
 - The standard profiles, and the published totals that test them, were written from memory, so compare one with your own copy before you rely on it. The example's shaker is made up.
 
 ## The code
-In site/src, rules/ has the arithmetic and the claims, with no state or views, and its plan.stet puts them together for one axis's `Setup`. There campaign.stet has the whole test, which is what's saved, and assessment.stet has a plan for each of its axes. bench.stet has the state, report/ writes the report, and the rest draws the page.
+In site/src, rules/ has the arithmetic and the claims, with no state or views, and its plan.stet puts them together for one axis's `Setup`. There campaign.stet has the whole test, which is what's saved, and assessment.stet has a plan for each of its axes. The proofs end at that `Assessment`, which the page reads. bench.stet has the state, report/ writes the report, and the rest draws the page.
 
 The page uses Stet's look, icons, data_table, undo, tabs, dialog, menus, toasts, tooltips, shortcuts and the file button from uploads. It leaves data_table's grid, since each number is checked against its neighbors in a field that's always there to tap. It leaves zoomable, since the chart's scales fit themselves and a drag on the chart moves a corner. The report's tables are plain HTML, since a page's parts can't be drawn into a file.
