@@ -34,3 +34,42 @@ README.md allows each of these. I saw them all, and each could hurt.
 3. **Should a save that can't be read be announced?** With the save cut short, the page shows the example and says nothing. After the next edit, the old text is only in the browser's storage, under "setup.unread".
 4. **Should starting from the example ask first?** It replaces every axis at once. Undo brings them back, but after a reload nothing does, and the page can't save a whole test to a file that it can open.
 5. **Should the dips' switch stay on out of sight?** Use the example's dip, let the crystal tolerate 30, and then let the circuit board tolerate 7. The board's dip is in use at once, though nobody chose it. The headline does say "with dips".
+
+## 2027-01-09, second review, at f1cba13
+
+I used the release build in Chromium, and looked where the review above didn't. Its bugs are still open, and these are new. I tried:
+- Adding a breakpoint with two dips in use and whole hertz off. On 139 random setups, one press changed the dips in 7. A separate model found the larger cases in bug 1, and I then typed them into the page.
+- About 80 imports with quotes, notes, units in cells, labels and short rows, and files with other encodings and line ends.
+- 2,680 random clicks, entries, keys and drags, with keys pressed in the middle of a drag. Nothing crashed, and each of the 67 runs showed the same after a reload.
+- Typing in a long table and scrolling away, typing and then pressing a row's button, Ctrl+Z in a field and in the import, and the report at a printed page's width.
+- Long profiles with many dips, and filling the browser's storage. A fifth axis of 25,600 scaled rows didn't fit, and the page said that it couldn't save.
+
+### Bugs
+
+**1. Where two dips overlap, adding a breakpoint on a segment changes the totals, the verdict and whether a part is protected.** Whole hertz is off here.
+- Input: from the example, give the circuit board a resonance of 650 Hz, a Q of 10 and a tolerance of 7. Give the crystal 1140 Hz, a Q of 5 and a tolerance of 5.5. Enter a force limit of 250, and use the 2 proposed dips. The page says "The shaker can run it, with dips", at 4.68 g rms and 229 N, and "No part is over its tolerance". Now press "Add a breakpoint after 3", which adds one at 837 Hz.
+- Right: the same totals, dips and verdict, since the original's line hasn't changed. SPEC.md says that "adding one on an existing segment leaves the totals unchanged", and README.md's only exception is for whole hertz.
+- Seen: 5.40 g rms, 265 N and "The shaker can't run it, even with dips". The crystal's dip is gone from the list and the exported file, and the crystal feels 10.7 g rms in place of 5.50. The page says "No dip of up to an octave and 12.0 dB is enough for Crystal", though one of an octave and 11.9 dB just was. Removing the breakpoint brings it all back.
+- It can also turn a failure into a pass. Give the board 640 Hz, 10 and 7, and the crystal 1040 Hz, 10 and 6.5, with a force limit of 240 and the dips in use. The same button takes the force from 242 to 235 N, and widens the crystal's dip from 2/3 octave to a whole one.
+
+**2. Quotation marks in a column of notes make an import lose rows, or refuse good ones.**
+- Input: paste this table, whose notes have ditto marks.
+
+      20,0.01,spec
+      80,0.04,spec
+      350,0.04,"
+      2000,0.007,"
+
+- Right: four breakpoints from 20 to 2000 Hz, making 6.06 g rms, or else a refusal. README.md says that other columns are ignored, and that a bad row is refused with its line. Strict CSV does read the two marks as one quoted cell, but the text was pasted, and nobody means a breakpoint as part of a note.
+- Seen: "3 breakpoints from 20 to 350 Hz, making 3.51 g rms.", with no warning. With the marks on the two middle rows, the one at 350 Hz is lost, the range still reads 20 to 2000 Hz, and the total is 5.01 g rms. Tabs in place of commas do the same.
+- Less serious: a single inch mark refuses the whole table, for a reason that isn't so. `20,0.01,12" head` over `80,0.04,` gives "Line 1 needs two numbers: a frequency, and then a level." So does the title `Z axis, 24" slip table` above the headings, though README.md says that such lines are skipped. Both import once the mark is gone.
+
+### For the owner to decide
+
+README.md allows each of these. I saw them all, and each could hurt.
+
+1. **Should an import refuse a row whose next cells change what its level means?** With spaces between the columns, as in text copied from a PDF, all that follows the second number is ignored. Only the summary's total shows the mistake.
+   - `20 0.01`, `80 +3 dB/oct`, `350 0.04` and `2000 0.007` takes the slope for a level of 3 g²/Hz, and gives 13.7 g rms for about 6.06.
+   - `20 1.0 x 10-2` and `80 4.0 x 10-2` gives 12.2 g rms for 1.22, which is 20 dB too strong.
+2. **Should clear headings count when the first row leaves off its last cell?** Put `Point`, `Frequency (Hz)`, `PSD (g²/Hz)` and `Slope` over `1 20 0.01`, `2 80 0.04 3` and `3 350 0.04 0`, with tabs between the cells. The first row has no slope, so the headings are set aside, and the points' numbers are read as frequencies. That gives 1 to 3 Hz and 15.4 g rms, for 20 to 350 Hz and 3.51.
+3. **Is a measured spectrum with many dips quick enough?** With 10 dips, changing just the device's mass held the page for 1.3 s at 1,600 rows, 4 s at 6,400 and 17 s at 25,600. Reloading the last took 27 s.
