@@ -1,6 +1,8 @@
 // The dips and figures that are expected here were found separately, by summing thin slices.
 import test_tabs { BrowserTab, css, open_tab }
-import ../helpers { corners, demands, drawn_level, enter, exported_file, responses, show, verdict }
+import ../helpers {
+  corners, demands, drawn_level, enter, exported_file, responses, show, switch_whole_hertz, verdict,
+}
 import ../rules/helpers as rule_helpers { Sketch, is_close, number, played_from }
 import ../rules/segment { decibels }
 import ../rules/setup { Setup }
@@ -160,6 +162,27 @@ test "a dip that its own part no longer needs stays if another part does" {
   set_part(tab, "Circuit board", "373", "13", "7.9")
   set_part(tab, "Crystal", "408", "4", "5.3")
   expect dips(tab).size == 2 and tab.texts(css(".depth")) == ["-11.3 dB", "-11.3 dB"]
+}
+
+fn results(tab: BrowserTab) -> List<Text> {
+  demands(tab) + verdict(tab) + departures(tab) + protection(tab) + responses(tab)
+}
+
+test "a breakpoint that's added where two dips' shoulders cross changes nothing" {
+  (board, crystal, tolerates, limit, force, headline) = each(
+    ("650", ("1140", "5"), "5.5", "250", "229 N rms", "The shaker can run it, with dips"),
+    ("640", ("1040", "10"), "6.5", "240", "242 N rms", "The shaker can't run it, even with dips"),
+  )
+  tab = open_tab("/")
+  set_part(tab, "Circuit board", board, "10", "7")
+  set_part(tab, "Crystal", crystal.0, crystal.1, tolerates)
+  enter(tab, "Force limit", limit)
+  tab.click("Use the 2 proposed dips")
+  expect demands(tab)[0] == force and verdict(tab)[0] == headline
+  if each(false, true) { switch_whole_hertz(tab) }
+  before = results(tab)
+  tab.click("Add a breakpoint after 3")
+  expect tab.value("Frequency 4") == "837" and results(tab) == before
 }
 
 data Listed { part: Text, from: F64, to: F64, depth: F64 }
