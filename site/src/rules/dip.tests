@@ -1,4 +1,4 @@
-import ./helpers { Sketch, along, is_close, profile_of }
+import ./helpers { Sketch, along, is_close, profile_of, with_just }
 import ./segment { decibels }
 
 const dip = Dip { from: 100, floor_from: 200, floor_to: 400, to: 800, depth: 10 }
@@ -126,5 +126,27 @@ test "dips in any order and overlap cut what a model in decibels says" (
   expect dipped.points.map(point => point.hertz) == model.map(it => it.0)
   for i, point in dipped.points {
     expect decibels(original.level_at(F64(point.hertz)) / point.level).is_near(model[i].1, 1e-9)
+  }
+}
+
+test "dips cut the same line, wherever a breakpoint is added on the original" (
+  sketch: Sketch,
+  drawn: [(u8, Width, Depth); 4],
+) {
+  original = sketch.setup().profile
+
+  // They're close together, so that their shoulders often cross.
+  dips = drawn.map(((place, width, depth)) => {
+    Dip.around(along(original, 112 + place % 32), width, depth)
+  })
+
+  dipped = with_just(original, dips)
+  middles = dipped.segments().filter_map(line => line.middle())
+  for hertz in middles + dipped.points.map(point => point.hertz) {
+    var finer = copy original
+    _ = finer.split(hertz)
+    for point in with_just(finer, dips).points {
+      expect is_close(point.level, dipped.level_of(point.hertz), within: 1e-12)
+    }
   }
 }

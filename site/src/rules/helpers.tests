@@ -1,6 +1,7 @@
 import csv
 import ./campaign { Campaign }
 import ./digits
+import ./dip { Dip }
 import ./part { Part, Quality }
 import ./presets
 import ./profile { Profile }
@@ -39,6 +40,12 @@ pub fn number(text: Str) -> F64 { text.to_float() else panic("{text} isn't a num
 pub fn along(profile: Profile, place: u8) -> Hertz {
   ratio = F64(profile.end()) / F64(profile.start())
   nearest_hertz(F64(profile.start()) * ratio.pow(F64(place) / 255.0))
+}
+
+pub fn with_just(original: Profile, dips: [Dip]) -> Profile {
+  var profile = original
+  for index, dip in dips { profile = dip.cut(profile, original, dips[..index]) }
+  profile
 }
 
 pub fn is_close(actual: F64, expected: F64, within: F64 = 1e-9) -> Bool {

@@ -1,5 +1,6 @@
 import ./helpers {
   Fragile, Sketch, along, fragile_parts, is_close, navmat, part_at, profile_from, profile_of,
+  with_just,
 }
 import ./part { Quality }
 import ./presets { Standard }
@@ -143,12 +144,6 @@ test "no dip that's allowed would save a part that's left over its tolerance" (
       }
     }
   }
-}
-
-fn with_just(original: Profile, dips: [Dip]) -> Profile {
-  var profile = original
-  for index, dip in dips { profile = dip.cut(profile, original, dips[..index]) }
-  profile
 }
 
 // Parts within an octave of each other, so that one's dip often does another's job.
