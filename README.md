@@ -80,7 +80,7 @@ The brief left these open, and the owner has agreed to which part is worst, whic
 - The verdict's figure in dB, and the limit that it says has that much to spare, are those of the original profile without any dips, since dips are proposed afresh at each level. The figure is the last tenth of a decibel that passes. If the test passes with its dips and the original wouldn't, there's no figure, and it says "It fits only with the dips." The headline, the demands, the meters and the names after "Past the limit" are those of the profile with its dips, when they're in use.
 - A demand that equals its limit passes. Demands are rounded to ten digits first, so that float noise can't decide a tie.
 - Force and acceleration limits are rms, velocity is peak, and travel is peak to peak. Peaks are 3σ unless you change that.
-- A dip is centered on its part, 1/24 to 1 octave wide, and no deeper than you allow. Its floor has to reach the profile and, unless the dip is a whole octave, cover the part's half-power band. Where two overlap, their depths don't add up. A shoulder is at least 0.01 Hz wide, and a floor that runs into 0.1 or 20,000 Hz stays flat to the end. No level is cut below 1e-10 g²/Hz.
+- A dip is centered on its part, 1/24 to 1 octave wide, and no deeper than you allow. Its floor has to reach the profile and, unless the dip is a whole octave, cover the part's half-power band. Where two overlap, their depths don't add up: the deeper counts at each of their corners, and the cut in dB runs straight from one such corner to the next, whatever breakpoints of the original lie between. A shoulder is at least 0.01 Hz wide, and a floor that runs into 0.1 or 20,000 Hz stays flat to the end. No level is cut below 1e-10 g²/Hz.
 - Dips are found one at a time, worst part first, which is the one that the original takes furthest over its tolerance. Each gets the narrowest dip that works, and then the shallowest. It keeps that width and depth, so an earlier dip may end up deeper than it needs to be.
 - A part that the other dips bring within reach of a dip of its own gets one, which is listed and exported like any other. Such parts are taken after the rest, each time the worst that can be helped, until no more can be.
 - Then the earliest found dip without which every part that's within its tolerance stays within it is dropped. Any part that can now be helped is, and this repeats until no dip can be dropped. The others keep their width, depth and order, and a dropped dip leaves no trace. A dip is listed under the part that it was found for, even if only another part still needs it. If a part is over its tolerance at the end, the page says that no dip is enough for it.

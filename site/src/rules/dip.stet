@@ -82,7 +82,7 @@ pub fn Dip.spans(self, hertz: Hertz) -> Bool { @from <= hertz <= @to }
 
 pub fn Dip.has_on_floor(self, hertz: Hertz) -> Bool { @floor_from <= hertz <= @floor_to }
 
-pub spec fn Dip.has_corner(self, hertz: Hertz) -> Bool {
+pub fn Dip.has_corner(self, hertz: Hertz) -> Bool {
   hertz == @from or hertz == @floor_from or hertz == @floor_to or hertz == @to
 }
 
@@ -93,19 +93,18 @@ pub fn Dip.floor_under(self, original: Level) -> Level {
   min(original, nearest_level(original * power_ratio(-F64(@depth))))
 }
 
-// The dip's own level at a frequency that it spans.
-fn Dip.level_under(self, original: Level, hertz: Hertz) -> Level {
-  claim result >= @floor_under(original)
-  claim if @has_on_floor(hertz) { result == @floor_under(original) }
-
-  if @has_on_floor(hertz) { return @floor_under(original) }
-  share = if hertz < @floor_from {
+// The share of the original's level that this dip would leave by itself.
+fn Dip.share_left(self, hertz: Hertz) -> F64 {
+  if not @cuts(hertz) { return 1.0 }
+  way_down = if @has_on_floor(hertz) {
+    1.0
+  } else if hertz < @floor_from {
     log_ratio(hertz, @from) / log_ratio(@floor_from, @from)
   } else {
     log_ratio(@to, hertz) / log_ratio(@to, @floor_to)
   }
 
-  max(@floor_under(original), nearest_level(original * power_ratio(-F64(@depth) * share)))
+  power_ratio(-F64(@depth) * way_down)
 }
 
 fn log_ratio(high: Hertz, low: Hertz) -> F64 { (F64(high) / F64(low)).ln() }
@@ -179,8 +178,26 @@ pub fn Dip.cut(self, profile: Profile, original: Profile, earlier: [Dip]) -> Pro
 
   var dipped = profile
   @outline(edit dipped, original, earlier)
-  @lower(edit dipped, original)
+  @lower(edit dipped, @shares_left(dipped, original, earlier), original, earlier)
   dipped
+}
+
+// The share of the original's level to leave across this dip, as a line of its own. The deeper dip
+// counts at the dips' corners and at the profile's ends, and the line is straight between them. If
+// it bent at the original's breakpoints too, adding one where two shoulders cross would move it.
+fn Dip.shares_left(self, outlined: Profile, original: Profile, earlier: [Dip]) -> Profile {
+  dips = earlier + [self]
+  bends = outlined.points.filter(point => {
+    is_end = point.hertz == outlined.start() or point.hertz == outlined.end()
+    is_end or (@spans(point.hertz) and dips.any(dip => dip.has_corner(point.hertz)))
+  })
+
+  shares = bends.map(point => {
+    so_far = point.level / original.level_of(point.hertz)
+    Point { ..point, level: nearest_level(min(so_far, @share_left(point.hertz))) }
+  })
+
+  Profile.of(shares) else panic("it has both ends, and is in order")
 }
 
 fn Dip.outline(self, edit profile: Profile, original: Profile, earlier: [Dip]) {
@@ -231,9 +248,12 @@ fn without_drift(point: Point, original: Profile, dips: [Dip]) -> Point {
   Point { ..point, level: max(least, min(point.level, most)) }
 }
 
-fn Dip.lower(self, edit profile: Profile, original: Profile) {
+fn Dip.lower(self, edit profile: Profile, shares: Profile, original: Profile, earlier: [Dip]) {
   claim profile.points.size == old profile.points.size
-  claim every i, point in old profile.points { profile.points[i] == @lowered(point, original) }
+  claim every i, point in old profile.points {
+    profile.points[i] == @lowered(point, shares, original, earlier)
+  }
+
   claim @keeps_outside(old profile, profile) and @keeps_outside(profile, old profile)
   claim keeps_corners(old profile, profile)
   claim identical(profile, old profile) or height(profile) < height(old profile)
@@ -241,14 +261,17 @@ fn Dip.lower(self, edit profile: Profile, original: Profile) {
   for index in 0..profile.points.size {
     invariant identical(profile, old profile) or height(profile) < height(old profile)
 
-    profile.move(index, @lowered(profile.points[index], original))
+    profile.move(index, @lowered(profile.points[index], shares, original, earlier))
   }
 }
 
-fn Dip.lowered(self, point: Point, original: Profile) -> Point {
-  if not @cuts(point.hertz) { return point }
-  Point {
-    ..point,
-    level: min(point.level, @level_under(original.level_of(point.hertz), point.hertz)),
+fn Dip.lowered(self, point: Point, shares: Profile, original: Profile, earlier: [Dip]) -> Point {
+  claim if is_as_listed(point, original, earlier) {
+    is_as_listed(result, original, earlier + [self])
   }
+
+  if not @cuts(point.hertz) { return point }
+  level = nearest_level(original.level_of(point.hertz) * shares.level_of(point.hertz))
+  on_line = without_drift(Point { ..point, level }, original, earlier + [self])
+  Point { ..point, level: min(point.level, on_line.level) }
 }

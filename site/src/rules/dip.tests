@@ -75,8 +75,8 @@ test "a floor is its depth under the original, but stops at the lowest level" {
   expect is_close(Dip { ..dip, depth: 0.1 }.floor_under(1.0), 0.977237221)
 }
 
-// A model that knows only how many decibels are taken off at each corner, and joins those with
-// straight lines. It takes none off beyond its ends.
+// A model that knows only how many decibels are taken off at each dip's corners, and joins those
+// with straight lines. It takes none off beyond its ends.
 fn cut_at(corners: [(Hertz, F64)], hertz: Hertz) -> F64 {
   for i in 1..corners.size {
     ((low, low_cut), (high, high_cut)) = (corners[i - 1], corners[i])
@@ -95,7 +95,7 @@ test "dips in any order and overlap cut what a model in decibels says" (
 ) {
   original = sketch.setup().profile
   var dipped = copy original, dips = List<Dip>()
-  var model: List<(Hertz, F64)> = original.points.map(point => (point.hertz, 0.0))
+  var model: List<(Hertz, F64)> = [(original.start(), 0.0), (original.end(), 0.0)]
   for (place, width, depth) in drawn {
     // Half of them crowd the top end.
     next = Dip.around(
@@ -123,9 +123,12 @@ test "dips in any order and overlap cut what a model in decibels says" (
     model = after.sorted_by(it => it.0)
   }
 
-  expect dipped.points.map(point => point.hertz) == model.map(it => it.0)
-  for i, point in dipped.points {
-    expect decibels(original.level_at(F64(point.hertz)) / point.level).is_near(model[i].1, 1e-9)
+  corners = model.map(it => it.0)
+  others = original.points.map(it => it.hertz).filter(it => not corners.has(it))
+  expect dipped.points.map(point => point.hertz) == (corners + others).sorted()
+  for point in dipped.points {
+    actual = decibels(original.level_at(F64(point.hertz)) / point.level)
+    expect actual.is_near(cut_at(model, point.hertz), 1e-9)
   }
 }
 

@@ -213,7 +213,7 @@ test "a part that a drop brings within reach is helped" {
     part_at(320, 17.0, tolerates: 10.2, id: 3),
     part_at(480, 10.0, tolerates: 5.67, id: 4),
   ]
-  expect dips_for(parts) == ["2: 1/3 octave, 11.2", "1: 1 octave, 3.3", "4: 1 octave, 12.0"]
+  expect dips_for(parts) == ["2: 1/3 octave, 11.2", "1: 1 octave, 3.3", "4: 1 octave, 11.8"]
 }
 
 // This follows README.md step by step, and shares only the cutting and the responses with the
