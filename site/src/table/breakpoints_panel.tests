@@ -1,5 +1,7 @@
 import test_tabs { BrowserTab, css, open_tab }
-import ../helpers { corners, demands, drag, enter, import_rows, responses, switch_whole_hertz }
+import ../helpers {
+  corners, demands, drag, enter, import_rows, responses, switch_whole_hertz, verdict,
+}
 
 with test_tabs
 
@@ -49,6 +51,30 @@ test "in whole hertz a breakpoint is added at a whole one, if there's room, so n
   tab.click("Add a breakpoint after 2")
   expect column(tab, "Frequency") == ["5", "6", "8", "12", "2000"]
   expect (demands(tab), responses(tab)) == before and not tab.is_visible("Add a breakpoint after 1")
+}
+
+test "nothing is added where it can't be on both the rounded line and the entered one" {
+  tab = open_tab("/")
+  import_rows(tab, "5.4,0.001\n10,0.04\n500,0.04")
+  enter(tab, "Travel limit", "7.6")
+  switch_whole_hertz(tab)
+  if each(true, false) {
+    tab.click("Add a breakpoint after 1")
+  } else {
+    drag(tab, (7.0, 0.006), (7.0, 0.006))
+  }
+
+  expect demands(tab)[3] == "7.76 mm p-p" and verdict(tab)[0] == "The shaker can't run it"
+  expect column(tab, "Frequency") == ["5.4", "10", "500"]
+  expect tab.is_visible(
+    "No breakpoint was added. Whole hertz moves the segment from 5.4 to 10 Hz, so one on it would "
+      + "change the totals. Give its ends whole frequencies, or switch off whole hertz."
+  )
+
+  tab.click("Add a breakpoint after 2")
+  expect column(tab, "Frequency") == ["5.4", "10", "71", "500"] and demands(tab)[3] == "7.76 mm p-p"
+  switch_whole_hertz(tab)
+  expect demands(tab)[3] == "7.39 mm p-p"
 }
 
 test "there's no room for a breakpoint between two that touch" {
