@@ -1,9 +1,11 @@
 // The page's state: the test that's saved in the browser, the axis on show, and all that follows.
 import storage
 import extra/undo
+import ./rules/adding
 import ./rules/assessment { Assessment }
 import ./rules/campaign { Campaign }
 import ./rules/presets
+import ./rules/segment { Hertz }
 import ./rules/setup { Setup }
 
 live store = storage.slot("setup", presets.example(), on.outside_change: start_afresh())
@@ -65,6 +67,14 @@ pub fn change_campaign(make_change: fn(edit Campaign)) {
 pub fn show_draft(next: Setup) {
   @previous = @assessment
   @draft = next
+}
+
+// Drafts one more breakpoint on the axis on show, and returns its index if it could be added.
+pub fn draft_breakpoint(near: Hertz) -> Size? {
+  (next, index) = adding.add(@assessment, @shown_index, near) catch _ { return none }
+  @draft = next.campaign.setup(@shown_index)
+  @previous = next
+  index
 }
 
 pub fn drop_draft() { @draft = none }

@@ -2,7 +2,6 @@
 import ../rules/digits
 import ../rules/part { Part }
 import ../rules/plan { Plan }
-import ../rules/rounding
 import ../rules/segment { Hertz, Point, nearest_hertz, nearest_level, power_ratio }
 import ./scale { Frame, Scale }
 
@@ -48,17 +47,7 @@ pub fn target_at(spot: Spot, plan: Plan, frame: Frame, reach: F64) -> Target? {
   feet = List.filled_by(bends.size - 1, i => foot(spot, bends[i], bends[i + 1]))
   on_line = feet[try index_of_nearest(feet, spot)]
   if on_line.distance(spot) > reach * 0.7 { return none }
-
-  // On a steep segment, the frequency can round to that of a corner, or to one past the end.
-  hertz = nearest_hertz(snapped(frame.x, on_line.x, []))
-  if proposal.is_whole_hertz {
-    return :line(
-      try setup.profile.segments().filter_map(it => rounding.place_on(it, hertz)).first()
-    )
-  }
-
-  has_room = setup.profile.segments().any(line => line.from.hertz < hertz < line.to.hertz)
-  if has_room { :line(hertz) } else { none }
+  :line(nearest_hertz(snapped(frame.x, on_line.x, [])))
 }
 
 fn index_of_nearest(spots: [Spot], spot: Spot) -> Size? {

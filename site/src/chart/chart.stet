@@ -2,8 +2,9 @@
 import browser
 import page
 import ../bench
+import ../rules/adding
 import ../rules/proposal { Proposal }
-import ../rules/segment { Point, nearest_level }
+import ../rules/segment { Hertz, Point, nearest_level }
 import ../rules/setup { Setup }
 import ./aim { Spot, Target }
 import ./corners { Corners, NewCorner }
@@ -36,6 +37,12 @@ live aimed_at: Target? = if drag.current is some(held) {
   }
 } else if @mouse is some(spot) {
   target_at(spot, is_finger: false)
+} else {
+  none
+}
+
+live new_corner: Hertz? = if @aimed_at is some(:line(near)) {
+  adding.place(bench.plan, near) catch _ { none }
 } else {
   none
 }
@@ -93,7 +100,7 @@ pub view Chart() {
       viewBox="0 0 {@width} {@frame.y.start + label_height + sources.height}"
       role="group"
       aria-label="Spectrum chart"
-      class.can-add={@aimed_at is some(:line(_))}
+      class.can-add={@new_corner is not none}
       class.can-grab={@aimed_at is some(:corner(_) | :resonance(_))}
       class.grabbing={bench.has_draft}
       on.pointerdown={await press(event)}
@@ -120,7 +127,7 @@ pub view Chart() {
         frame={@frame}
         active={if @aimed_at is some(:corner(index)) { index } else { none }}
       />
-      if @aimed_at is some(:line(hertz)) {
+      if @new_corner is some(hertz) {
         level = nearest_level(bench.setup.profile.level_at(F64(hertz)))
         <NewCorner point={Point { hertz, level }} frame={@frame}/>
       }

@@ -2,7 +2,6 @@
 // be called off.
 import ../bench
 import ../rules/segment { Hertz, Point }
-import ../rules/setup { Setup }
 import ./aim { Spot, Target }
 import ./scale { Frame }
 
@@ -21,25 +20,21 @@ pub live current = if bench.has_draft { @latest } else { none }
 // A press on the line adds a breakpoint there, which is then the one that's held.
 pub fn begin(target: Target, pointer: Int, spot: Spot, frame: Frame) {
   if @current is not none { return }
-  var setup = copy bench.setup
   (grip, handle) = match target {
-    :corner(index) => hold_corner(setup, index, frame)
-    :line(hertz) => {
-      index = setup.profile.split(hertz) else return
-      hold_corner(setup, index, frame)
-    }
+    :corner(index) => hold_corner(index, frame)
+    :line(near) => hold_corner(bench.draft_breakpoint(near) else return, frame)
     :resonance(index) => {
-      part = setup.parts[index]
+      part = bench.setup.parts[index]
       (Grip.resonance(index, part.hertz), aim.handle_of(part, frame))
     }
   }
 
   @latest = Drag { pointer, grip, handle, pressed_at: spot, frame }
-  bench.show_draft(setup)
+  bench.show_draft(bench.setup)
 }
 
-fn hold_corner(setup: Setup, index: Size, frame: Frame) -> (Grip, Spot) {
-  point = setup.profile.points[index]
+fn hold_corner(index: Size, frame: Frame) -> (Grip, Spot) {
+  point = bench.setup.profile.points[index]
   (:corner(index, point), aim.spot_of(point, frame))
 }
 

@@ -118,7 +118,7 @@ view Buttons(index: Size) {
         class="ghost icon small"
         aria-label="Add a breakpoint after {index + 1}"
         data-tip="Add one on the next segment"
-        on.click={bench.change(setup => _ = setup.profile.split(hertz))}
+        on.click={add(hertz)}
       >
         <Icon name={icons.list_plus}/>
       </button>
@@ -133,6 +133,10 @@ view Buttons(index: Size) {
       <Icon name={icons.trash_2}/>
     </button>
   </span>
+}
+
+fn add(hertz: Hertz) {
+  if bench.draft_breakpoint(hertz) is not none { bench.keep_draft() }
 }
 
 fn move(index: Size, target: Point) { bench.change(setup => setup.profile.move(index, target)) }
