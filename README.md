@@ -29,7 +29,7 @@ A page for planning a random vibration test. Drag the corners of the spectrum, a
 - **The rounded profile is the one that's judged,** since it's the one that's run. So the switch can change the demands, what the parts feel and even the verdict. The chart draws the rounded line, with the corners and slopes that you entered, and says so. Wherever this file speaks of the original that's judged, dipped or exported, it then means the rounded one. Rounding isn't counted as a departure.
 - **Dips are proposed afresh, with their corners rounded,** so they still protect their parts and raise no level, and the listed bands are those in the table. A dip's depth or width can differ from what it is with the switch off. A width that would lose a shoulder to rounding isn't allowed, except for a whole octave, whose shoulder is then made 1 Hz wide. That only happens under 7.5 Hz.
 - **An axis has no table if two of its breakpoints would round to the same frequency, or one to 0 Hz.** Breakpoints have to stay in increasing order, and to drop or move one would change the test. The page, the dialog and the report name the first such breakpoints, Copy and Download are off, and that axis is judged as it was entered. Move or remove one, or switch it off.
-- A breakpoint that's added on a segment goes at the nearest whole hertz, so that rounding can't move it off the line, and none is added if that's taken. It's on the line that you entered, so if an end of that segment has a fraction, the rounded profile's totals can change, even by enough to change the verdict (bug 1 in REVIEWS.md). The totals of what you entered never do.
+- **Adding a breakpoint changes neither the rounded totals nor those of what you entered.** It goes at the nearest whole hertz, and has to be on both lines there. So it's refused if that frequency is taken, or if rounding has moved the line there, as it does on a slope with a fraction at either end. The page says why, for the button and for the chart. A row has no button if its segment's middle rounds onto an end.
 
 ## What an import understands
 The headings are the last line that isn't blank above the first row, and capitals make no difference. Lines above that are skipped.
@@ -52,7 +52,7 @@ These gaps are shared by many rules:
 | Rule | Proved | Only tested |
 |-|-|-|
 | Breakpoints stay in strictly increasing frequency. | Every profile has two or more, in that order, however it was made or changed. | That a saved profile which is out of order is refused. |
-| Adding a breakpoint on a segment leaves the totals unchanged. | It adds one breakpoint at that frequency, and changes no other. | The new breakpoint's level, and that the totals of the profile that you entered stay the same, to one part in 10¹². **With whole hertz on, the totals that are judged can change** (bug 1 in REVIEWS.md). |
+| Adding a breakpoint on a segment changes no total, dip or verdict, whatever the switches and however dips overlap. | The rule is checked on every press, and a breakpoint that would break it is refused. That covers the totals of what you entered and of what's judged, with dips and without, to one part in 10¹², and exactly the dips, the verdict, its figure in dB and the parts that are over. Dividing a segment adds one breakpoint and changes no other. | That a breakpoint isn't refused without need, its level, the figure for what each part feels, and that the button and the chart both go through the check. |
 | A profile passes only when every entered limit is met. | It passes exactly when at least one limit is entered and the demands meet all that are. If it passes, no breakpoint that's run is outside the frequencies entered for the shaker. | Only the shared gaps. |
 | The page judges and exports the same profile. | The demands are worked out from the profile that the table lists: the dipped one if dips are in use, and otherwise the original. A table with dips has a column for the departure. | That the levels as they're written ask no more of the shaker or a part than the profile does, and what's in the columns after the level. |
 | With whole hertz on, every frequency in an exported table is a whole number. | That holds for the profile that each table lists, with dips or without. Each breakpoint that you entered goes to the nearest whole hertz and keeps its level. There's no table exactly when two would meet or one would be 0 Hz. | The slopes, and where an added breakpoint goes. |
@@ -88,6 +88,7 @@ The brief left these open, and the owner has agreed to which part is worst, whic
 - Frequencies are from 0.1 to 20,000 Hz in hundredths, and levels are from 1e-10 to 1000 g²/Hz. In the table and the export, levels have six digits and are rounded down, so the file of a profile that passes isn't past a limit.
 - An entry is stored when you press Enter, leave its field or touch the chart. A change in the middle of a drag keeps the drag as it stands, and Escape or Undo calls it off.
 - A browser that's killed can lose the last minute's work. A saved setup that can't be read gives way to the example, with no notice.
+- With whole hertz on or off, a breakpoint is also refused in two rare cases where it would change a result: in a dip that stops at 1e-10 g²/Hz, and when a figure is so near its limit or tolerance that the arithmetic's last digits decide.
 - The keyboard adds a corner only in the middle of a segment. Moving it from there changes the totals unless its level is typed too.
 - An entry that's out of range or out of order is refused, and so is one such as 2,200, which could be either of two numbers.
 - A title is trimmed, and a blank one becomes "Untitled test". A name's characters are Unicode code points, and two names that differ only in how an accent was typed count as the same.
@@ -98,6 +99,6 @@ The brief left these open, and the owner has agreed to which part is worst, whic
 - The standard profiles, and the published totals that test them, were written from memory, so compare one with your own copy before you rely on it. The example's shaker is made up.
 
 ## The code
-In site/src, rules/ has the arithmetic and the claims, with no state or views, and its plan.stet puts them together for one axis's `Setup`. There campaign.stet has the whole test, which is what's saved, and assessment.stet has a plan for each of its axes. The proofs end at that `Assessment`, which the page reads. bench.stet has the state, report/ writes the report, and the rest draws the page.
+In site/src, rules/ has the arithmetic and the claims, with no state or views, and its plan.stet puts them together for one axis's `Setup`. There campaign.stet has the whole test, which is what's saved, and assessment.stet has a plan for each of its axes. The proofs end at that `Assessment`, which the page reads. The page adds a breakpoint only through adding.stet. bench.stet has the state, report/ writes the report, and the rest draws the page.
 
 The page uses Stet's look, icons, data_table, undo, tabs, dialog, menus, toasts, tooltips, shortcuts and the file button from uploads. It leaves data_table's grid, since each number is checked against its neighbors in a field that's always there to tap. It leaves zoomable, since the chart's scales fit themselves and a drag on the chart moves a corner. The report's tables are plain HTML, since a page's parts can't be drawn into a file.

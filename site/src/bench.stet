@@ -1,6 +1,7 @@
 // The page's state: the test that's saved in the browser, the axis on show, and all that follows.
 import storage
 import extra/undo
+import widgets/toasts
 import ./rules/adding
 import ./rules/assessment { Assessment }
 import ./rules/campaign { Campaign }
@@ -69,9 +70,13 @@ pub fn show_draft(next: Setup) {
   @draft = next
 }
 
-// Drafts one more breakpoint on the axis on show, and returns its index if it could be added.
+// Drafts one more breakpoint on the axis on show, and returns its index, or else says why not.
 pub fn draft_breakpoint(near: Hertz) -> Size? {
-  (next, index) = adding.add(@assessment, @shown_index, near) catch _ { return none }
+  (next, index) = adding.add(@assessment, @shown_index, near) catch refusal {
+    toasts.show(refusal.sentence(), kind: :warning, duration: 10s)
+    return none
+  }
+
   @draft = next.campaign.setup(@shown_index)
   @previous = next
   index

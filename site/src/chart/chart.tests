@@ -67,8 +67,10 @@ test "in whole hertz the line is the one that's judged, and the corners are thos
   expect tab.texts(css(".rounding"))
     == ["Whole hertz is on in Export, so the rounded profile is drawn and judged."]
   drag(tab, (3.0, 0.0173), (3.0, 0.0173))
-  expect corners(tab)[1].starts_with("3 Hz")
+  expect corners(tab).size == 3 and tab.count(css(".new")) == 0
+  expect tab.screen().contains("Whole hertz moves the segment from 2.49 to 10.5 Hz")
 
+  enter(tab, "Frequency 2", "3")
   enter(tab, "Frequency 1", "2.5")
   expect demands(tab)[5] == "2.5 Hz"
   expect tab.texts(css(".rounding")) == [
@@ -177,11 +179,13 @@ test "a right click on the line adds nothing" {
   expect corners(tab) == example
 }
 
-test "a segment with no room on it doesn't offer a new corner" {
+test "a segment with no room on it doesn't offer a new corner, and a press says why" {
   tab = open_tab("/")
   enter(tab, "Frequency 2", "20.01")
   aim_at(tab, 20.0, 0.02)
   expect tab.count(css(".new")) == 0
+  drag(tab, (20.0, 0.02), (20.0, 0.02))
+  expect tab.is_visible("No breakpoint was added. There's no room for one at 20 Hz.")
 }
 
 fn touch(tab: BrowserTab, hertz: F64, level: F64) {

@@ -3,20 +3,42 @@ import ./assessment { Assessment }
 import ./motion
 import ./plan { Plan }
 import ./profile { Profile }
-import ./rounding
-import ./segment { Hertz }
+import ./rounding { written }
+import ./segment { Hertz, Hundredths, Segment }
 
-pub type Refusal = no_room
+pub type Refusal = no_room(Hundredths) | moved_by_rounding(Segment) | changes_results(Hertz)
 
-// Where a breakpoint that's wanted at `near` would go.
-pub fn place(plan: Plan, near: Hertz) -> Hertz fails Refusal {
-  lines = plan.setup.profile.segments()
-  if not plan.proposal.is_whole_hertz {
-    if lines.any(line => line.from.hertz < near < line.to.hertz) { return near }
-    fail Refusal.no_room
+pub fn Refusal.sentence(self) -> Text {
+  reason = match self {
+    :no_room(hertz) => "There's no room for one at {written(hertz)} Hz."
+    :moved_by_rounding(line) =>
+      "Whole hertz moves the segment from {written(line.from.hertz)} to {written(line.to.hertz)} "
+        + "Hz, so one on it would change the totals. Give its ends whole frequencies, or switch "
+        + "off whole hertz."
+    :changes_results(hertz) =>
+      "One at {written(hertz)} Hz would change the totals, the dips or the verdict, since a dip "
+        + "there stops at the lowest level, or a figure is right at its limit."
   }
 
-  lines.filter_map(line => rounding.place_on(line, near)).first() else fail Refusal.no_room
+  "No breakpoint was added. {reason}"
+}
+
+// Where a breakpoint that's wanted at `near` would go. It has just one level, so in whole hertz it
+// can only go where the entered line and the rounded one agree.
+pub fn place(plan: Plan, near: Hertz) -> Hertz fails Refusal {
+  (entered, judged) = (plan.setup.profile, plan.proposal.original)
+  if not plan.proposal.is_whole_hertz {
+    if entered.segments().any(line => line.from.hertz < near < line.to.hertz) { return near }
+    fail Refusal.no_room(near)
+  }
+
+  for line in entered.segments() {
+    hertz = rounding.place_on(line, near) else continue
+    if (entered.level_of(hertz) / judged.level_of(hertz)).is_near(1.0, 1e-13) { return hertz }
+    fail Refusal.moved_by_rounding(line)
+  }
+
+  fail Refusal.no_room(rounding.nearest(near))
 }
 
 // Returns the assessment with one more breakpoint on an axis, and that breakpoint's index.
@@ -26,10 +48,16 @@ pub fn add(before: Assessment, axis: Size, near: Hertz) -> (Assessment, Size) fa
   claim if succeeds { has_same_results(result.0.plans[axis], before.plans[axis]) }
 
   plan = before.plans[axis]
+  hertz = place(plan, near)
   var setup = copy plan.setup, campaign = copy before.campaign
-  index = setup.profile.split(place(plan, near)) else panic("it was placed on a segment")
+  index = setup.profile.split(hertz) else panic("it was placed on a segment")
   campaign.set_setup(axis, setup)
-  (before.revised(campaign), index)
+  after = before.revised(campaign)
+
+  // The line is the same, but a dip that stops at the lowest level can still bend at the new
+  // breakpoint, and a figure that's right at its limit can tip over by its last digits.
+  if not has_same_results(after.plans[axis], plan) { fail Refusal.changes_results(hertz) }
+  (after, index)
 }
 
 // The totals are those of what's entered, and of what's judged with the dips and without.

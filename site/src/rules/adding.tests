@@ -1,6 +1,7 @@
 import ./campaign { Campaign }
-import ./helpers { Fragile, Sketch, along, fragile_parts, is_close }
+import ./helpers { Fragile, Sketch, along, fragile_parts, is_close, navmat, part_at, profile_of }
 import ./part { Part }
+import ./presets
 import ./setup { Setup }
 
 fn with_breakpoint(setup: Setup, near: Hertz) -> Plan {
@@ -58,4 +59,39 @@ test "a breakpoint changes no figure, dip or verdict, and is refused only if rou
     wanted = figures(before)
     for index, figure in figures(after) { expect is_close(figure, wanted[index], within: 1e-7) }
   }
+}
+
+test "in whole hertz, a segment with a fraction at an end takes a breakpoint only if it's flat" {
+  profile = profile_of([(5.4, 0.04), (10.5, 0.04), (1999.99, 0.01), (2001, 0.01)])
+  setup = Setup { ..presets.first_visit(), profile, uses_whole_hertz: true }
+  expect with_breakpoint(setup, 7.3).setup.profile.points[1].hertz == 7
+  expect with_breakpoint(setup, 1000) fails Refusal.moved_by_rounding(profile.segment(1))
+  expect with_breakpoint(setup, 2000.4) fails Refusal.no_room(2000)
+}
+
+test "an axis that has no table in whole hertz takes a breakpoint anywhere, and still has none" {
+  profile = profile_of([(5.4, 0.001), (99.6, 0.04), (100.4, 0.01)])
+  setup = Setup { ..presets.first_visit(), profile, uses_whole_hertz: true }
+  near: Hertz = each(7.3, 100)
+  after = with_breakpoint(setup, near)
+  expect after.setup.profile.points.any(it => it.hertz == near) and after.obstacle is not none
+}
+
+test "a breakpoint that would bend a dip that stops at the lowest level is refused" {
+  profile = profile_of([(1000, 1e-10), (20_000, 1e-9)])
+  part = part_at(3000, 25.0, tolerates: 0.0035)
+  setup = Setup { ..presets.first_visit(), profile, parts: [part], uses_dips: true }
+  expect Plan(setup).tested.points.count(it => it.level == 1e-10) == 2
+  expect with_breakpoint(setup, 3000) fails Refusal.changes_results(3000)
+  expect with_breakpoint(setup, 10_000) succeeds
+}
+
+test "a breakpoint that would tip a part over a tolerance that it's exactly at is refused" {
+  var part = part_at(620, 25.0)
+  part.tolerates = part.response(navmat())
+  setup = Setup { ..presets.first_visit(), parts: [part] }
+  expect with_breakpoint(setup, 837) fails Refusal.changes_results(837)
+  expect Refusal.changes_results(837).sentence()
+    == "No breakpoint was added. One at 837 Hz would change the totals, the dips or the verdict, "
+      + "since a dip there stops at the lowest level, or a figure is right at its limit."
 }

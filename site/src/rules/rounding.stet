@@ -44,7 +44,7 @@ pub fn Obstacle.sentence(self) -> Text {
   "There's no table in whole hertz, since {reason}."
 }
 
-fn written(hertz: Hundredths) -> Text { digits.plain(F64(hertz)) }
+pub fn written(hertz: Hundredths) -> Text { digits.plain(F64(hertz)) }
 
 // Each breakpoint is at the nearest whole hertz and has its level, and none is lost or added.
 pub spec fn is_rounded_from(rounded: Profile, entered: Profile) -> Bool {
