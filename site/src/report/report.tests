@@ -1,6 +1,6 @@
 import html
 import test_tabs { BrowserTab, css, open_tab }
-import ../helpers { choose, enter, saved_before_axes, with_axes }
+import ../helpers { choose, enter, import_rows, saved_before_axes, switch_whole_hertz, with_axes }
 import ../rules/helpers as rule_helpers { Sketch, campaign_from }
 import ../rules/plan { Plan }
 import ./helpers as report_helpers { axis_in, between, dips_in, lines_of, report_from }
@@ -80,6 +80,50 @@ test "the deepest dip reaches an axis that's not on show, and no dips leave noth
   for name in ["Z", "X"] {
     expect lines.has("{name} | Not given | 6.06 g rms | The shaker can run it | Crystal | 0")
   }
+}
+
+const narrow_peak = "5,0.001\n28.49,0.001\n28.5,0.5\n30.49,0.5\n30.5,0.001\n100,0.001"
+const rounding_heading = "Rounding to whole hertz"
+
+test "a rounding that moves breakpoints is listed, and is there to sign for" with test_tabs {
+  tab = open_tab("/")
+  import_rows(tab, narrow_peak)
+  switch_whole_hertz(tab)
+  lines = lines_of(report_from(tab))
+  expect lines[lines.size - 2..] == ["Departures for approval: 1", sign_here]
+  expect between(lines, rounding_heading, ["What the parts feel"]) == [
+    "As entered | As rounded",
+    "28.49 Hz | 28 Hz",
+    "28.5 Hz | 29 Hz",
+    "30.49 Hz | 30 Hz",
+    "30.5 Hz | 31 Hz",
+    "Without dips, rounding takes the axis from 1.04 to 0.868 g rms (-1.58 dB).",
+    "In the tables below, the original is the rounded profile.",
+  ]
+  expect lines.has("Rounded to whole hertz, and as tested") and not lines.has("Original")
+
+  switch_whole_hertz(tab)
+  as_entered = lines_of(report_from(tab))
+  expect as_entered.last() == "No departures from the original."
+  expect not as_entered.has(rounding_heading)
+}
+
+test "rounding counts once for each axis in which it moves a breakpoint" with test_tabs {
+  tab = open_tab("/")
+  switch_whole_hertz(tab)
+  expect lines_of(report_from(tab)).last() == "No departures from the original."
+  tab.click("Use the proposed dip")
+  expect lines_of(report_from(tab)).has("Departures for approval: 1")
+  tab.click("Add an axis")
+  import_rows(tab, narrow_peak)
+  lines = lines_of(report_from(tab))
+  expect lines[lines.size - 2..] == ["Departures for approval: 2", sign_here]
+  expect axis_in(lines, "X").has(rounding_heading) and not axis_in(lines, "Z").has(rounding_heading)
+
+  // An axis that has no table isn't rounded.
+  enter(tab, "Frequency 3", "30.4")
+  unrounded = lines_of(report_from(tab))
+  expect unrounded.has("Departures for approval: 1") and not unrounded.has(rounding_heading)
 }
 
 test "the title and names appear as typed, and the file loads and runs nothing" with test_tabs {
