@@ -4,7 +4,6 @@ import ../axes/summary
 import ../rules/assessment { Assessment }
 import ../rules/campaign { Campaign }
 import ../rules/digits { plain }
-import ../rules/rounding
 import ../rules/shaker { Limit }
 import ./axis_section { limit_text }
 import ./blocks { figure_cell, name_cell, words_cell }
@@ -44,12 +43,10 @@ fn conclusion(assessment: Assessment) -> Text {
   claim (result == no_departures) == (every plan in assessment.plans { not plan.is_dipped })
   claim result == no_departures or result == "Departures for approval: {assessment.dips_in_use()}"
 
-  // No customer is told that their profile is run unchanged when it isn't, rounding aside.
+  // No customer is told that their profile is run unchanged when it isn't.
   claim if result == no_departures {
     every index, axis in assessment.campaign.axes {
       identical(assessment.plans[index].tested, axis.profile)
-        or (assessment.campaign.uses_whole_hertz
-          and rounding.is_rounded_from(assessment.plans[index].tested, axis.profile))
     }
   }
 

@@ -1,8 +1,13 @@
 import html
 import test_tabs { BrowserTab, css, open_tab }
 import ../helpers { choose, enter, import_rows, saved_before_axes, switch_whole_hertz, with_axes }
+import ../rules/digits
 import ../rules/helpers as rule_helpers { Sketch, campaign_from }
+import ../rules/motion
 import ../rules/plan { Plan }
+import ../rules/profile { Profile }
+import ../rules/rounding
+import ../rules/setup { Setup }
 import ./helpers as report_helpers { axis_in, between, dips_in, lines_of, report_from }
 
 const sign_here = "Approved by | Signature | Date"
@@ -151,13 +156,22 @@ test "the title and names appear as typed, and the file loads and runs nothing" 
   }
 }
 
-test "a drawn test's report has each axis's dips, and says there are none only if none is in use" (
+// A row for each frequency that has a fraction.
+fn moved_rows(entered: Profile) -> List<Text> {
+  entered.points.filter(point => point.hertz.units % 100 != 0).map(point => {
+    "{digits.plain(F64(point.hertz))} Hz | {(point.hertz.units + 50) / 100} Hz"
+  })
+}
+
+test "a drawn test's report has each axis's departures, and says there are none only if that's so" (
   sketches: [Sketch; 3],
   count: u8,
+  uses_whole_hertz: Bool,
 ) {
-  campaign = campaign_from(sketches[..1 + Int(count) % 3])
+  var campaign = campaign_from(sketches[..1 + Int(count) % 3])
+  campaign.set_setup(0, Setup { ..campaign.setup(0), uses_whole_hertz })
   lines = lines_of(document(Assessment(campaign)).text())
-  var in_use = 0
+  var departures = 0
   for index, axis in campaign.axes {
     alone = Plan(campaign.setup(index))
     listed = dips_in(axis_in(lines, axis.name))
@@ -170,13 +184,24 @@ test "a drawn test's report has each axis's dips, and says there are none only i
       )
     }
 
-    if sketches[index].uses_dips { in_use += listed.size }
+    if sketches[index].uses_dips { departures += listed.size }
+    moved = if uses_whole_hertz { moved_rows(axis.profile) } else { [] }
+    section = axis_in(lines, axis.name)
+    expect section.has(rounding_heading) == not moved.is_empty()
+    expect section.any(line => line is "Original" | "Original, and as tested") == moved.is_empty()
+    if moved.is_empty() { continue }
+    expect between(section, "As entered | As rounded", ["Without dips"]) == moved
+    (before, after) = (motion.of(axis.profile), motion.of(rounding.of(axis.profile)))
+    change =
+      "from {digits.figure(before.acceleration)} to {digits.figure(after.acceleration)} g rms"
+    expect section.any(line => line.starts_with("Without dips") and line.contains(change))
+    departures += 1
   }
 
-  if in_use == 0 {
+  if departures == 0 {
     expect lines.last() == "No departures from the original."
   } else {
-    expect lines[lines.size - 2..] == ["Departures for approval: {in_use}", sign_here]
+    expect lines[lines.size - 2..] == ["Departures for approval: {departures}", sign_here]
     expect not lines.any(line => line.contains("No departures"))
   }
 }
