@@ -13,7 +13,7 @@ A page for planning a random vibration test. Drag the corners of the spectrum, a
 - **Enter the masses and the shaker's limits.** A blank limit isn't checked. The strips under the chart show which frequencies the force, the velocity and the travel come from.
 - **Add the resonant parts,** each with its frequency, its Q and what it tolerates. If a narrow dip would save a part, it's proposed. Dips change the test only while their switch is on.
 - **Export** the table as CSV, or copy it. A table with dips also has the original level and the departure on each row, and importing it gives the original. "Whole hertz" rounds its frequencies for an older controller.
-- **Report** downloads one HTML file for the customer, with every axis and every proposed dip. It ends with the number of dips in use and a place to sign, or says that there are no departures.
+- **Report** downloads one HTML file for the customer, with every axis and every proposed dip. It ends with the number of departures and a place to sign, or says that there are none. Each dip in use is one, and so is each axis in which whole hertz moved a breakpoint.
 
 ## Axes
 - An axis's demands, verdict, dips and exported table are just what they'd be if it were the only one. The test passes only when every axis meets every entered limit.
@@ -26,7 +26,8 @@ A page for planning a random vibration test. Drag the corners of the spectrum, a
 ## Whole hertz
 - The switch is in the export's dialog, and is shared by every axis. It's off in the example and in older saves, it's one step to undo, and it changes nothing that you entered.
 - While it's on, each breakpoint goes to the nearest whole hertz, with a half going up, and keeps its level. The slopes are those between the rows as they're written. The dialog and the report say "Frequencies are rounded to whole hertz."
-- **The rounded profile is the one that's judged,** since it's the one that's run. So the switch can change the demands, what the parts feel and even the verdict. The chart draws the rounded line, with the corners and slopes that you entered, and says so. Wherever this file speaks of the original that's judged, dipped or exported, it then means the rounded one. Rounding isn't counted as a departure.
+- **The rounded profile is the one that's judged,** since it's the one that's run. So the switch can change the demands, what the parts feel and even the verdict. The chart draws the rounded line, with the corners and slopes that you entered, and says so. Wherever this file speaks of the original that's judged, dipped or exported, it then means the rounded one.
+- **The report lists rounding as a departure,** once for each axis in which it moved a breakpoint that you entered. It gives each moved frequency as entered and as rounded, and the g rms before and after, without dips, and its chart calls that line "Rounded to whole hertz". An axis that has no table isn't rounded, and adds nothing for it. The page's list of departures and the exported table's columns have only the dips.
 - **Dips are proposed afresh, with their corners rounded,** so they still protect their parts and raise no level, and the listed bands are those in the table. A dip's depth or width can differ from what it is with the switch off. A width that would lose a shoulder to rounding isn't allowed, except for a whole octave, whose shoulder is then made 1 Hz wide. That only happens under 7.5 Hz.
 - **An axis has no table if two of its breakpoints would round to the same frequency, or one to 0 Hz.** Breakpoints have to stay in increasing order, and to drop or move one would change the test. The page, the dialog and the report name the first such breakpoints, Copy and Download are off, and that axis is judged as it was entered. Move or remove one, or switch it off.
 - **Adding a breakpoint changes neither the rounded totals nor those of what you entered.** It goes at the nearest whole hertz, and has to be on both lines there. So it's refused if that frequency is taken, or if rounding has moved the line there, as it does on a slope with a fraction at either end. The page says why, for the button and for the chart. A row has no button if its segment's middle rounds onto an end.
@@ -68,7 +69,7 @@ These gaps are shared by many rules:
 | An axis's demands, verdict, dips and table are what they'd be if it were the only one. | They come from just its own entries and the shared ones, and are never out of date. Adding, renaming or removing an axis, or changing its profile, masses, parts or dips' switch, leaves the other axes' own entries as they were. An axis whose entries are the same isn't worked out again. | Changing a duration, that the panels show and change the axis on show, and where a half-typed entry goes. |
 | The test passes only when every axis meets every entered limit. | It passes exactly when every axis does, fails exactly when one does, and is unchecked exactly when no limit is entered. The headline's list has just the failing axes, in the tabs' order. | The overview's rows and the tabs' marks. |
 | A test has one to six axes, with different names. | That holds however it was made or changed, and capitals don't make a name different. A name is refused exactly when it's the wrong length once trimmed, or is like another's. A new axis is a copy with its dips off. There's a total duration exactly when every axis has one. | Which name a new axis takes, and the total itself. |
-| The report lists every dip in use, and says that there are no departures only when none is. | Its last heading says "No departures" exactly when no axis has dips in use, and each axis then runs its original. Otherwise it counts the dips in use on all axes. An axis's list has a row for each proposed dip, with its part, band, width and depth. | Putting those rows in the file with "In use" or "Not in use". |
+| The report lists every departure, and says that there are none only when every axis runs the profile that you entered. | Its last heading says "No departures" exactly when no axis has a dip in use or a breakpoint that rounding moved, and each axis then runs just what you entered. Otherwise it counts the dips in use and those axes. An axis's lists have a row for each proposed dip, with its part, band, width and depth, and for each moved frequency. | Putting those rows in the file, "In use" or "Not in use", the g rms before and after rounding, the chart's legend and the place to sign. |
 | No depth label lies over another. | Any two are at least 63.5 pixels apart across, or 17.5 up and down. | That the text fits in that room, and that each dip gets a label. |
 | The search for dips ends. | It ends for every setup. | That it ends soon, after one or two turns for each part. A drag's speed was measured by hand. |
 

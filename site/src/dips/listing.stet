@@ -3,6 +3,7 @@ import fields
 import ../rules/digits { figure }
 import ../rules/dip { Depth }
 import ../rules/motion
+import ../rules/profile { Profile }
 import ../rules/proposal { Departure, Proposal }
 import ../rules/segment { Hertz, decibels }
 
@@ -70,9 +71,10 @@ pub fn Row.text(self, field: Str) -> Text {
 }
 
 // How the dips together change the total.
-pub fn cost(proposal: Proposal) -> Text {
-  (before, after) =
-    (motion.of(proposal.original).acceleration, motion.of(proposal.dipped).acceleration)
+pub fn cost(proposal: Proposal) -> Text { change_in_total(proposal.original, proposal.dipped) }
+
+pub fn change_in_total(from: Profile, to: Profile) -> Text {
+  (before, after) = (motion.of(from).acceleration, motion.of(to).acceleration)
   change = digits.signed(decibels((after / before).powi(2)), places: 2)
   "from {figure(before)} to {figure(after)} g rms ({change} dB)"
 }

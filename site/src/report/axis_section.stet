@@ -22,6 +22,7 @@ pub fn of(name: Str, plan: Plan) -> Html {
     {demands(plan.checks)}
     <h3>Profile</h3>
     {figure.of(plan)}
+    {moves(plan)}
     <h3>What the parts feel</h3>
     {parts(plan)}
     <h3>Proposed dips</h3>
@@ -61,6 +62,22 @@ fn demands(checks: [Check]) -> Html {
   ])
 
   blocks.table("demands", ["Demand", "Needed", "Limit", "Result"], rows)
+}
+
+fn moves(plan: Plan) -> Html {
+  if not plan.is_moved() { return "" }
+  rows: List<List<Html>> = plan.moves().map(((entered, run)) => [
+    figure_cell("{plain(F64(entered))} Hz"),
+    figure_cell("{plain(F64(run))} Hz"),
+  ])
+
+  change = listing.change_in_total(plan.setup.profile, plan.proposal.original)
+  """
+    <h3>Rounding to whole hertz</h3>
+    {blocks.table("moves", ["As entered", "As rounded"], rows)}
+    <p>Without dips, rounding takes the axis {change}.</p>
+    <p>In the tables below, the original is the rounded profile.</p>
+    """
 }
 
 fn parts(plan: Plan) -> Html {

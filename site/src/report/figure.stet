@@ -23,9 +23,10 @@ pub fn of(plan: Plan) -> Html {
     "<polyline class='other' points='{frame.line(if plan.is_dipped { proposal.original } else { proposal.dipped })}'/>"
   }
 
+  label = "The {if plan.is_moved() { "rounded" } else { "original" }} and the tested profile"
   """
     <figure>
-    <svg viewBox="0 0 {width} {height}" role="img" aria-label="The original and the tested profile">
+    <svg viewBox="0 0 {width} {height}" role="img" aria-label="{label}">
     {grid_lines(frame)}
     {other}
     <polyline class="profile" points="{frame.line(plan.tested)}"/>
@@ -37,11 +38,12 @@ pub fn of(plan: Plan) -> Html {
 }
 
 fn legend(plan: Plan) -> Html {
+  undipped = if plan.is_moved() { "Rounded to whole hertz" } else { "Original" }
   if plan.is_dipped {
-    return "<p class='solid'>As tested</p><p class='dashed'>Original</p>"
+    return "<p class='solid'>As tested</p><p class='dashed'>{undipped}</p>"
   }
 
-  tested: Html = "<p class='solid'>Original, and as tested</p>"
+  tested: Html = "<p class='solid'>{undipped}, and as tested</p>"
   if plan.proposal.departures.is_empty() { return tested }
   "{tested}<p class='dashed'>Proposed, but not in use</p>"
 }

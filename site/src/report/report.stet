@@ -16,7 +16,7 @@ const signing: Html =
 pub fn document(assessment: Assessment) -> Html {
   Assessment { campaign, plans } = assessment
   axes = List.filled_by(plans.size, at => axis_section.of(campaign.axes[at].name, plans[at]))
-  place_to_sign: Html = if assessment.dips_in_use() > 0 { signing } else { "" }
+  place_to_sign: Html = if assessment.departures() > 0 { signing } else { "" }
   """
     <!doctype html>
     <html lang="en">
@@ -40,8 +40,10 @@ pub fn document(assessment: Assessment) -> Html {
 const no_departures = "No departures from the original."
 
 fn conclusion(assessment: Assessment) -> Text {
-  claim (result == no_departures) == (every plan in assessment.plans { not plan.is_dipped })
-  claim result == no_departures or result == "Departures for approval: {assessment.dips_in_use()}"
+  spec to_approve = assessment.dips_in_use() + assessment.plans.count(plan => plan.is_moved())
+  claim (result == no_departures)
+    == (every plan in assessment.plans { not plan.is_dipped and not plan.is_moved() })
+  claim result == no_departures or result == "Departures for approval: {to_approve}"
 
   // No customer is told that their profile is run unchanged when it isn't.
   claim if result == no_departures {
@@ -50,7 +52,7 @@ fn conclusion(assessment: Assessment) -> Text {
     }
   }
 
-  count = assessment.dips_in_use()
+  count = assessment.departures()
   if count == 0 { no_departures } else { "Departures for approval: {count}" }
 }
 

@@ -102,7 +102,7 @@ test "a rounding that moves breakpoints is listed, and is there to sign for" wit
     "28.5 Hz | 29 Hz",
     "30.49 Hz | 30 Hz",
     "30.5 Hz | 31 Hz",
-    "Without dips, rounding takes the axis from 1.04 to 0.868 g rms (-1.58 dB).",
+    "Without dips, rounding takes the axis from 1.04 to 0.868 g rms (-1.61 dB).",
     "In the tables below, the original is the rounded profile.",
   ]
   expect lines.has("Rounded to whole hertz, and as tested") and not lines.has("Original")

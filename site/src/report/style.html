@@ -25,6 +25,7 @@ dl { display: grid; grid-template-columns: repeat(4, 1fr); gap: 0.5rem 1rem; mar
 dd { margin: 0; font-weight: 600; }
 
 table { width: 100%; border-collapse: collapse; font-size: 12px; }
+table.moves { width: 50%; }
 th, td { padding: 0.2rem 0.7rem 0.2rem 0; border-bottom: 1px solid #d3dbdf; text-align: start; vertical-align: top; }
 th { border-color: #4b5d66; vertical-align: bottom; }
 td { white-space: nowrap; }

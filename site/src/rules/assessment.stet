@@ -86,3 +86,10 @@ pub fn Assessment.dips_in_use(self) -> Int {
 
   @plans.sum(plan => plan.dips_in_use())
 }
+
+// What the customer has to approve: each dip in use, and each axis that rounding has changed.
+pub fn Assessment.departures(self) -> Int {
+  claim (result == 0) == (every plan in @plans { not plan.is_dipped and not plan.is_moved() })
+
+  @dips_in_use() + @plans.count(plan => plan.is_moved())
+}

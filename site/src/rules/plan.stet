@@ -5,6 +5,7 @@ import ./part { Part }
 import ./profile { Profile }
 import ./proposal { Proposal, propose }
 import ./rounding { Obstacle }
+import ./segment { Hertz }
 import ./setup { Setup }
 import ./shaker { Check, Demand, Limit, Verdict }
 import ./sheet { Sheet }
@@ -106,6 +107,30 @@ pub fn Plan.dips_in_use(self) -> Size {
   claim result == if @setup.uses_dips { @proposal.departures.size } else { 0 }
 
   if @is_dipped { @proposal.departures.size } else { 0 }
+}
+
+// Each frequency that whole hertz has moved, as it was entered and as it's run.
+pub fn Plan.moves(self) -> List<(Hertz, Hertz)> {
+  claim every (entered, run) in result { entered != run and rounding.rounds_to(entered, run) }
+  claim every index, point in @setup.profile.points {
+    run = @proposal.original.points[index].hertz
+    point.hertz == run or result.has((point.hertz, run))
+  }
+
+  claim result.is_empty() == not @is_moved()
+
+  pairs = List.filled_by(@setup.profile.points.size, index => {
+    (@setup.profile.points[index].hertz, @proposal.original.points[index].hertz)
+  })
+
+  pairs.filter(((entered, run)) => entered != run)
+}
+
+// Whether whole hertz has moved any breakpoint.
+pub fn Plan.is_moved(self) -> Bool {
+  claim result == not identical(@proposal.original, @setup.profile)
+
+  @proposal.original != @setup.profile
 }
 
 // The parts that the page says no dip is enough for.
