@@ -164,6 +164,19 @@ test "a dip that its own part no longer needs stays if another part does" {
   expect dips(tab).size == 2 and tab.texts(css(".depth")) == ["-11.3 dB", "-11.3 dB"]
 }
 
+// The half-power band is 23.72 to 24.69 Hz, and a sixth of an octave would have 24 to 25.
+test "in whole hertz a dip is widened until its floor covers the half-power band" {
+  tab = open_tab("/")
+  tab.click("Remove Circuit board")
+  set_part(tab, "Crystal", "24.2", "25", "2.5")
+  tab.click("Use the proposed dip")
+  expect dips(tab) == ["Crystal 22.84 to 25.64 Hz 1/6 octave 3.7"]
+  switch_whole_hertz(tab)
+  expect dips(tab) == ["Crystal 22 to 27 Hz 1/3 octave 3.0"] and responses(tab) == ["2.49 g rms"]
+  floor = exported_file(tab).lines().filter(line => line.contains(",-3.00,Protects Crystal"))
+  expect floor.map(line => Text(line.cut(',').0)) == ["23", "26"]
+}
+
 fn results(tab: BrowserTab) -> List<Text> {
   demands(tab) + verdict(tab) + departures(tab) + protection(tab) + responses(tab)
 }
