@@ -41,6 +41,12 @@ fn Part.spring_gain(self, frequency: F64) -> F64 {
   @power_gain(frequency) / (1.0 + (frequency / F64(@hertz) / @quality).powi(2))
 }
 
+// Its edges are hertz / Q apart, with the resonance midway between them on a logarithmic axis.
+pub fn Part.half_power_band(self) -> (F64, F64) {
+  half = 0.5 / @quality
+  (F64(@hertz) * (half.hypot(1.0) - half), F64(@hertz) * (half.hypot(1.0) + half))
+}
+
 // How far the part's acceleration is behind the table's, in radians.
 pub fn Part.lag(self, frequency: F64) -> F64 {
   ratio = frequency / F64(@hertz)

@@ -9,6 +9,11 @@ test "a part follows the table below its resonance, peaks at it and is isolated 
   expect part.power_gain(1000.0) < 1e-3
 }
 
+test "the half-power band is a little longer above the resonance than below it" {
+  (low, high) = part_at(24.2, 25.0).half_power_band()
+  expect low.to_fixed(2) == "23.72" and high.to_fixed(2) == "24.69"
+}
+
 test "on white noise the response has its exact value, however sharp the peak" {
   quality: Quality = each(5.0, 25.0, 1000.0)
   white = profile_of([(0.1, 0.04), (20_000, 0.04)])

@@ -49,6 +49,17 @@ pub type Proposal {
     departure.dip == if @is_whole_hertz { exact.in_whole_hertz() } else { exact }
   }
   claim every departure in @departures { not @is_whole_hertz or departure.dip.has_whole_corners() }
+  // Rounding never leaves any of a part's peak on a shoulder, unless there's no wider dip.
+  claim every departure in @departures {
+    not @is_whole_hertz
+      or departure.width == :whole
+      or has_band_on_floor(departure.part, departure.dip)
+  }
+
+fn has_band_on_floor(part: Part, dip: Dip) -> Bool {
+  (low, high) = part.half_power_band()
+  F64(dip.floor_from) <= low and high <= F64(dip.floor_to)
+}
 
 // A dip is rounded before it's tried, so the one that's exported is the one that protects the part.
 fn dip_for(part: Part, width: Width, depth: Depth, is_whole_hertz: Bool) -> Dip {

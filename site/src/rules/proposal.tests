@@ -119,6 +119,26 @@ test "dips never add to a total, or to what any part feels" (
   }
 }
 
+// How far a frequency is above the resonance, as a share of the way to the half-power band's edge.
+fn detuning(part: Part, hertz: Hertz) -> F64 {
+  part.quality * (F64(hertz) / F64(part.hertz) - F64(part.hertz) / F64(hertz))
+}
+
+fn covers_band(dip: Dip, part: Part) -> Bool {
+  detuning(part, dip.floor_from) <= -1.0 and detuning(part, dip.floor_to) >= 1.0
+}
+
+test "in whole hertz, the floor of any dip under an octave covers its part's half-power band" (
+  place: u8,
+  sharpness: u8,
+) {
+  white = profile_of([(1, 0.04), (20_000, 0.04)])
+  var part = part_at(along(white, place), 2.0 + F64(sharpness) / 4.0)
+  part.tolerates = part.response(white) * 0.8
+  [departure] = propose(white, [part], 12, is_whole_hertz: true).departures else return
+  expect departure.width == :whole or covers_band(departure.dip, part)
+}
+
 // This follows README.md, and shares nothing with the search.
 fn is_allowed(dip: Dip, width: Width, part: Part, profile: Profile) -> Bool {
   half_power_band = F64(part.hertz) / part.quality
@@ -244,6 +264,7 @@ fn modeled_dip(original: Profile, dips: [Dip], part: Part, is_whole_hertz: Bool)
   for width in Width.all {
     var dip = Dip.around(part.hertz, width, 12)
     if is_whole_hertz { dip = modeled_rounding(dip) else continue }
+    if is_whole_hertz and width != :whole and not covers_band(dip, part) { continue }
     if not is_allowed(dip, width, part, original) { continue }
     if not is_safe_with(original, dips + [dip], part) { continue }
     while dip.depth > 0.1
