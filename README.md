@@ -29,6 +29,7 @@ A page for planning a random vibration test. Drag the corners of the spectrum, a
 - **The rounded profile is the one that's judged,** since it's the one that's run. So the switch can change the demands, what the parts feel and even the verdict. The chart draws the rounded line, with the corners and slopes that you entered, and says so. Wherever this file speaks of the original that's judged, dipped or exported, it then means the rounded one.
 - **The report lists rounding as a departure,** once for each axis in which it moved a breakpoint that you entered. It gives each moved frequency as entered and as rounded, and the g rms before and after, without dips, and its chart calls that line "Rounded to whole hertz". An axis that has no table isn't rounded, and adds nothing for it. The page's list of departures and the exported table's columns have only the dips.
 - **Dips are proposed afresh, with their corners rounded,** so they still protect their parts and raise no level, and the listed bands are those in the table. A dip's depth or width can differ from what it is with the switch off. A width that would lose a shoulder to rounding isn't allowed, except for a whole octave, whose shoulder is then made 1 Hz wide. That only happens under 7.5 Hz.
+- **A width under an octave is allowed only if its rounded floor covers the whole half-power band.** The band is the resonance divided by Q wide, and is centered on it on a logarithmic axis. No floor goes past 20,000 Hz, so a part whose band does can only get a whole octave.
 - **An axis has no table if two of its breakpoints would round to the same frequency, or one to 0 Hz.** Breakpoints have to stay in increasing order, and to drop or move one would change the test. The page, the dialog and the report name the first such breakpoints, Copy and Download are off, and that axis is judged as it was entered. Move or remove one, or switch it off.
 - **Adding a breakpoint changes neither the rounded totals nor those of what you entered.** It goes at the nearest whole hertz, and has to be on both lines there. So it's refused if that frequency is taken, or if rounding has moved the line there, as it does on a slope with a fraction at either end. The page says why, for the button and for the chart. A row has no button if its segment's middle rounds onto an end.
 
@@ -47,7 +48,7 @@ The "original" here is the profile without dips. With whole hertz on it's the ro
 These gaps are shared by many rules:
 - **The physics is only tested.** The proofs show what's done with each demand and with what each part feels, and not that those figures are right. They're compared with sums of thin slices and with published totals. How far a part flexes is only tested too.
 - **What you see and download is only tested,** apart from the report's last heading and the places of the depth labels. So are typing, dragging, Undo and Redo, and reading imports and saved tests. Tests read back the page's figures and lines, and check them against the exported file on random setups.
-- **Which widths a dip may have is only tested,** and so is turning a width into frequencies. Where a rule says "allowed", its proof takes the program's word for it. In whole hertz, a dip's listed width is the one before rounding, and its floor can miss part of the half-power band (bug 2 in REVIEWS.md).
+- **Which widths a dip may have is only tested,** apart from the half-power band in whole hertz, and so is turning a width into frequencies. Where a rule says "allowed", its proof takes the program's word for it. In whole hertz, a dip's listed width is the one before rounding.
 - **The proofs don't rule out stopping with an error.** For example, working out what a part feels gives up after 500 steps on a segment. The most extreme cases that are tested take under 150.
 
 | Rule | Proved | Only tested |
@@ -64,6 +65,7 @@ These gaps are shared by many rules:
 | Each proposed dip is listed as a departure. | Outside the listed bands, the dipped profile has just the original's breakpoints. With nothing listed, it is the original. Each dip has the part, the band and the depth that are listed, and is no deeper than you allow. | Rounding the depth that you allow down to a tenth, the power lost, and the table's "Reason". |
 | A dip never raises a level, and cuts no more than is listed. | No breakpoint is above the original, or further below it than the deepest dip listed there. One on a dip's floor is down by at least that dip's depth, or to 1e-10 g²/Hz. One at the top of a shoulder isn't lowered, unless by another dip. The first and last frequencies don't move, and between them there's a breakpoint at every corner of the original and of each dip. | That the same holds between breakpoints. Also finding the original's level between its own breakpoints, turning dB into a ratio, and the shoulders' shape. |
 | A dip protects its part. | When a dip is found, its part is over its tolerance, and the dip brings it within. At that point, no narrower allowed dip would do, even at the greatest depth, and nor would one 0.1 dB shallower. "Shaken too hard" names just the parts that are over their tolerance under the profile that's judged. | That later dips don't undo it. |
+| In whole hertz, the floor of a dip under an octave covers its part's half-power band. | That holds for every listed dip, with its corners as they're rounded. | Working out the band's edges. |
 | Every listed dip is needed. | Without it, some part that's within its tolerance would be over, with the one exception below. Dropping a dip keeps the others' parts, widths, depths and order, and never leaves more parts over. None of a dropped dip's breakpoints is left behind. | That the earliest found dip is the one that goes, and that the levels are then just those of the other dips. |
 | The page says that no dip is enough for a part only when that's so. | It names just the parts that all the listed dips leave over their tolerance. For each, no further dip of an allowed width, at the greatest depth that you allow, would protect it. | That a shallower dip wouldn't either, and the order of the parts. |
 | An axis's demands, verdict, dips and table are what they'd be if it were the only one. | They come from just its own entries and the shared ones, and are never out of date. Adding, renaming or removing an axis, or changing its profile, masses, parts or dips' switch, leaves the other axes' own entries as they were. An axis whose entries are the same isn't worked out again. | Changing a duration, that the panels show and change the axis on show, and where a half-typed entry goes. |
@@ -81,7 +83,7 @@ The brief left these open, and the owner has agreed to which part is worst, whic
 - The verdict's figure in dB, and the limit that it says has that much to spare, are those of the original profile without any dips, since dips are proposed afresh at each level. The figure is the last tenth of a decibel that passes. If the test passes with its dips and the original wouldn't, there's no figure, and it says "It fits only with the dips." The headline, the demands, the meters and the names after "Past the limit" are those of the profile with its dips, when they're in use.
 - A demand that equals its limit passes. Demands are rounded to ten digits first, so that float noise can't decide a tie.
 - Force and acceleration limits are rms, velocity is peak, and travel is peak to peak. Peaks are 3σ unless you change that.
-- A dip is centered on its part, 1/24 to 1 octave wide, and no deeper than you allow. Its floor has to reach the profile and, unless the dip is a whole octave, cover the part's half-power band. Where two overlap, their depths don't add up: the deeper counts at each of their corners, and the cut in dB runs straight from one such corner to the next, whatever breakpoints of the original lie between. A shoulder is at least 0.01 Hz wide, and a floor that runs into 0.1 or 20,000 Hz stays flat to the end. No level is cut below 1e-10 g²/Hz.
+- A dip is centered on its part, 1/24 to 1 octave wide, and no deeper than you allow. Its floor has to reach the profile and, unless the dip is a whole octave, cover the part's half-power band, to the nearest hundredth of a hertz. Where two overlap, their depths don't add up: the deeper counts at each of their corners, and the cut in dB runs straight from one such corner to the next, whatever breakpoints of the original lie between. A shoulder is at least 0.01 Hz wide, and a floor that runs into 0.1 or 20,000 Hz stays flat to the end. No level is cut below 1e-10 g²/Hz.
 - Dips are found one at a time, worst part first, which is the one that the original takes furthest over its tolerance. Each gets the narrowest dip that works, and then the shallowest. It keeps that width and depth, so an earlier dip may end up deeper than it needs to be.
 - A part that the other dips bring within reach of a dip of its own gets one, which is listed and exported like any other. Such parts are taken after the rest, each time the worst that can be helped, until no more can be.
 - Then the earliest found dip without which every part that's within its tolerance stays within it is dropped. Any part that can now be helped is, and this repeats until no dip can be dropped. The others keep their width, depth and order, and a dropped dip leaves no trace. A dip is listed under the part that it was found for, even if only another part still needs it. If a part is over its tolerance at the end, the page says that no dip is enough for it.

@@ -310,7 +310,14 @@ fn overload(part: Part, profile: Profile) -> F64 {
 fn Proposal.suits(self, part: Part, width: Width, depth: Depth) -> Bool {
   dip = dip_for(part, width, depth, @is_whole_hertz)
   keeps_width = not @is_whole_hertz or Dip.around(part.hertz, width, depth).keeps_shoulders()
-  covers_peak = F64(dip.floor_to - dip.floor_from) >= F64(part.hertz) / part.quality
+
+  // A floor that's centered only has to be wide enough, but rounding can move it to one side.
+  covers_peak = if @is_whole_hertz {
+    has_band_on_floor(part, dip)
+  } else {
+    F64(dip.floor_to - dip.floor_from) >= F64(part.hertz) / part.quality
+  }
+
   meets_profile = dip.floor_to >= @original.start() and dip.floor_from <= @original.end()
   ((covers_peak and keeps_width) or width == :whole) and meets_profile and @protects(part, dip)
 }
@@ -374,6 +381,10 @@ fn Proposal.add(edit self, part: Part, width: Width, depth: Depth, deepest: Dept
 
 // This is the only place where a dip is cut, and it lists the dip as it does so.
 fn Proposal.cut(edit self, part: Part, width: Width, depth: Depth) {
+  proved require if dip_for(part, width, depth, @is_whole_hertz) returns planned {
+    not @is_whole_hertz or width == :whole or has_band_on_floor(part, planned)
+  }
+
   claim identical(@dipped, old @dipped_by(dip_for(part, width, depth, @is_whole_hertz)))
   claim @extends(old self, part, width, depth)
 
