@@ -89,3 +89,29 @@ test "a table with dips comes back as its original, whose dips are proposed afre
   expect tab.texts(css(".departures tbody tr"))
     == ["Crystal 552.36 to 695.93 Hz 1/3 octave 7.6 dB 6.0% 23.7 → 13.0 g rms"]
 }
+
+test "a quoted cell that isn't closed on its row's line is refused, with that line" {
+  tab = open_tab("/")
+  last_two = `20,0.01,spec / 80,0.04,spec / 350,0.04," / 2000,0.007,"`
+  middle_two = `20,0.01,spec / 80,0.04," / 350,0.04," / 2000,0.007,spec`
+  for (table, line) in [(last_two, 3), (middle_two, 2)] {
+    for separator in [",", "\t"] {
+      expect reading(tab, table.replace(",", separator))
+        == "The quotation mark on line {line} opens a cell that isn't closed on that line."
+      expect tab.is_disabled("Replace the profile")
+    }
+  }
+}
+
+test "inch marks, quoted cells and quoted headings of several lines are all read" {
+  tab = open_tab("/")
+  tables = [
+    `20,0.01,12" head / 80,0.04,`,
+    `Z axis, 24" slip table / Frequency (Hz),Level (g²/Hz) / 20,0.01 / 80,0.04`,
+    `"20","0.01","12"" head, bolted" / "80","0.04",""`,
+    `"Frequency / (Hz)","PSD / (g²/Hz)" / 20,0.01 / 80,0.04`,
+  ]
+  for table in tables {
+    expect reading(tab, table) == "2 breakpoints from 20 to 80 Hz, making 1.22 g rms."
+  }
+}
