@@ -1,4 +1,4 @@
-import ./helpers { is_close, profile_from, profile_of }
+import ./helpers { is_close, navmat, profile_from, profile_of }
 import ./sheet
 
 test "commas, tabs, semicolons and spaces all separate columns" {
@@ -187,4 +187,61 @@ test "neither a title nor one of the two headings alone makes it a table with di
   above = each("Hz,Level,Original", "Hz,Level,Departure", "Original spec, with no departure")
   found = read("{above}\n10,0.1,7\n100,0.1,8")
   expect found.profile == profile_of([(10, 0.1), (100, 0.1)]) and not found.columns.leaves_out_dips
+}
+
+// Each has three rows, from 20 to 350 Hz.
+const plain_tables: List<Str> = [
+  "20,0.01,a\n80,0.04,b\n350,0.04,c",
+  "Truck\nHz,Level,Note\n20,0.01,\n80,0.04,\n350,0.04,",
+  "Note,Level,Hz,More\na,0.01,20,\nb,0.04,80,\nc,0.04,350,",
+  "No.,Hz,Level,Slope,Note\n1,20,0.01,3,\n2,80,0.04,3,\n3,350,0.04,3,",
+]
+
+test "wherever quotation marks are put, every row is read or the table is refused" (
+  places: [u8?; 5],
+) {
+  var text = plain_tables[each(0..plain_tables.size)].replace(",", each(",", "\t", ";", " "))
+  for place in places.filter_map(it => it) {
+    // Half of them go at the start of a cell, where they matter most.
+    var at = Int(place / 2) % (text.size + 1)
+    while place % 2 == 0 and at > 0 and text[at - 1] is not ',' | '\t' | ';' | '\n' { at -= 1 }
+    text = "{text[..at]}\"{text[at..]}"
+  }
+
+  found = read(text) catch _ { return }
+  expect found.profile.points.size == 3
+}
+
+table Note   | text: Str                 | is_open: Bool {
+  blank      | ""                        | false
+  word       | "spec"                    | false
+  inches     | `12" head`                | false
+  two_sizes  | `12" or 24"`              | false
+  spaced     | ` "`                      | false
+  quoted     | `"12"" head, bolted; ok"` | false
+  part       | `"Z" axis`                | false
+  ditto      | `"`                       | true
+  unfinished | `"as above`               | true
+  doubled    | `"12""`                   | true
+}
+
+test "notes are ignored, unless one opens a quotation that its line doesn't close" (
+  notes: [Note; 4],
+  has_decimal_commas: Bool,
+) {
+  separator = each(",", "\t", ";")
+  top = each("", "Z axis, 24\" table\nHz|Level|Note\n", "\"Freq\n(Hz)\"|\"PSD\n1 sigma\"|Note\n")
+  var text = top.replace("|", separator)
+  for index, row in ["20|0.01", "80|0.04", "350|0.04", "2000|0.007"] {
+    numbers = if has_decimal_commas and separator != "," { row.replace(".", ",") } else { row }
+    text.add("{numbers}|{notes[index].text}\n".replace("|", separator))
+  }
+
+  first_open = notes.find_where(note => note.is_open).map(at => top.lines().size + at + 1)
+  found = read(text) catch problem {
+    expect problem.sentence().starts_with("The quotation mark on line {first_open else 0} ")
+    return
+  }
+
+  expect first_open is none and found.profile == navmat()
 }
