@@ -41,6 +41,8 @@ The headings are the last line that isn't blank above the first row, and capital
 - **No other heading or unit is understood.** So kHz is read as Hz, and mm/s² as m/s². Check the summary before you replace the profile.
 - Other columns are ignored, even a first column of labels, and a bad row is refused with its line. A first row that has something near a number, such as l0 or ~10, and then a number is refused and not skipped. One whose frequency is a word, such as "about 10", is taken for the headings.
 - Spaces part the headings only if they part the first row too.
+- **A quotation mark never makes an import leave out a row.** One that doesn't begin its cell is an ordinary character, as in `12" head`, and so is one that follows a space. From the first row down, a quoted cell that isn't closed on its own line refuses the table, with that line's number. That includes a ditto mark.
+- A quoted heading may run over several lines. If it's never closed, or takes in a line that reads as a row, the table is refused with the line of its opening mark.
 
 ## The rules that it keeps
 The "original" here is the profile without dips. With whole hertz on it's the rounded one, and nothing limits how much rounding changes a demand.
@@ -60,6 +62,7 @@ These gaps are shared by many rules:
 | With whole hertz on, every frequency in an exported table is a whole number. | That holds for the profile that each table lists, with dips or without. Each breakpoint that you entered goes to the nearest whole hertz and keeps its level. There's no table exactly when two would meet or one would be 0 Hz. | The slopes, and where an added breakpoint goes. |
 | Whole hertz changes nothing that you entered, and nothing at all while it's off. | Working out the results leaves your entries as they were. With it off, the original is just what you entered, and no dip is rounded to whole hertz. | That pressing the switch changes no other entry. |
 | Exporting a table with dips and importing it gives back the original's levels, to six digits. | Nothing. | All of it, on random setups, for the file and the copied table. So is reading the headings, in random layouts and units. |
+| A quotation mark never makes an import leave out a row. | Nothing. | All of it, with marks drawn all over tables of several layouts, and with drawn notes. |
 | The meters and the names after "Past the limit" agree with the verdict. | The names are just the limits that are broken, and there are some exactly when it fails. No meter's figure is over 100% for a limit that's met, or under 100% for one that's broken. | The size of that figure. |
 | If you lower the profile by as much as the verdict says, or raise it by no more than is spare, the shaker can run it, with dips on or off. | The original's demands pass when they're scaled by that many dB, and fail 0.1 dB higher. A figure is given unless the dips change the verdict, or 1000 dB wouldn't. The limit that's named is the most used of force, acceleration, velocity and travel. You're never told to lower the level while the payload or a frequency is past its limit. | That scaling the profile scales its demands like that, that a smaller rise passes too, and that dips add to no demand. Tests follow the advice on random and on extreme profiles. |
 | Each proposed dip is listed as a departure. | Outside the listed bands, the dipped profile has just the original's breakpoints. With nothing listed, it is the original. Each dip has the part, the band and the depth that are listed, and is no deeper than you allow. | Rounding the depth that you allow down to a tenth, the power lost, and the table's "Reason". |

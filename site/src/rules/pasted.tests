@@ -245,3 +245,29 @@ test "notes are ignored, unless one opens a quotation that its line doesn't clos
 
   expect first_open is none and found.profile == navmat()
 }
+
+test "a quotation that starts above the rows can't take any of them in" {
+  expect read(
+    "Hz,Level,\"Note\n20,0.01,a\n80,0.04,\"\n90,0.04,b\n99,0.04,c"
+  ) fails Problem.open_mark(1)
+  expect read("\"Z axis\n20 0.01\n80 0.04 12\"\n90 0.04\n99 0.04") fails Problem.open_mark(1)
+  expect read("\"Freq\n(Hz)\",\"PSD\n20,0.01\n80,0.04") fails Problem.open_mark(2)
+  expect read("Name,Hz,Level,\"Note\na,20,0.01,\nb,80,0.04,\"") fails Problem.open_mark(1)
+  expect read("Z axis\n\"Note") fails Problem.open_mark(2)
+}
+
+test "a quoted title may run over lines that only mention numbers" {
+  title =
+    each("\"Truck\n20 to 80 Hz\"", "\"Freq\r\n20-80 Hz\",PSD (g^2/Hz)", "\"Z\" axis", "\"\n\"")
+  expect read("{title}\n20,0.01\n80,0.04").profile == profile_of([(20, 0.01), (80, 0.04)])
+}
+
+test "marks around a number neither change it nor make its row a heading" {
+  first = each(`"2"0,0.01`, `"20" Hz,0.01`, ` "20", "0.01"`, `20",0.01`)
+  expect read("{first}\n80,0.04\n90,0.04") fails Problem.unreadable(1)
+}
+
+test "a mark that follows a space doesn't begin its cell" {
+  text = "20, 0.01, a\n80, 0.04, \"\n350, 0.04, \"\n2000, 0.007, b"
+  expect read(text.replace(",", each(",", ""))).profile == navmat()
+}

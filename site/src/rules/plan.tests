@@ -109,6 +109,12 @@ test "whatever is exported, importing it gives the original's levels to six digi
   }
 }
 
+test "a table reads back even if a part's name has a quotation mark and a line break" {
+  var setup = Setup { ..presets.first_visit(), uses_dips: true }
+  setup.parts[1].name = "\"12\"\r\nhead"
+  expect pasted.read(Plan(setup).sheet().text(each(',', '\t'))).profile.points.size == 8
+}
+
 // Corners that are 0.01 to 41 Hz apart, from the lowest frequency up, so that they often meet.
 fn crowded_setup(corners: [(u16, u8)], drawn: [Fragile]) -> Setup {
   var points = List<Point>(), hundredths = 9

@@ -71,7 +71,8 @@ fn departure_cells(point: Point, proposal: Proposal) -> List<Text> {
   [
     digits.plain(listed_level(original)),
     decibel_text(decibels(point.level / original)),
-    reasons.join(". "),
+    // A row has to stay on one line to be imported again.
+    reasons.join(". ").replace("\r", " ").replace("\n", " "),
   ]
 }
 
