@@ -5,6 +5,7 @@ import ../helpers {
 }
 import ../rules/helpers as rule_helpers { close_dips, crowded_dips }
 import ../rules/presets
+import ../rules/segment { Hertz, Point }
 import ../rules/setup { Setup }
 import ../rules/shaker { Shaker }
 import ./helpers as report_helpers { axis_in, between, lines_of, report_from, table_in }
@@ -103,6 +104,14 @@ test "the chart's solid line is what's tested, and its dashed one is the other v
     == ["10", "20", "50", "100", "200", "500", "1000", "2000", "0.001", "0.01", "0.1"]
   (x, y) = (places(file, "x-label", "x")[1], places(file, "y-label", "y")[1] - 4.0)
   expect original.starts_with("{x.to_fixed(1)},{y.to_fixed(1)} ")
+}
+
+test "the chart's dashed line is called the original only if rounding moved nothing" {
+  (start, name): (Hertz, Str) =
+    each((20, "Original"), (20.4, "Rounded to whole hertz, without dips"))
+  var entered = Setup { ..presets.first_visit(), uses_dips: true, uses_whole_hertz: true }
+  entered.profile.move(0, Point { hertz: start, level: 0.01 })
+  expect between(lines_of(section_for(entered)), "As tested", [])[0] == name
 }
 
 test "no depth label lies over another, with the dips on or off" {

@@ -38,12 +38,13 @@ pub fn of(plan: Plan) -> Html {
 }
 
 fn legend(plan: Plan) -> Html {
-  undipped = if plan.is_moved() { "Rounded to whole hertz" } else { "Original" }
   if plan.is_dipped {
+    undipped = if plan.is_moved() { "Rounded to whole hertz, without dips" } else { "Original" }
     return "<p class='solid'>As tested</p><p class='dashed'>{undipped}</p>"
   }
 
-  tested: Html = "<p class='solid'>{undipped}, and as tested</p>"
+  name = if plan.is_moved() { "Rounded to whole hertz" } else { "Original" }
+  tested: Html = "<p class='solid'>{name}, and as tested</p>"
   if plan.proposal.departures.is_empty() { return tested }
   "{tested}<p class='dashed'>Proposed, but not in use</p>"
 }
