@@ -20,7 +20,7 @@ A page for planning a random vibration test. Drag the corners of the spectrum, a
 - A name is trimmed, has 1 to 20 characters, and must differ from the others in more than capitals. A duration is blank, or 0.1 to 100,000 minutes, and the minutes are totaled only if every axis has them.
 - The slip table counts toward the force, but isn't payload.
 - "Add an axis" copies the one on show with its dips switched off, and takes the first free name of Z, X, Y, Axis 4, Axis 5 and Axis 6. Any axis can be removed but the only one.
-- The example, and a setup that was saved before there were axes, opens as one axis, Z. Starting from the example replaces the whole test.
+- The example, and a setup that was saved before there were axes, opens as one axis, Z.
 - Undo and Redo show the axis that they changed, if it's there. Choosing a tab isn't a step, and a half-typed entry goes to the axis where it was typed.
 
 ## Whole hertz
@@ -38,14 +38,24 @@ The headings are the last line that isn't blank above the first row, and capital
 - If they have as many cells as the first row, the level is the first column whose heading has "/Hz", "level", "PSD" or "ASD". The frequency is the first whose heading has "freq" or "Hz", and none of those four. Otherwise, or if either isn't found, the first two columns are read, and the whole line counts as the level's heading.
 - If one heading has "Original" and one has "Departure", the table has dips. The level is then the first column headed "Original", other than the frequency's, and the summary says so. Dips are proposed afresh, as for any profile. So that a dip never passes for the original, this holds even if the cells don't match or no heading names the frequency, which is then the first column. A row with nothing in the "Original" column is refused.
 - If the level's heading has "m/s", "m²/s", "m2/s" or "m^2/s", the levels are in (m/s²)²/Hz. They're divided by 9.80665² before their range is checked, and the summary says so. The page and the export stay in g²/Hz.
-- **No other heading or unit is understood.** So kHz is read as Hz, and mm/s² as m/s². Check the summary before you replace the profile.
 - Other columns are ignored, even a first column of labels, and a bad row is refused with its line. A first row that has something near a number, such as l0 or ~10, and then a number is refused and not skipped. One whose frequency is a word, such as "about 10", is taken for the headings.
 - Spaces part the headings only if they part the first row too.
 - **A quotation mark never makes an import leave out a row.** One that doesn't begin its cell is an ordinary character, as in `12" head`, and so is one that follows a space. From the first row down, a quoted cell that isn't closed on its own line refuses the table, with that line's number. That includes a ditto mark.
 - A quoted heading may run over several lines. If it's never closed, or takes in a line that reads as a row, the table is refused with the line of its opening mark.
 
+## Limits
+The owner has accepted these. **An import can misread a table with no warning, so check its summary's range and total before you replace the profile.**
+- **A slope or "1.0 x 10-2" in the level's place is misread.** Whatever follows the level's cell is ignored. So with spaces between the columns, `80 +3 dB/oct` is a level of 3 g²/Hz, and `20 1.0 x 10-2` is a level of 1, which is 20 dB too strong. A bare `+3` is a level with any separator. Give each row its level, as 0.01 or 1e-2.
+- **No heading or unit is understood but those above.** So kHz is read as Hz, and mm/s² as m/s². Levels in (m/s²)²/Hz are read as g²/Hz, nearly 20 dB too strong, if the unit is written `(m·s⁻²)²/Hz`, or if a line such as `Z axis` comes between the headings and the rows.
+- **Headings that can't be matched are set aside, and the first two columns are read,** even if they're the points' numbers or the slopes. That happens if the first row leaves off its last cell, if spaces part headings of several words, or if none names the frequency. Then "m/s" anywhere on that line converts the levels, so a column in g²/Hz comes out nearly 20 dB too weak.
+- A first row in full-width digits, such as `２０,0.01`, is taken for the headings and left out. A title that starts with a digit is taken for a row and refused.
+- **A saved test that can't be read gives way to the example, with no notice.** After the next edit, its text is only in the browser's storage, under "setup.unread". A browser that's killed can lose the last minute's work.
+- **Starting from the example replaces every axis without asking.** Undo brings them back, but not after a reload, and the page can't save a whole test to a file.
+- **The dips' switch stays on, out of sight, when its dips are gone,** so the next dip that's proposed is in use at once. The headline and the export say so.
+- **A long profile with many dips is slow.** With 10 dips, an edit held the page for about 1 s at 1,600 rows, 4 s at 6,400 and 17 s at 25,600, and reloading the last took 27 s.
+
 ## The rules that it keeps
-The "original" here is the profile without dips. With whole hertz on it's the rounded one, and nothing limits how much rounding changes a demand.
+The "original" here is the profile without dips. With whole hertz on it's the rounded one. Nothing limits how much rounding changes a demand, but the report lists it.
 
 These gaps are shared by many rules:
 - **The physics is only tested.** The proofs show what's done with each demand and with what each part feels, and not that those figures are right. They're compared with sums of thin slices and with published totals. How far a part flexes is only tested too.
@@ -81,7 +91,7 @@ These gaps are shared by many rules:
 The exception: a needless dip is kept if dropping it would let another part be helped, and yet leave no fewer parts over their tolerances. Otherwise two parts could trade places forever. That takes a part so near its tolerance that the arithmetic's last digit decides, and no setup that does it is known.
 
 ## What was decided
-The brief left these open, and the owner has agreed to which part is worst, which dips are allowed, their shoulders and floors, how imports are read and which dips are needless, and to what's said of titles, reloads, files' names and depth labels. The page's "How it's worked out" has the physics.
+The brief left these open, and the owner has agreed to which part is worst, which dips are allowed, their shoulders and floors, how imports are read and which dips are needless, to what's said of titles, reloads, files' names and depth labels, and to how whole hertz is judged. The page's "How it's worked out" has the physics.
 - With no limits entered there's no verdict. The verdict is about the shaker alone, and the parts have their own.
 - The verdict's figure in dB, and the limit that it says has that much to spare, are those of the original profile without any dips, since dips are proposed afresh at each level. The figure is the last tenth of a decibel that passes. If the test passes with its dips and the original wouldn't, there's no figure, and it says "It fits only with the dips." The headline, the demands, the meters and the names after "Past the limit" are those of the profile with its dips, when they're in use.
 - A demand that equals its limit passes. Demands are rounded to ten digits first, so that float noise can't decide a tie.
@@ -90,10 +100,8 @@ The brief left these open, and the owner has agreed to which part is worst, whic
 - Dips are found one at a time, worst part first, which is the one that the original takes furthest over its tolerance. Each gets the narrowest dip that works, and then the shallowest. It keeps that width and depth, so an earlier dip may end up deeper than it needs to be.
 - A part that the other dips bring within reach of a dip of its own gets one, which is listed and exported like any other. Such parts are taken after the rest, each time the worst that can be helped, until no more can be.
 - Then the earliest found dip without which every part that's within its tolerance stays within it is dropped. Any part that can now be helped is, and this repeats until no dip can be dropped. The others keep their width, depth and order, and a dropped dip leaves no trace. A dip is listed under the part that it was found for, even if only another part still needs it. If a part is over its tolerance at the end, the page says that no dip is enough for it.
-- The dips' switch stays on, out of sight, when its dips are gone, so the next dip that's proposed is in use at once. The headline and the export say so.
 - Frequencies are from 0.1 to 20,000 Hz in hundredths, and levels are from 1e-10 to 1000 g²/Hz. In the table and the export, levels have six digits and are rounded down, so the file of a profile that passes isn't past a limit.
 - An entry is stored when you press Enter, leave its field or touch the chart. A change in the middle of a drag keeps the drag as it stands, and Escape or Undo calls it off.
-- A browser that's killed can lose the last minute's work. A saved setup that can't be read gives way to the example, with no notice.
 - With whole hertz on or off, a breakpoint is also refused in two rare cases where it would change a result: in a dip that stops at 1e-10 g²/Hz, and when a figure is so near its limit or tolerance that the arithmetic's last digits decide.
 - The keyboard adds a corner only in the middle of a segment. Moving it from there changes the totals unless its level is typed too.
 - An entry that's out of range or out of order is refused, and so is one such as 2,200, which could be either of two numbers.
