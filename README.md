@@ -48,10 +48,12 @@ The owner has accepted these. **An import can misread a table with no warning, s
 - **A slope or "1.0 x 10-2" in the level's place is misread.** Whatever follows the level's cell is ignored. So with spaces between the columns, `80 +3 dB/oct` is a level of 3 g²/Hz, and `20 1.0 x 10-2` is a level of 1, which is 20 dB too strong. A bare `+3` is a level with any separator. Give each row its level, as 0.01 or 1e-2.
 - **No heading or unit is understood but those above.** So kHz is read as Hz, and mm/s² as m/s². Levels in (m/s²)²/Hz are read as g²/Hz, nearly 20 dB too strong, if the unit is written `(m·s⁻²)²/Hz`, or if a line such as `Z axis` comes between the headings and the rows.
 - **Headings that can't be matched are set aside, and the first two columns are read,** even if they're the points' numbers or the slopes. That happens if the first row leaves off its last cell, if spaces part headings of several words, or if none names the frequency. Then "m/s" anywhere on that line converts the levels, so a column in g²/Hz comes out nearly 20 dB too weak.
+- **A quoted heading that follows a space and has a comma in it is counted as two.** So under `"No.", "Frequency, Hz", "PSD"`, the first two columns are read.
 - A first row in full-width digits, such as `２０,0.01`, is taken for the headings and left out. A title that starts with a digit is taken for a row and refused.
 - **A saved test that can't be read gives way to the example, with no notice.** After the next edit, its text is only in the browser's storage, under "setup.unread". A browser that's killed can lose the last minute's work.
 - **Starting from the example replaces every axis without asking.** Undo brings them back, but not after a reload, and the page can't save a whole test to a file.
 - **The dips' switch stays on, out of sight, when its dips are gone,** so the next dip that's proposed is in use at once. The headline and the export say so.
+- With a rounded profile, the page's list of departures has only dips, and its legend and the export's dialog still say "original".
 - **A long profile with many dips is slow.** With 10 dips, an edit held the page for about 1 s at 1,600 rows, 4 s at 6,400 and 17 s at 25,600, and reloading the last took 27 s.
 
 ## The rules that it keeps
