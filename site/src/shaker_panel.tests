@@ -49,6 +49,16 @@ test "a lower level isn't offered as the cure for a limit that it can't help" {
   expect verdict(tab)[1] == "Past the limit: travel, lowest frequency."
 }
 
+test "a force that's shown as its limit can still be past it, and the meter says which" {
+  tab = open_tab("/")
+  enter(tab, "Force limit", "297")
+  expect demands(tab)[0] == "297 N rms" and tab.texts(css(".shaker .percent"))[0] == ">100%"
+  expect verdict(tab)[1] == "Past the limit: force. It would fit 0.1 dB lower."
+  enter(tab, "Force limit", "297.1")
+  expect tab.texts(css(".shaker .percent"))[0] == "100%"
+  expect verdict(tab)[1] == "All 7 limits are met. Force has 0.0 dB to spare."
+}
+
 test "a blank limit isn't checked, and with none at all nothing passes" {
   tab = open_tab("/")
   enter(tab, "Force limit", "")

@@ -68,6 +68,17 @@ test "the minutes are totaled only if every axis has them" {
   expect lines(tab)[2].starts_with("<b>A&B</b> 30 minutes")
 }
 
+test "just one minute is written in the singular, in a row and in the total" {
+  tab = with_axes(1)
+  enter(tab, "Duration", "0.4")
+  tab.click("Add an axis")
+  enter(tab, "Duration", "0.6")
+  expect tab.texts(css(".total")) == ["Total duration: 1 minute"]
+  enter(tab, "Duration", "1")
+  expect lines(tab)[1].starts_with("X 1 minute 6.06")
+  expect tab.texts(css(".total")) == ["Total duration: 1.4 minutes"]
+}
+
 test "the overview follows a drag without moving the chart, and goes back if it's called off" {
   tab = with_axes(2)
   aim_at(tab, 2000.0, 0.007)

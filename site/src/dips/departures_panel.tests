@@ -3,6 +3,7 @@ import test_tabs { BrowserTab, css, open_tab }
 import ../helpers {
   corners, demands, drawn_level, enter, exported_file, responses, show, switch_whole_hertz, verdict,
 }
+import ../report/helpers as report_helpers { lines_of, report_from }
 import ../rules/helpers as rule_helpers { Sketch, is_close, number, played_from }
 import ../rules/segment { decibels }
 import ../rules/setup { Setup }
@@ -196,6 +197,67 @@ test "a breakpoint that's added where two dips' shoulders cross changes nothing"
   before = results(tab)
   tab.click("Add a breakpoint after 3")
   expect tab.value("Frequency 4") == "837" and results(tab) == before
+}
+
+test "the rows where two shoulders cross are on the line between the dips' corners" {
+  tab = open_tab("/")
+  set_part(tab, "Circuit board", "650", "10", "7")
+  set_part(tab, "Crystal", "1140", "5", "5.5")
+  tab.click("Use the 2 proposed dips")
+  tab.click("Add a breakpoint after 3")
+  file = exported_file(tab)
+  rows = file.lines()[1..]
+  expect rows.size == 13
+  expect rows[6..9] == [
+    "806.1,0.00250305,41.39,0.0173675,-8.41,Protects Circuit board. Protects Crystal",
+    "837,0.0023161,-6.21,0.0167264,-8.59,Protects Circuit board. Protects Crystal",
+    "919.24,0.0019088,-6.21,0.0152299,-9.02,Protects Circuit board. Protects Crystal",
+  ]
+}
+
+test "the switch stays on while there's no dip, so the next one is in use at once" {
+  tab = open_tab("/")
+  tab.click("Use the proposed dip")
+  enter(tab, "Tolerance of Crystal", "30")
+  expect departures(tab).is_empty() and tab.count(css(".protection [role=switch]")) == 0
+  enter(tab, "Tolerance of Circuit board", "7")
+  expect dips(tab) == ["Circuit board 124.73 to 157.14 Hz 1/3 octave 4.4"]
+  expect tab.texts(css(".badge")) == ["In use"] and demands(tab)[1] == "6.00 g rms"
+}
+
+fn dashed_line(tab: BrowserTab) -> Text { tab.texts(css(".legend .version")).join("") }
+
+fn export_contents(tab: BrowserTab) -> Text {
+  tab.click("Export")
+  said = tab.texts(css(".contents")).join("")
+  tab.click("Close")
+  said
+}
+
+const with_one_dip = "This departs from the original by 1 proposed dip, as its last columns show."
+
+test "the legend, the report and the export's dialog each say whether the dip is in use" {
+  tab = open_tab("/")
+  change = "from 6.06 to 5.87 g rms (-0.27 dB)."
+  expect dashed_line(tab) == "Proposed dip"
+  expect lines_of(report_from(tab)).has("With its dips, the axis would go {change}")
+  tab.click("Use the proposed dip")
+  expect dashed_line(tab) == "Original" and export_contents(tab) == with_one_dip
+  expect lines_of(report_from(tab)).has("With its dips, the axis goes {change}")
+  tab.click("Remove Crystal")
+  expect export_contents(tab) == "This is the original profile."
+}
+
+test "the page lists only the dip of a rounded profile, and the report counts the rounding too" {
+  tab = open_tab("/")
+  enter(tab, "Frequency 2", "80.5")
+  switch_whole_hertz(tab)
+  tab.click("Use the proposed dip")
+  expect dips(tab) == ["Crystal 552 to 696 Hz 1/3 octave 7.6"]
+  expect dashed_line(tab) == "Original" and export_contents(tab) == with_one_dip
+  lines = lines_of(report_from(tab))
+  expect lines.has("Without dips, rounding takes the axis from 6.06 to 6.06 g rms (0.00 dB).")
+  expect lines[lines.size - 2] == "Departures for approval: 2"
 }
 
 data Listed { part: Text, from: F64, to: F64, depth: F64 }

@@ -271,3 +271,9 @@ test "a mark that follows a space doesn't begin its cell" {
   text = "20, 0.01, a\n80, 0.04, \"\n350, 0.04, \"\n2000, 0.007, b"
   expect read(text.replace(",", each(",", ""))).profile == navmat()
 }
+
+// This is one of the limits in README.md.
+test "a quoted heading that follows a space is split at its comma, so the headings don't fit" {
+  text = [`"No.", "Frequency, Hz", "PSD"`, "1, 20, 0.01", "2, 80, 0.04"].join("\n")
+  expect read(text).profile == profile_of([(1, 20.0), (2, 80.0)])
+}

@@ -115,3 +115,20 @@ test "inch marks, quoted cells and quoted headings of several lines are all read
     expect reading(tab, table) == "2 breakpoints from 20 to 80 Hz, making 1.22 g rms."
   }
 }
+
+test "a table that's out of range, out of order or too short is refused, and the dialog says why" {
+  tab = open_tab("/")
+  expect reading(tab, "20,0.01 / 25000,0.04")
+    == "The frequency on line 2 has to be from 0.1 to 20000 Hz."
+  expect reading(tab, "20,0.01 / 80,0") == "The level on line 2 has to be from 1e-10 to 1000 g²/Hz."
+  expect reading(tab, "20,0.01 / 20.004,0.04")
+    == "The frequency on line 2 has to be at least 0.01 Hz above the one before."
+  expect reading(tab, "20,0.01") == "A profile needs at least two breakpoints."
+}
+
+test "bars separate columns, and so do semicolons between quoted decimal commas" {
+  tab = open_tab("/")
+  for table in ["20|0.01 / 80|0.04", `"20";"0,01" / "80";"0,04"`] {
+    expect reading(tab, table) == "2 breakpoints from 20 to 80 Hz, making 1.22 g rms."
+  }
+}
