@@ -16,7 +16,7 @@ test "a standard replaces the profile alone, and the example brings everything b
 
 test "a whole drag is one step, and a click that moves nothing is none" {
   tab = open_tab("/")
-  original = corners(tab)
+  before = corners(tab)
   aim_at(tab, 80.0, 0.04)
   tab.pointer_down()
   tab.pointer_up()
@@ -25,14 +25,14 @@ test "a whole drag is one step, and a click that moves nothing is none" {
   for hertz in [70.0, 60.0, 50.0] { aim_at(tab, hertz, 0.1) }
   tab.pointer_up()
   tab.press("ctrl+z")
-  expect corners(tab) == original and tab.is_disabled("Undo")
+  expect corners(tab) == before and tab.is_disabled("Undo")
   tab.click("Redo")
   expect corners(tab)[1] == "50 Hz, 0.1 g²/Hz" and tab.is_disabled("Redo")
 }
 
 test "Undo in the middle of a drag calls off just the drag" {
   tab = open_tab("/")
-  original = corners(tab)
+  before = corners(tab)
   tab.click("Remove Crystal")
   aim_at(tab, 80.0, 0.04)
   tab.pointer_down()
@@ -40,7 +40,7 @@ test "Undo in the middle of a drag calls off just the drag" {
   tab.press("ctrl+z")
   aim_at(tab, 40.0, 0.1)
   tab.pointer_up()
-  expect corners(tab) == original and responses(tab).size == 1
+  expect corners(tab) == before and responses(tab).size == 1
   tab.click("Undo")
   expect responses(tab).size == 2
 }

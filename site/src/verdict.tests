@@ -44,7 +44,7 @@ test "a test that fits only with its dips has no figure" {
 }
 
 // The dip takes 0.27 dB off the force, and next to nothing off the travel.
-test "the limit with room to spare is the original's, and those that are past are the test's" {
+test "the limit with room to spare is the undipped profile's, and those that are past are the test's" {
   tab = example_with_dip("450")
   enter(tab, "Travel limit", "1.79")
   expect verdict(tab)[1] == "All 7 limits are met. Force has 3.6 dB to spare."

@@ -39,7 +39,7 @@ pub fn target_at(spot: Spot, plan: Plan, frame: Frame, reach: F64) -> Target? {
 
   // In whole hertz, the line that's drawn can miss the corners that were entered.
   bends = if proposal.is_whole_hertz {
-    proposal.original.points.map(it => spot_of(it, frame))
+    proposal.undipped.points.map(it => spot_of(it, frame))
   } else {
     corners
   }

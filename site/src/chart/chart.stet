@@ -49,7 +49,7 @@ live new_corner: Hertz? = if @aimed_at is some(:line(near)) {
 
 // The axes make room for the floor of each dip, and for each peak that stands above the profile.
 fn fitted_frame(proposal: Proposal, setup: Setup, has_peaks: Bool, chart_width: F64) -> Frame {
-  (profile, parts) = (proposal.original, setup.parts)
+  (profile, parts) = (proposal.undipped, setup.parts)
   var levels = proposal.dipped.points.map(point => F64(point.level))
   if has_peaks {
     levels.extend(parts.map(part => max(part.peak_level(profile), levels[0])))

@@ -4,14 +4,14 @@ import ./depth_labels
 import ./scale { Frame }
 
 pub view ProfileLines(proposal: Proposal, is_dipped: Bool, frame: Frame) {
-  (original, dipped) = (frame.spots(proposal.original), frame.spots(proposal.dipped))
+  (undipped, dipped) = (frame.spots(proposal.undipped), frame.spots(proposal.dipped))
   labels = depth_labels.lay_out(proposal, frame)
 
   if not proposal.departures.is_empty() {
-    <polygon class="gap" points="{original.join(" ")} {dipped.reversed().join(" ")}"/>
-    <polyline class="other" points={(if is_dipped { original } else { dipped }).join(" ")}/>
+    <polygon class="gap" points="{undipped.join(" ")} {dipped.reversed().join(" ")}"/>
+    <polyline class="other" points={(if is_dipped { undipped } else { dipped }).join(" ")}/>
   }
-  <polyline class="profile" points={(if is_dipped { dipped } else { original }).join(" ")}/>
+  <polyline class="profile" points={(if is_dipped { dipped } else { undipped }).join(" ")}/>
   for index, label in labels key index {
     if label.is_moved {
       <line

@@ -27,14 +27,14 @@ test "a proposed dip is listed and drawn, but changes nothing until it's used" {
 
 test "a dip that's used changes the totals and the curves, and is still listed" {
   tab = open_tab("/")
-  original = corners(tab)
+  before = corners(tab)
   force_strip = tab.attribute(css("[data-source=force] polygon"), "points")
   tab.click("Use the proposed dip")
   expect tab.attribute(css("[data-source=force] polygon"), "points") != force_strip
   expect drawn_level(tab, css(".area"), 620.0).is_near(0.00392, 0.00004)
   expect departures(tab) == [crystal_dip] and tab.texts(css(".badge")) == ["In use"]
   expect demands(tab)[..2] == ["288 N rms", "5.87 g rms"] and responses(tab)[1] == "13.0 g rms"
-  expect protection(tab) == ["No part is over its tolerance"] and corners(tab) == original
+  expect protection(tab) == ["No part is over its tolerance"] and corners(tab) == before
   expect tab.texts(css(".part dd"))[5] == "not for a dip"
   expect drawn_level(tab, css(".profile"), 620.0).is_near(0.00392, 0.00004)
   expect drawn_level(tab, css(".other"), 620.0).is_near(0.0226, 0.0002)

@@ -53,7 +53,7 @@ fn row_for(index: Size, proposal: Proposal) -> Row {
     width: departure.width.label,
     depth: departure.dip.depth,
     removed: departure.removed,
-    before: part.response(proposal.original),
+    before: part.response(proposal.undipped),
     after: part.response(proposal.dipped),
   }
 }
@@ -71,7 +71,7 @@ pub fn Row.text(self, field: Str) -> Text {
 }
 
 // How the dips together change the total.
-pub fn cost(proposal: Proposal) -> Text { change_in_total(proposal.original, proposal.dipped) }
+pub fn cost(proposal: Proposal) -> Text { change_in_total(proposal.undipped, proposal.dipped) }
 
 pub fn change_in_total(from: Profile, to: Profile) -> Text {
   (before, after) = (motion.of(from).acceleration, motion.of(to).acceleration)

@@ -18,7 +18,7 @@ pub view Trace(part: Part, elapsed: Int) {
   live felt = @table.map(tone => tone.felt_by(part))
   live interval = 1.0 / (F64(part.hertz) * samples_per_cycle)
 
-  // The scale goes by the original, so that using a dip visibly calms the trace.
+  // The scale goes by the entered profile, so that using a dip visibly calms the trace.
   live full_scale =
     2.6 * max(part.response(bench.setup.profile), motion.of(bench.setup.profile).acceleration)
   live part_heights = heights(@felt, elapsed, @interval, @full_scale)

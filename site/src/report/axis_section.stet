@@ -66,12 +66,12 @@ fn demands(checks: [Check]) -> Html {
 
 fn moves(plan: Plan) -> Html {
   if not plan.is_moved() { return "" }
-  rows: List<List<Html>> = plan.moves().map(((entered, run)) => [
+  rows: List<List<Html>> = plan.moves().map(((entered, rounded)) => [
     figure_cell("{plain(F64(entered))} Hz"),
-    figure_cell("{plain(F64(run))} Hz"),
+    figure_cell("{plain(F64(rounded))} Hz"),
   ])
 
-  change = listing.change_in_total(plan.setup.profile, plan.proposal.original)
+  change = listing.change_in_total(plan.setup.profile, plan.proposal.undipped)
   """
     <h3>Rounding to whole hertz</h3>
     {blocks.table("moves", ["As entered", "As rounded"], rows)}

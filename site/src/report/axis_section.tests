@@ -95,15 +95,15 @@ test "the chart's solid line is what's tested, and its dashed one is the other v
   uses_dips = each(true, false)
   file = section_for(Setup { ..presets.first_visit(), uses_dips })
   (solid, dashed) = (drawn(file, "profile", "points")[0], drawn(file, "other", "points")[0])
-  (original, dipped) = if uses_dips { (dashed, solid) } else { (solid, dashed) }
-  expect original.words().list().size == 4 and dipped.words().list().size == 8
+  (undipped, dipped) = if uses_dips { (dashed, solid) } else { (solid, dashed) }
+  expect undipped.words().list().size == 4 and dipped.words().list().size == 8
   expect lines_of(file).has(if uses_dips { "Original" } else { "Proposed, but not in use" })
 
   // The first corner is 20 Hz and 0.01 g²/Hz, which is the second label on each scale.
   expect between(lines_of(file), "Profile", ["g²/Hz"])
     == ["10", "20", "50", "100", "200", "500", "1000", "2000", "0.001", "0.01", "0.1"]
   (x, y) = (places(file, "x-label", "x")[1], places(file, "y-label", "y")[1] - 4.0)
-  expect original.starts_with("{x.to_fixed(1)},{y.to_fixed(1)} ")
+  expect undipped.starts_with("{x.to_fixed(1)},{y.to_fixed(1)} ")
 }
 
 test "the chart's dashed line is called the original only if rounding moved nothing" {

@@ -15,12 +15,12 @@ const height = 292.0
 pub fn of(plan: Plan) -> Html {
   proposal = plan.proposal
   var frame =
-    Frame.fitting(proposal.original, [], proposal.dipped.points.map(it => F64(it.level)), width)
+    Frame.fitting(proposal.undipped, [], proposal.dipped.points.map(it => F64(it.level)), width)
   frame.y.start = bottom
   other: Html = if proposal.departures.is_empty() {
     ""
   } else {
-    "<polyline class='other' points='{frame.line(if plan.is_dipped { proposal.original } else { proposal.dipped })}'/>"
+    "<polyline class='other' points='{frame.line(if plan.is_dipped { proposal.undipped } else { proposal.dipped })}'/>"
   }
 
   label = "The {if plan.is_moved() { "rounded" } else { "original" }} and the tested profile"
@@ -39,8 +39,8 @@ pub fn of(plan: Plan) -> Html {
 
 fn legend(plan: Plan) -> Html {
   if plan.is_dipped {
-    undipped = if plan.is_moved() { "Rounded to whole hertz, without dips" } else { "Original" }
-    return "<p class='solid'>As tested</p><p class='dashed'>{undipped}</p>"
+    dashed = if plan.is_moved() { "Rounded to whole hertz, without dips" } else { "Original" }
+    return "<p class='solid'>As tested</p><p class='dashed'>{dashed}</p>"
   }
 
   name = if plan.is_moved() { "Rounded to whole hertz" } else { "Original" }

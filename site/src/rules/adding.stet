@@ -26,7 +26,7 @@ pub fn Refusal.sentence(self) -> Text {
 // Where a breakpoint that's wanted at `near` would go. It has just one level, so in whole hertz it
 // can only go where the entered line and the rounded one agree.
 pub fn place(plan: Plan, near: Hertz) -> Hertz fails Refusal {
-  (entered, judged) = (plan.setup.profile, plan.proposal.original)
+  (entered, undipped) = (plan.setup.profile, plan.proposal.undipped)
   if not plan.proposal.is_whole_hertz {
     if entered.segments().any(line => line.from.hertz < near < line.to.hertz) { return near }
     fail Refusal.no_room(near)
@@ -34,7 +34,7 @@ pub fn place(plan: Plan, near: Hertz) -> Hertz fails Refusal {
 
   for line in entered.segments() {
     hertz = rounding.place_on(line, near) else continue
-    if (entered.level_of(hertz) / judged.level_of(hertz)).is_near(1.0, 1e-13) { return hertz }
+    if (entered.level_of(hertz) / undipped.level_of(hertz)).is_near(1.0, 1e-13) { return hertz }
     fail Refusal.moved_by_rounding(line)
   }
 
@@ -60,10 +60,9 @@ pub fn add(before: Assessment, axis: Size, near: Hertz) -> (Assessment, Size) fa
   (after, index)
 }
 
-// The totals are those of what's entered, and of what's judged with the dips and without.
 fn has_same_results(a: Plan, b: Plan) -> Bool {
   has_same_totals(a.setup.profile, b.setup.profile)
-    and has_same_totals(a.proposal.original, b.proposal.original)
+    and has_same_totals(a.proposal.undipped, b.proposal.undipped)
     and has_same_totals(a.proposal.dipped, b.proposal.dipped)
     and a.proposal.departures.map(it => (it.part.id, it.width, it.dip))
       == b.proposal.departures.map(it => (it.part.id, it.width, it.dip))

@@ -41,7 +41,7 @@ test "a breakpoint changes no figure, dip or verdict, and is refused only if rou
   for near in places.map(it => along(setup.profile, 64 + it % 128)) {
     hertz = if before.proposal.is_whole_hertz { rounding.nearest(near) } else { near }
     after = with_breakpoint(setup, near) catch _ {
-      is_taken = before.proposal.original.points.any(it => it.hertz == hertz)
+      is_taken = before.proposal.undipped.points.any(it => it.hertz == hertz)
       is_on_moved_slope = setup.profile.segments().any(line => {
         has_moved = line.from.hertz.units % 100 != 0 or line.to.hertz.units % 100 != 0
         line.from.hertz < hertz < line.to.hertz and has_moved and line.from.level != line.to.level

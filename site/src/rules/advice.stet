@@ -1,6 +1,6 @@
-// The verdict's figure in dB: how far the original profile could be turned up, or has to come down.
+// The verdict's figure in dB: how far the undipped profile could be turned up, or has to come down.
 // Dips are proposed afresh at each level, and may shrink or go, but they never add to a demand. So
-// where the original fits, the test does, with dips or without.
+// where the undipped profile fits, the test does, with dips or without.
 import ./dip { Tenths }
 import ./shaker { Check, Demand, Limit, Shaker, Verdict }
 
@@ -35,7 +35,8 @@ pub spec fn Advice.is_right(self, shaker: Shaker, exact: Demand, verdict: Verdic
   }
 }
 
-// `exact` is the original's demand, and `verdict` is on the test as it stands, with any dips.
+// `exact` is the undipped profile's demand, and `verdict` is on the test as it stands, with any
+// dips.
 pub fn advise(shaker: Shaker, exact: Demand, verdict: Verdict) -> Advice {
   claim result.is_right(shaker, exact, verdict)
   claim if result is :spare(limit, _) { nearest(shaker.checks(exact.rounded())) == limit }
@@ -47,14 +48,14 @@ pub fn advise(shaker: Shaker, exact: Demand, verdict: Verdict) -> Advice {
     }
   }
 
-  original_fits = fits(shaker, exact, 0)
-  if verdict == :passed and not original_fits { return :only_with_dips }
+  undipped_fits = fits(shaker, exact, 0)
+  if verdict == :passed and not undipped_fits { return :only_with_dips }
   if verdict == :passed and not fits(shaker, exact, farthest) {
     limit = nearest(shaker.checks(exact.rounded())) else return :nothing
     return :spare(limit, highest_fit(shaker, exact, 0, farthest))
   }
 
-  if verdict == :failed and not original_fits and fits(shaker, exact, -farthest) {
+  if verdict == :failed and not undipped_fits and fits(shaker, exact, -farthest) {
     return :lower(-highest_fit(shaker, exact, -farthest, 0))
   }
 

@@ -15,7 +15,7 @@ pub type Minutes = F64 where least_minutes <= it <= most_minutes
 // A new axis takes the first of these that's free.
 pub const usual_names: [Name; 6] = ["Z", "X", "Y", "Axis 4", "Axis 5", "Axis 6"]
 
-// `profile` is always the original, as it is in a Setup.
+// `profile` is always the entered one, as it is in a Setup.
 pub data Axis {
   key id: Int,
   name: Name,

@@ -5,7 +5,7 @@ import ./segment { Hertz, Level, Point, nearest_hertz, nearest_level, power_rati
 
 pub type Tenths = Decimal(1)
 
-// In decibels below the original profile.
+// In decibels below the undipped profile.
 pub type Depth = Tenths where 0.1 <= it <= 40
 
 pub fn deepest_within(allowed_db: F64) -> Depth {
@@ -88,12 +88,12 @@ pub fn Dip.has_corner(self, hertz: Hertz) -> Bool {
 
 fn Dip.cuts(self, hertz: Hertz) -> Bool { @from < hertz < @to or @has_on_floor(hertz) }
 
-// The original's level less the whole depth, unless that's under the lowest level that there is.
-pub fn Dip.floor_under(self, original: Level) -> Level {
-  min(original, nearest_level(original * power_ratio(-F64(@depth))))
+// The undipped level less the whole depth, unless that's under the lowest level that there is.
+pub fn Dip.floor_under(self, undipped: Level) -> Level {
+  min(undipped, nearest_level(undipped * power_ratio(-F64(@depth))))
 }
 
-// The share of the original's level that this dip would leave by itself.
+// The share of the undipped level that this dip would leave by itself.
 fn Dip.share_left(self, hertz: Hertz) -> F64 {
   if not @cuts(hertz) { return 1.0 }
   way_down = if @has_on_floor(hertz) {
@@ -109,11 +109,11 @@ fn Dip.share_left(self, hertz: Hertz) -> F64 {
 
 fn log_ratio(high: Hertz, low: Hertz) -> F64 { (F64(high) / F64(low)).ln() }
 
-// The breakpoint is never above the original. It's below only in a dip, and by no more than that
-// dip's depth, and on a dip's floor it's below by at least that one's. The top of a shoulder isn't
-// in its dip, since to lower that would lower the whole segment beyond it.
-pub spec fn is_as_listed(point: Point, original: Profile, dips: [Dip]) -> Bool {
-  level = original.level_of(point.hertz)
+// The breakpoint is never above the undipped profile. It's below only in a dip, and by no more than
+// that dip's depth, and on a dip's floor it's below by at least that one's. The top of a shoulder
+// isn't in its dip, since to lower that would lower the whole segment beyond it.
+pub spec fn is_as_listed(point: Point, undipped: Profile, dips: [Dip]) -> Bool {
+  level = undipped.level_of(point.hertz)
   is_high_enough = point.level == level
     or (any dip in dips {
       (dip.from < point.hertz < dip.to or dip.floor_from <= point.hertz <= dip.floor_to)
@@ -127,8 +127,8 @@ pub spec fn is_as_listed(point: Point, original: Profile, dips: [Dip]) -> Bool {
   point.level <= level and is_high_enough and is_low_enough
 }
 
-pub spec fn has_just(dipped: Profile, original: Profile, dips: [Dip]) -> Bool {
-  every point in dipped.points { is_as_listed(point, original, dips) }
+pub spec fn has_just(dipped: Profile, undipped: Profile, dips: [Dip]) -> Bool {
+  every point in dipped.points { is_as_listed(point, undipped, dips) }
 }
 
 // Whether `b` runs between the same frequencies as `a`, and bends wherever `a` can.
@@ -168,24 +168,24 @@ pub spec fn is_cut_further(after: Profile, before: Profile) -> Bool {
 }
 
 // Returns `profile`, which has the `earlier` dips, with this one cut into it too. The depth is
-// measured from `original`, so where two dips overlap the deeper one counts, and they don't add up.
-pub fn Dip.cut(self, profile: Profile, original: Profile, earlier: [Dip]) -> Profile {
+// measured from `undipped`, so where two dips overlap the deeper one counts, and they don't add up.
+pub fn Dip.cut(self, profile: Profile, undipped: Profile, earlier: [Dip]) -> Profile {
   claim @keeps_outside(profile, result) and @keeps_outside(result, profile)
   claim keeps_corners(profile, result) and @is_outlined_in(result)
   claim every point in result.points { profile.has_corner(point.hertz) or @has_corner(point.hertz) }
-  claim if has_just(profile, original, earlier) { has_just(result, original, earlier + [self]) }
+  claim if has_just(profile, undipped, earlier) { has_just(result, undipped, earlier + [self]) }
   claim identical(result, profile) or is_cut_further(result, profile)
 
   var dipped = profile
-  @outline(edit dipped, original, earlier)
-  @lower(edit dipped, @shares_left(dipped, original, earlier), original, earlier)
+  @outline(edit dipped, undipped, earlier)
+  @lower(edit dipped, @shares_left(dipped, undipped, earlier), undipped, earlier)
   dipped
 }
 
-// The share of the original's level to leave across this dip, as a line of its own. The deeper dip
+// The share of the undipped level to leave across this dip, as a line of its own. The deeper dip
 // counts at the dips' corners and at the profile's ends, and the line is straight between them. If
-// it bent at the original's breakpoints too, adding one where two shoulders cross would move it.
-fn Dip.shares_left(self, outlined: Profile, original: Profile, earlier: [Dip]) -> Profile {
+// it bent at the other breakpoints too, adding one where two shoulders cross would move it.
+fn Dip.shares_left(self, outlined: Profile, undipped: Profile, earlier: [Dip]) -> Profile {
   dips = earlier + [self]
   bends = outlined.points.filter(point => {
     is_end = point.hertz == outlined.start() or point.hertz == outlined.end()
@@ -193,52 +193,52 @@ fn Dip.shares_left(self, outlined: Profile, original: Profile, earlier: [Dip]) -
   })
 
   shares = bends.map(point => {
-    so_far = point.level / original.level_of(point.hertz)
+    so_far = point.level / undipped.level_of(point.hertz)
     Point { ..point, level: nearest_level(min(so_far, @share_left(point.hertz))) }
   })
 
   Profile.of(shares) else panic("it has both ends, and is in order")
 }
 
-fn Dip.outline(self, edit profile: Profile, original: Profile, earlier: [Dip]) {
+fn Dip.outline(self, edit profile: Profile, undipped: Profile, earlier: [Dip]) {
   claim every point in old profile.points { profile.points.has(point) }
   claim every point in profile.points {
     (old profile.points).has(point)
-      or (@has_corner(point.hertz) and is_as_listed(point, original, earlier))
+      or (@has_corner(point.hertz) and is_as_listed(point, undipped, earlier))
   }
 
   claim profile.start() == (old profile).start() and profile.end() == (old profile).end()
   claim @is_outlined_in(profile)
   claim identical(profile, old profile) or profile.points.size > old profile.points.size
 
-  add_corner(edit profile, @from, original, earlier)
-  add_corner(edit profile, @floor_from, original, earlier)
+  add_corner(edit profile, @from, undipped, earlier)
+  add_corner(edit profile, @floor_from, undipped, earlier)
 
   // This halfway step keeps the proof quick.
   prove every point in old profile.points { profile.points.has(point) }
-  add_corner(edit profile, @floor_to, original, earlier)
-  add_corner(edit profile, @to, original, earlier)
+  add_corner(edit profile, @floor_to, undipped, earlier)
+  add_corner(edit profile, @to, undipped, earlier)
 }
 
-fn add_corner(edit profile: Profile, hertz: Hertz, original: Profile, dips: [Dip]) {
+fn add_corner(edit profile: Profile, hertz: Hertz, undipped: Profile, dips: [Dip]) {
   claim every point in old profile.points { profile.points.has(point) }
   claim every point in profile.points {
     (old profile.points).has(point)
-      or (point.hertz == hertz and is_as_listed(point, original, dips))
+      or (point.hertz == hertz and is_as_listed(point, undipped, dips))
   }
 
   claim keeps_corners(old profile, profile) and is_marked(profile, hertz)
   claim identical(profile, old profile) or profile.points.size > old profile.points.size
 
   index = profile.split(hertz) else return
-  profile.move(index, without_drift(profile.points[index], original, dips))
+  profile.move(index, without_drift(profile.points[index], undipped, dips))
 }
 
 // A point on the line between two breakpoints is as listed already, apart from its last bits.
-fn without_drift(point: Point, original: Profile, dips: [Dip]) -> Point {
-  claim result.hertz == point.hertz and is_as_listed(result, original, dips)
+fn without_drift(point: Point, undipped: Profile, dips: [Dip]) -> Point {
+  claim result.hertz == point.hertz and is_as_listed(result, undipped, dips)
 
-  level = original.level_of(point.hertz)
+  level = undipped.level_of(point.hertz)
   var least = level, most = level
   for dip in dips {
     if dip.cuts(point.hertz) { least = min(least, dip.floor_under(level)) }
@@ -248,10 +248,10 @@ fn without_drift(point: Point, original: Profile, dips: [Dip]) -> Point {
   Point { ..point, level: max(least, min(point.level, most)) }
 }
 
-fn Dip.lower(self, edit profile: Profile, shares: Profile, original: Profile, earlier: [Dip]) {
+fn Dip.lower(self, edit profile: Profile, shares: Profile, undipped: Profile, earlier: [Dip]) {
   claim profile.points.size == old profile.points.size
   claim every i, point in old profile.points {
-    profile.points[i] == @lowered(point, shares, original, earlier)
+    profile.points[i] == @lowered(point, shares, undipped, earlier)
   }
 
   claim @keeps_outside(old profile, profile) and @keeps_outside(profile, old profile)
@@ -261,17 +261,17 @@ fn Dip.lower(self, edit profile: Profile, shares: Profile, original: Profile, ea
   for index in 0..profile.points.size {
     invariant identical(profile, old profile) or height(profile) < height(old profile)
 
-    profile.move(index, @lowered(profile.points[index], shares, original, earlier))
+    profile.move(index, @lowered(profile.points[index], shares, undipped, earlier))
   }
 }
 
-fn Dip.lowered(self, point: Point, shares: Profile, original: Profile, earlier: [Dip]) -> Point {
-  claim if is_as_listed(point, original, earlier) {
-    is_as_listed(result, original, earlier + [self])
+fn Dip.lowered(self, point: Point, shares: Profile, undipped: Profile, earlier: [Dip]) -> Point {
+  claim if is_as_listed(point, undipped, earlier) {
+    is_as_listed(result, undipped, earlier + [self])
   }
 
   if not @cuts(point.hertz) { return point }
-  level = nearest_level(original.level_of(point.hertz) * shares.level_of(point.hertz))
-  on_line = without_drift(Point { ..point, level }, original, earlier + [self])
+  level = nearest_level(undipped.level_of(point.hertz) * shares.level_of(point.hertz))
+  on_line = without_drift(Point { ..point, level }, undipped, earlier + [self])
   Point { ..point, level: min(point.level, on_line.level) }
 }

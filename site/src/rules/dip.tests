@@ -70,7 +70,7 @@ test "from 7.5 Hz up, a dip of an octave never has to be widened" {
   }
 }
 
-test "a floor is its depth under the original, but stops at the lowest level" {
+test "a floor is its depth under the undipped level, but stops at the lowest level" {
   expect is_close(dip.floor_under(0.04), 0.004) and dip.floor_under(5e-10) == 1e-10
   expect is_close(Dip { ..dip, depth: 0.1 }.floor_under(1.0), 0.977237221)
 }
@@ -93,17 +93,17 @@ test "dips in any order and overlap cut what a model in decibels says" (
   sketch: Sketch,
   drawn: [(u8, Width, Depth); 5],
 ) {
-  original = sketch.setup().profile
-  var dipped = copy original, dips = List<Dip>()
-  var model: List<(Hertz, F64)> = [(original.start(), 0.0), (original.end(), 0.0)]
+  undipped = sketch.setup().profile
+  var dipped = copy undipped, dips = List<Dip>()
+  var model: List<(Hertz, F64)> = [(undipped.start(), 0.0), (undipped.end(), 0.0)]
   for (place, width, depth) in drawn {
     // Half of them crowd the top end.
     next = Dip.around(
-      along(original, if place % 2 == 0 { place } else { 255 - place % 32 }),
+      along(undipped, if place % 2 == 0 { place } else { 255 - place % 32 }),
       width,
       depth,
     )
-    dipped = next.cut(dipped, original, dips)
+    dipped = next.cut(dipped, undipped, dips)
     dips.push(next)
 
     shape = [
@@ -115,7 +115,7 @@ test "dips in any order and overlap cut what a model in decibels says" (
     frequencies = Set.of(model.map(it => it.0) + shape.map(it => it.0))
     var after = List<(Hertz, F64)>()
     for hertz in frequencies {
-      if original.start() <= hertz <= original.end() {
+      if undipped.start() <= hertz <= undipped.end() {
         after.push((hertz, max(cut_at(model, hertz), cut_at(shape, hertz))))
       }
     }
@@ -124,29 +124,29 @@ test "dips in any order and overlap cut what a model in decibels says" (
   }
 
   corners = model.map(it => it.0)
-  others = original.points.map(it => it.hertz).filter(it => not corners.has(it))
+  others = undipped.points.map(it => it.hertz).filter(it => not corners.has(it))
   expect dipped.points.map(point => point.hertz) == (corners + others).sorted()
   for point in dipped.points {
-    actual = decibels(original.level_at(F64(point.hertz)) / point.level)
+    actual = decibels(undipped.level_at(F64(point.hertz)) / point.level)
     expect actual.is_near(cut_at(model, point.hertz), 1e-9)
   }
 }
 
-test "dips cut the same line, wherever a breakpoint is added on the original" (
+test "dips cut the same line, wherever a breakpoint is added on the undipped profile" (
   sketch: Sketch,
   drawn: [(u8, Width, Depth); 4],
 ) {
-  original = sketch.setup().profile
+  undipped = sketch.setup().profile
 
   // They're close together, so that their shoulders often cross.
   dips = drawn.map(((place, width, depth)) => {
-    Dip.around(along(original, 112 + place % 32), width, depth)
+    Dip.around(along(undipped, 112 + place % 32), width, depth)
   })
 
-  dipped = with_just(original, dips)
+  dipped = with_just(undipped, dips)
   middles = dipped.segments().filter_map(line => line.middle())
   for hertz in middles + dipped.points.map(point => point.hertz) {
-    var finer = copy original
+    var finer = copy undipped
     _ = finer.split(hertz)
     for point in with_just(finer, dips).points {
       expect is_close(point.level, dipped.level_of(point.hertz), within: 1e-12)

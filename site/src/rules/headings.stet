@@ -1,7 +1,7 @@
 // Works out from a table's headings where its frequencies and levels are, and the levels' unit.
 
 // Columns count from 0. `is_metric` means that the levels are in (m/s²)²/Hz, and not g²/Hz.
-// `leaves_out_dips` means that the table has dips, and the levels are its original ones.
+// `leaves_out_dips` means that the table has dips, and the levels are from its "Original" column.
 pub data Columns { frequency: Size, level: Size, is_metric: Bool, leaves_out_dips: Bool = false }
 
 // `width` is the number of cells in the first row.

@@ -42,9 +42,9 @@ pub fn along(profile: Profile, place: u8) -> Hertz {
   nearest_hertz(F64(profile.start()) * ratio.pow(F64(place) / 255.0))
 }
 
-pub fn with_just(original: Profile, dips: [Dip]) -> Profile {
-  var profile = original
-  for index, dip in dips { profile = dip.cut(profile, original, dips[..index]) }
+pub fn with_just(undipped: Profile, dips: [Dip]) -> Profile {
+  var profile = undipped
+  for index, dip in dips { profile = dip.cut(profile, undipped, dips[..index]) }
   profile
 }
 

@@ -43,19 +43,19 @@ test "adding breakpoints on the segments leaves the totals unchanged" (
   points: List<Point>,
   places: List<u8>,
 ) {
-  original = profile_from(points)
-  (start, end) = (F64(original.start()), F64(original.end()))
-  var profile = copy original
+  before = profile_from(points)
+  (start, end) = (F64(before.start()), F64(before.end()))
+  var profile = copy before
   for place in places {
     _ = profile.split(segment.nearest_hertz(start * (end / start).pow(F64(place) / 255.0)))
   }
 
-  expect of(profile).is_same_as(of(original))
+  expect of(profile).is_same_as(of(before))
 }
 
 test "the steepest segment can be split too" {
-  original = profile_of([(19_999.98, 1e-10), (20_000, 1000.0)])
-  var profile = copy original
+  before = profile_of([(19_999.98, 1e-10), (20_000, 1000.0)])
+  var profile = copy before
   expect profile.split(19_999.99) == 1
-  expect of(profile).is_same_as(of(original))
+  expect of(profile).is_same_as(of(before))
 }

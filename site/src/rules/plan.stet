@@ -1,5 +1,10 @@
 // All that follows from a setup. The page judges, meters and exports from one Plan, and only this
 // file can make one, so those can't disagree.
+//
+// A profile has a name at each stage. The entered one is the setup's. The undipped one is that in
+// whole hertz, if that's asked for and can be done, and is otherwise the same. The dipped one has
+// every proposed dip cut into it. The tested one is the dipped one if dips are in use, and
+// otherwise the undipped one. The page's word "original" can mean either of the first two.
 import ./advice { Advice, advise }
 import ./part { Part }
 import ./profile { Profile }
@@ -14,7 +19,6 @@ pub type Plan {
   pub readonly setup: Setup,
   // Why the profile isn't in whole hertz, though the setup asks for that.
   pub readonly obstacle: Obstacle?,
-  // Its original is the setup's profile, rounded if that's asked for and can be done.
   pub readonly proposal: Proposal,
   pub readonly is_dipped: Bool,
   // The profile that's judged and exported.
@@ -22,7 +26,7 @@ pub type Plan {
   demand: Demand,
   pub readonly checks: List<Check>,
   pub readonly verdict: Verdict,
-  original_demand: Demand,
+  undipped_demand: Demand,
   pub readonly advice: Advice,
   // The parts that are named after "Shaken too hard".
   pub readonly at_risk: List<Part>,
@@ -30,9 +34,9 @@ pub type Plan {
   claim (@obstacle is none) == (not @setup.uses_whole_hertz or rounding.has_room(@setup.profile))
   claim @proposal.is_whole_hertz == (@setup.uses_whole_hertz and @obstacle is none)
   claim if @proposal.is_whole_hertz {
-    rounding.is_rounded_from(@proposal.original, @setup.profile)
+    rounding.is_rounded_from(@proposal.undipped, @setup.profile)
   } else {
-    identical(@proposal.original, @setup.profile)
+    identical(@proposal.undipped, @setup.profile)
   }
   claim every departure in @proposal.departures {
     @setup.parts.has(departure.part) and departure.dip.depth <= @setup.deepest_dip
@@ -40,30 +44,30 @@ pub type Plan {
   claim every part in @setup.parts { @proposal.is_safe_or_past_help(part, @setup.deepest_dip) }
   claim @proposal.has_no_needless_dip(@setup.parts, @setup.deepest_dip)
   claim @is_dipped == (@setup.uses_dips and not @proposal.departures.is_empty())
-  claim identical(@tested, if @is_dipped { @proposal.dipped } else { @proposal.original })
+  claim identical(@tested, if @is_dipped { @proposal.dipped } else { @proposal.undipped })
   claim identical(@demand, @setup.shaker.demand(@tested, @setup.load, @setup.sigma))
   claim @verdict == @setup.shaker.judge(@demand)
   claim @setup.shaker.are_checks_of(@checks, @demand)
   claim identical(
-    @original_demand,
-    @setup.shaker.exact_demand(@proposal.original, @setup.load, @setup.sigma),
+    @undipped_demand,
+    @setup.shaker.exact_demand(@proposal.undipped, @setup.load, @setup.sigma),
   )
-  claim @advice == advise(@setup.shaker, @original_demand, @verdict)
+  claim @advice == advise(@setup.shaker, @undipped_demand, @verdict)
   claim every part in @at_risk { @setup.parts.has(part) and is_over(part, @tested) }
   claim every part in @setup.parts { @at_risk.has(part) or not is_over(part, @tested) }
 
 pub fn Plan.new(setup: Setup) -> Plan {
   claim identical(result.setup, setup)
 
-  (original, obstacle) = original_of(setup)
+  (undipped, obstacle) = undipped_of(setup)
   is_whole_hertz = setup.uses_whole_hertz and obstacle is none
-  proposal = propose(original, setup.parts, setup.deepest_dip, is_whole_hertz: is_whole_hertz)
+  proposal = propose(undipped, setup.parts, setup.deepest_dip, is_whole_hertz: is_whole_hertz)
   is_dipped = setup.uses_dips and not proposal.departures.is_empty()
-  tested = if is_dipped { proposal.dipped } else { proposal.original }
+  tested = if is_dipped { proposal.dipped } else { proposal.undipped }
   demand = setup.shaker.demand(tested, setup.load, setup.sigma)
   checks = setup.shaker.checks(demand)
   verdict = setup.shaker.judge(demand)
-  original_demand = setup.shaker.exact_demand(proposal.original, setup.load, setup.sigma)
+  undipped_demand = setup.shaker.exact_demand(proposal.undipped, setup.load, setup.sigma)
   Plan {
     setup,
     obstacle,
@@ -73,14 +77,14 @@ pub fn Plan.new(setup: Setup) -> Plan {
     demand,
     checks,
     verdict,
-    original_demand,
-    advice: advise(setup.shaker, original_demand, verdict),
+    undipped_demand,
+    advice: advise(setup.shaker, undipped_demand, verdict),
     at_risk: overloaded(setup.parts, tested),
   }
 }
 
 // Rounding comes before all else, since the rounded profile is the one that the shaker will run.
-fn original_of(setup: Setup) -> (Profile, Obstacle?) {
+fn undipped_of(setup: Setup) -> (Profile, Obstacle?) {
   if not setup.uses_whole_hertz { return (setup.profile, none) }
   rounded = rounding.of(setup.profile) catch obstacle { return (setup.profile, obstacle) }
   (rounded, none)
@@ -109,28 +113,31 @@ pub fn Plan.dips_in_use(self) -> Size {
   if @is_dipped { @proposal.departures.size } else { 0 }
 }
 
-// Each frequency that whole hertz has moved, as it was entered and as it's run.
+// Each frequency that whole hertz has moved, as it was entered and as it's rounded.
 pub fn Plan.moves(self) -> List<(Hertz, Hertz)> {
-  claim every (entered, run) in result { entered != run and rounding.rounds_to(entered, run) }
+  claim every (entered, rounded) in result {
+    entered != rounded and rounding.rounds_to(entered, rounded)
+  }
+
   claim every index, point in @setup.profile.points {
-    run = @proposal.original.points[index].hertz
-    point.hertz == run or result.has((point.hertz, run))
+    rounded = @proposal.undipped.points[index].hertz
+    point.hertz == rounded or result.has((point.hertz, rounded))
   }
 
   claim result.is_empty() == not @is_moved()
 
   pairs = List.filled_by(@setup.profile.points.size, index => {
-    (@setup.profile.points[index].hertz, @proposal.original.points[index].hertz)
+    (@setup.profile.points[index].hertz, @proposal.undipped.points[index].hertz)
   })
 
-  pairs.filter(((entered, run)) => entered != run)
+  pairs.filter(((entered, rounded)) => entered != rounded)
 }
 
 // Whether whole hertz has moved any breakpoint.
 pub fn Plan.is_moved(self) -> Bool {
-  claim result == not identical(@proposal.original, @setup.profile)
+  claim result == not identical(@proposal.undipped, @setup.profile)
 
-  @proposal.original != @setup.profile
+  @proposal.undipped != @setup.profile
 }
 
 // The parts that the page says no dip is enough for.

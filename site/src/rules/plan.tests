@@ -85,7 +85,7 @@ test "the file asks no more of the shaker or of a part than the profile that was
   }
 }
 
-test "whatever is exported, importing it gives the original's levels to six digits" (
+test "whatever is exported, importing it gives the undipped levels to six digits" (
   sketch: Sketch,
   extreme: [Point; 4]?,
   names: [Text; 3],

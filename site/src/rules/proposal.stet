@@ -1,4 +1,4 @@
-// Proposes the dips that protect fragile parts, and lists each as a departure from the original.
+// Proposes the dips that protect fragile parts, and lists each with what it changes.
 import ./dip { Depth, Dip, Tenths, Width }
 import ./motion
 import ./part { Part }
@@ -6,7 +6,7 @@ import ./profile { Profile }
 import ./rounding { is_whole }
 import ./segment { Hertz }
 
-// `removed` is the share of the original's mean square that this dip takes away.
+// `removed` is the share of the undipped profile's mean square that this dip takes away.
 pub data Departure { part: Part, width: Width, dip: Dip, removed: F64 }
 
 // The power that's lost may differ, since it depends on the dips before.
@@ -20,27 +20,27 @@ spec fn is_listed(departures: [Departure], hertz: Hertz) -> Bool {
 
 // Outside the listed departures, the two profiles have just the same breakpoints.
 pub type Proposal {
-  pub readonly original: Profile,
+  pub readonly undipped: Profile,
   pub readonly dipped: Profile,
   pub readonly departures: List<Departure>,
   // Whether the dips' corners are rounded.
   pub readonly is_whole_hertz: Bool,
 }
   claim every point in @dipped.points {
-    @original.points.has(point) or is_listed(@departures, point.hertz)
+    @undipped.points.has(point) or is_listed(@departures, point.hertz)
   }
-  claim every point in @original.points {
+  claim every point in @undipped.points {
     @dipped.points.has(point) or is_listed(@departures, point.hertz)
   }
-  claim if @departures.is_empty() { @dipped == @original }
+  claim if @departures.is_empty() { @dipped == @undipped }
   // At each breakpoint, no level is raised, and each is cut by just what's listed.
-  claim dip.has_just(@dipped, @original, @departures.map(it => it.dip))
+  claim dip.has_just(@dipped, @undipped, @departures.map(it => it.dip))
   // So the same holds between them, where the two profiles and the bands have no corner.
-  claim dip.keeps_corners(@original, @dipped)
+  claim dip.keeps_corners(@undipped, @dipped)
   claim every departure in @departures { departure.dip.is_outlined_in(@dipped) }
   // No breakpoint is left of a dip that isn't listed, even inside another's band.
   claim every point in @dipped.points {
-    @original.has_corner(point.hertz)
+    @undipped.has_corner(point.hertz)
       or (any departure in @departures { departure.dip.has_corner(point.hertz) })
   }
   // Each dip is centered on the part that's listed, and has the width that's listed.
@@ -69,7 +69,7 @@ fn dip_for(part: Part, width: Width, depth: Depth, is_whole_hertz: Bool) -> Dip 
 
 pub proof fn adds_no_fraction(proposal: Proposal) {
   require proposal.is_whole_hertz
-  require every point in proposal.original.points { is_whole(point.hertz) }
+  require every point in proposal.undipped.points { is_whole(point.hertz) }
 
   claim every point in proposal.dipped.points { is_whole(point.hertz) }
 
@@ -78,7 +78,7 @@ pub proof fn adds_no_fraction(proposal: Proposal) {
 }
 
 spec fn Proposal.starts_as(self, other: Proposal) -> Bool {
-  identical(@original, other.original) and @is_whole_hertz == other.is_whole_hertz
+  identical(@undipped, other.undipped) and @is_whole_hertz == other.is_whole_hertz
 }
 
 // With every listed dip in place, the part is within its tolerance, or else no width that's allowed
@@ -130,17 +130,17 @@ pub spec fn Proposal.has_no_needless_dip(self, parts: [Part], deepest: Depth) ->
   opaque
 
   every index in 0..@departures.size {
-    @is_needed(index, parts) or @is_a_trade(index, worst_first(parts, @original), deepest)
+    @is_needed(index, parts) or @is_a_trade(index, worst_first(parts, @undipped), deepest)
   }
 }
 
 pub fn propose(
-  original: Profile,
+  undipped: Profile,
   parts: [Part],
   deepest: Depth,
   is_whole_hertz: Bool = false,
 ) -> Proposal {
-  claim result.original == original and result.is_whole_hertz == is_whole_hertz
+  claim result.undipped == undipped and result.is_whole_hertz == is_whole_hertz
   claim every departure in result.departures {
     parts.has(departure.part) and departure.dip.depth <= deepest
   }
@@ -149,8 +149,8 @@ pub fn propose(
   claim result.has_no_needless_dip(parts, deepest)
   claim terminates
 
-  var proposal = Proposal { original, dipped: original, departures: [], is_whole_hertz }
-  in_turn = worst_first(parts, original)
+  var proposal = Proposal { undipped, dipped: undipped, departures: [], is_whole_hertz }
+  in_turn = worst_first(parts, undipped)
   for part in in_turn {
     invariant proposal.keeps_to(in_turn, deepest)
 
@@ -161,7 +161,7 @@ pub fn propose(
   proposal = proposal.helped(in_turn, deepest)
   while proposal.after_a_drop(in_turn, deepest) is some(next) {
     decreases (proposal.count_over(in_turn), proposal.departures.size)
-    invariant identical(proposal.original, original) and proposal.is_whole_hertz == is_whole_hertz
+    invariant identical(proposal.undipped, undipped) and proposal.is_whole_hertz == is_whole_hertz
 
     proposal = next
   }
@@ -170,8 +170,8 @@ pub fn propose(
 }
 
 // The part that's furthest over its tolerance goes first, since its dip may save the others too.
-fn worst_first(parts: [Part], original: Profile) -> List<Part> {
-  parts.sorted_by(it => (-overload(it, original)).ordered_bits())
+fn worst_first(parts: [Part], undipped: Profile) -> List<Part> {
+  parts.sorted_by(it => (-overload(it, undipped)).ordered_bits())
 }
 
 // Any dip can bring a part that was passed over within reach of its own.
@@ -248,8 +248,8 @@ fn Proposal.without(self, index: Size) -> Proposal {
   }
 
   var fewer = Proposal {
-    original: @original,
-    dipped: @original,
+    undipped: @undipped,
+    dipped: @undipped,
     departures: [],
     is_whole_hertz: @is_whole_hertz,
   }
@@ -318,7 +318,7 @@ fn Proposal.suits(self, part: Part, width: Width, depth: Depth) -> Bool {
     F64(dip.floor_to - dip.floor_from) >= F64(part.hertz) / part.quality
   }
 
-  meets_profile = dip.floor_to >= @original.start() and dip.floor_from <= @original.end()
+  meets_profile = dip.floor_to >= @undipped.start() and dip.floor_from <= @undipped.end()
   ((covers_peak and keeps_width) or width == :whole) and meets_profile and @protects(part, dip)
 }
 
@@ -327,7 +327,7 @@ fn Proposal.protects(self, part: Part, dip: Dip) -> Bool {
 }
 
 fn Proposal.dipped_by(self, dip: Dip) -> Profile {
-  dip.cut(@dipped, @original, @departures.map(it => it.dip))
+  dip.cut(@dipped, @undipped, @departures.map(it => it.dip))
 }
 
 // Finds the least depth that protects the part, given that `deepest` does.
@@ -391,13 +391,13 @@ fn Proposal.cut(edit self, part: Part, width: Width, depth: Depth) {
   dip = dip_for(part, width, depth, @is_whole_hertz)
   dipped = @dipped_by(dip)
   lost = motion.integral(@dipped, 0) - motion.integral(dipped, 0)
-  @departures.push(Departure { part, width, dip, removed: lost / motion.integral(@original, 0) })
+  @departures.push(Departure { part, width, dip, removed: lost / motion.integral(@undipped, 0) })
   prove every point in dipped.points {
     @dipped.points.has(point) or is_listed(@departures, point.hertz)
   }
 
   prove every point in @dipped.points {
-    @original.points.has(point) or is_listed(@departures, point.hertz)
+    @undipped.points.has(point) or is_listed(@departures, point.hertz)
   }
 
   @dipped = dipped
@@ -407,8 +407,8 @@ fn Proposal.cut(edit self, part: Part, width: Width, depth: Depth) {
 pub fn Proposal.band(self, departure: Departure) -> (Hertz, Hertz) {
   claim every hertz: Hertz {
     (result.0 <= hertz <= result.1)
-      == (departure.dip.spans(hertz) and @original.start() <= hertz <= @original.end())
+      == (departure.dip.spans(hertz) and @undipped.start() <= hertz <= @undipped.end())
   }
 
-  (max(departure.dip.from, @original.start()), min(departure.dip.to, @original.end()))
+  (max(departure.dip.from, @undipped.start()), min(departure.dip.to, @undipped.end()))
 }

@@ -84,22 +84,22 @@ test "dips protect their parts, raise nothing, and go no deeper or wider than is
   deepest: Depth,
 ) {
   is_whole_hertz = each(false, true)
-  original = profile_from(points)
-  parts = List.filled_by(3, i => fragile_part(original, i, places[i].0, places[i].1))
-  proposal = propose(original, parts, deepest, is_whole_hertz: is_whole_hertz)
+  undipped = profile_from(points)
+  parts = List.filled_by(3, i => fragile_part(undipped, i, places[i].0, places[i].1))
+  proposal = propose(undipped, parts, deepest, is_whole_hertz: is_whole_hertz)
   for departure in proposal.departures {
     expect departure.part.can_take(departure.part.response(proposal.dipped))
   }
 
   frequencies =
-    proposal.dipped.points.map(it => it.hertz) + List.filled_by(256, i => along(original, u8(i)))
+    proposal.dipped.points.map(it => it.hertz) + List.filled_by(256, i => along(undipped, u8(i)))
   for hertz in frequencies {
     listed = proposal.departures.filter(it => it.dip.spans(hertz)).map(it => it.dip.depth).max()
-    actual = decibels(original.level_at(F64(hertz)) / proposal.dipped.level_at(F64(hertz)))
+    actual = decibels(undipped.level_at(F64(hertz)) / proposal.dipped.level_at(F64(hertz)))
     expect -1e-6 <= actual <= F64(listed else 0) + 1e-6
   }
 
-  kept = motion.integral(proposal.dipped, 0) / motion.integral(original, 0)
+  kept = motion.integral(proposal.dipped, 0) / motion.integral(undipped, 0)
   expect is_close(kept + proposal.departures.sum(it => it.removed), 1.0)
 }
 
@@ -107,15 +107,15 @@ test "dips never add to a total, or to what any part feels" (
   points: [Point; 4],
   drawn: [(u8, Quality); 3],
 ) {
-  original = profile_from(points)
-  parts = List.filled_by(3, i => fragile_part(original, i, drawn[i].0, drawn[i].1))
-  dipped = propose(original, parts, 40, is_whole_hertz: each(false, true)).dipped
+  undipped = profile_from(points)
+  parts = List.filled_by(3, i => fragile_part(undipped, i, drawn[i].0, drawn[i].1))
+  dipped = propose(undipped, parts, 40, is_whole_hertz: each(false, true)).dipped
   for power in [0, 2, 4] {
-    expect motion.integral(dipped, power) <= motion.integral(original, power) * (1.0 + 1e-12)
+    expect motion.integral(dipped, power) <= motion.integral(undipped, power) * (1.0 + 1e-12)
   }
 
   for part in parts {
-    expect part.response(dipped) <= part.response(original) * (1.0 + 1e-7)
+    expect part.response(dipped) <= part.response(undipped) * (1.0 + 1e-7)
   }
 }
 
@@ -152,14 +152,14 @@ test "no dip that's allowed would save a part that's left over its tolerance" (
   deepest: Depth,
   lesser: Depth,
 ) {
-  original = standard.profile()
-  parts = fragile_parts(original, drawn)
-  proposal = propose(original, parts, deepest)
+  undipped = standard.profile()
+  parts = fragile_parts(undipped, drawn)
+  proposal = propose(undipped, parts, deepest)
   for part in parts.filter(it => not it.can_take(it.response(proposal.dipped))) {
     for width in Width.all {
       for depth in [deepest, min(lesser, deepest)] {
         dip = Dip.around(part.hertz, width, depth)
-        if not is_allowed(dip, width, part, original) { continue }
+        if not is_allowed(dip, width, part, undipped) { continue }
         expect not part.can_take(part.response(proposal.dipped_by(dip)))
       }
     }
@@ -167,23 +167,23 @@ test "no dip that's allowed would save a part that's left over its tolerance" (
 }
 
 // Parts within an octave of each other, so that one's dip often does another's job.
-fn crowded_parts(original: Profile, drawn: [Fragile]) -> List<Part> {
-  fragile_parts(original, drawn.map(it => Fragile { ..it, place: it.place % 32 }))
+fn crowded_parts(undipped: Profile, drawn: [Fragile]) -> List<Part> {
+  fragile_parts(undipped, drawn.map(it => Fragile { ..it, place: it.place % 32 }))
 }
 
 test "the profile has just the listed dips, and without any one of them a safe part would be over" (
   standard: Standard,
   drawn: [Fragile; 5],
 ) {
-  original = standard.profile()
-  parts = crowded_parts(original, drawn)
-  proposal = propose(original, parts, 12)
+  undipped = standard.profile()
+  parts = crowded_parts(undipped, drawn)
+  proposal = propose(undipped, parts, 12)
   dips = proposal.departures.map(it => it.dip)
-  expect proposal.dipped == with_just(original, dips)
+  expect proposal.dipped == with_just(undipped, dips)
 
   safe = parts.filter(it => it.can_take(it.response(proposal.dipped)))
   for index in 0..dips.size {
-    without = with_just(original, dips[..index] + dips[index + 1..])
+    without = with_just(undipped, dips[..index] + dips[index + 1..])
     expect safe.any(it => not it.can_take(it.response(without)))
   }
 }
@@ -205,7 +205,7 @@ test "a part that was passed over waits until all the rest have been tried" {
 }
 
 // Part 1 is worse off than part 3, but is within reach only once part 4 has its dip.
-test "of the parts that come within reach, the worst off under the original always goes next" {
+test "of the parts that come within reach, the worst off without dips always goes next" {
   parts = [
     part_at(240, 10.0, tolerates: 4.4), part_at(220, 5.0, tolerates: 4.6, id: 2),
     part_at(500, 5.0, tolerates: 5.1, id: 3), part_at(360, 5.0, tolerates: 4.1, id: 4),
@@ -238,37 +238,37 @@ test "a part that a drop brings within reach is helped" {
 
 // This follows README.md step by step, and shares only the cutting and the responses with the
 // search.
-fn modeled_dips(original: Profile, parts: [Part], is_whole_hertz: Bool) -> List<Dip> {
-  in_turn = parts.sorted_by(it => ((it.tolerates else 1e9) / it.response(original)).ordered_bits())
+fn modeled_dips(undipped: Profile, parts: [Part], is_whole_hertz: Bool) -> List<Dip> {
+  in_turn = parts.sorted_by(it => ((it.tolerates else 1e9) / it.response(undipped)).ordered_bits())
   var dips = List<Dip>()
   for part in in_turn {
-    if modeled_dip(original, dips, part, is_whole_hertz) is some(dip) { dips.push(dip) }
+    if modeled_dip(undipped, dips, part, is_whole_hertz) is some(dip) { dips.push(dip) }
   }
 
   loop {
-    if in_turn.filter_map(part => modeled_dip(original, dips, part, is_whole_hertz)).first()
+    if in_turn.filter_map(part => modeled_dip(undipped, dips, part, is_whole_hertz)).first()
         is some(dip) {
       dips.push(dip)
       continue
     }
 
-    safe = parts.filter(part => is_safe_with(original, dips, part))
+    safe = parts.filter(part => is_safe_with(undipped, dips, part))
     shorter = List.filled_by(dips.size, at => dips[..at] + dips[at + 1..])
-    dips = shorter.first_where(fewer => safe.all(part => is_safe_with(original, fewer, part)))
+    dips = shorter.first_where(fewer => safe.all(part => is_safe_with(undipped, fewer, part)))
       else return dips
   }
 }
 
-fn modeled_dip(original: Profile, dips: [Dip], part: Part, is_whole_hertz: Bool) -> Dip? {
-  if is_safe_with(original, dips, part) { return none }
+fn modeled_dip(undipped: Profile, dips: [Dip], part: Part, is_whole_hertz: Bool) -> Dip? {
+  if is_safe_with(undipped, dips, part) { return none }
   for width in Width.all {
     var dip = Dip.around(part.hertz, width, 12)
     if is_whole_hertz { dip = modeled_rounding(dip) else continue }
     if is_whole_hertz and width != :whole and not covers_band(dip, part) { continue }
-    if not is_allowed(dip, width, part, original) { continue }
-    if not is_safe_with(original, dips + [dip], part) { continue }
+    if not is_allowed(dip, width, part, undipped) { continue }
+    if not is_safe_with(undipped, dips + [dip], part) { continue }
     while dip.depth > 0.1
-        and is_safe_with(original, dips + [Dip { ..dip, depth: dip.depth - 0.1 }], part) {
+        and is_safe_with(undipped, dips + [Dip { ..dip, depth: dip.depth - 0.1 }], part) {
       dip.depth -= 0.1
     }
 
@@ -287,24 +287,24 @@ fn modeled_rounding(dip: Dip) -> Dip? {
   Dip { from, floor_from, floor_to, to, depth: dip.depth }
 }
 
-fn is_safe_with(original: Profile, dips: [Dip], part: Part) -> Bool {
-  part.can_take(part.response(with_just(original, dips)))
+fn is_safe_with(undipped: Profile, dips: [Dip], part: Part) -> Bool {
+  part.can_take(part.response(with_just(undipped, dips)))
 }
 
 test "the dips, their order and the power that's lost are those of a plain model" (
   standard: Standard,
   drawn: [Fragile; 4],
 ) {
-  original = standard.profile()
+  undipped = standard.profile()
 
   // No two parts are equally far over, so the last bit can't decide their order.
-  parts = crowded_parts(original, drawn)
+  parts = crowded_parts(undipped, drawn)
     .map(it => Part { ..it, tolerates: it.tolerates.map(most => most * (1.0 + F64(it.id) / 1e4)) })
   is_whole_hertz = each(false, true)
-  dips = modeled_dips(original, parts, is_whole_hertz)
-  departures = propose(original, parts, 12, is_whole_hertz: is_whole_hertz).departures
+  dips = modeled_dips(undipped, parts, is_whole_hertz)
+  departures = propose(undipped, parts, 12, is_whole_hertz: is_whole_hertz).departures
   expect departures.map(it => it.dip) == dips
-  kept = motion.integral(with_just(original, dips), 0) / motion.integral(original, 0)
+  kept = motion.integral(with_just(undipped, dips), 0) / motion.integral(undipped, 0)
   expect is_close(kept + departures.sum(it => it.removed), 1.0)
 }
 
@@ -322,8 +322,8 @@ test "a part that's exactly at its tolerance is still protected after another's 
 
 // It's proved that the search ends, but it runs at each move of a drag, so it has to end soon.
 test "no part takes more than one turn of the search" (sketch: Sketch, drawn: [Fragile; 6]) {
-  original = sketch.setup().profile
-  helped = propose(original, fragile_parts(original, drawn), 12).departures.map(it => it.part.id)
+  undipped = sketch.setup().profile
+  helped = propose(undipped, fragile_parts(undipped, drawn), 12).departures.map(it => it.part.id)
   expect Set.of(helped).size == helped.size
 }
 

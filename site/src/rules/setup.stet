@@ -8,7 +8,7 @@ import ./rounding
 import ./segment { nearest_hertz }
 import ./shaker { Load, Shaker, Sigma }
 
-// `profile` is always the original. Dips are proposed afresh from it, and are never saved in it.
+// `profile` is always as it was entered. Neither rounding nor a dip is ever saved in it.
 pub data Setup {
   profile: Profile,
   shaker: Shaker,

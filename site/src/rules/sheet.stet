@@ -65,12 +65,12 @@ pub fn with_dips(proposal: Proposal) -> Sheet {
 }
 
 fn departure_cells(point: Point, proposal: Proposal) -> List<Text> {
-  original = proposal.original.level_at(F64(point.hertz))
+  undipped = proposal.undipped.level_at(F64(point.hertz))
   reasons =
     proposal.departures.filter(it => it.dip.spans(point.hertz)).map(it => "Protects {it.part.name}")
   [
-    digits.plain(listed_level(original)),
-    decibel_text(decibels(point.level / original)),
+    digits.plain(listed_level(undipped)),
+    decibel_text(decibels(point.level / undipped)),
     // A row has to stay on one line to be imported again.
     reasons.join(". ").replace("\r", " ").replace("\n", " "),
   ]

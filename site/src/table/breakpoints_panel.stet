@@ -1,4 +1,4 @@
-// The original profile as a table, for entering a specification's exact numbers.
+// The entered profile as a table, for entering a specification's exact numbers.
 import fields
 import icons { Icon }
 import extra/data_table

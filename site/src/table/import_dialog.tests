@@ -19,7 +19,7 @@ test "a pasted table replaces the profile once it makes sense" {
 
 test "a file is shown first, and Cancel leaves the profile alone" {
   tab = open_tab("/")
-  original = corners(tab)
+  before = corners(tab)
   tab.add_file("spec.csv", "text/csv", "Hz,Level\n10,0.1\n100,0.1\n".bytes)
   tab.add_file("spec.xls", "text/csv", [0xd0, 0xcf, 0x11, 0xe0])
   tab.click("Import")
@@ -28,7 +28,7 @@ test "a file is shown first, and Cancel leaves the profile alone" {
   tab.type(css("input[type=file]"), "spec.csv")
   expect tab.has_text(css(".reading"), "3.00 g rms")
   tab.click("Cancel")
-  expect corners(tab) == original
+  expect corners(tab) == before
 }
 
 // What the dialog says of a table, in which " / " stands for a new line.
