@@ -8,7 +8,7 @@ import ./axes/axis_tabs { AxisTabs }
 import ./axes/overview { Overview }
 import ./bench
 import ./chart/chart { Chart }
-import ./dips/departures_panel { DeparturesPanel }
+import ./dips/dips_panel { DipsPanel }
 import ./dips/protection { Protection }
 import ./method { Method }
 import ./parts/parts_panel { PartsPanel }
@@ -42,7 +42,7 @@ view Page() {
           </aside>
           if bench.has_several_axes { <Overview/> }
           <PartsPanel/>
-          <DeparturesPanel/>
+          <DipsPanel/>
           <BreakpointsPanel/>
           <Method/>
         </div>

@@ -32,13 +32,13 @@ pub fn lay_out(proposal: Proposal, frame: Frame) -> List<Label> {
   }
 
   var labels = List<Label>()
-  for departure in proposal.departures {
-    (from, to) = proposal.band(departure)
+  for proposed in proposal.dips {
+    (from, to) = proposal.band(proposed)
     middle = (F64(from) * F64(to)).sqrt()
     floor = Spot { x: frame.x.place(middle), y: frame.y.place(proposal.dipped.level_at(middle)) }
     home = on_plot(Spot { x: floor.x, y: floor.y + 17.0 }, frame)
     spot = free_spot(home, labels, frame) else continue
-    text = "{digits.signed(-F64(departure.dip.depth))} dB"
+    text = "{digits.signed(-F64(proposed.dip.depth))} dB"
     labels.push(Label { text, spot, floor, is_moved: spot != home })
   }
 

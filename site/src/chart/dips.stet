@@ -7,7 +7,7 @@ pub view ProfileLines(proposal: Proposal, is_dipped: Bool, frame: Frame) {
   (undipped, dipped) = (frame.spots(proposal.undipped), frame.spots(proposal.dipped))
   labels = depth_labels.lay_out(proposal, frame)
 
-  if not proposal.departures.is_empty() {
+  if not proposal.dips.is_empty() {
     <polygon class="gap" points="{undipped.join(" ")} {dipped.reversed().join(" ")}"/>
     <polyline class="other" points={(if is_dipped { undipped } else { dipped }).join(" ")}/>
   }

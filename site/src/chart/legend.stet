@@ -9,7 +9,7 @@ pub view Legend() {
         <span class="swatch"></span><span class="name">{part.name}</span>
       </li>
     }
-    <li class="version" class.absent={bench.proposal.departures.is_empty()}>
+    <li class="version" class.absent={bench.proposal.dips.is_empty()}>
       <span class="stroke dashed"></span>
       if bench.is_dipped { "Original" } else { "Proposed dip" }
     </li>

@@ -4,7 +4,7 @@ import ../rules/digits { figure }
 import ../rules/dip { Depth }
 import ../rules/motion
 import ../rules/profile { Profile }
-import ../rules/proposal { Departure, Proposal }
+import ../rules/proposal { ProposedDip, Proposal }
 import ../rules/segment { Hertz, decibels }
 
 pub data Row {
@@ -22,37 +22,37 @@ pub data Row {
 
 pub Row is fields.Fields
 
-spec fn Row.lists(self, departure: Departure, proposal: Proposal) -> Bool {
-  @part == departure.part.name
-    and (@from, @to) == proposal.band(departure)
-    and @width == departure.width.label
-    and @depth == departure.dip.depth
+spec fn Row.lists(self, proposed: ProposedDip, proposal: Proposal) -> Bool {
+  @part == proposed.part.name
+    and (@from, @to) == proposal.band(proposed)
+    and @width == proposed.width.label
+    and @depth == proposed.dip.depth
 }
 
 // A row for each dip, in order of frequency.
 pub fn rows(proposal: Proposal) -> List<Row> {
-  claim result.size == proposal.departures.size
-  claim every index, departure in proposal.departures {
-    any row in result { row.index == index and row.lists(departure, proposal) }
+  claim result.size == proposal.dips.size
+  claim every index, proposed in proposal.dips {
+    any row in result { row.index == index and row.lists(proposed, proposal) }
   }
 
-  found = List.filled_by(proposal.departures.size, index => row_for(index, proposal))
+  found = List.filled_by(proposal.dips.size, index => row_for(index, proposal))
   found.sorted_by(row => row.from)
 }
 
 fn row_for(index: Size, proposal: Proposal) -> Row {
-  departure = proposal.departures[index]
-  part = departure.part
-  (from, to) = proposal.band(departure)
+  proposed = proposal.dips[index]
+  part = proposed.part
+  (from, to) = proposal.band(proposed)
   Row {
     index,
     part: part.name,
     color: part.color(),
     from,
     to,
-    width: departure.width.label,
-    depth: departure.dip.depth,
-    removed: departure.removed,
+    width: proposed.width.label,
+    depth: proposed.dip.depth,
+    removed: proposed.removed,
     before: part.response(proposal.undipped),
     after: part.response(proposal.dipped),
   }

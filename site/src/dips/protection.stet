@@ -9,7 +9,7 @@ fn names(parts: [Part]) -> Text { parts.map(part => part.name).join(", ") }
 pub view Protection() {
   live at_risk = bench.plan.at_risk
   live beyond_help = bench.plan.past_help()
-  live dips = bench.proposal.departures.size
+  live dips = bench.proposal.dips.size
 
   if bench.setup.parts.any(part => part.tolerates is not none) {
     <div

@@ -54,7 +54,7 @@ pub view PartCard(part: Part, elapsed: Int) {
 
 // The shortcut takes the profile to be flat round the resonance, so in a dip it's far too low.
 fn miles_text(part: Part) -> Text {
-  is_in_dip = bench.is_dipped and bench.proposal.departures.any(it => it.dip.spans(part.hertz))
+  is_in_dip = bench.is_dipped and bench.proposal.dips.any(it => it.dip.spans(part.hertz))
   estimate = part.miles(bench.tested)
   if is_in_dip {
     "not for a dip"

@@ -113,7 +113,7 @@ fn breakpoints(plan: Plan) -> Html {
 }
 
 fn dips(plan: Plan) -> Html {
-  if plan.proposal.departures.is_empty() { return "<p>None is proposed.</p>" }
+  if plan.proposal.dips.is_empty() { return "<p>None is proposed.</p>" }
   headings: List<Text> = [
     "Protects", "Band", "Width", "Below original", "Power lost", "Part feels", "Status",
   ]

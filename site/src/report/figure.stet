@@ -17,7 +17,7 @@ pub fn of(plan: Plan) -> Html {
   var frame =
     Frame.fitting(proposal.undipped, [], proposal.dipped.points.map(it => F64(it.level)), width)
   frame.y.start = bottom
-  other: Html = if proposal.departures.is_empty() {
+  other: Html = if proposal.dips.is_empty() {
     ""
   } else {
     "<polyline class='other' points='{frame.line(if plan.is_dipped { proposal.undipped } else { proposal.dipped })}'/>"
@@ -45,7 +45,7 @@ fn legend(plan: Plan) -> Html {
 
   name = if plan.is_moved() { "Rounded to whole hertz" } else { "Original" }
   tested: Html = "<p class='solid'>{name}, and as tested</p>"
-  if plan.proposal.departures.is_empty() { return tested }
+  if plan.proposal.dips.is_empty() { return tested }
   "{tested}<p class='dashed'>Proposed, but not in use</p>"
 }
 

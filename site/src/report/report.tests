@@ -175,11 +175,11 @@ test "a drawn test's report has each axis's departures, and says there are none 
   for index, axis in campaign.axes {
     alone = Plan(campaign.setup(index))
     listed = dips_in(axis_in(lines, axis.name))
-    expect listed.size == alone.proposal.departures.size
-    for departure in alone.proposal.departures {
+    expect listed.size == alone.proposal.dips.size
+    for proposed in alone.proposal.dips {
       expect listed.any(
-        line => line.starts_with("{departure.part.name} |")
-          and line.contains("| {departure.width.label} | {departure.dip.depth} dB |")
+        line => line.starts_with("{proposed.part.name} |")
+          and line.contains("| {proposed.width.label} | {proposed.dip.depth} dB |")
           and line.ends_with(if sketches[index].uses_dips { "| In use" } else { "| Not in use" })
       )
     }

@@ -64,8 +64,8 @@ fn has_same_results(a: Plan, b: Plan) -> Bool {
   has_same_totals(a.setup.profile, b.setup.profile)
     and has_same_totals(a.proposal.undipped, b.proposal.undipped)
     and has_same_totals(a.proposal.dipped, b.proposal.dipped)
-    and a.proposal.departures.map(it => (it.part.id, it.width, it.dip))
-      == b.proposal.departures.map(it => (it.part.id, it.width, it.dip))
+    and a.proposal.dips.map(it => (it.part.id, it.width, it.dip))
+      == b.proposal.dips.map(it => (it.part.id, it.width, it.dip))
     and (a.verdict, a.broken(), a.advice) == (b.verdict, b.broken(), b.advice)
     and (a.at_risk, a.past_help()) == (b.at_risk, b.past_help())
 }

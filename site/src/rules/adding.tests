@@ -27,7 +27,7 @@ fn figures(plan: Plan) -> List<F64> {
   entered = motion.of(plan.setup.profile)
   plan.checks.map(it => it.needed)
     + plan.setup.parts.map(it => it.response(plan.tested))
-    + plan.proposal.departures.map(it => 1.0 - it.removed)
+    + plan.proposal.dips.map(it => 1.0 - it.removed)
     + [entered.acceleration, entered.velocity, entered.displacement]
 }
 
@@ -53,8 +53,7 @@ test "a breakpoint changes no figure, dip or verdict, and is refused only if rou
 
     expect after.setup.profile.points.filter(it => it.hertz != hertz) == setup.profile.points
     expect after.setup.profile.points.size == setup.profile.points.size + 1
-    expect after.proposal.departures.map(it => it.dip)
-      == before.proposal.departures.map(it => it.dip)
+    expect after.proposal.dips.map(it => it.dip) == before.proposal.dips.map(it => it.dip)
     expect after.verdict == before.verdict and after.at_risk == before.at_risk
     wanted = figures(before)
     for index, figure in figures(after) { expect is_close(figure, wanted[index], within: 1e-7) }

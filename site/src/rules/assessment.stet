@@ -80,14 +80,14 @@ pub fn Assessment.failing(self) -> List<Size> {
 }
 
 pub fn Assessment.dips_in_use(self) -> Int {
-  claim result
-    == @plans.sum(plan => if plan.setup.uses_dips { plan.proposal.departures.size } else { 0 })
+  claim result == @plans.sum(plan => if plan.setup.uses_dips { plan.proposal.dips.size } else { 0 })
   claim (result == 0) == (every plan in @plans { not plan.is_dipped })
 
   @plans.sum(plan => plan.dips_in_use())
 }
 
-// What the customer has to approve: each dip in use, and each axis that rounding has changed.
+// A departure is something that the customer has to approve: a dip in use, or an axis that rounding
+// has changed.
 pub fn Assessment.departures(self) -> Int {
   claim (result == 0) == (every plan in @plans { not plan.is_dipped and not plan.is_moved() })
 

@@ -38,12 +38,12 @@ pub type Plan {
   } else {
     identical(@proposal.undipped, @setup.profile)
   }
-  claim every departure in @proposal.departures {
-    @setup.parts.has(departure.part) and departure.dip.depth <= @setup.deepest_dip
+  claim every proposed in @proposal.dips {
+    @setup.parts.has(proposed.part) and proposed.dip.depth <= @setup.deepest_dip
   }
   claim every part in @setup.parts { @proposal.is_safe_or_past_help(part, @setup.deepest_dip) }
   claim @proposal.has_no_needless_dip(@setup.parts, @setup.deepest_dip)
-  claim @is_dipped == (@setup.uses_dips and not @proposal.departures.is_empty())
+  claim @is_dipped == (@setup.uses_dips and not @proposal.dips.is_empty())
   claim identical(@tested, if @is_dipped { @proposal.dipped } else { @proposal.undipped })
   claim identical(@demand, @setup.shaker.demand(@tested, @setup.load, @setup.sigma))
   claim @verdict == @setup.shaker.judge(@demand)
@@ -62,7 +62,7 @@ pub fn Plan.new(setup: Setup) -> Plan {
   (undipped, obstacle) = undipped_of(setup)
   is_whole_hertz = setup.uses_whole_hertz and obstacle is none
   proposal = propose(undipped, setup.parts, setup.deepest_dip, is_whole_hertz: is_whole_hertz)
-  is_dipped = setup.uses_dips and not proposal.departures.is_empty()
+  is_dipped = setup.uses_dips and not proposal.dips.is_empty()
   tested = if is_dipped { proposal.dipped } else { proposal.undipped }
   demand = setup.shaker.demand(tested, setup.load, setup.sigma)
   checks = setup.shaker.checks(demand)
@@ -108,9 +108,9 @@ pub fn Plan.broken(self) -> List<Limit> {
 pub fn Plan.acceleration(self) -> F64 { @demand.acceleration }
 
 pub fn Plan.dips_in_use(self) -> Size {
-  claim result == if @setup.uses_dips { @proposal.departures.size } else { 0 }
+  claim result == if @setup.uses_dips { @proposal.dips.size } else { 0 }
 
-  if @is_dipped { @proposal.departures.size } else { 0 }
+  if @is_dipped { @proposal.dips.size } else { 0 }
 }
 
 // Each frequency that whole hertz has moved, as it was entered and as it's rounded.

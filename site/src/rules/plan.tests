@@ -43,7 +43,7 @@ test "the advice is for the rounded profile" {
 test "a dip that rounding would spoil is made deep enough again" {
   var setup = Setup { ..presets.first_visit(), parts: [part_at(40, 10.0, 2.0)], uses_dips: true }
   exact = Plan(setup).proposal
-  spoiled = exact.departures[0].dip.in_whole_hertz().cut(setup.profile, setup.profile, [])
+  spoiled = exact.dips[0].dip.in_whole_hertz().cut(setup.profile, setup.profile, [])
   expect setup.parts[0].response(spoiled) > 2.0
   setup.uses_whole_hertz = true
   plan = Plan(setup)
@@ -161,7 +161,7 @@ test "a table in whole hertz keeps its levels, slopes and protection, unless cor
   if not plan.is_dipped { return }
   file = played_from(table.text(','))
   expect table.rows.all(row => number(row[1]) <= number(row[3]))
-  expect plan.proposal.departures.all(it => it.part.can_take(it.part.response(file)))
+  expect plan.proposal.dips.all(it => it.part.can_take(it.part.response(file)))
   expect pasted.read(table.text(',')).profile.points.map(it => it.level)
     == table.rows.map(row => number(row[3]))
 }

@@ -7,53 +7,53 @@ import ./rounding { is_whole }
 import ./segment { Hertz }
 
 // `removed` is the share of the undipped profile's mean square that this dip takes away.
-pub data Departure { part: Part, width: Width, dip: Dip, removed: F64 }
+pub data ProposedDip { part: Part, width: Width, dip: Dip, removed: F64 }
 
 // The power that's lost may differ, since it depends on the dips before.
-spec fn Departure.is_same_as(self, other: Departure) -> Bool {
+spec fn ProposedDip.is_same_as(self, other: ProposedDip) -> Bool {
   identical(@part, other.part) and @width == other.width and @dip == other.dip
 }
 
-spec fn is_listed(departures: [Departure], hertz: Hertz) -> Bool {
-  any departure in departures { departure.dip.spans(hertz) }
+spec fn is_listed(dips: [ProposedDip], hertz: Hertz) -> Bool {
+  any proposed in dips { proposed.dip.spans(hertz) }
 }
 
-// Outside the listed departures, the two profiles have just the same breakpoints.
+// Outside the listed dips, the two profiles have just the same breakpoints.
 pub type Proposal {
   pub readonly undipped: Profile,
   pub readonly dipped: Profile,
-  pub readonly departures: List<Departure>,
+  pub readonly dips: List<ProposedDip>,
   // Whether the dips' corners are rounded.
   pub readonly is_whole_hertz: Bool,
 }
   claim every point in @dipped.points {
-    @undipped.points.has(point) or is_listed(@departures, point.hertz)
+    @undipped.points.has(point) or is_listed(@dips, point.hertz)
   }
   claim every point in @undipped.points {
-    @dipped.points.has(point) or is_listed(@departures, point.hertz)
+    @dipped.points.has(point) or is_listed(@dips, point.hertz)
   }
-  claim if @departures.is_empty() { @dipped == @undipped }
+  claim if @dips.is_empty() { @dipped == @undipped }
   // At each breakpoint, no level is raised, and each is cut by just what's listed.
-  claim dip.has_just(@dipped, @undipped, @departures.map(it => it.dip))
+  claim dip.has_just(@dipped, @undipped, @dips.map(it => it.dip))
   // So the same holds between them, where the two profiles and the bands have no corner.
   claim dip.keeps_corners(@undipped, @dipped)
-  claim every departure in @departures { departure.dip.is_outlined_in(@dipped) }
+  claim every proposed in @dips { proposed.dip.is_outlined_in(@dipped) }
   // No breakpoint is left of a dip that isn't listed, even inside another's band.
   claim every point in @dipped.points {
     @undipped.has_corner(point.hertz)
-      or (any departure in @departures { departure.dip.has_corner(point.hertz) })
+      or (any proposed in @dips { proposed.dip.has_corner(point.hertz) })
   }
   // Each dip is centered on the part that's listed, and has the width that's listed.
-  claim every departure in @departures {
-    exact = Dip.around(departure.part.hertz, departure.width, departure.dip.depth)
-    departure.dip == if @is_whole_hertz { exact.in_whole_hertz() } else { exact }
+  claim every proposed in @dips {
+    exact = Dip.around(proposed.part.hertz, proposed.width, proposed.dip.depth)
+    proposed.dip == if @is_whole_hertz { exact.in_whole_hertz() } else { exact }
   }
-  claim every departure in @departures { not @is_whole_hertz or departure.dip.has_whole_corners() }
+  claim every proposed in @dips { not @is_whole_hertz or proposed.dip.has_whole_corners() }
   // Rounding never leaves any of a part's peak on a shoulder, unless there's no wider dip.
-  claim every departure in @departures {
+  claim every proposed in @dips {
     not @is_whole_hertz
-      or departure.width == :whole
-      or has_band_on_floor(departure.part, departure.dip)
+      or proposed.width == :whole
+      or has_band_on_floor(proposed.part, proposed.dip)
   }
 
 fn has_band_on_floor(part: Part, dip: Dip) -> Bool {
@@ -110,7 +110,7 @@ spec fn Proposal.is_settled(self, parts: [Part], deepest: Depth) -> Bool {
 
 // Each dip is for one of these parts, and is no deeper than is allowed.
 spec fn Proposal.keeps_to(self, parts: [Part], deepest: Depth) -> Bool {
-  every departure in @departures { parts.has(departure.part) and departure.dip.depth <= deepest }
+  every proposed in @dips { parts.has(proposed.part) and proposed.dip.depth <= deepest }
 }
 
 // Without the dip at `index`, some part that's within its tolerance would be over.
@@ -129,7 +129,7 @@ spec fn Proposal.is_a_trade(self, index: Size, parts: [Part], deepest: Depth) ->
 pub spec fn Proposal.has_no_needless_dip(self, parts: [Part], deepest: Depth) -> Bool {
   opaque
 
-  every index in 0..@departures.size {
+  every index in 0..@dips.size {
     @is_needed(index, parts) or @is_a_trade(index, worst_first(parts, @undipped), deepest)
   }
 }
@@ -141,15 +141,13 @@ pub fn propose(
   is_whole_hertz: Bool = false,
 ) -> Proposal {
   claim result.undipped == undipped and result.is_whole_hertz == is_whole_hertz
-  claim every departure in result.departures {
-    parts.has(departure.part) and departure.dip.depth <= deepest
-  }
+  claim every proposed in result.dips { parts.has(proposed.part) and proposed.dip.depth <= deepest }
 
   claim every part in parts { result.is_safe_or_past_help(part, deepest) }
   claim result.has_no_needless_dip(parts, deepest)
   claim terminates
 
-  var proposal = Proposal { undipped, dipped: undipped, departures: [], is_whole_hertz }
+  var proposal = Proposal { undipped, dipped: undipped, dips: [], is_whole_hertz }
   in_turn = worst_first(parts, undipped)
   for part in in_turn {
     invariant proposal.keeps_to(in_turn, deepest)
@@ -160,7 +158,7 @@ pub fn propose(
 
   proposal = proposal.helped(in_turn, deepest)
   while proposal.after_a_drop(in_turn, deepest) is some(next) {
-    decreases (proposal.count_over(in_turn), proposal.departures.size)
+    decreases (proposal.count_over(in_turn), proposal.dips.size)
     invariant identical(proposal.undipped, undipped) and proposal.is_whole_hertz == is_whole_hertz
 
     proposal = next
@@ -203,17 +201,17 @@ fn Proposal.after_a_drop(self, parts: [Part], deepest: Depth) -> Proposal? {
   }
 
   claim if result is some(next) {
-    (next.count_over(parts), next.departures.size) < (@count_over(parts), @departures.size)
+    (next.count_over(parts), next.dips.size) < (@count_over(parts), @dips.size)
   }
 
   claim if result is none {
-    every index in 0..@departures.size {
+    every index in 0..@dips.size {
       @is_needed(index, parts) or @is_a_trade(index, parts, deepest)
     }
   }
 
   safe = parts.filter(part => @keeps_safe(part))
-  for index in 0..@departures.size {
+  for index in 0..@dips.size {
     invariant every earlier in 0..index {
       @is_needed(earlier, parts) or @is_a_trade(earlier, parts, deepest)
     }
@@ -221,7 +219,7 @@ fn Proposal.after_a_drop(self, parts: [Part], deepest: Depth) -> Proposal? {
     fewer = @without(index)
 
     // The dip's own part is the likeliest to need it, so it's quickest to ask that one first.
-    asked = safe.sorted_by(part => part.id != @departures[index].part.id)
+    asked = safe.sorted_by(part => part.id != @dips[index].part.id)
     if asked.any(part => not fewer.keeps_safe(part)) { continue }
 
     prove every part in parts { not @keeps_safe(part) or fewer.keeps_safe(part) }
@@ -229,9 +227,7 @@ fn Proposal.after_a_drop(self, parts: [Part], deepest: Depth) -> Proposal? {
 
     // Two parts that are exactly at their tolerances could otherwise trade places forever.
     next = fewer.helped(parts, deepest)
-    if (next.count_over(parts), next.departures.size) < (@count_over(parts), @departures.size) {
-      return next
-    }
+    if (next.count_over(parts), next.dips.size) < (@count_over(parts), @dips.size) { return next }
   }
 
   none
@@ -239,31 +235,29 @@ fn Proposal.after_a_drop(self, parts: [Part], deepest: Depth) -> Proposal? {
 
 // The other dips are cut afresh, so that nothing is left of this one.
 fn Proposal.without(self, index: Size) -> Proposal {
-  require index < @departures.size
+  require index < @dips.size
 
   // The others keep their parts, widths, depths and order.
-  claim result.starts_as(self) and result.departures.size == @departures.size - 1
-  claim every at, departure in result.departures {
-    departure.is_same_as(@departures[if at < index { at } else { at + 1 }])
+  claim result.starts_as(self) and result.dips.size == @dips.size - 1
+  claim every at, proposed in result.dips {
+    proposed.is_same_as(@dips[if at < index { at } else { at + 1 }])
   }
 
   var fewer = Proposal {
     undipped: @undipped,
     dipped: @undipped,
-    departures: [],
+    dips: [],
     is_whole_hertz: @is_whole_hertz,
   }
 
-  for at, departure in @departures {
+  for at, proposed in @dips {
     invariant fewer.starts_as(self)
-    invariant fewer.departures.size == if at <= index { at } else { at - 1 }
-    invariant every i, copied in fewer.departures {
-      copied.is_same_as(@departures[if i < index { i } else { i + 1 }])
+    invariant fewer.dips.size == if at <= index { at } else { at - 1 }
+    invariant every i, copied in fewer.dips {
+      copied.is_same_as(@dips[if i < index { i } else { i + 1 }])
     }
 
-    if at != index {
-      fewer.cut(departure.part, departure.width, departure.dip.depth)
-    }
+    if at != index { fewer.cut(proposed.part, proposed.width, proposed.dip.depth) }
   }
 
   fewer
@@ -327,7 +321,7 @@ fn Proposal.protects(self, part: Part, dip: Dip) -> Bool {
 }
 
 fn Proposal.dipped_by(self, dip: Dip) -> Profile {
-  dip.cut(@dipped, @undipped, @departures.map(it => it.dip))
+  dip.cut(@dipped, @undipped, @dips.map(it => it.dip))
 }
 
 // Finds the least depth that protects the part, given that `deepest` does.
@@ -352,14 +346,12 @@ fn Proposal.shallowest(self, part: Part, width: Width, deepest: Depth) -> Depth 
 // It lists what `before` does, and then this dip.
 spec fn Proposal.extends(self, before: Proposal, part: Part, width: Width, depth: Depth) -> Bool {
   @starts_as(before)
-    and @departures.size == before.departures.size + 1
-    and (every i, departure in @departures {
-      if i < before.departures.size {
-        identical(departure, before.departures[i])
+    and @dips.size == before.dips.size + 1
+    and (every i, proposed in @dips {
+      if i < before.dips.size {
+        identical(proposed, before.dips[i])
       } else {
-        identical(departure.part, part)
-          and departure.width == width
-          and departure.dip.depth == depth
+        identical(proposed.part, part) and proposed.width == width and proposed.dip.depth == depth
       }
     })
 }
@@ -391,24 +383,22 @@ fn Proposal.cut(edit self, part: Part, width: Width, depth: Depth) {
   dip = dip_for(part, width, depth, @is_whole_hertz)
   dipped = @dipped_by(dip)
   lost = motion.integral(@dipped, 0) - motion.integral(dipped, 0)
-  @departures.push(Departure { part, width, dip, removed: lost / motion.integral(@undipped, 0) })
-  prove every point in dipped.points {
-    @dipped.points.has(point) or is_listed(@departures, point.hertz)
-  }
+  @dips.push(ProposedDip { part, width, dip, removed: lost / motion.integral(@undipped, 0) })
+  prove every point in dipped.points { @dipped.points.has(point) or is_listed(@dips, point.hertz) }
 
   prove every point in @dipped.points {
-    @undipped.points.has(point) or is_listed(@departures, point.hertz)
+    @undipped.points.has(point) or is_listed(@dips, point.hertz)
   }
 
   @dipped = dipped
 }
 
-// The frequencies that a departure changes, which stop at the profile's ends.
-pub fn Proposal.band(self, departure: Departure) -> (Hertz, Hertz) {
+// The frequencies that a dip changes, which stop at the profile's ends.
+pub fn Proposal.band(self, proposed: ProposedDip) -> (Hertz, Hertz) {
   claim every hertz: Hertz {
     (result.0 <= hertz <= result.1)
-      == (departure.dip.spans(hertz) and @undipped.start() <= hertz <= @undipped.end())
+      == (proposed.dip.spans(hertz) and @undipped.start() <= hertz <= @undipped.end())
   }
 
-  (max(departure.dip.from, @undipped.start()), min(departure.dip.to, @undipped.end()))
+  (max(proposed.dip.from, @undipped.start()), min(proposed.dip.to, @undipped.end()))
 }

@@ -8,43 +8,43 @@ import ./segment { Point, decibels }
 
 test "a part that's safe, or has no tolerance, gets no dip" {
   proposal = propose(navmat(), [part_at(200, 20.0, tolerates: 16.0), part_at(300, 50.0, id: 2)], 12)
-  expect proposal.departures.is_empty() and proposal.dipped == navmat()
+  expect proposal.dips.is_empty() and proposal.dipped == navmat()
 }
 
 test "a dip is the narrowest that works, and then the shallowest" {
   part = part_at(200, 20.0, tolerates: 10.0)
   proposal = propose(navmat(), [part], 12)
-  [departure] = proposal.departures else panic("there's one dip")
-  shallower = Dip { ..departure.dip, depth: departure.dip.depth - 0.1 }
-  narrower = Dip.around(200, Width.all[Int(departure.width) - 1], 12)
+  [proposed] = proposal.dips else panic("there's one dip")
+  shallower = Dip { ..proposed.dip, depth: proposed.dip.depth - 0.1 }
+  narrower = Dip.around(200, Width.all[Int(proposed.width) - 1], 12)
   expect part.response(proposal.dipped) <= 10.0
   expect part.response(shallower.cut(navmat(), navmat(), [])) > 10.0
   expect part.response(narrower.cut(navmat(), navmat(), [])) > 10.0
 }
 
 test "a dip that wouldn't be enough isn't proposed" {
-  expect propose(navmat(), [part_at(200, 20.0, tolerates: 1.0)], 40).departures.is_empty()
-  expect propose(navmat(), [part_at(200, 20.0, tolerates: 10.0)], 3).departures.is_empty()
-  expect propose(navmat(), [part_at(9000, 20.0, tolerates: 5.0)], 40).departures.is_empty()
+  expect propose(navmat(), [part_at(200, 20.0, tolerates: 1.0)], 40).dips.is_empty()
+  expect propose(navmat(), [part_at(200, 20.0, tolerates: 10.0)], 3).dips.is_empty()
+  expect propose(navmat(), [part_at(9000, 20.0, tolerates: 5.0)], 40).dips.is_empty()
 }
 
 test "one dip serves two parts at the same frequency" {
   parts = [part_at(200, 20.0, tolerates: 14.0), part_at(200, 20.0, tolerates: 10.0, id: 2)]
-  expect propose(navmat(), parts, 12).departures.map(it => it.part.id) == [2]
+  expect propose(navmat(), parts, 12).dips.map(it => it.part.id) == [2]
 }
 
-test "a departure's band stops where the profile does" {
+test "a dip's band stops where the profile does" {
   part = part_at(2000, 20.0, tolerates: 14.0)
   proposal = propose(navmat(), [part], 12)
-  expect proposal.band(proposal.departures[0]).1 == 2000 and proposal.dipped.end() == 2000
+  expect proposal.band(proposal.dips[0]).1 == 2000 and proposal.dipped.end() == 2000
 }
 
 test "a dip for a part beyond the profile reaches the depth that's listed" {
   part = part_at(2300, 10.0)
   fragile = Part { ..part, tolerates: part.response(navmat()) * 0.99 }
   proposal = propose(navmat(), [fragile], 12)
-  [departure] = proposal.departures else panic("there's one dip")
-  expect is_close(decibels(0.007 / proposal.dipped.level_at(2000.0)), F64(departure.dip.depth))
+  [proposed] = proposal.dips else panic("there's one dip")
+  expect is_close(decibels(0.007 / proposal.dipped.level_at(2000.0)), F64(proposed.dip.depth))
 }
 
 test "a part near the lowest or the highest frequency gets a dip as any other does" {
@@ -52,9 +52,9 @@ test "a part near the lowest or the highest frequency gets a dip as any other do
   var part = part_at(each(0.1, 19_500, 20_000), 10.0)
   part.tolerates = part.response(white) * 0.8
   proposal = propose(white, [part], 3)
-  [departure] = proposal.departures else panic("there's one dip")
+  [proposed] = proposal.dips else panic("there's one dip")
   cut = decibels(0.04 / proposal.dipped.level_at(F64(part.hertz)))
-  expect is_close(cut, F64(departure.dip.depth))
+  expect is_close(cut, F64(proposed.dip.depth))
 }
 
 test "in whole hertz, a width that would lose a shoulder is passed over, unless it's an octave" {
@@ -62,10 +62,10 @@ test "in whole hertz, a width that would lose a shoulder is passed over, unless 
   found = [10.0, 5.0].map(frequency => {
     var part = part_at(segment.nearest_hertz(frequency), 10.0)
     part.tolerates = part.response(white) * 0.8
-    expect propose(white, [part], 12).departures.map(it => it.width) == [:third]
+    expect propose(white, [part], 12).dips.map(it => it.width) == [:third]
     proposal = propose(white, [part], 12, is_whole_hertz: true)
     expect part.can_take(part.response(proposal.dipped))
-    proposal.departures.map(it => "{it.width.label}: {it.dip.from} to {it.dip.to}")
+    proposal.dips.map(it => "{it.width.label}: {it.dip.from} to {it.dip.to}")
   })
 
   expect found == [["1/2 octave: 8.00 to 12.00"], ["1 octave: 3.00 to 7.00"]]
@@ -87,20 +87,20 @@ test "dips protect their parts, raise nothing, and go no deeper or wider than is
   undipped = profile_from(points)
   parts = List.filled_by(3, i => fragile_part(undipped, i, places[i].0, places[i].1))
   proposal = propose(undipped, parts, deepest, is_whole_hertz: is_whole_hertz)
-  for departure in proposal.departures {
-    expect departure.part.can_take(departure.part.response(proposal.dipped))
+  for proposed in proposal.dips {
+    expect proposed.part.can_take(proposed.part.response(proposal.dipped))
   }
 
   frequencies =
     proposal.dipped.points.map(it => it.hertz) + List.filled_by(256, i => along(undipped, u8(i)))
   for hertz in frequencies {
-    listed = proposal.departures.filter(it => it.dip.spans(hertz)).map(it => it.dip.depth).max()
+    listed = proposal.dips.filter(it => it.dip.spans(hertz)).map(it => it.dip.depth).max()
     actual = decibels(undipped.level_at(F64(hertz)) / proposal.dipped.level_at(F64(hertz)))
     expect -1e-6 <= actual <= F64(listed else 0) + 1e-6
   }
 
   kept = motion.integral(proposal.dipped, 0) / motion.integral(undipped, 0)
-  expect is_close(kept + proposal.departures.sum(it => it.removed), 1.0)
+  expect is_close(kept + proposal.dips.sum(it => it.removed), 1.0)
 }
 
 test "dips never add to a total, or to what any part feels" (
@@ -135,8 +135,8 @@ test "in whole hertz, the floor of any dip under an octave covers its part's hal
   white = profile_of([(1, 0.04), (20_000, 0.04)])
   var part = part_at(along(white, place), 2.0 + F64(sharpness) / 4.0)
   part.tolerates = part.response(white) * 0.8
-  [departure] = propose(white, [part], 12, is_whole_hertz: true).departures else return
-  expect departure.width == :whole or covers_band(departure.dip, part)
+  [proposed] = propose(white, [part], 12, is_whole_hertz: true).dips else return
+  expect proposed.width == :whole or covers_band(proposed.dip, part)
 }
 
 // This follows README.md, and shares nothing with the search.
@@ -178,7 +178,7 @@ test "the profile has just the listed dips, and without any one of them a safe p
   undipped = standard.profile()
   parts = crowded_parts(undipped, drawn)
   proposal = propose(undipped, parts, 12)
-  dips = proposal.departures.map(it => it.dip)
+  dips = proposal.dips.map(it => it.dip)
   expect proposal.dipped == with_just(undipped, dips)
 
   safe = parts.filter(it => it.can_take(it.response(proposal.dipped)))
@@ -190,8 +190,7 @@ test "the profile has just the listed dips, and without any one of them a safe p
 
 // In the order in which they were found.
 fn dips_for(parts: [Part]) -> List<Text> {
-  propose(navmat(), parts, 12).departures
-    .map(it => "{it.part.id}: {it.width.label}, {it.dip.depth}")
+  propose(navmat(), parts, 12).dips.map(it => "{it.part.id}: {it.width.label}, {it.dip.depth}")
 }
 
 // Part 2 is worse off than part 3, and is within reach as soon as part 1 has its dip.
@@ -302,10 +301,10 @@ test "the dips, their order and the power that's lost are those of a plain model
     .map(it => Part { ..it, tolerates: it.tolerates.map(most => most * (1.0 + F64(it.id) / 1e4)) })
   is_whole_hertz = each(false, true)
   dips = modeled_dips(undipped, parts, is_whole_hertz)
-  departures = propose(undipped, parts, 12, is_whole_hertz: is_whole_hertz).departures
-  expect departures.map(it => it.dip) == dips
+  found = propose(undipped, parts, 12, is_whole_hertz: is_whole_hertz).dips
+  expect found.map(it => it.dip) == dips
   kept = motion.integral(with_just(undipped, dips), 0) / motion.integral(undipped, 0)
-  expect is_close(kept + departures.sum(it => it.removed), 1.0)
+  expect is_close(kept + found.sum(it => it.removed), 1.0)
 }
 
 // The far dip changes what the first part feels by no more than float noise, which can be upward.
@@ -323,7 +322,7 @@ test "a part that's exactly at its tolerance is still protected after another's 
 // It's proved that the search ends, but it runs at each move of a drag, so it has to end soon.
 test "no part takes more than one turn of the search" (sketch: Sketch, drawn: [Fragile; 6]) {
   undipped = sketch.setup().profile
-  helped = propose(undipped, fragile_parts(undipped, drawn), 12).departures.map(it => it.part.id)
+  helped = propose(undipped, fragile_parts(undipped, drawn), 12).dips.map(it => it.part.id)
   expect Set.of(helped).size == helped.size
 }
 
@@ -338,5 +337,5 @@ test "a part that's tipped over by others' dips takes just one more turn" {
     Part { ..part, tolerates: part.response(ramp) * 0.9 }
   })
 
-  expect propose(ramp, far + [exact], 12).departures.count(it => it.part.id == 1) <= 2
+  expect propose(ramp, far + [exact], 12).dips.count(it => it.part.id == 1) <= 2
 }

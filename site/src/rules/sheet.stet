@@ -50,7 +50,7 @@ fn listed(point: Point) -> Point {
   Point { ..point, level: nearest_level(listed_level(point.level)) }
 }
 
-// The departures go in the table itself, so that it can't be passed on without them.
+// The dips go in the table itself, so that it can't be passed on without them.
 pub fn with_dips(proposal: Proposal) -> Sheet {
   claim result.tabulates(proposal.dipped)
   claim result.headings.has("Departure (dB)")
@@ -58,16 +58,16 @@ pub fn with_dips(proposal: Proposal) -> Sheet {
   var sheet = of_profile(proposal.dipped, is_whole_hertz: proposal.is_whole_hertz)
   sheet.headings.extend(["Original (g^2/Hz)", "Departure (dB)", "Reason"])
   for index, point in proposal.dipped.points {
-    sheet.rows[index].append(departure_cells(point, proposal))
+    sheet.rows[index].append(dip_cells(point, proposal))
   }
 
   sheet
 }
 
-fn departure_cells(point: Point, proposal: Proposal) -> List<Text> {
+fn dip_cells(point: Point, proposal: Proposal) -> List<Text> {
   undipped = proposal.undipped.level_at(F64(point.hertz))
   reasons =
-    proposal.departures.filter(it => it.dip.spans(point.hertz)).map(it => "Protects {it.part.name}")
+    proposal.dips.filter(it => it.dip.spans(point.hertz)).map(it => "Protects {it.part.name}")
   [
     digits.plain(listed_level(undipped)),
     decibel_text(decibels(point.level / undipped)),

@@ -48,7 +48,7 @@ pub view ExportDialog(on.close) {
       <div class="columns"><Verdict/><Protection/></div>
       <WholeHertz/>
       if @exported is some(exported) {
-        <p class="contents">{contents(bench.proposal.departures.size, bench.is_dipped)}</p>
+        <p class="contents">{contents(bench.proposal.dips.size, bench.is_dipped)}</p>
         <Preview exported={exported}/>
       }
       if bench.plan.obstacle is some(obstacle) {

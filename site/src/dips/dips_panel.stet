@@ -1,4 +1,4 @@
-// Lists every proposed dip as a departure from the original, whether or not it's in use.
+// Lists every proposed dip, whether or not it's in use. The page heads them "Departures".
 import extra/data_table
 import ../bench
 import ../number_field { NumberField }
@@ -14,7 +14,7 @@ const columns = [
   data_table.column("after", "Part feels", sortable: false, cell_class: "wrap"),
 ]
 
-pub view DeparturesPanel() {
+pub view DipsPanel() {
   live rows = listing.rows(bench.proposal)
   live table = data_table.table(@rows, row => "{row.index}", columns)
 

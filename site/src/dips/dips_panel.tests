@@ -12,12 +12,12 @@ with test_tabs
 
 const crystal_dip = "Crystal 552.36 to 695.93 Hz 1/3 octave 7.6 dB 6.0% 23.7 → 13.0 g rms"
 
-fn departures(tab: BrowserTab) -> List<Text> { tab.texts(css(".departures tbody tr")) }
+fn dip_rows(tab: BrowserTab) -> List<Text> { tab.texts(css(".departures tbody tr")) }
 fn protection(tab: BrowserTab) -> List<Text> { tab.texts(css(".protection h2, .protection p")) }
 
 test "a proposed dip is listed and drawn, but changes nothing until it's used" {
   tab = open_tab("/")
-  expect departures(tab) == [crystal_dip] and tab.texts(css(".badge")) == ["Proposed"]
+  expect dip_rows(tab) == [crystal_dip] and tab.texts(css(".badge")) == ["Proposed"]
   expect tab.has_text(css(".cost"), "from 6.06 to 5.87 g rms (-0.27 dB)")
   expect protection(tab) == ["Shaken too hard: Crystal"] and demands(tab)[1] == "6.06 g rms"
   expect tab.texts(css(".depth")) == ["-7.6 dB"]
@@ -32,7 +32,7 @@ test "a dip that's used changes the totals and the curves, and is still listed" 
   tab.click("Use the proposed dip")
   expect tab.attribute(css("[data-source=force] polygon"), "points") != force_strip
   expect drawn_level(tab, css(".area"), 620.0).is_near(0.00392, 0.00004)
-  expect departures(tab) == [crystal_dip] and tab.texts(css(".badge")) == ["In use"]
+  expect dip_rows(tab) == [crystal_dip] and tab.texts(css(".badge")) == ["In use"]
   expect demands(tab)[..2] == ["288 N rms", "5.87 g rms"] and responses(tab)[1] == "13.0 g rms"
   expect protection(tab) == ["No part is over its tolerance"] and corners(tab) == before
   expect tab.texts(css(".part dd"))[5] == "not for a dip"
@@ -48,14 +48,14 @@ test "a pass that has dips in it says so" {
   tab.click("Use the proposed dip")
   expect verdict(tab)[0] == "The shaker can run it, with dips"
   enter(tab, "Tolerance of Crystal", "30")
-  expect verdict(tab)[0] == "The shaker can't run it" and departures(tab).is_empty()
+  expect verdict(tab)[0] == "The shaker can't run it" and dip_rows(tab).is_empty()
 }
 
-test "each fragile part gets a departure, in order of frequency" {
+test "each fragile part gets a dip, in order of frequency" {
   tab = open_tab("/")
   enter(tab, "Tolerance of Circuit board", "7")
   board_dip = "Circuit board 124.73 to 157.14 Hz 1/3 octave 4.4 dB 1.8% 9.32 → 6.98 g rms"
-  expect departures(tab).size == 2 and departures(tab)[0] == board_dip
+  expect dip_rows(tab).size == 2 and dip_rows(tab)[0] == board_dip
   tab.click("Use the 2 proposed dips")
   expect protection(tab) == ["No part is over its tolerance"]
 }
@@ -63,9 +63,9 @@ test "each fragile part gets a departure, in order of frequency" {
 test "allowing less depth widens a dip, until no dip is enough" {
   tab = open_tab("/")
   enter(tab, "Deepest dip allowed", "7")
-  expect departures(tab) == ["Crystal 521.36 to 737.31 Hz 1/2 octave 6.7 dB 8.4% 23.7 → 13.0 g rms"]
+  expect dip_rows(tab) == ["Crystal 521.36 to 737.31 Hz 1/2 octave 6.7 dB 8.4% 23.7 → 13.0 g rms"]
   enter(tab, "Deepest dip allowed", "3")
-  expect departures(tab).is_empty()
+  expect dip_rows(tab).is_empty()
   expect protection(tab)
     == ["Shaken too hard: Crystal", "No dip of up to an octave and 3.0 dB is enough for Crystal."]
 }
@@ -73,7 +73,7 @@ test "allowing less depth widens a dip, until no dip is enough" {
 test "a dip isn't made deeper than what's allowed by rounding" {
   tab = open_tab("/")
   enter(tab, "Deepest dip allowed", "7.56")
-  expect departures(tab) == ["Crystal 521.36 to 737.31 Hz 1/2 octave 6.7 dB 8.4% 23.7 → 13.0 g rms"]
+  expect dip_rows(tab) == ["Crystal 521.36 to 737.31 Hz 1/2 octave 6.7 dB 8.4% 23.7 → 13.0 g rms"]
 }
 
 fn set_part(tab: BrowserTab, name: Str, hertz: Str, quality: Str, tolerates: Str) {
@@ -82,8 +82,8 @@ fn set_part(tab: BrowserTab, name: Str, hertz: Str, quality: Str, tolerates: Str
   enter(tab, "Tolerance of {name}", tolerates)
 }
 
-// Each departure as far as its depth.
-fn dips(tab: BrowserTab) -> List<Text> { departures(tab).map(row => Text(row.cut_text(" dB").0)) }
+// Each row as far as its depth.
+fn dips(tab: BrowserTab) -> List<Text> { dip_rows(tab).map(row => Text(row.cut_text(" dB").0)) }
 
 // The crystal is the worse off, but no dip is enough for it without the board's.
 fn example_with_neighbors(crystal_tolerates: Str) -> BrowserTab {
@@ -179,7 +179,7 @@ test "in whole hertz a dip is widened until its floor covers the half-power band
 }
 
 fn results(tab: BrowserTab) -> List<Text> {
-  demands(tab) + verdict(tab) + departures(tab) + protection(tab) + responses(tab)
+  demands(tab) + verdict(tab) + dip_rows(tab) + protection(tab) + responses(tab)
 }
 
 test "a breakpoint that's added where two dips' shoulders cross changes nothing" {
@@ -219,7 +219,7 @@ test "the switch stays on while there's no dip, so the next one is in use at onc
   tab = open_tab("/")
   tab.click("Use the proposed dip")
   enter(tab, "Tolerance of Crystal", "30")
-  expect departures(tab).is_empty() and tab.count(css(".protection [role=switch]")) == 0
+  expect dip_rows(tab).is_empty() and tab.count(css(".protection [role=switch]")) == 0
   enter(tab, "Tolerance of Circuit board", "7")
   expect dips(tab) == ["Circuit board 124.73 to 157.14 Hz 1/3 octave 4.4"]
   expect tab.texts(css(".badge")) == ["In use"] and demands(tab)[1] == "6.00 g rms"
@@ -279,7 +279,7 @@ test "a drawn profile's file departs from it just as listed, and harms just the 
   entered = Setup { ..sketch.setup(), uses_dips: true }
   tab = open_tab("/")
   show(tab, entered)
-  listed = departures(tab).map(row => listed_in(row))
+  listed = dip_rows(tab).map(row => listed_in(row))
   said = protection(tab)
   file = exported_file(tab)
   exported = played_from(file)
