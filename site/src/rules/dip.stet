@@ -19,7 +19,7 @@ pub table Width | label: Str    | octaves: F64 {
   third         | "1/3 octave"  | 1.0 / 3.0
   half          | "1/2 octave"  | 0.5
   two_thirds    | "2/3 octave"  | 2.0 / 3.0
-  whole         | "1 octave"    | 1.0
+  octave        | "1 octave"    | 1.0
 }
 
 // A profile can't have a vertical edge, so a shoulder has some width unless no profile goes past

@@ -15,7 +15,7 @@ test "the deepest dip is the last tenth of a decibel that isn't past what's allo
 
 test "a dip is centered on its frequency, with its floor in the middle half" {
   expected = Dip { from: 70.71, floor_from: 84.09, floor_to: 118.92, to: 141.42, depth: 3 }
-  expect Dip.around(100, :whole, 3) == expected
+  expect Dip.around(100, :octave, 3) == expected
 }
 
 test "a dip adds four corners, and takes the breakpoints between them down too" {
@@ -42,7 +42,7 @@ test "a floor stays flat where it runs into the lowest or the highest frequency"
   white = profile_of([(0.1, 1.0), (20_000, 1.0)])
   expect rows(Dip.around(19_000, :half, 10).cut(white, white, []))
     == ["0.10 1.000", "15977.03 1.000", "17423.08 0.100", "20000.00 0.100"]
-  expect rows(Dip.around(0.1, :whole, 10).cut(white, white, []))
+  expect rows(Dip.around(0.1, :octave, 10).cut(white, white, []))
     == ["0.10 0.100", "0.12 0.100", "0.14 1.000", "20000.00 1.000"]
 }
 
@@ -57,16 +57,16 @@ fn whole_corners(center: Hertz, width: Width) -> List<Hertz> {
 }
 
 test "in whole hertz a dip's corners are rounded, and a shoulder is at least 1 Hz wide" {
-  expect whole_corners(100, :whole) == [71, 84, 119, 141]
+  expect whole_corners(100, :octave) == [71, 84, 119, 141]
   expect whole_corners(19_000, :half) == [15_977, 17_423, 20_000, 20_000]
-  expect whole_corners(5, :whole) == [3, 4, 6, 7]
-  expect whole_corners(1, :whole) == [0.1, 1, 1, 2]
-  expect whole_corners(0.1, :whole) == [0.1, 0.1, 0.1, 1]
+  expect whole_corners(5, :octave) == [3, 4, 6, 7]
+  expect whole_corners(1, :octave) == [0.1, 1, 1, 2]
+  expect whole_corners(0.1, :octave) == [0.1, 0.1, 0.1, 1]
 }
 
 test "from 7.5 Hz up, a dip of an octave never has to be widened" {
   for hundredths in 750..=2_000_000 {
-    expect Dip.around(nearest_hertz(F64(hundredths) / 100.0), :whole, 3).keeps_shoulders()
+    expect Dip.around(nearest_hertz(F64(hundredths) / 100.0), :octave, 3).keeps_shoulders()
   }
 }
 

@@ -6,6 +6,8 @@ import ./profile { Profile }
 import ./rounding { is_whole }
 import ./segment { Hertz }
 
+part widths
+
 // `removed` is the share of the undipped profile's mean square that this dip takes away.
 pub data ProposedDip { part: Part, width: Width, dip: Dip, removed: F64 }
 
@@ -52,20 +54,9 @@ pub type Proposal {
   // Rounding never leaves any of a part's peak on a shoulder, unless there's no wider dip.
   claim every proposed in @dips {
     not @is_whole_hertz
-      or proposed.width == :whole
+      or proposed.width == :octave
       or has_band_on_floor(proposed.part, proposed.dip)
   }
-
-fn has_band_on_floor(part: Part, dip: Dip) -> Bool {
-  (low, high) = part.half_power_band()
-  F64(dip.floor_from) <= low and high <= F64(dip.floor_to)
-}
-
-// A dip is rounded before it's tried, so the one that's exported is the one that protects the part.
-fn dip_for(part: Part, width: Width, depth: Depth, is_whole_hertz: Bool) -> Dip {
-  exact = Dip.around(part.hertz, width, depth)
-  if is_whole_hertz { exact.in_whole_hertz() } else { exact }
-}
 
 pub proof fn adds_no_fraction(proposal: Proposal) {
   require proposal.is_whole_hertz
@@ -101,7 +92,7 @@ spec fn Proposal.is_narrowest(self, part: Part, width: Width, deepest: Depth) ->
 }
 
 spec fn Proposal.is_shallowest(self, part: Part, width: Width, depth: Depth) -> Bool {
-  depth == 0.1 or not @protects(part, dip_for(part, width, depth - 0.1, @is_whole_hertz))
+  depth == 0.1 or not @protects(part, width, depth - 0.1)
 }
 
 spec fn Proposal.is_settled(self, parts: [Part], deepest: Depth) -> Bool {
@@ -298,26 +289,12 @@ fn overload(part: Part, profile: Profile) -> F64 {
   part.response(profile) / (part.tolerates else F64.infinity())
 }
 
-// A floor that's narrower than the resonance's peak would miss it as soon as the part drifted, so
-// it's only tried if there's no wider one. So is a dip that would have to be widened to fit whole
-// hertz, since it wouldn't have the width that's listed.
 fn Proposal.suits(self, part: Part, width: Width, depth: Depth) -> Bool {
-  dip = dip_for(part, width, depth, @is_whole_hertz)
-  keeps_width = not @is_whole_hertz or Dip.around(part.hertz, width, depth).keeps_shoulders()
-
-  // A floor that's centered only has to be wide enough, but rounding can move it to one side.
-  covers_peak = if @is_whole_hertz {
-    has_band_on_floor(part, dip)
-  } else {
-    F64(dip.floor_to - dip.floor_from) >= F64(part.hertz) / part.quality
-  }
-
-  meets_profile = dip.floor_to >= @undipped.start() and dip.floor_from <= @undipped.end()
-  ((covers_peak and keeps_width) or width == :whole) and meets_profile and @protects(part, dip)
+  @allows(part, width, depth) and @protects(part, width, depth)
 }
 
-fn Proposal.protects(self, part: Part, dip: Dip) -> Bool {
-  part.can_take(part.response(@dipped_by(dip)))
+fn Proposal.protects(self, part: Part, width: Width, depth: Depth) -> Bool {
+  part.can_take(part.response(@dipped_by(@dip_for(part, width, depth))))
 }
 
 fn Proposal.dipped_by(self, dip: Dip) -> Profile {
@@ -326,18 +303,14 @@ fn Proposal.dipped_by(self, dip: Dip) -> Profile {
 
 // Finds the least depth that protects the part, given that `deepest` does.
 fn Proposal.shallowest(self, part: Part, width: Width, deepest: Depth) -> Depth {
-  proved require @protects(part, dip_for(part, width, deepest, @is_whole_hertz))
-  claim result <= deepest and @protects(part, dip_for(part, width, result, @is_whole_hertz))
+  proved require @protects(part, width, deepest)
+  claim result <= deepest and @protects(part, width, result)
   claim @is_shallowest(part, width, result)
 
   var too_little: Tenths = 0, enough = deepest
   while enough - too_little > 0.1 {
     middle = Tenths.units((too_little.units + enough.units) / 2)
-    if @protects(part, dip_for(part, width, middle, @is_whole_hertz)) {
-      enough = middle
-    } else {
-      too_little = middle
-    }
+    if @protects(part, width, middle) { enough = middle } else { too_little = middle }
   }
 
   enough
@@ -360,7 +333,7 @@ spec fn Proposal.extends(self, before: Proposal, part: Part, width: Width, depth
 fn Proposal.add(edit self, part: Part, width: Width, depth: Depth, deepest: Depth) {
   // No dip is cut unless its part needs it, and it brings that part within its tolerance.
   proved require @needs(part, width, deepest)
-  proved require @protects(part, dip_for(part, width, depth, @is_whole_hertz))
+  proved require @protects(part, width, depth)
 
   // No dip is wider or deeper than its part needs, beside the dips that there are so far.
   proved require @is_narrowest(part, width, deepest) and @is_shallowest(part, width, depth)
@@ -373,14 +346,14 @@ fn Proposal.add(edit self, part: Part, width: Width, depth: Depth, deepest: Dept
 
 // This is the only place where a dip is cut, and it lists the dip as it does so.
 fn Proposal.cut(edit self, part: Part, width: Width, depth: Depth) {
-  proved require if dip_for(part, width, depth, @is_whole_hertz) returns planned {
-    not @is_whole_hertz or width == :whole or has_band_on_floor(part, planned)
+  proved require if @dip_for(part, width, depth) returns planned {
+    not @is_whole_hertz or width == :octave or has_band_on_floor(part, planned)
   }
 
-  claim identical(@dipped, old @dipped_by(dip_for(part, width, depth, @is_whole_hertz)))
+  claim identical(@dipped, old @dipped_by(@dip_for(part, width, depth)))
   claim @extends(old self, part, width, depth)
 
-  dip = dip_for(part, width, depth, @is_whole_hertz)
+  dip = @dip_for(part, width, depth)
   dipped = @dipped_by(dip)
   lost = motion.integral(@dipped, 0) - motion.integral(dipped, 0)
   @dips.push(ProposedDip { part, width, dip, removed: lost / motion.integral(@undipped, 0) })

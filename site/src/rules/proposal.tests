@@ -136,13 +136,13 @@ test "in whole hertz, the floor of any dip under an octave covers its part's hal
   var part = part_at(along(white, place), 2.0 + F64(sharpness) / 4.0)
   part.tolerates = part.response(white) * 0.8
   [proposed] = propose(white, [part], 12, is_whole_hertz: true).dips else return
-  expect proposed.width == :whole or covers_band(proposed.dip, part)
+  expect proposed.width == :octave or covers_band(proposed.dip, part)
 }
 
 // This follows README.md, and shares nothing with the search.
 fn is_allowed(dip: Dip, width: Width, part: Part, profile: Profile) -> Bool {
   half_power_band = F64(part.hertz) / part.quality
-  if width != :whole and F64(dip.floor_to) - F64(dip.floor_from) < half_power_band { return false }
+  if width != :octave and F64(dip.floor_to) - F64(dip.floor_from) < half_power_band { return false }
   max(dip.floor_from, profile.start()) <= min(dip.floor_to, profile.end())
 }
 
@@ -263,7 +263,7 @@ fn modeled_dip(undipped: Profile, dips: [Dip], part: Part, is_whole_hertz: Bool)
   for width in Width.all {
     var dip = Dip.around(part.hertz, width, 12)
     if is_whole_hertz { dip = modeled_rounding(dip) else continue }
-    if is_whole_hertz and width != :whole and not covers_band(dip, part) { continue }
+    if is_whole_hertz and width != :octave and not covers_band(dip, part) { continue }
     if not is_allowed(dip, width, part, undipped) { continue }
     if not is_safe_with(undipped, dips + [dip], part) { continue }
     while dip.depth > 0.1
