@@ -78,13 +78,7 @@ fn Proposal.without(self, index: Size) -> Proposal {
     proposed.is_same_as(@dips[if at < index { at } else { at + 1 }])
   }
 
-  var fewer = Proposal {
-    undipped: @undipped,
-    dipped: @undipped,
-    dips: [],
-    is_whole_hertz: @is_whole_hertz,
-  }
-
+  var fewer = Proposal(@undipped, @is_whole_hertz)
   for at, proposed in @dips {
     invariant fewer.starts_as(self)
     invariant fewer.dips.size == if at <= index { at } else { at - 1 }

@@ -26,7 +26,16 @@ pub fn Profile.of(points: [Point]) -> Profile? {
 pub fn Profile.start(self) -> Hertz { @points[0].hertz }
 pub fn Profile.end(self) -> Hertz { @points[@points.size - 1].hertz }
 
-pub proof fn is_in_order(profile: Profile, first: Int, last: Int) {
+// There's room for only one breakpoint at each hundredth of a hertz, up to 20,000 Hz.
+pub const most_points = 20_000 * 100
+
+pub proof fn has_at_most_points(profile: Profile) {
+  claim profile.points.size <= most_points
+
+  is_in_order(profile, 0, profile.points.size - 1)
+}
+
+proof fn is_in_order(profile: Profile, first: Int, last: Int) {
   require 0 <= first <= last < profile.points.size
   decreases last - first
 
