@@ -1,7 +1,10 @@
-// A dip, which is also called a notch: a flat floor with a sloping shoulder on each side.
+// A dip, which is also called a notch: a flat floor with a sloping shoulder on each side. This
+// file has its shape and what a cut has to do, and cutting.stet makes the cut.
 import ./profile { Profile }
 import ./rounding { is_whole, rounds_to }
-import ./segment { Hertz, Level, Point, nearest_hertz, nearest_level, power_ratio }
+import ./segment { Hertz, Level, Point, log_span, nearest_hertz, nearest_level, power_ratio }
+
+part cutting
 
 pub type Tenths = Decimal(1)
 
@@ -86,7 +89,8 @@ pub fn Dip.has_corner(self, hertz: Hertz) -> Bool {
   hertz == @from or hertz == @floor_from or hertz == @floor_to or hertz == @to
 }
 
-fn Dip.cuts(self, hertz: Hertz) -> Bool { @from < hertz < @to or @has_on_floor(hertz) }
+// Everywhere that it spans, but for the tops of its shoulders.
+fn Dip.has_inside(self, hertz: Hertz) -> Bool { @from < hertz < @to or @has_on_floor(hertz) }
 
 // The undipped level less the whole depth, unless that's under the lowest level that there is.
 pub fn Dip.floor_under(self, undipped: Level) -> Level {
@@ -95,7 +99,7 @@ pub fn Dip.floor_under(self, undipped: Level) -> Level {
 
 // The share of the undipped level that this dip would leave by itself.
 fn Dip.share_left(self, hertz: Hertz) -> F64 {
-  if not @cuts(hertz) { return 1.0 }
+  if not @has_inside(hertz) { return 1.0 }
   way_down = if @has_on_floor(hertz) {
     1.0
   } else if hertz < @floor_from {
@@ -165,113 +169,4 @@ pub spec fn height(profile: Profile) -> Int {
 pub spec fn is_cut_further(after: Profile, before: Profile) -> Bool {
   after.points.size > before.points.size
     or (after.points.size == before.points.size and height(after) < height(before))
-}
-
-// Returns `profile`, which has the `earlier` dips, with this one cut into it too. The depth is
-// measured from `undipped`, so where two dips overlap the deeper one counts, and they don't add up.
-pub fn Dip.cut(self, profile: Profile, undipped: Profile, earlier: [Dip]) -> Profile {
-  claim @keeps_outside(profile, result) and @keeps_outside(result, profile)
-  claim keeps_corners(profile, result) and @is_outlined_in(result)
-  claim every point in result.points { profile.has_corner(point.hertz) or @has_corner(point.hertz) }
-  claim if has_just(profile, undipped, earlier) { has_just(result, undipped, earlier + [self]) }
-  claim identical(result, profile) or is_cut_further(result, profile)
-
-  var dipped = profile
-  @outline(edit dipped, undipped, earlier)
-  @lower(edit dipped, @shares_left(dipped, undipped, earlier), undipped, earlier)
-  dipped
-}
-
-// The share of the undipped level to leave across this dip, as a line of its own. The deeper dip
-// counts at the dips' corners and at the profile's ends, and the line is straight between them. If
-// it bent at the other breakpoints too, adding one where two shoulders cross would move it.
-fn Dip.shares_left(self, outlined: Profile, undipped: Profile, earlier: [Dip]) -> Profile {
-  dips = earlier + [self]
-  bends = outlined.points.filter(point => {
-    is_end = point.hertz == outlined.start() or point.hertz == outlined.end()
-    is_end or (@spans(point.hertz) and dips.any(dip => dip.has_corner(point.hertz)))
-  })
-
-  shares = bends.map(point => {
-    so_far = point.level / undipped.level_of(point.hertz)
-    Point { ..point, level: nearest_level(min(so_far, @share_left(point.hertz))) }
-  })
-
-  Profile.of(shares) else panic("it has both ends, and is in order")
-}
-
-fn Dip.outline(self, edit profile: Profile, undipped: Profile, earlier: [Dip]) {
-  claim every point in old profile.points { profile.points.has(point) }
-  claim every point in profile.points {
-    (old profile.points).has(point)
-      or (@has_corner(point.hertz) and is_as_listed(point, undipped, earlier))
-  }
-
-  claim profile.start() == (old profile).start() and profile.end() == (old profile).end()
-  claim @is_outlined_in(profile)
-  claim identical(profile, old profile) or profile.points.size > old profile.points.size
-
-  add_corner(edit profile, @from, undipped, earlier)
-  add_corner(edit profile, @floor_from, undipped, earlier)
-
-  // This halfway step keeps the proof quick.
-  prove every point in old profile.points { profile.points.has(point) }
-  add_corner(edit profile, @floor_to, undipped, earlier)
-  add_corner(edit profile, @to, undipped, earlier)
-}
-
-fn add_corner(edit profile: Profile, hertz: Hertz, undipped: Profile, dips: [Dip]) {
-  claim every point in old profile.points { profile.points.has(point) }
-  claim every point in profile.points {
-    (old profile.points).has(point)
-      or (point.hertz == hertz and is_as_listed(point, undipped, dips))
-  }
-
-  claim keeps_corners(old profile, profile) and is_marked(profile, hertz)
-  claim identical(profile, old profile) or profile.points.size > old profile.points.size
-
-  index = profile.split(hertz) else return
-  profile.move(index, without_drift(profile.points[index], undipped, dips))
-}
-
-// A point on the line between two breakpoints is as listed already, apart from its last bits.
-fn without_drift(point: Point, undipped: Profile, dips: [Dip]) -> Point {
-  claim result.hertz == point.hertz and is_as_listed(result, undipped, dips)
-
-  level = undipped.level_of(point.hertz)
-  var least = level, most = level
-  for dip in dips {
-    if dip.cuts(point.hertz) { least = min(least, dip.floor_under(level)) }
-    if dip.has_on_floor(point.hertz) { most = min(most, dip.floor_under(level)) }
-  }
-
-  Point { ..point, level: max(least, min(point.level, most)) }
-}
-
-fn Dip.lower(self, edit profile: Profile, shares: Profile, undipped: Profile, earlier: [Dip]) {
-  claim profile.points.size == old profile.points.size
-  claim every i, point in old profile.points {
-    profile.points[i] == @lowered(point, shares, undipped, earlier)
-  }
-
-  claim @keeps_outside(old profile, profile) and @keeps_outside(profile, old profile)
-  claim keeps_corners(old profile, profile)
-  claim identical(profile, old profile) or height(profile) < height(old profile)
-
-  for index in 0..profile.points.size {
-    invariant identical(profile, old profile) or height(profile) < height(old profile)
-
-    profile.move(index, @lowered(profile.points[index], shares, undipped, earlier))
-  }
-}
-
-fn Dip.lowered(self, point: Point, shares: Profile, undipped: Profile, earlier: [Dip]) -> Point {
-  claim if is_as_listed(point, undipped, earlier) {
-    is_as_listed(result, undipped, earlier + [self])
-  }
-
-  if not @cuts(point.hertz) { return point }
-  level = nearest_level(undipped.level_of(point.hertz) * shares.level_of(point.hertz))
-  on_line = without_drift(Point { ..point, level }, undipped, earlier + [self])
-  Point { ..point, level: min(point.level, on_line.level) }
 }

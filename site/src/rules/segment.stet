@@ -34,7 +34,7 @@ pub fn decibels(ratio: F64) -> F64 { 10.0 * ratio.log10() }
 pub fn power_ratio(gain_db: F64) -> F64 { (10.0).pow(gain_db / 10.0) }
 
 // Returns ln(high / low), without losing digits when the two are close.
-fn log_span(low: F64, high: F64) -> F64 { ((high - low) / low).log1p() }
+pub fn log_span(low: F64, high: F64) -> F64 { ((high - low) / low).log1p() }
 
 pub fn Segment.log_width(self) -> F64 { log_span(F64(@from.hertz), F64(@to.hertz)) }
 pub fn Segment.log_rise(self) -> F64 { (@to.level / @from.level).ln() }
