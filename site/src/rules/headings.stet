@@ -4,6 +4,11 @@
 // `leaves_out_dips` means that the table has dips, and the levels are from its "Original" column.
 pub data Columns { frequency: Size, level: Size, is_metric: Bool, leaves_out_dips: Bool = false }
 
+// The frequency's cell and then the level's, as far as the row has them.
+pub fn Columns.pick(self, cells: [Text]) -> List<Text> {
+  [@frequency, @level].filter(at => at < cells.size).map(at => cells[at])
+}
+
 // `width` is the number of cells in the first row.
 pub fn columns(headings: [Text], width: Size) -> Columns {
   named = headings.find_where(names_frequency)

@@ -1,11 +1,11 @@
 // Reads a breakpoint table that was pasted or opened: a frequency and a level on each line.
 import csv { Separator }
-import unicode
 import ./digits
 import ./headings { Columns }
 import ./motion { gravity }
 import ./profile { Profile }
 import ./records { Record }
+import ./rows
 import ./segment { Level, Point, highest_hertz, lowest_hertz, nearest_hertz }
 
 pub type Problem =
@@ -44,7 +44,7 @@ pub fn read(text: Str) -> Table fails Problem {
   var points = List<Point>()
   for record in all[start..] {
     if not record.open_marks.is_empty() { fail Problem.open_mark(record.line) }
-    cells = cells_of(record.cells)
+    cells = split_at_spaces(record.cells)
     if cells.all(cell => cell.is_blank()) { continue }
     point = point_of(cells, columns, record.line)
     if points.last() is some(last) and point.hertz <= last.hertz {
@@ -60,19 +60,21 @@ pub fn read(text: Str) -> Table fails Problem {
 // Quotation marks can mislead the library's guess, so it then has to give two rows of numbers.
 fn separator_of(lines: [Text]) -> Separator {
   guess = csv.guess_separator(lines.join("\n"))
-  if not has_mark(lines) { return guess }
+  if not records.has_mark(lines) { return guess }
   choices: List<Separator> = [guess, ',', ';', '\t', '|']
-  choices.first_where(separator => count_rows(lines, separator) >= 2) else guess
+  choices.first_where(separator => has_two_rows(lines, separator)) else guess
 }
 
-fn has_mark(lines: [Text]) -> Bool { lines.any(line => line.has('"')) }
+// Splitting is slow on a long table, so this splits as few lines as it can.
+fn has_two_rows(lines: [Text], separator: Separator) -> Bool {
+  var found = 0
+  for line in lines {
+    if not line.has(separator) { continue }
+    if rows.is_sure(records.cells_without_marks(line, separator)) { found += 1 }
+    if found == 2 { return true }
+  }
 
-fn count_rows(lines: [Text], separator: Separator) -> Size {
-  lines.count(line => unmarked_cells(line, separator).count(it => digits.read(it) is not none) >= 2)
-}
-
-fn unmarked_cells(line: Str, separator: Separator) -> List<Text> {
-  line.replace("\"", "").split(separator).list().map(cell => Text(cell))
+  false
 }
 
 // Returns the first row's index, which is past the end if there's none, and the columns to read.
@@ -80,13 +82,13 @@ fn unmarked_cells(line: Str, separator: Separator) -> List<Text> {
 fn find_rows(all: [Record]) -> (Size, Columns) {
   var above = List<Text>()
   for index, record in all {
-    cells = cells_of(record.cells)
+    cells = split_at_spaces(record.cells)
     if cells.all(cell => cell.is_blank()) { continue }
 
     // Spaces part the headings only where they part the rows, so a title stays in one cell.
     columns =
-      headings.columns(if record.cells is [_] { cells_of(above) } else { above }, cells.size)
-    if not is_heading(cells, columns) { return (index, columns) }
+      headings.columns(if record.cells is [_] { split_at_spaces(above) } else { above }, cells.size)
+    if rows.is_possible(cells, columns) { return (index, columns) }
     above = record.cells
   }
 
@@ -95,10 +97,10 @@ fn find_rows(all: [Record]) -> (Size, Columns) {
 
 // A quoted heading may run over several lines, but not over a row. Nor may marks disguise one.
 fn check_hides_no_row(heading: Record, separator: Separator, columns: Columns) fails Problem {
-  if not has_mark(heading.written) { return }
+  if not records.has_mark(heading.written) { return }
   for offset, line in heading.written {
-    cells = chosen(cells_of(unmarked_cells(line, separator)), columns)
-    if not (cells is [_, level] and is_near_number(level) and could_be_row(cells)) { continue }
+    cells = split_at_spaces(records.cells_without_marks(line, separator))
+    if not rows.is_likely(cells, columns) { continue }
     number = heading.line + offset
     opened_on =
       heading.open_marks.last_where(it => it <= number) else fail Problem.unreadable(number)
@@ -110,37 +112,14 @@ fn check_hides_no_row(heading: Record, separator: Separator, columns: Columns) f
   }
 }
 
-// A table that's copied from a document may have only spaces between its columns.
-fn cells_of(row: [Text]) -> List<Text> {
+// A table that's copied from a document may have only spaces between its columns, and so has
+// come through as one cell on each line.
+fn split_at_spaces(row: [Text]) -> List<Text> {
   if row is [only] { only.words().list().map(word => Text(word)) } else { row }
 }
 
-// A row may start with a label, and the heading over that may be blank.
-fn is_heading(cells: [Text], columns: Columns) -> Bool {
-  not could_be_row(cells.filter(cell => not cell.is_blank()))
-    and not could_be_row(chosen(cells, columns).filter(cell => not cell.is_blank()))
-}
-
-// A first row with a slip mustn't be lost. So a line could be one if it starts as a number does, or
-// if it has something like l0 or ~10 and then a number.
-fn could_be_row(cells: [Text]) -> Bool {
-  first = unicode.trim(cells.first() else return false)
-  if first.bytes.first() is none | some('0'..='9' | '.' | '-' | '+') { return true }
-  is_near_number(first) and digits.read(cells.get(1) else "") is not none
-}
-
-fn is_near_number(cell: Str) -> Bool {
-  letters = cell.bytes.count(byte => byte is 'a'..='z' | 'A'..='Z')
-  letters < 2 and cell.bytes.any(byte => byte.is_digit())
-}
-
-// The frequency's cell and then the level's, as far as the row has them.
-fn chosen(cells: [Text], columns: Columns) -> List<Text> {
-  [columns.frequency, columns.level].filter(at => at < cells.size).map(at => cells[at])
-}
-
 fn point_of(cells: [Text], columns: Columns, line: Int) -> Point fails Problem {
-  [first, second] = chosen(cells, columns) else fail Problem.unreadable(line)
+  [first, second] = columns.pick(cells) else fail Problem.unreadable(line)
   frequency = digits.read(first) else fail Problem.unreadable(line)
   written = digits.read(second) else fail Problem.unreadable(line)
   level = if columns.is_metric { from_metric(written) } else { written }

@@ -20,6 +20,11 @@ test "lines may end as they do on any computer" {
     == profile_of([(20, 0.01), (80.5, 0.04)])
 }
 
+test "each kind of line ending counts as one line" {
+  text = ["Hz,Level", "20,0.01", "80"].join(each("\n", "\r\n", "\r", "\r\r\n"))
+  expect read(text) fails Problem.unreadable(3)
+}
+
 test "a mistake is refused, with its line" {
   expect read("Hz,Level\n20,0.01\n\n80") fails Problem.unreadable(4)
   expect read("2O,0.01\n80,0.04\n90,0.04") fails Problem.unreadable(1)

@@ -15,7 +15,8 @@ pub data Record {
 
 type Place = start | unquoted | quoted | after_mark
 
-// Lines may end as they do on any computer.
+// Lines may end as they do on any computer. A file whose CR LF was converted for Windows a second
+// time has CR CR LF. That's one ending too, or else a refusal would count each line twice.
 pub fn lines_of(text: Str) -> List<Text> {
   text.replace("\r\r\n", "\n").replace("\r\n", "\n").replace("\r", "\n").lines().map(it => Text(it))
 }
@@ -60,4 +61,11 @@ pub fn of(lines: [Text], separator: Separator) -> List<Record> {
   }
 
   records
+}
+
+pub fn has_mark(lines: [Text]) -> Bool { lines.any(line => line.has('"')) }
+
+// How a line would be split if it had no quotation marks, which shows what they may be hiding.
+pub fn cells_without_marks(line: Str, separator: Separator) -> List<Text> {
+  of([line.replace("\"", "")], separator)[0].cells
 }
