@@ -2,8 +2,8 @@
 import ./bench
 import ./meter { Meter }
 import ./number_field { NumberField }
-import ./rules/digits
 import ./rules/shaker { Check, least_limit, most_kilograms, most_limit }
+import ./wording { needed_text }
 
 pub view ShakerPanel() {
   <section class="panel shaker" aria-label="Shaker">
@@ -35,17 +35,6 @@ view LimitRow(check: Check) {
       on.clear={bench.change(setup => setup.shaker.set(check.limit, none))}
     />
   </li>
-}
-
-// The totals are estimates, and the rest are just as they were entered.
-pub fn needed_text(check: Check) -> Text {
-  number = if check.limit.follows_level() {
-    digits.figure(check.needed)
-  } else {
-    digits.plain(check.needed)
-  }
-
-  "{number} {check.limit.unit}"
 }
 
 view Masses() {

@@ -2,8 +2,7 @@
 import fields
 import ../rules/assessment { Assessment }
 import ../rules/digits
-import ../rules/motion
-import ../verdict
+import ../wording
 
 pub data Row {
   id: Int,
@@ -26,7 +25,7 @@ pub fn rows(assessment: Assessment) -> List<Row> {
       name: axis.name,
       duration: axis.minutes.map(it => duration(it)) else "Not given",
       level: "{digits.figure(plan.acceleration())} g rms",
-      verdict: verdict.headline(plan.verdict, plan.is_dipped),
+      verdict: wording.headline(plan.verdict, plan.is_dipped),
       has_failed: plan.verdict == :failed,
       at_risk: if plan.at_risk.is_empty() {
         "None"

@@ -1,6 +1,6 @@
 // The chart's grid lines and their labels.
 import ../rules/digits
-import ./scale { Frame, Tick }
+import ./scale { Frame, labels_column, level_label }
 
 pub view Grid(frame: Frame) {
   live has_minor_rows = frame.y.pixels_per_decade() > 50.0
@@ -25,12 +25,4 @@ pub view Grid(frame: Frame) {
     <text class="unit" x={frame.x.start - 8.0} y={frame.y.end - 16.0}>"g²/Hz"</text>
     <text class="unit" x={frame.x.start - 20.0} y={frame.y.start + 19.0}>"Hz"</text>
   </g>
-}
-
-pub fn labels_column(tick: Tick, frame: Frame) -> Bool {
-  tick.digit == 1 or (tick.digit is 2 | 5 and frame.x.pixels_per_decade() > 150.0)
-}
-
-pub fn level_label(tick: Tick) -> Text {
-  if tick.exponent.abs() > 4 { "1e{tick.exponent}" } else { digits.plain(tick.value()) }
 }

@@ -1,4 +1,5 @@
 // Logarithmic axes, and the frame that two of them make.
+import ../rules/digits
 import ../rules/profile { Profile }
 import ../rules/segment
 
@@ -84,4 +85,12 @@ pub fn Frame.line(self, profile: Profile) -> Text { @spots(profile).join(" ") }
 // The line, closed along the bottom of the plot.
 pub fn Frame.area(self, profile: Profile) -> Text {
   "{@spot(F64(profile.start()), @y.low)} {@line(profile)} {@spot(F64(profile.end()), @y.low)}"
+}
+
+pub fn labels_column(tick: Tick, frame: Frame) -> Bool {
+  tick.digit == 1 or (tick.digit is 2 | 5 and frame.x.pixels_per_decade() > 150.0)
+}
+
+pub fn level_label(tick: Tick) -> Text {
+  if tick.exponent.abs() > 4 { "1e{tick.exponent}" } else { digits.plain(tick.value()) }
 }

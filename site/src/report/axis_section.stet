@@ -6,8 +6,7 @@ import ../rules/plan { Plan }
 import ../rules/rounding
 import ../rules/setup { Setup }
 import ../rules/shaker { Check, Positive }
-import ../shaker_panel { needed_text }
-import ../verdict
+import ../wording { needed_text }
 import ./blocks { figure_cell, name_cell, words_cell }
 import ./figure
 
@@ -15,7 +14,7 @@ pub fn of(name: Str, plan: Plan) -> Html {
   """
     <section class="axis">
     <h2 class="typed">Axis: {name}</h2>
-    <p class="verdict {plan.verdict}">{verdict.headline(plan.verdict, plan.is_dipped)}</p>
+    <p class="verdict {plan.verdict}">{wording.headline(plan.verdict, plan.is_dipped)}</p>
     <p>{explanation(plan)}</p>
     {masses(plan.setup)}
     <h3>Demands on the shaker</h3>
@@ -41,7 +40,7 @@ pub fn limit_text(allowed: Positive?, unit: Str) -> Text {
 // With no limits the page asks for one, which isn't for the customer to do.
 fn explanation(plan: Plan) -> Text {
   if plan.verdict == :unchecked { return "None of the shaker's limits is given." }
-  verdict.explanation(plan).replace("\n", " ")
+  wording.explanation(plan).replace("\n", " ")
 }
 
 fn masses(setup: Setup) -> Html {

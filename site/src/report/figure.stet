@@ -1,8 +1,7 @@
 // An axis's chart for paper: the profile that's tested, with the other version of it dashed.
 import markup
 import ../chart/depth_labels
-import ../chart/grid { level_label }
-import ../chart/scale { Frame }
+import ../chart/scale { Frame, labels_column, level_label }
 import ../rules/digits
 import ../rules/plan { Plan }
 
@@ -54,7 +53,7 @@ fn grid_lines(frame: Frame) -> List<Html> {
   for tick in frame.x.ticks() {
     x = frame.x.place(tick.value())
     marks.push(line(if tick.digit == 1 { "major" } else { "minor" }, x, frame.y.end, x, bottom))
-    if grid.labels_column(tick, frame) {
+    if labels_column(tick, frame) {
       marks.push(text("x-label", x, bottom + 17.0, digits.plain(tick.value())))
     }
   }
