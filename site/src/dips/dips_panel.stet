@@ -3,16 +3,18 @@ import extra/data_table
 import ../bench
 import ../number_field { NumberField }
 import ../rules/dip
-import ./listing { Row }
+import ./listing { Column, Row }
 
-const columns = [
-  data_table.column("part", "Protects", sortable: false, cell_class: "wrap"),
-  data_table.column("from", "Band", sortable: false, cell_class: "wrap"),
-  data_table.column("width", "Width", sortable: false, numeric: true),
-  data_table.column("depth", "Below original", sortable: false),
-  data_table.column("removed", "Power lost", sortable: false),
-  data_table.column("after", "Part feels", sortable: false, cell_class: "wrap"),
-]
+const columns = Column.all.map(
+  column => data_table.column(
+    column.name,
+    column.heading,
+    sortable: false,
+    numeric: column != :part,
+    cell_class: if column is :part | :band | :response { "wrap" } else { none },
+    has_data: false,
+  )
+)
 
 pub view DipsPanel() {
   live rows = listing.rows(bench.proposal)
@@ -56,8 +58,10 @@ pub view DipsPanel() {
 }
 
 view Cell(row: Row, field: Text) {
-  match field {
-    "part" => <span class="color-{row.color}"><span class="swatch"></span>" {row.part}"</span>
-    else => "{row.text(field)}"
+  column = Column.from_name(field) else panic("each field is a column's name")
+
+  match column {
+    :part => <span class="color-{row.color}"><span class="swatch"></span>" {row.part}"</span>
+    else => "{row.text(column)}"
   }
 }

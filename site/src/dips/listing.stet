@@ -58,15 +58,23 @@ fn row_for(index: Size, proposal: Proposal) -> Row {
   }
 }
 
-// What's written in the column for one of the fields.
-pub fn Row.text(self, field: Str) -> Text {
-  match field {
-    "part" => @part
-    "from" => "{digits.plain(F64(@from))} to {digits.plain(F64(@to))} Hz"
-    "width" => @width
-    "depth" => "{@depth} dB"
-    "removed" => "{figure(@removed * 100.0, 2)}%"
-    else => "{figure(@before)} → {figure(@after)} g rms"
+pub table Column | heading: Str {
+  part           | "Protects"
+  band           | "Band"
+  width          | "Width"
+  depth          | "Below original"
+  removed        | "Power lost"
+  response       | "Part feels"
+}
+
+pub fn Row.text(self, column: Column) -> Text {
+  match column {
+    :part => @part
+    :band => "{digits.plain(F64(@from))} to {digits.plain(F64(@to))} Hz"
+    :width => @width
+    :depth => "{@depth} dB"
+    :removed => "{figure(@removed * 100.0, 2)}%"
+    :response => "{figure(@before)} → {figure(@after)} g rms"
   }
 }
 

@@ -1,6 +1,6 @@
 // All that the report says about one axis.
 import markup
-import ../dips/listing
+import ../dips/listing { Column }
 import ../rules/digits { plain }
 import ../rules/plan { Plan }
 import ../rules/rounding
@@ -113,9 +113,7 @@ fn breakpoints(plan: Plan) -> Html {
 
 fn dips(plan: Plan) -> Html {
   if plan.proposal.dips.is_empty() { return "<p>None is proposed.</p>" }
-  headings: List<Text> = [
-    "Protects", "Band", "Width", "Below original", "Power lost", "Part feels", "Status",
-  ]
+  headings = Column.all.map(column => Text(column.heading)) + ["Status"]
   status: Html = if plan.is_dipped {
     "<td><strong>In use</strong></td>"
   } else {
@@ -123,8 +121,11 @@ fn dips(plan: Plan) -> Html {
   }
 
   rows = listing.rows(plan.proposal).map(row => {
-    figures = ["from", "width", "depth", "removed", "after"].map(it => figure_cell(row.text(it)))
-    [name_cell(row.part)] + figures + [status]
+    cells = Column.all.map(column => {
+      if column == :part { name_cell(row.text(column)) } else { figure_cell(row.text(column)) }
+    })
+
+    cells + [status]
   })
 
   goes = if plan.is_dipped { "goes" } else { "would go" }
