@@ -1,7 +1,7 @@
 // Every axis at a glance. It's below the chart, which would move in a drag if this grew above it.
 import extra/data_table
 import ../bench
-import ./summary { Row }
+import ./summary
 
 const columns = [
   data_table.column("name", "Axis", sortable: false, cell_class: "wrap"),

@@ -1,7 +1,7 @@
 // The profile's corners, which the keyboard can move too, and the slopes between them.
 import ../bench
 import ../rules/digits
-import ../rules/segment { Point, Segment }
+import ../rules/segment { Point, Segment, hertz_text }
 import ./aim
 import ./scale { Frame }
 import ./tag { Tag }
@@ -30,7 +30,7 @@ pub view Corners(frame: Frame, active: Size?) {
 }
 
 fn describe(point: Point) -> Text {
-  "{digits.plain(F64(point.hertz))} Hz, {digits.plain(point.level, 4)} g²/Hz"
+  "{hertz_text(point.hertz)} Hz, {digits.plain(point.level, 4)} g²/Hz"
 }
 
 fn press(index: Size, event: KeyEvent) {
@@ -52,7 +52,7 @@ pub view NewCorner(point: Point, frame: Frame) {
 
   <g class="corner new active" aria-hidden="true">
     <circle cx={spot.x} cy={spot.y} r="6"/>
-    <Tag spot={spot} frame={frame} text="Add at {digits.plain(F64(point.hertz))} Hz"/>
+    <Tag spot={spot} frame={frame} text="Add at {hertz_text(point.hertz)} Hz"/>
   </g>
 }
 

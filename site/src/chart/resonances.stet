@@ -1,8 +1,8 @@
 // The spectrum that each part feels, and a handle at the top of the chart that tunes it.
 import ../bench
-import ../rules/digits
 import ../rules/part { Part }
 import ../rules/profile { Profile }
+import ../rules/segment { hertz_text }
 import ./aim
 import ./scale { Frame }
 import ./tag { Tag }
@@ -21,7 +21,7 @@ fn curve(part: Part, profile: Profile, frame: Frame) -> Text {
 pub view Resonances(frame: Frame, active: Size?) {
   for index, part in bench.setup.parts {
     spot = aim.handle_of(part, frame)
-    label = "{part.name}: {digits.plain(F64(part.hertz))} Hz"
+    label = "{part.name}: {hertz_text(part.hertz)} Hz"
     <g class="resonance color-{part.color()}" class.active={active == index}>
       <line x1={spot.x} x2={spot.x} y1={spot.y} y2={frame.y.start}/>
       <rect

@@ -5,7 +5,7 @@ import ../rules/dip { Depth }
 import ../rules/motion
 import ../rules/profile { Profile }
 import ../rules/proposal { ProposedDip, Proposal }
-import ../rules/segment { Hertz, decibels }
+import ../rules/segment { Hertz, decibels, hertz_text }
 
 pub data Row {
   index: Size,
@@ -70,7 +70,7 @@ pub table Column | heading: Str {
 pub fn Row.text(self, column: Column) -> Text {
   match column {
     :part => @part
-    :band => "{digits.plain(F64(@from))} to {digits.plain(F64(@to))} Hz"
+    :band => "{hertz_text(@from)} to {hertz_text(@to)} Hz"
     :width => @width
     :depth => "{@depth} dB"
     :removed => "{figure(@removed * 100.0, 2)}%"

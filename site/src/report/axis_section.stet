@@ -4,6 +4,7 @@ import ../dips/listing { Column }
 import ../rules/digits { plain }
 import ../rules/plan { Plan }
 import ../rules/rounding
+import ../rules/segment { hertz_text }
 import ../rules/setup { Setup }
 import ../rules/shaker { Check, Positive }
 import ../wording { needed_text }
@@ -66,8 +67,8 @@ fn demands(checks: [Check]) -> Html {
 fn moves(plan: Plan) -> Html {
   if not plan.is_moved() { return "" }
   rows: List<List<Html>> = plan.moves().map(((entered, rounded)) => [
-    figure_cell("{plain(F64(entered))} Hz"),
-    figure_cell("{plain(F64(rounded))} Hz"),
+    figure_cell("{hertz_text(entered)} Hz"),
+    figure_cell("{hertz_text(rounded)} Hz"),
   ])
 
   change = listing.change_in_total(plan.setup.profile, plan.proposal.undipped)
@@ -83,7 +84,7 @@ fn parts(plan: Plan) -> Html {
   if plan.setup.parts.is_empty() { return "<p>No resonant parts are given.</p>" }
   rows: List<List<Html>> = plan.setup.parts.map(part => [
     name_cell(part.name),
-    figure_cell("{plain(F64(part.hertz))} Hz"),
+    figure_cell("{hertz_text(part.hertz)} Hz"),
     figure_cell(plain(part.quality)),
     figure_cell("{digits.figure(part.response(plan.tested))} g rms"),
     figure_cell(limit_text(part.tolerates, "g rms")),

@@ -3,20 +3,20 @@ import ./assessment { Assessment }
 import ./motion
 import ./plan { Plan }
 import ./profile { Profile }
-import ./rounding { written }
-import ./segment { Hertz, Hundredths, Segment }
+import ./rounding
+import ./segment { Hertz, Hundredths, Segment, hertz_text }
 
 pub type Refusal = no_room(Hundredths) | moved_by_rounding(Segment) | changes_results(Hertz)
 
 pub fn Refusal.sentence(self) -> Text {
   reason = match self {
-    :no_room(hertz) => "There's no room for one at {written(hertz)} Hz."
+    :no_room(hertz) => "There's no room for one at {hertz_text(hertz)} Hz."
     :moved_by_rounding(line) =>
-      "Whole hertz moves the segment from {written(line.from.hertz)} to {written(line.to.hertz)} "
-        + "Hz, so one on it would change the totals. Give its ends whole frequencies, or switch "
-        + "off whole hertz."
+      "Whole hertz moves the segment from {hertz_text(line.from.hertz)} to "
+        + "{hertz_text(line.to.hertz)} Hz, so one on it would change the totals. Give its ends "
+        + "whole frequencies, or switch off whole hertz."
     :changes_results(hertz) =>
-      "One at {written(hertz)} Hz would change the totals, the dips or the verdict, since a dip "
+      "One at {hertz_text(hertz)} Hz would change the totals, the dips or the verdict, since a dip "
         + "there stops at the lowest level, or a figure is right at its limit."
   }
 

@@ -1,5 +1,4 @@
 // A plan for each axis of a test, and the verdict on them all.
-import ./axis { Axis }
 import ./campaign { Campaign }
 import ./plan { Plan }
 import ./setup { Setup }

@@ -2,7 +2,7 @@
 // change the list, so nothing on the page can put it out of order.
 import json { Json }
 import ./motion
-import ./segment { Hertz, Hundredths, Level, Point, Segment }
+import ./segment { Hertz, Level, Point, Segment }
 
 pub type Profile { pub readonly points: List<Point> }
   claim @points.size >= 2

@@ -1,7 +1,6 @@
 // Frequencies in whole hertz, for a controller that takes no others.
-import ./digits
 import ./profile { Profile }
-import ./segment { Hertz, Hundredths, Point, Segment }
+import ./segment { Hertz, Hundredths, Point, Segment, hertz_text }
 
 pub const notice = "Frequencies are rounded to whole hertz."
 
@@ -36,15 +35,13 @@ pub type Obstacle = zero(Hertz) | tie(Hertz, Hertz)
 
 pub fn Obstacle.sentence(self) -> Text {
   reason = match self {
-    :zero(hertz) => "{written(hertz)} Hz would become 0 Hz"
+    :zero(hertz) => "{hertz_text(hertz)} Hz would become 0 Hz"
     :tie(low, high) =>
-      "{written(low)} and {written(high)} Hz would both become {written(nearest(low))} Hz"
+      "{hertz_text(low)} and {hertz_text(high)} Hz would both become {hertz_text(nearest(low))} Hz"
   }
 
   "There's no table in whole hertz, since {reason}."
 }
-
-pub fn written(hertz: Hundredths) -> Text { digits.plain(F64(hertz)) }
 
 // Each breakpoint is at the nearest whole hertz and has its level, and none is lost or added.
 pub spec fn is_rounded_from(rounded: Profile, entered: Profile) -> Bool {

@@ -24,6 +24,9 @@ pub fn nearest_hertz(frequency: F64) -> Hertz {
   Hundredths.units((frequency * 100.0).round().to_int_clamped(10, 2_000_000))
 }
 
+// Without its unit, as in 80.5 or 2000.
+pub fn hertz_text(hertz: Hundredths) -> Text { digits.plain(F64(hertz)) }
+
 pub fn nearest_level(level: F64) -> Level {
   if level > highest_level { return highest_level }
   Level.of(level) else lowest_level

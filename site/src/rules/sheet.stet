@@ -3,7 +3,7 @@ import csv
 import ./digits
 import ./profile { Profile }
 import ./proposal { Proposal }
-import ./segment { Point, Segment, decibels, nearest_level }
+import ./segment { Point, Segment, decibels, hertz_text, nearest_level }
 
 // Six digits are far finer than a controller can hold a level. They're rounded down, so that the
 // table of a profile that's exactly at a limit isn't past it.
@@ -28,7 +28,7 @@ pub fn of_profile(profile: Profile, is_whole_hertz: Bool = false) -> Sheet {
   rows: List<List<Text>> = List.filled_by(profile.points.size, index => {
     point = profile.points[index]
     slope = if index == 0 { "" } else { slope_text(profile.segment(index - 1), is_whole_hertz) }
-    [digits.plain(F64(point.hertz)), digits.plain(listed_level(point.level)), slope]
+    [hertz_text(point.hertz), digits.plain(listed_level(point.level)), slope]
   })
 
   Sheet { headings: ["Frequency (Hz)", "Level (g^2/Hz)", "Slope (dB/oct)"], rows }

@@ -6,6 +6,7 @@ import ../bench
 import ../rules/digits
 import ../rules/motion
 import ../rules/pasted { Table }
+import ../rules/segment { hertz_text }
 
 type Reading = blank | found(Table) | refused(Text)
 
@@ -73,7 +74,7 @@ pub view ImportDialog(on.close) {
 
 fn summary(table: Table) -> Text {
   Table { profile, columns } = table
-  range = "{digits.plain(F64(profile.start()))} to {digits.plain(F64(profile.end()))} Hz"
+  range = "{hertz_text(profile.start())} to {hertz_text(profile.end())} Hz"
   total = digits.figure(motion.of(profile).acceleration)
   var said = "{profile.points.size} breakpoints from {range}, making {total} g rms."
   if columns.leaves_out_dips {
