@@ -1,11 +1,10 @@
 import test_tabs { BrowserTab, open_tab }
 import ./helpers { demands, enter, show, verdict }
-import ./rules/digits
-import ./rules/helpers as rule_helpers { Fragile, fragile_parts, profile_of }
+import ./rules/helpers as rule_helpers { Fragile, fragile_parts, near_its_limits, profile_of }
 import ./rules/presets { Standard }
 import ./rules/segment { power_ratio }
 import ./rules/setup { Setup }
-import ./rules/shaker { Limit, Shaker }
+import ./rules/shaker { Shaker }
 
 with test_tabs
 
@@ -63,20 +62,6 @@ test "a limit that's one last digit short of a whole step doesn't get that step"
     .ends_with("It would fit 1.1 dB lower.")
 }
 
-// Each limit that follows the level is blank, or within 8 dB of what the profile needs.
-fn setup_near_limits(profile: Standard, parts: [Fragile], margins: [i8?; 4]) -> Setup {
-  var near = Setup { ..presets.first_visit(), profile: profile.profile() }
-  near.parts = fragile_parts(near.profile, parts)
-  demand = near.shaker.demand(near.profile, near.load, near.sigma)
-  for index, limit in Limit.all.filter(it => it.follows_level()) {
-    needed = near.shaker.check(demand, limit).needed
-    allowed = margins[index].map(it => digits.round(needed * power_ratio(F64(it) / 16.0).sqrt(), 4))
-    near.shaker.set(limit, allowed)
-  }
-
-  near
-}
-
 fn verdict_on(tab: BrowserTab, shown: Setup) -> List<Text> {
   show(tab, shown)
   verdict(tab)
@@ -97,7 +82,9 @@ test "whatever the parts and the limits, following the verdict passes with dips 
   share_used: u8,
 ) {
   tab = open_tab("/")
-  start = Setup { ..setup_near_limits(standard, parts, margins), uses_dips }
+  var start = Setup { ..presets.first_visit(), profile: standard.profile(), uses_dips }
+  start.parts = fragile_parts(start.profile, parts)
+  start = near_its_limits(start, margins)
   advised = advised_gain(verdict_on(tab, start)[1]) else return
   gains: [F64] = if advised < 0.0 {
     [advised]

@@ -1,6 +1,6 @@
 import test_tabs { BrowserTab, css, open_tab }
 import ../helpers { plot, show }
-import ../rules/helpers as rule_helpers { close_dips, crowded_dips }
+import ../rules/helpers as rule_helpers { twelve_dips, two_close_dips }
 import ../rules/setup { Setup }
 
 with test_tabs
@@ -17,7 +17,7 @@ fn expect_readable(tab: BrowserTab, count: Int) {
 test "the depths of two close dips don't lie over each other, with the dips on or off" {
   tab = open_tab("/")
   for uses_dips in [false, true] {
-    show(tab, Setup { ..close_dips(), uses_dips })
+    show(tab, Setup { ..two_close_dips(), uses_dips })
     expect tab.texts(css(".depth")) == ["-11.3 dB", "-11.3 dB"] and tab.count(css(".leader")) == 1
     expect_readable(tab, 2)
   }
@@ -26,6 +26,6 @@ test "the depths of two close dips don't lie over each other, with the dips on o
 test "a crowd of dips at the chart's edge all keep their labels, even on a phone" {
   tab = open_tab("/")
   tab.resize(each(340, 1440), 800)
-  show(tab, crowded_dips())
+  show(tab, twelve_dips())
   expect_readable(tab, 12)
 }

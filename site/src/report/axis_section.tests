@@ -3,7 +3,7 @@ import test_tabs { open_tab }
 import ../helpers {
   choose, dipped_example, enter, exported_file, import_rows, switch_whole_hertz, with_axes,
 }
-import ../rules/helpers as rule_helpers { close_dips, crowded_dips }
+import ../rules/helpers as rule_helpers { twelve_dips, two_close_dips }
 import ../rules/presets
 import ../rules/segment { Hertz, Point }
 import ../rules/setup { Setup }
@@ -115,7 +115,7 @@ test "the chart's dashed line is called the original only if rounding moved noth
 }
 
 test "no depth label lies over another, with the dips on or off" {
-  (entered, count) = each((close_dips(), 2), (crowded_dips(), 12))
+  (entered, count) = each((two_close_dips(), 2), (twelve_dips(), 12))
   file = section_for(Setup { ..entered, uses_dips: each(true, false) })
   (xs, ys) = (places(file, "depth", "x"), places(file, "depth", "y"))
   expect xs.size == count and xs.all(x => 30.0 <= x <= 670.0)

@@ -1,6 +1,7 @@
 import ./campaign { Campaign }
-import ./helpers { Fragile, Sketch, along, fragile_parts, is_close, navmat, part_at, profile_of }
-import ./part { Part }
+import ./helpers {
+  Sketch, along, fragile_parts, is_close, navmat, part_at, profile_of, without_ties,
+}
 import ./presets
 import ./setup { Setup }
 
@@ -8,18 +9,15 @@ fn with_breakpoint(setup: Setup, near: Hertz) -> Plan {
   add(Assessment(Campaign.of(setup)), 0, near).0.plans[0]
 }
 
-// The parts are close together, so that their dips overlap, and no two are equally far over. Just
-// the corners that are marked keep their fractions.
-fn crowded(sketch: Sketch, has_fraction: [Bool; 6]) -> Setup {
+// Just the corners that are marked keep their fractions.
+fn with_overlapping_dips(sketch: Sketch, has_fraction: [Bool; 6]) -> Setup {
   var setup = sketch.setup()
   for index, point in copy setup.profile.points {
     if has_fraction[index] { continue }
     setup.profile.move(index, segment.Point { ..point, hertz: rounding.nearest(point.hertz) })
   }
 
-  drawn = sketch.parts.map(it => Fragile { ..it, place: it.place % 48 })
-  setup.parts = fragile_parts(setup.profile, drawn)
-    .map(it => Part { ..it, tolerates: it.tolerates.map(most => most * (1.0 + F64(it.id) / 1e4)) })
+  setup.parts = without_ties(fragile_parts(setup.profile, sketch.parts, spread: 48))
   setup
 }
 
@@ -36,7 +34,11 @@ test "a breakpoint changes no figure, dip or verdict, and is refused only if rou
   has_fraction: [Bool; 6],
   places: [u8; 3],
 ) {
-  setup = Setup { ..crowded(sketch, has_fraction), uses_whole_hertz: each(false, true) }
+  setup = Setup {
+    ..with_overlapping_dips(sketch, has_fraction),
+    uses_whole_hertz: each(false, true),
+  }
+
   before = Plan(setup)
   for near in places.map(it => along(setup.profile, 64 + it % 128)) {
     hertz = if before.proposal.is_whole_hertz { rounding.nearest(near) } else { near }

@@ -7,7 +7,7 @@ import ./presets
 import ./profile { Profile }
 import ./segment { Hertz, Level, Point, nearest_hertz, power_ratio }
 import ./setup { Setup }
-import ./shaker { Limit, Load, Positive, Shaker }
+import ./shaker { Limit, Load, Positive, Shaker, least_limit, most_limit }
 
 pub fn profile_of(rows: [(Hertz, Level)]) -> Profile {
   Profile.of(rows.map(((hertz, level)) => Point { hertz, level })) else panic("out of order")
@@ -56,15 +56,40 @@ pub fn part_at(hertz: Hertz, quality: Quality, tolerates: Positive? = none, id: 
   Part { id, name: "Part {id}", hertz, quality, tolerates }
 }
 
+// The part, tolerating just a share of what it feels, or as near to that as can be entered.
+pub fn fragile(part: Part, profile: Profile, share: F64) -> Part {
+  Part { ..part, tolerates: (part.response(profile) * share).clamp(least_limit, most_limit) }
+}
+
 // A part in the middle of a profile, where its dip is likely to meet its neighbors', that tolerates
 // from 35% to 75% of what it feels. That's about where a dip stops being enough.
 pub data Fragile { place: u8, sharpness: u8, strength: u8 }
 
-pub fn fragile_parts(profile: Profile, drawn: [Fragile]) -> List<Part> {
+// The parts lie within `spread` 255ths of the profile, so a smaller one makes more dips overlap.
+pub fn fragile_parts(profile: Profile, drawn: [Fragile], spread: u8 = 96) -> List<Part> {
   List.filled_by(drawn.size, index => {
     Fragile { place, sharpness, strength } = drawn[index]
-    part = part_at(along(profile, 96 + place % 96), F64(4 + sharpness % 24), id: index + 1)
-    Part { ..part, tolerates: part.response(profile) * F64(35 + strength % 41) / 100.0 }
+    part = part_at(along(profile, 96 + place % spread), F64(4 + sharpness % 24), id: index + 1)
+    fragile(part, profile, F64(35 + strength % 41) / 100.0)
+  })
+}
+
+// A part anywhere in a profile and with any Q, that tolerates from 50% to 80% of what it feels.
+pub data Extreme { place: u8, quality: Quality, strength: u8 }
+
+pub fn extreme_parts(profile: Profile, drawn: [Extreme]) -> List<Part> {
+  List.filled_by(drawn.size, index => {
+    Extreme { place, quality, strength } = drawn[index]
+    part = part_at(along(profile, place), quality, id: index + 1)
+    fragile(part, profile, F64(80 - strength % 31) / 100.0)
+  })
+}
+
+// No two of these are equally far over their tolerances, so the last bit can't decide their order.
+pub fn without_ties(parts: [Part]) -> List<Part> {
+  parts.map(it => Part {
+    ..it,
+    tolerates: it.tolerates.map(most => most * (1.0 + F64(it.id) / 1e4)),
   })
 }
 
@@ -100,18 +125,26 @@ pub fn Sketch.setup(self) -> Setup {
 
   sigma = 1.0 + F64(@sigma % 19) / 2.0
   var shaker = Shaker { armature: F64(@masses[2]) / 8.0 }
-  for index, check in shaker.checks(shaker.demand(profile, load, sigma)) {
-    if check.limit.follows_level() {
-      // This is within 8 dB of what's needed.
-      allowed = @margins[index].map(it => check.needed * power_ratio(F64(it) / 16.0).sqrt())
-      shaker.set(check.limit, allowed.map(it => max(digits.round(it, 4), 0.001)))
-    } else {
-      shaker.set(check.limit, fitted(check.limit, check.needed, @fixed_limits[index - 4]))
-    }
+  checks = shaker.checks(shaker.demand(profile, load, sigma))
+  for index, check in checks.filter(it => not it.limit.follows_level()) {
+    shaker.set(check.limit, fitted(check.limit, check.needed, @fixed_limits[index]))
   }
 
   parts = fragile_parts(profile, @parts)
-  Setup { profile, shaker, load, parts, sigma, uses_dips: @uses_dips }
+  near_its_limits(Setup { profile, shaker, load, parts, sigma, uses_dips: @uses_dips }, @margins)
+}
+
+// Each limit that follows the level is made blank, or within 8 dB of what the profile needs.
+pub fn near_its_limits(setup: Setup, margins: [i8?; 4]) -> Setup {
+  Setup { profile, shaker, load, sigma, .. } = setup
+  checks = shaker.checks(shaker.demand(profile, load, sigma))
+  var near = copy setup
+  for index, check in checks.filter(it => it.limit.follows_level()) {
+    allowed = margins[index].map(it => check.needed * power_ratio(F64(it) / 16.0).sqrt())
+    near.shaker.set(check.limit, allowed.map(it => max(digits.round(it, 4), least_limit)))
+  }
+
+  near
 }
 
 fn fitted(limit: Limit, needed: F64, fit: Fit) -> Positive? {
@@ -138,17 +171,17 @@ pub fn campaign_from(sketches: [Sketch]) -> Campaign {
 }
 
 // The example, with two parts whose dips are both 11.3 dB deep and an eighth of an octave apart.
-pub fn close_dips() -> Setup {
+pub fn two_close_dips() -> Setup {
   parts = [part_at(373, 13.0, 7.9), part_at(408, 4.0, 5.3, id: 2)]
   Setup { ..presets.first_visit(), parts }
 }
 
 // Twelve sharp parts in the top octave of the widest profile, each of which needs its own dip.
-pub fn crowded_dips() -> Setup {
+pub fn twelve_dips() -> Setup {
   profile = profile_of([(0.1, 0.01), (20_000, 0.01)])
   parts = List.filled_by(12, index => {
     part = part_at(nearest_hertz(19_500.0 / (1.06).powi(index)), 200.0, id: index + 1)
-    Part { ..part, tolerates: part.response(profile) * 0.6 }
+    fragile(part, profile, 0.6)
   })
 
   Setup { ..presets.first_visit(), profile, parts }

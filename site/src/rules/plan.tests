@@ -1,6 +1,6 @@
 import ./helpers {
-  Fragile, Sketch, along, fragile_parts, is_close, number, part_at, played_from, profile_from,
-  profile_of,
+  Extreme, Fragile, Sketch, extreme_parts, fragile_parts, is_close, number, part_at, played_from,
+  profile_from, profile_of,
 }
 import ./pasted
 import ./presets
@@ -87,16 +87,13 @@ test "the file asks no more of the shaker or of a part than the profile that was
 
 test "whatever is exported, importing it gives the undipped levels to six digits" (
   sketch: Sketch,
-  extreme: [Point; 4]?,
+  extreme: ([Point; 4], [Extreme; 3])?,
   names: [Text; 3],
 ) {
   var setup = Setup { ..sketch.setup(), uses_dips: true }
-  if extreme is some(points) {
+  if extreme is some((points, drawn)) {
     setup.profile = profile_from(points)
-    setup.parts = sketch.parts.map(drawn => {
-      part = part_at(along(setup.profile, drawn.place), 10.0)
-      Part { ..part, tolerates: (part.response(setup.profile) * 0.7).clamp(0.001, 1e9) }
-    })
+    setup.parts = extreme_parts(setup.profile, drawn)
   }
 
   for index, name in names { setup.parts[index].name = name }
@@ -116,7 +113,7 @@ test "a table reads back even if a part's name has a quotation mark and a line b
 }
 
 // Corners that are 0.01 to 41 Hz apart, from the lowest frequency up, so that they often meet.
-fn crowded_setup(corners: [(u16, u8)], drawn: [Fragile]) -> Setup {
+fn with_close_corners(corners: [(u16, u8)], drawn: [Fragile]) -> Setup {
   var points = List<Point>(), hundredths = 9
   for (step, height) in corners {
     hundredths += 1 + Int(step) % 4100
@@ -136,7 +133,7 @@ test "a table in whole hertz keeps its levels, slopes and protection, unless cor
   corners: [(u16, u8); 4],
   drawn: [Fragile; 2],
 ) {
-  setup = crowded_setup(corners, drawn)
+  setup = with_close_corners(corners, drawn)
   plan = Plan(setup)
   wanted = setup.profile.points.map(it => "{(it.hertz.units + 50) / 100}")
   table = plan.sheet() catch _ {

@@ -1,8 +1,7 @@
 import ./helpers {
-  Fragile, Sketch, along, fragile_parts, is_close, navmat, part_at, profile_from, profile_of,
-  with_just,
+  Extreme, Fragile, Sketch, along, extreme_parts, fragile, fragile_parts, is_close, navmat, part_at,
+  profile_from, profile_of, with_just, without_ties,
 }
-import ./part { Quality }
 import ./presets { Standard }
 import ./segment { Point, decibels }
 
@@ -40,17 +39,14 @@ test "a dip's band stops where the profile does" {
 }
 
 test "a dip for a part beyond the profile reaches the depth that's listed" {
-  part = part_at(2300, 10.0)
-  fragile = Part { ..part, tolerates: part.response(navmat()) * 0.99 }
-  proposal = propose(navmat(), [fragile], 12)
+  proposal = propose(navmat(), [fragile(part_at(2300, 10.0), navmat(), 0.99)], 12)
   [proposed] = proposal.dips else panic("there's one dip")
   expect is_close(decibels(0.007 / proposal.dipped.level_at(2000.0)), F64(proposed.dip.depth))
 }
 
 test "a part near the lowest or the highest frequency gets a dip as any other does" {
   white = profile_of([(0.1, 0.04), (20_000, 0.04)])
-  var part = part_at(each(0.1, 19_500, 20_000), 10.0)
-  part.tolerates = part.response(white) * 0.8
+  part = fragile(part_at(each(0.1, 19_500, 20_000), 10.0), white, 0.8)
   proposal = propose(white, [part], 3)
   [proposed] = proposal.dips else panic("there's one dip")
   cut = decibels(0.04 / proposal.dipped.level_at(F64(part.hertz)))
@@ -60,8 +56,7 @@ test "a part near the lowest or the highest frequency gets a dip as any other do
 test "in whole hertz, a width that would lose a shoulder is passed over, unless it's an octave" {
   white = profile_of([(1, 0.04), (2000, 0.04)])
   found = [10.0, 5.0].map(frequency => {
-    var part = part_at(segment.nearest_hertz(frequency), 10.0)
-    part.tolerates = part.response(white) * 0.8
+    part = fragile(part_at(segment.nearest_hertz(frequency), 10.0), white, 0.8)
     expect propose(white, [part], 12).dips.map(it => it.width) == [:third]
     proposal = propose(white, [part], 12, is_whole_hertz: true)
     expect part.can_take(part.response(proposal.dipped))
@@ -71,21 +66,14 @@ test "in whole hertz, a width that would lose a shoulder is passed over, unless 
   expect found == [["1/2 octave: 8.00 to 12.00"], ["1 octave: 3.00 to 7.00"]]
 }
 
-// A part inside the profile that tolerates a little less than it feels, so that it needs a dip.
-fn fragile_part(profile: Profile, id: Int, place: u8, quality: Quality) -> Part {
-  part = part_at(along(profile, place), quality, id: id)
-  share = 0.5 + 0.15 * F64(id)
-  Part { ..part, tolerates: (part.response(profile) * share).clamp(0.001, 1e9) }
-}
-
 test "dips protect their parts, raise nothing, and go no deeper or wider than is listed" (
   points: [Point; 4],
-  places: [(u8, Quality); 3],
+  drawn: [Extreme; 3],
   deepest: Depth,
 ) {
   is_whole_hertz = each(false, true)
   undipped = profile_from(points)
-  parts = List.filled_by(3, i => fragile_part(undipped, i, places[i].0, places[i].1))
+  parts = extreme_parts(undipped, drawn)
   proposal = propose(undipped, parts, deepest, is_whole_hertz: is_whole_hertz)
   for proposed in proposal.dips {
     expect proposed.part.can_take(proposed.part.response(proposal.dipped))
@@ -105,10 +93,10 @@ test "dips protect their parts, raise nothing, and go no deeper or wider than is
 
 test "dips never add to a total, or to what any part feels" (
   points: [Point; 4],
-  drawn: [(u8, Quality); 3],
+  drawn: [Extreme; 3],
 ) {
   undipped = profile_from(points)
-  parts = List.filled_by(3, i => fragile_part(undipped, i, drawn[i].0, drawn[i].1))
+  parts = extreme_parts(undipped, drawn)
   dipped = propose(undipped, parts, 40, is_whole_hertz: each(false, true)).dipped
   for power in [0, 2, 4] {
     expect motion.integral(dipped, power) <= motion.integral(undipped, power) * (1.0 + 1e-12)
@@ -133,8 +121,7 @@ test "in whole hertz, the floor of any dip under an octave covers its part's hal
   sharpness: u8,
 ) {
   white = profile_of([(1, 0.04), (20_000, 0.04)])
-  var part = part_at(along(white, place), 2.0 + F64(sharpness) / 4.0)
-  part.tolerates = part.response(white) * 0.8
+  part = fragile(part_at(along(white, place), 2.0 + F64(sharpness) / 4.0), white, 0.8)
   [proposed] = propose(white, [part], 12, is_whole_hertz: true).dips else return
   expect proposed.width == :octave or covers_band(proposed.dip, part)
 }
@@ -166,17 +153,16 @@ test "no dip that's allowed would save a part that's left over its tolerance" (
   }
 }
 
-// Parts within an octave of each other, so that one's dip often does another's job.
-fn crowded_parts(undipped: Profile, drawn: [Fragile]) -> List<Part> {
-  fragile_parts(undipped, drawn.map(it => Fragile { ..it, place: it.place % 32 }))
-}
+// A spread that keeps a standard's parts within an octave of each other, so that one's dip often
+// does another's job.
+const one_octave: u8 = 32
 
 test "the profile has just the listed dips, and without any one of them a safe part would be over" (
   standard: Standard,
   drawn: [Fragile; 5],
 ) {
   undipped = standard.profile()
-  parts = crowded_parts(undipped, drawn)
+  parts = fragile_parts(undipped, drawn, spread: one_octave)
   proposal = propose(undipped, parts, 12)
   dips = proposal.dips.map(it => it.dip)
   expect proposal.dipped == with_just(undipped, dips)
@@ -295,10 +281,7 @@ test "the dips, their order and the power that's lost are those of a plain model
   drawn: [Fragile; 4],
 ) {
   undipped = standard.profile()
-
-  // No two parts are equally far over, so the last bit can't decide their order.
-  parts = crowded_parts(undipped, drawn)
-    .map(it => Part { ..it, tolerates: it.tolerates.map(most => most * (1.0 + F64(it.id) / 1e4)) })
+  parts = without_ties(fragile_parts(undipped, drawn, spread: one_octave))
   is_whole_hertz = each(false, true)
   dips = modeled_dips(undipped, parts, is_whole_hertz)
   found = propose(undipped, parts, 12, is_whole_hertz: is_whole_hertz).dips
@@ -307,14 +290,19 @@ test "the dips, their order and the power that's lost are those of a plain model
   expect is_close(kept + found.sum(it => it.removed), 1.0)
 }
 
+const ramp = profile_of([(0.1, 1e-9), (20_000, 1.0)])
+
+// A part that its own dip in the ramp leaves exactly at its tolerance.
+fn just_protected() -> Part {
+  part = fragile(part_at(9000, each(3.0, 10.0, 30.0)), ramp, 0.7)
+  Part { ..part, tolerates: part.response(propose(ramp, [part], 12).dipped) }
+}
+
+fn far_part(hertz: Hertz) -> Part { fragile(part_at(hertz, 1000.0, id: 2), ramp, 0.9) }
+
 // The far dip changes what the first part feels by no more than float noise, which can be upward.
 test "a part that's exactly at its tolerance is still protected after another's dip" {
-  ramp = profile_of([(0.1, 1e-9), (20_000, 1.0)])
-  var exact = part_at(9000, each(3.0, 10.0, 30.0))
-  exact.tolerates = exact.response(ramp) * 0.7
-  exact.tolerates = exact.response(propose(ramp, [exact], 12).dipped)
-  var far = part_at(each(1, 2, 5), 1000.0, id: 2)
-  far.tolerates = far.response(ramp) * 0.9
+  (exact, far) = (just_protected(), far_part(each(1, 2, 5)))
   dipped = propose(ramp, [exact, far], 12).dipped
   expect [exact, far].all(part => part.can_take(part.response(dipped)))
 }
@@ -327,15 +315,6 @@ test "no part takes more than one turn of the search" (sketch: Sketch, drawn: [F
 }
 
 test "a part that's tipped over by others' dips takes just one more turn" {
-  ramp = profile_of([(0.1, 1e-9), (20_000, 1.0)])
-  var exact = part_at(9000, each(3.0, 10.0, 30.0))
-  exact.tolerates = exact.response(ramp) * 0.7
-  exact.tolerates = exact.response(propose(ramp, [exact], 12).dipped)
-  frequencies: List<Hertz> = [1, 2, 5]
-  far = frequencies.map(hertz => {
-    part = part_at(hertz, 1000.0, id: 2)
-    Part { ..part, tolerates: part.response(ramp) * 0.9 }
-  })
-
-  expect propose(ramp, far + [exact], 12).dips.count(it => it.part.id == 1) <= 2
+  parts = [far_part(1), far_part(2), far_part(5), just_protected()]
+  expect propose(ramp, parts, 12).dips.count(it => it.part.id == 1) <= 2
 }
