@@ -76,10 +76,17 @@ pub fn drag(tab: BrowserTab, from: (F64, F64), to: (F64, F64)) {
 // What each part feels.
 pub fn responses(tab: BrowserTab) -> List<Text> { tab.texts(css(".feels strong")) }
 
+// This leaves the dialog open.
 pub fn exported_file(tab: BrowserTab) -> Text {
   tab.click("Export")
   tab.click("Download CSV")
   tab.downloads().last()?.text() else panic("nothing was downloaded")
+}
+
+pub fn exported_lines(tab: BrowserTab) -> List<Text> {
+  file = exported_file(tab)
+  tab.click("Close")
+  file.lines().map(line => Text(line))
 }
 
 // The lines of the file that the example exports with its dip on.

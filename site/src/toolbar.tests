@@ -1,16 +1,14 @@
 import test_tabs { open_tab }
-import ./helpers { aim_at, corners, demands, enter, responses }
+import ./helpers { aim_at, corners, demands, enter, responses, start_from }
 
 with test_tabs
 
 test "a standard replaces the profile alone, and the example brings everything back" {
   tab = open_tab("/")
   enter(tab, "Device mass", "7.4")
-  tab.click("Start from")
-  tab.click("NASA GEVS qualification")
+  start_from(tab, "NASA GEVS qualification")
   expect demands(tab)[..2] == ["1,386 N rms", "14.1 g rms"]
-  tab.click("Start from")
-  tab.click("The example, with its shaker and parts")
+  start_from(tab, "The example, with its shaker and parts")
   expect demands(tab)[..2] == ["297 N rms", "6.06 g rms"]
 }
 

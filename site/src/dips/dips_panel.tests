@@ -1,7 +1,8 @@
 // The dips and figures that are expected here were found separately, by summing thin slices.
 import test_tabs { BrowserTab, css, open_tab }
 import ../helpers {
-  corners, demands, drawn_level, enter, exported_file, responses, show, switch_whole_hertz, verdict,
+  corners, demands, drawn_level, enter, exported_file, exported_lines, responses, show,
+  switch_whole_hertz, verdict,
 }
 import ../report/helpers as report_helpers { lines_of, report_from }
 import ../rules/helpers as rule_helpers { Sketch, is_close, number, played_from }
@@ -103,9 +104,7 @@ test "a part that another's dip brings within reach gets its own, which is liste
   expect responses(tab) == ["4.33 g rms", "4.39 g rms"] and demands(tab)[1] == "5.55 g rms"
   expect protection(tab) == ["No part is over its tolerance"]
   expect tab.texts(css(".depth")) == ["-9.7 dB", "-11.1 dB"]
-  tab.click("Export")
-  tab.click("Download CSV")
-  lines = tab.downloads()[0].text().lines().map(it => Text(it))
+  lines = exported_lines(tab)
   expect lines.count(line => line.ends_with(",-11.10,Protects Crystal")) == 2
 }
 

@@ -1,7 +1,7 @@
 import html
 import test_tabs { open_tab }
 import ../helpers {
-  choose, dipped_example, enter, exported_file, import_rows, switch_whole_hertz, with_axes,
+  dipped_example, enter, exported_lines, import_rows, switch_whole_hertz, with_axes,
 }
 import ../rules/helpers as rule_helpers { twelve_dips, two_close_dips }
 import ../rules/presets
@@ -51,7 +51,7 @@ test "each axis has what its parts feel as tested, and the table that it exports
   ]
   expect z.has("Crystal | 620 Hz | 25 | 13.0 g rms | 13 g rms | Within tolerance")
   expect table_in(z) == dipped_example.map(it => Text(it)) and table_in(x).size == 1 + 4
-  expect table_in(x) == exported_file(tab).lines().map(it => Text(it))
+  expect table_in(x) == exported_lines(tab)
 }
 
 test "in whole hertz each table says so, and an axis that can't be rounded has none"

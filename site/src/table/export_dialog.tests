@@ -1,7 +1,7 @@
 import test_tabs { BrowserTab, css, open_tab }
 import ../helpers {
-  choose, dipped_example, enter, exported_file, import_rows, start_from, switch_whole_hertz,
-  verdict, with_axes,
+  choose, dipped_example, enter, exported_file, exported_lines, import_rows, start_from,
+  switch_whole_hertz, verdict, with_axes,
 }
 import ../report/helpers as report_helpers { axis_in, dips_in, lines_of, report_from, table_in }
 
@@ -21,11 +21,8 @@ test "while the dip isn't in use, the original is exported, and the dialog says 
 test "a table with a dip lists the departure beside each breakpoint" {
   tab = open_tab("/")
   tab.click("Use the proposed dip")
-  tab.click("Export")
-  tab.click("Download CSV")
-  [file] = tab.downloads() else panic("there's one file")
-  expect file.name == "profile-with-dips.csv"
-  expect file.text().lines() == dipped_example
+  expect exported_file(tab).lines() == dipped_example
+  expect tab.downloads().map(it => it.name) == ["profile-with-dips.csv"]
 }
 
 test "a profile that's scaled to just what the shaker allows still passes once it's exported" {
@@ -35,9 +32,7 @@ test "a profile that's scaled to just what the shaker allows still passes once i
   expect verdict(tab)[0] == "The shaker can run it"
   file = exported_file(tab)
   tab.click("Close")
-  tab.click("Import")
-  tab.paste(css("textarea"), file)
-  tab.click("Replace the profile")
+  import_rows(tab, file)
   expect verdict(tab)[0] == "The shaker can run it"
 }
 
@@ -49,17 +44,14 @@ test "with several axes, the one on show is exported, and the dialog and the fil
   expect tab.texts(css(".export .heading")) == ["Export the breakpoint table for Längs <1/2>"]
   tab.click("Close")
   choose(tab, "Z")
-  tab.click("Export")
-  tab.click("Download CSV")
+  _ = exported_file(tab)
   expect tab.downloads().map(it => (it.name, it.text().lines().size))
     == [("Längs _1_2_-profile-with-dips.csv", 9), ("Z-profile.csv", 5)]
 }
 
 test "an import replaces the profile of just the axis on show" {
   tab = with_axes(2)
-  tab.click("Import")
-  tab.paste(css("textarea"), "10, 0.1\n100, 0.1")
-  tab.click("Replace the profile")
+  import_rows(tab, "10, 0.1\n100, 0.1")
   expect tab.value("Frequency 1") == "10"
   choose(tab, "Z")
   expect tab.value("Frequency 1") == "20"
@@ -67,12 +59,6 @@ test "an import replaces the profile of just the axis on show" {
 
 const notice = "Frequencies are rounded to whole hertz."
 const fractions = "20.49,0.01\n80.5,0.04\n350.51,0.04\n1999.5,0.007"
-
-fn exported_lines(tab: BrowserTab) -> List<Text> {
-  file = exported_file(tab)
-  tab.click("Close")
-  file.lines().map(line => Text(line))
-}
 
 fn reported_table(tab: BrowserTab, axis: Str) -> List<Text> {
   table_in(axis_in(lines_of(report_from(tab)), axis))
