@@ -1,13 +1,49 @@
 import test_tabs { css, open_tab }
 import ./helpers {
-  axis_names, choose, corners, demands, dipped_example, enter, exported_file, saved_before_axes,
-  verdict,
+  axis_names, choose, corners, demands, dipped_example, enter, exported_file, responses,
+  saved_before_axes, verdict,
 }
 
 test "the first visit draws the example's profile" with test_tabs {
   tab = open_tab("/")
   expect tab.texts(css(".y-label")) == ["0.001", "0.01", "0.1", "1", "10"]
   expect tab.texts(css(".x-label")) == ["10", "20", "50", "100", "200", "500", "1000", "2000"]
+}
+
+test "the example in README.md runs as it's shown" with test_tabs {
+  tab = open_tab("/")
+  tab.click("Import")
+  tab.paste(
+    css("textarea"),
+    "Frequency (Hz),Level (g²/Hz)\n20,0.01\n100,0.05\n800,0.05\n2000,0.008",
+  )
+  expect tab.is_visible("4 breakpoints from 20 to 2000 Hz, making 7.84 g rms.")
+  tab.click("Replace the profile")
+
+  enter(tab, "Device mass", "3.5")
+  expect demands(tab)[0] == "469 N rms" and tab.value("Force limit") == "450"
+  expect verdict(tab)
+    == ["The shaker can't run it", "Past the limit: force. It would fit 0.4 dB lower."]
+
+  expect tab.is_visible("Shaken too hard: Crystal") and responses(tab)[1] == "34.8 g rms"
+  expect tab.texts(css(".departures tbody tr"))
+    == ["Crystal 492.09 to 781.15 Hz 2/3 octave 10.8 dB 18% 34.8 → 13.0 g rms"]
+  tab.click("Use the proposed dip")
+  expect responses(tab)[1] == "13.0 g rms" and demands(tab)[0] == "424 N rms"
+  expect verdict(tab)[0] == "The shaker can run it, with dips"
+
+  expect exported_file(tab).lines() == [
+    "Frequency (Hz),Level (g^2/Hz),Slope (dB/oct),Original (g^2/Hz),Departure (dB),Reason",
+    "20,0.01,,0.01,0.00,",
+    "100,0.05,3.01,0.05,0.00,",
+    "492.09,0.05,0.00,0.05,0.00,Protects Crystal",
+    "552.36,0.00415881,-64.79,0.05,-10.80,Protects Crystal",
+    "695.93,0.00415881,0.00,0.05,-10.80,Protects Crystal",
+    "781.15,0.05,64.80,0.05,0.00,Protects Crystal",
+    "800,0.05,0.00,0.05,0.00,",
+    "2000,0.008,-6.02,0.008,0.00,",
+  ]
+  expect tab.downloads()[0].name == "profile-with-dips.csv"
 }
 
 test "the page fits a phone, a tablet and a laptop" with test_tabs {
