@@ -35,7 +35,7 @@ pub proof fn has_at_most_points(profile: Profile) {
   is_in_order(profile, 0, profile.points.size - 1)
 }
 
-proof fn is_in_order(profile: Profile, first: Int, last: Int) {
+pub proof fn is_in_order(profile: Profile, first: Int, last: Int) {
   require 0 <= first <= last < profile.points.size
   decreases last - first
 
